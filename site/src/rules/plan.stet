@@ -1,0 +1,72 @@
+// A plan as its report gives it: a tree of steps, whose figures are per loop.
+
+// PostgreSQL caps its estimates at 1e100, which no integer holds, and since version 18 it prints
+// fractions of a row.
+pub type Rows = F64 where 0.0 <= it <= 1.0e101
+pub type Loops = Int where it >= 1
+
+// Times are whole microseconds, the finest that a report prints, so that their sums are exact.
+pub type Micros = Int where it >= 0
+
+// What was measured of a step that ran. The rows and the time are averages over its loops.
+pub data Run { rows_per_loop: Rows, time_per_loop: Micros, loops: Loops }
+
+// An input hands its rows to its parent. The others are subqueries that are printed under it.
+pub type Role = input | init_plan(name: Text) | sub_plan(name: Text) | cte(name: Text)
+
+pub data Step {
+  title: Text,
+  expected_per_loop: Rows,
+  // This is none if the step never ran.
+  run: Run?,
+  parent: Size? = none,
+  role: Role = :input,
+  details: List<Text> = [],
+  first_line: Int = 1,
+  last_line: Int = 1,
+}
+
+pub fn Step.loops(self) -> Int { @run?.loops else 0 }
+
+// The time of all its loops, which includes its children's.
+pub fn Step.total_time(self) -> Micros {
+  claim if @run is some(run) { result == run.time_per_loop * run.loops } else { result == 0 }
+
+  (@run?.time_per_loop else 0) * @loops()
+}
+
+pub fn Step.actual_rows(self) -> F64 {
+  claim if @run is some(run) { result == run.rows_per_loop * F64(run.loops) } else { result == 0.0 }
+
+  if @run is some(run) { run.rows_per_loop * F64(run.loops) } else { 0.0 }
+}
+
+// The estimate is per loop too, so it needs the same multiplying before the two are compared.
+pub fn Step.expected_rows(self) -> F64 {
+  claim if @run is some(run) { result == @expected_per_loop * F64(run.loops) }
+
+  @expected_per_loop * F64(@loops())
+}
+
+// The first step is the root, and every other comes after its parent.
+pub spec fn is_tree(steps: [Step]) -> Bool {
+  every at in 0..steps.size {
+    if steps[at].parent is some(parent) { parent < at } else { at == 0 }
+  }
+}
+
+// A step is known by its position in `steps`, which are in the report's order.
+pub type Plan { pub readonly steps: List<Step>, pub readonly children: List<List<Size>> }
+  claim @steps.size > 0 and is_tree(@steps)
+  claim @children.size == @steps.size
+
+pub fn Plan.new(take steps: List<Step>) -> Plan {
+  proved require steps.size > 0 and is_tree(steps)
+
+  var children = List.filled(steps.size, List<Size>())
+  for at, step in steps {
+    if step.parent is some(parent) { children[parent].push(at) }
+  }
+
+  Plan { steps, children }
+}
