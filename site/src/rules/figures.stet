@@ -1,0 +1,67 @@
+// Reads the line that begins a step, such as
+// `Sort  (cost=0.00..4.10 rows=10 width=8) (actual time=0.011..0.050 rows=7 loops=3)`.
+import ./plan { Loops, Micros, Rows, Run }
+
+pub type Fault = no_figures | no_estimate | no_measurement | bad_figure | too_long
+
+pub data Figures { title: Text, expected_per_loop: Rows, run: Run?, is_timed: Bool }
+
+// No query runs for 1,000 days, and stopping there keeps every sum of times within an Int.
+const longest_time = 1000 * 24 * 60 * 60 * 1_000_000
+
+const never_ran = "(never executed)"
+
+pub fn read_figures(line: Str) -> Figures {
+  (front, measured) = line.trim_suffix(never_ran).cut_last_text("(actual ")
+  (title, planned) = front.cut_last_text("(cost=")
+  is_measured = measured is not none or line.ends_with(never_ran)
+  estimate = planned else fail if is_measured { Fault.no_estimate } else { Fault.no_figures }
+  if not is_measured { fail Fault.no_measurement }
+  if title.is_blank() { fail Fault.no_figures }
+
+  expected_per_loop = read_rows(estimate) else fail Fault.bad_figure
+  var figures = Figures { title: title.trim(), expected_per_loop, run: none, is_timed: false }
+  if measured is some(group) {
+    run = read_run(group) else fail Fault.bad_figure
+    if run.time_per_loop > longest_time / run.loops { fail Fault.too_long }
+    figures.run = run
+    figures.is_timed = group.contains("time")
+  }
+
+  figures
+}
+
+// A report that was made with TIMING OFF has no times, and they're then read as zero.
+fn read_run(group: Str) -> Run? {
+  var time_per_loop: Micros = 0
+  if group.contains("time") {
+    // The first of the two times is until the first row, and is part of the second.
+    (_, until_last_row) = (try field(group, "time=")).cut_text("..")
+    time_per_loop = try read_milliseconds(try until_last_row)
+  }
+
+  loops = try (try field(group, "loops=")).parse_digits(10)
+  Run { rows_per_loop: try read_rows(group), time_per_loop, loops: try Loops.of(loops) }
+}
+
+fn read_rows(group: Str) -> Rows? {
+  digits = try field(group, "rows=")
+  if not digits.bytes.all(byte => byte is '0'..='9' | '.') { return none }
+  Rows.of(try digits.to_float())
+}
+
+// A group that has no closing parenthesis was cut off, perhaps in the middle of a number.
+fn field(group: Str, name: Str) -> Str? {
+  for word in (try group.trim().strip_suffix(")")).words() {
+    if word.strip_prefix(name) is some(figure) { return figure }
+  }
+
+  none
+}
+
+pub fn read_milliseconds(text: Str) -> Micros? {
+  (whole, fraction) = text.cut('.')
+  thousandths = (fraction else "").pad_end(3, fill: '0')
+  if whole.is_empty() or thousandths.size > 3 { return none }
+  Micros.of(try "{whole}{thousandths}".parse_digits(10))
+}
