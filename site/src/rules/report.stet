@@ -1,0 +1,145 @@
+// Reads the text that PostgreSQL prints for EXPLAIN ANALYZE.
+import ./figures { Fault, Figures, read_figures, read_milliseconds }
+import ./lines { Line, split_lines }
+import ./plan { Micros, Plan, Role, Step, is_tree }
+
+pub data Report { plan: Plan, is_timed: Bool, planning_time: Micros?, execution_time: Micros? }
+
+pub type Reason = no_plan | figures(Fault) | not_indented | second_root | partly_timed
+pub data Problem { line: Int?, reason: Reason }
+
+pub fn read_report(text: Str) -> Report {
+  lines = split_lines(text)
+
+  // Whatever comes before the root, such as a prompt or the query, is passed over.
+  start = lines.find_where(line => line.has_arrow() or line.has_figures()) else lines.size
+  var tree = Tree {}, at: Int = start
+  while at < lines.size { at += tree.read_from(lines[at..]) }
+  if tree.steps.is_empty() { fail Problem { line: none, reason: :no_plan } }
+
+  rest = lines[start..]
+  Report {
+    plan: Plan(tree.steps),
+    is_timed: tree.is_timed == true,
+    planning_time: footer_time(rest, ["planning time"]),
+    execution_time: footer_time(rest, ["execution time", "total runtime"]),
+  }
+}
+
+fn footer_time(lines: [Line], names: [Str]) -> Micros? {
+  for line in lines {
+    (name, some(figure)) = line.text.cut(':') else continue
+    if names.has(name.lower_ascii()) { return read_milliseconds(figure.trim_suffix("ms").trim()) }
+  }
+
+  none
+}
+
+type Ancestor { position: Size, indent: Int }
+
+// The steps that have been read so far.
+type Tree {
+  steps: List<Step> = [],
+  // The path from the root to the latest step.
+  path: List<Ancestor> = [],
+  next_role: Role = :input,
+  is_timed: Bool? = none,
+  is_in_footer: Bool = false,
+}
+  claim is_tree(@steps)
+  claim every ancestor in @path { ancestor.position < @steps.size }
+
+// Reads what the first line begins, and returns how many lines that took.
+fn Tree.read_from(edit self, lines: [Line]) -> Int {
+  line = lines[0]
+  if @steps.is_empty() or (line.has_arrow() and not @is_in_footer) {
+    (figures, count) = read_wrapped(lines)
+    @add_step(figures, line, lines[count - 1].number)
+    return count
+  }
+
+  if is_step(line.text) { fail Problem { line: line.number, reason: :second_root } }
+  if is_footer(line.text) { @is_in_footer = true }
+  if @is_in_footer { return 1 }
+  if subquery_role(line.text) is some(role) {
+    @climb_to(line.indent)
+    @next_role = role
+  } else {
+    @add_detail(line)
+  }
+
+  1
+}
+
+// Mail programs break long lines, so a step's figures may end a line or two further on.
+fn read_wrapped(lines: [Line]) -> (Figures, Int) {
+  first = lines[0].text.trim_prefix("->")
+  figures = read_figures(first) catch fault {
+    var joined: Text = first
+    for at in 1..min(lines.size, 4) {
+      if lines[at].has_arrow() { break }
+      joined.add(" {lines[at].text}")
+      if joined.count("(cost=") > 1 { break }
+      whole = read_figures(joined) catch _ { continue }
+      return (whole, at + 1)
+    }
+
+    fail Problem { line: lines[0].number, reason: :figures(fault) }
+  }
+
+  (figures, 1)
+}
+
+fn is_step(text: Str) -> Bool {
+  _ = read_figures(text) catch _ { return false }
+  true
+}
+
+fn is_footer(text: Str) -> Bool {
+  text.cut(':').0.lower_ascii() is "planning" | "planning time" | "execution time" | "jit"
+}
+
+fn subquery_role(text: Str) -> Role? {
+  if text.starts_with("InitPlan") { return :init_plan(text) }
+  if text.starts_with("SubPlan") { return :sub_plan(text) }
+  :cte(try text.strip_prefix("CTE "))
+}
+
+// Leaves on the path just the steps that a line with this indent is under. One space doesn't count,
+// since psql's margin is often lost from the first line alone.
+fn Tree.climb_to(edit self, indent: Int) { @path.retain(ancestor => ancestor.indent + 2 <= indent) }
+
+fn Tree.add_step(edit self, figures: Figures, line: Line, last_line: Int) {
+  @climb_to(line.indent)
+  parent = @path.last()?.position
+  if parent is none and not @steps.is_empty() {
+    fail Problem { line: line.number, reason: :not_indented }
+  }
+
+  if figures.run is not none {
+    if @is_timed == (not figures.is_timed) {
+      fail Problem { line: line.number, reason: :partly_timed }
+    }
+
+    @is_timed = figures.is_timed
+  }
+
+  @path.push(Ancestor { position: @steps.size, indent: line.indent })
+  @steps.push(Step {
+    title: figures.title,
+    expected_per_loop: figures.expected_per_loop,
+    run: figures.run,
+    parent,
+    role: replace(edit @next_role, :input),
+    first_line: line.number,
+    last_line,
+  })
+}
+
+fn Tree.add_detail(edit self, line: Line) {
+  owner = @path.last() else return
+  if line.indent < owner.indent + 2 { return }
+  edit step = @steps[owner.position]
+  step.details.push(line.text)
+  step.last_line = line.number
+}

@@ -1,0 +1,91 @@
+const planned = "(cost=0.00..1.00 rows=5 width=4)"
+const ran = "{planned} (actual time=0.010..0.020 rows=3 loops=2)"
+
+fn parents(text: Str) -> List<Size?> { read_report(text).plan.steps.map(step => step.parent) }
+
+test "a whole psql session is read" {
+  report = read_report("""
+    shop=# explain analyze
+    shop-# select 1;
+              QUERY PLAN
+    ------------------------------
+     Hash Join  {ran}
+       Hash Cond: (a.id = b.id)
+       CTE recent
+         ->  Seq Scan on c  {ran}
+       ->  Seq Scan on a  {ran}
+             Filter: (note ->> 'x' = '(cost=1)')
+             Rows Removed by Filter: 4
+       ->  Hash  {planned} (never executed)
+             ->  CTE Scan on recent b  {planned} (never executed)
+       SubPlan 2
+         ->  Result  {ran}
+     Planning:
+       Buffers: shared hit=3
+     Planning Time: 0.250 ms
+     Execution Time: 14.003 ms
+    (15 rows)
+    """)
+  steps = report.plan.steps
+  expect report.plan.children == [[1, 2, 3, 5], [], [], [4], [], []]
+  expect steps.map(step => step.role)
+    == [:input, :cte("recent"), :input, :input, :input, :sub_plan("SubPlan 2")]
+  expect steps.map(step => step.details.size) == [1, 0, 2, 0, 0, 0]
+  expect (steps[2].title, steps[2].first_line, steps[2].last_line) == ("Seq Scan on a", 9, 11)
+  expect report.is_timed and report.planning_time == 250 and report.execution_time == 14_003
+}
+
+test "any tree reads back as it was printed" (climbs: List<u8>) {
+  var text = "Root  {ran}", path: List<Size> = [0], expected: List<Size?> = [none]
+  for climb in climbs {
+    path.truncate(max(1, path.size - Int(climb % 4)))
+    text.add("\n{" ".repeat(path.size * 6 - 4)}->  Step  {ran}")
+    expected.push(path.last())
+    path.push(expected.size - 1)
+  }
+
+  expect parents(text) == expected
+}
+
+test "a line that an email broke is joined again" {
+  report = read_report("""
+    > Sort  {planned} (actual
+    > time=0.010..0.020 rows=3 loops=2)
+    >   ->  Seq Scan on
+    > orders  {planned}
+    > (never executed)
+    """)
+  expect report.plan.steps.map(step => (step.title, step.last_line))
+    == [("Sort", 2), ("Seq Scan on orders", 5)]
+}
+
+test "a branch that was copied out of a larger plan is read" {
+  expect parents("   ->  Sort  {ran}\n         ->  Result  {ran}") == [none, 0]
+}
+
+test "the footer isn't taken for the details of a plan with one step" {
+  expect read_report("Result  {ran}\nJIT:\n  Functions: 3").plan.steps[0].details.is_empty()
+}
+
+test "a plan without times says so" {
+  expect not read_report("Result  {planned} (actual rows=1 loops=1)").is_timed
+}
+
+test "a problem names its line" {
+  (rest, reason) = each(
+    ("  ->  Seq Scan {planned}", Reason.figures(:no_measurement)),
+    ("  ->  Seq Scan\n  ->  Result {ran}", Reason.figures(:no_figures)),
+    (" ->  Result {ran}", Reason.not_indented),
+    ("Sort {ran}", Reason.second_root),
+    ("  ->  Result {planned} (actual rows=1 loops=1)", Reason.partly_timed),
+  )
+  _ = read_report("Sort {ran}\n\n{rest}") catch problem {
+    expect problem == Problem { line: 3, reason }
+    return
+  }
+
+  panic("it was read")
+}
+
+expect read_report("") fails Problem { reason: :no_plan, .. }
+expect read_report("select 1;") fails Problem { reason: :no_plan, .. }
