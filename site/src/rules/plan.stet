@@ -70,3 +70,8 @@ pub fn Plan.new(take steps: List<Step>) -> Plan {
 
   Plan { steps, children }
 }
+
+// A step's children, without its subqueries. A join's outer input comes before its inner one.
+pub fn Plan.inputs(self, at: Size) -> List<Size> {
+  @children[at].filter(child => @steps[child].role == :input)
+}

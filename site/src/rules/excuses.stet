@@ -1,0 +1,94 @@
+// Finds the steps whose row counts can differ from a perfectly good estimate. An estimate is of all
+// the rows that a step has to give, but the count is of those that it was asked for.
+import ./plan { Plan, Step }
+import ./titles { plain_operation }
+
+pub type Excuse = stopped(by: Size) | reread | uncounted
+
+pub fn find_excuses(plan: Plan) -> List<Excuse?> {
+  claim result.size == plan.steps.size
+
+  stoppers = find_stoppers(plan)
+  List.filled_by(plan.steps.size, at => excuse_for(plan, at, stoppers[at]))
+}
+
+fn excuse_for(plan: Plan, at: Size, stopper: Size?) -> Excuse? {
+  step = plan.steps[at]
+  if is_uncounted(step) { return :uncounted }
+  if is_reread(plan, at) { return :reread }
+
+  // Being stopped can't explain having too many rows.
+  if step.actual_rows() >= step.expected_rows() { return none }
+  :stopped(try stopper)
+}
+
+// These report no rows, however many they handled.
+fn is_uncounted(step: Step) -> Bool {
+  step.actual_rows() == 0.0
+    and plain_operation(step.title) is "BitmapAnd" | "BitmapOr" | "Insert" | "Update" | "Delete"
+      | "Merge"
+}
+
+// A merge join goes back over its inner rows for each repeated key, and they're counted each time.
+fn is_reread(plan: Plan, at: Size) -> Bool {
+  step = plan.steps[at]
+  parent = step.parent else return false
+  input = plan.inputs(at).first() else return false
+  is_merge_join(plan.steps[parent])
+    and step.title is "Sort" | "Materialize"
+    and step.actual_rows() > plan.steps[input].actual_rows()
+}
+
+fn is_merge_join(step: Step) -> Bool {
+  step.title.starts_with("Merge") and step.title.ends_with("Join")
+}
+
+// For each step, the one above it that seems to have stopped asking for its rows.
+fn find_stoppers(plan: Plan) -> List<Size?> {
+  var stoppers = List<Size?>()
+  for at, step in plan.steps {
+    stoppers.push(match step.parent {
+      some(parent) if stops_child(plan, parent, at) => parent
+      some(parent) if not reads_everything_first(plan.steps[parent]) => stoppers[parent]
+      else => none
+    })
+  }
+
+  stoppers
+}
+
+fn reads_everything_first(step: Step) -> Bool {
+  plain_operation(step.title) is "Sort" | "Hash" | "Aggregate" | "HashAggregate" | "HashSetOp"
+    | "Bitmap Heap Scan"
+}
+
+// A report never says this outright, so it's judged by the operation and by what it got.
+fn stops_child(plan: Plan, parent: Size, child: Size) -> Bool {
+  (above, below) = (plan.steps[parent], plan.steps[child])
+  run = below.run else return false
+
+  // If its only loop gave nothing, it must have looked at everything.
+  if run.loops == 1 and run.rows_per_loop == 0.0 { return false }
+  gave_one_row = run.rows_per_loop <= 1.0
+
+  // One row answers an EXISTS.
+  if below.role is :sub_plan(_) | :init_plan(_) { return gave_one_row }
+
+  // A merge join ends with its shorter input. That's no excuse if the join fell short too.
+  if is_merge_join(above) { return above.actual_rows() * 2.0 > above.expected_rows() }
+
+  match plain_operation(above.title) {
+    "Limit" => above.actual_rows() >= above.expected_rows()
+    "Nested Loop Semi Join" | "Nested Loop Anti Join" =>
+      gave_one_row and plan.inputs(parent).last() == child
+    "Hash Join" | "Hash Semi Join" | "Hash Right Join" =>
+      gave_one_row and probes_empty_hash(plan, parent, child)
+    else => false
+  }
+}
+
+// A hash join gives up on its outer input once it finds that there's nothing to match.
+fn probes_empty_hash(plan: Plan, join: Size, child: Size) -> Bool {
+  [outer, hash] = plan.inputs(join) else return false
+  child == outer and plan.steps[hash].run?.rows_per_loop == 0.0
+}

@@ -1,0 +1,21 @@
+import ./plan { Plan }
+import ./report { read_report }
+
+// Builds a plan from lines such as "Seq Scan: 10 500 3", which give the expected rows, the actual
+// rows or "never", and perhaps the loops. A line with no colon is kept as it is.
+pub fn sketch(outline: Text) -> Plan {
+  read_report(outline.lines().map(report_line).join("\n")).plan
+}
+
+fn report_line(line: Str) -> Text {
+  (title, some(rest)) = line.cut(':') else return line
+  figures = rest.words().list()
+  margin = " ".repeat(title.size - title.trim_start().size)
+  measured = if figures[1] == "never" {
+    "never executed"
+  } else {
+    "actual rows={figures[1]} loops={figures.get(2) else "1"}"
+  }
+
+  "{margin}->  {title.trim()}  (cost=0..1 rows={figures[0]} width=4) ({measured})"
+}

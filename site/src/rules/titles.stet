@@ -1,0 +1,24 @@
+// Takes apart a step's title, such as "Parallel Index Scan using orders_pkey on orders o".
+
+// Here that's "Parallel Index Scan".
+pub fn operation(title: Str) -> Str { title.cut_text(" on ").0.cut_text(" using ").0 }
+
+// Here that's "Index Scan".
+pub fn plain_operation(title: Str) -> Str {
+  operation(title).trim_prefix("Parallel ").trim_prefix("Partial ").trim_prefix("Finalize ")
+}
+
+// Here that's "orders o".
+pub fn target(title: Str) -> Str? { title.cut_text(" on ").1 }
+
+// Here that's "Parallel Index Scan on orders o".
+pub fn short_title(title: Str) -> Text {
+  if target(title) is some(name) { "{operation(title)} on {name}" } else { title }
+}
+
+test "a title comes apart" {
+  title = "Parallel Index Scan using orders_pkey on orders o"
+  expect plain_operation(title) == "Index Scan"
+  expect short_title(title) == "Parallel Index Scan on orders o"
+  expect operation("Hash Join") == "Hash Join" and target("Hash Join") is none
+}
