@@ -1,0 +1,99 @@
+// Puts together all that the page knows about a report.
+import ./blame { Tolerance }
+import ./estimates { Assessment, assess, origins }
+import ./plan { Micros, Plan, Step }
+import ./report { Report }
+import ./timing { Cost, costs, rank }
+
+// One step, and what was found out about it.
+pub data Finding {
+  key at: Size,
+  step: Step,
+  cost: Cost,
+  // Its part of all the steps' own time, from 0 to 1. A share of the root's time could be more than
+  // the whole, since parallel workers run at once.
+  share: F64,
+  estimate: Assessment,
+  // The blamed steps whose errors reach this one, and the steps that this one's error reaches.
+  origins: List<Size>,
+  heirs: List<Size> = [],
+}
+
+pub data Analysis { report: Report, findings: List<Finding>, ranking: List<Int> }
+
+pub fn analyze(report: Report, tolerance: Tolerance) -> Analysis {
+  spec steps = report.plan.steps
+  claim result.findings.size == steps.size
+  claim every at in 0..steps.size {
+    finding = result.findings[at]
+    finding.at == at and if steps[at].run is none { not finding.estimate.verdict.is_blamed }
+  }
+
+  claim is_permutation(result.ranking, range_list(0, steps.size))
+  claim every place in 1..steps.size {
+    (earlier, later) = (result.ranking[place - 1], result.ranking[place])
+    result.findings[earlier].cost.own_time() >= result.findings[later].cost.own_time()
+  }
+
+  (step_costs, assessments) = (costs(report.plan), assess(report.plan, tolerance))
+  all_time = max(1, step_costs.sum(cost => Int(cost.own_time())))
+  traced = List.filled_by(assessments.size, at => origins(assessments, at))
+  heirs = invert(traced)
+  findings = List.filled_by(assessments.size, at => Finding {
+    at,
+    step: report.plan.steps[at],
+    cost: step_costs[at],
+    share: F64(step_costs[at].own_time()) / F64(all_time),
+    estimate: assessments[at],
+    origins: traced[at],
+    heirs: heirs[at],
+  })
+
+  Analysis { report, findings, ranking: rank(step_costs) }
+}
+
+fn invert(traced: [List<Size>]) -> List<List<Size>> {
+  var heirs = List.filled(traced.size, List<Size>())
+  for heir, found in traced {
+    for origin in found { heirs[origin].push(heir) }
+  }
+
+  heirs
+}
+
+// The blamed steps. Those where an estimate first goes wrong come before those that worsen one, and
+// then those whose errors spread furthest.
+pub fn Analysis.culprits(self) -> List<Finding> {
+  @findings
+    .filter(finding => finding.estimate.verdict.is_blamed)
+    .sorted_by(it => (it.estimate.verdict == :worsens, -it.heirs.size, -it.estimate.own_factor()))
+}
+
+pub fn Analysis.slowest(self) -> Finding? {
+  first = @findings[@ranking[0]]
+  if first.cost.own_time() > 0 { first } else { none }
+}
+
+pub fn Analysis.discrepancies(self) -> List<Finding> {
+  @findings.filter(finding => finding.cost is :discrepancy(_))
+}
+
+// A nested loop runs its inner input once for each outer row. If a step ran more often than was
+// planned for that reason, this is the outer input that gave too many.
+pub fn Analysis.loop_driver(self, at: Size) -> Finding? {
+  plan = @report.plan
+  loops = plan.steps[at].loops()
+  var inner = at
+  while plan.steps[inner].parent is some(parent) and plan.steps[inner].loops() == loops {
+    if plan.steps[parent].title.starts_with("Nested Loop")
+        and plan.inputs(parent) is [outer, second] {
+      driver = @findings[outer]
+      gave_too_many = driver.estimate.verdict != :sound and driver.estimate.miss?.direction == :more
+      if second == inner and gave_too_many and loops > driver.step.loops() { return driver }
+    }
+
+    inner = parent
+  }
+
+  none
+}

@@ -1,0 +1,43 @@
+import ../samples/samples { Sample }
+import ./report { read_report }
+import ./sketch { sketch }
+
+fn of_sample(sample: Sample) -> Analysis { analyze(read_report(sample.report), 10.0) }
+
+fn of_sketch(outline: Text) -> Analysis {
+  plan = sketch(outline)
+  analyze(Report { plan, is_timed: false, planning_time: none, execution_time: none }, 10.0)
+}
+
+test "a scan's bad estimate is why another scan is slow" {
+  analysis = of_sample(:runaway_loop)
+  expect analysis.culprits().map(it => (it.at, it.heirs)) == [(5, [2, 3, 4])]
+  expect analysis.slowest()?.cost == :own(43 * 45_801)
+  expect analysis.ranking == [7, 6, 5, 1, 2, 3, 4, 8, 9, 0]
+  expect analysis.loop_driver(7)?.at == 4 and analysis.loop_driver(6)?.at == 5
+  expect analysis.loop_driver(5) is none and analysis.loop_driver(9) is none
+}
+
+test "the first bad estimate is listed before the one that worsens it" {
+  culprits = of_sample(:two_bad_guesses).culprits()
+  expect culprits.map(it => (it.at, it.estimate.own_factor())) == [(1, 46.0), (3, 32.0)]
+}
+
+test "an error that spreads is listed before a larger one that doesn't" {
+  analysis = of_sketch("Append: 9000 9000\n  A: 1 50\n  B: 1 900\n  Sort: 1 20\n    C: 1 20")
+  expect analysis.culprits().map(it => it.step.title) == ["C", "B", "A"]
+  expect analysis.slowest() is none
+}
+
+test "a step that's stored isn't run again for each outer row" {
+  analysis = of_sketch("Nested Loop: 5 500\n  A: 1 100\n  Materialize: 5 5 100\n    B: 5 5")
+  expect analysis.loop_driver(2)?.at == 1 and analysis.loop_driver(3) is none
+}
+
+test "shares add up to the whole, even with parallel workers" {
+  analysis = of_sample(Sample.all[each(0..Sample.all.size)])
+  expect analysis.findings.sum(finding => finding.share).is_near(1.0, 1.0e-9)
+}
+
+expect of_sample(:parallel_workers).discrepancies().map(it => it.cost.excess()) == [2_591_271]
+expect of_sample(:idle_branch).culprits().map(it => it.at) == [2]
