@@ -1,0 +1,24 @@
+// Which report is open, and which of its steps is selected.
+import ./rules/analysis { analyze }
+import ./rules/report { Report, read_report }
+import ./samples/samples { Sample }
+
+pub var sample = Sample.runaway_loop
+var chosen: Size? = none
+
+pub live analysis = analyze(read_sample(@sample), 10.0)
+
+// Until a step is chosen, the one that most needs a look is selected.
+pub live selected: Size =
+  @chosen else @analysis.culprits().first()?.at else @analysis.slowest()?.at else 0
+
+fn read_sample(shown: Sample) -> Report {
+  read_report(shown.report) catch _ { panic("the tests read every sample") }
+}
+
+pub fn open(next: Sample) {
+  @sample = next
+  @chosen = none
+}
+
+pub fn select(at: Size) { @chosen = at }

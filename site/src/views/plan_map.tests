@@ -1,0 +1,47 @@
+import test_tabs { BrowserTab, css, open_tab }
+
+with test_tabs
+
+fn thickness(tab: BrowserTab, step: Int, part: Str = "actual") -> Text? {
+  tab.attribute(css(".pipe:nth-of-type({step}) .{part}"), "stroke-width")
+}
+
+test "pipes are labeled with the rows of all their loops" {
+  tab = open_tab("/")
+  expect tab.texts(css(".pipe-label .rows"))[5..8] == ["5,089 rows", "45,801 rows", "183,204 rows"]
+  expect tab.texts(css(".pipe-label .guess"))[5..8]
+    == ["expected 6", "expected 40,712", "expected 183,204"]
+}
+
+test "pipes are as thick as their rows" {
+  tab = open_tab("/")
+
+  // Step 7 carries a quarter of the rows that step 8 does.
+  expect thickness(tab, 8) == "38" and thickness(tab, 7) == "19"
+  tab.click("Width")
+  expect thickness(tab, 8) == "38" and thickness(tab, 7) == "9.5"
+  tab.click("Idle branch")
+  expect thickness(tab, 3) == "1.5" and thickness(tab, 3, part: "expected") == "17.7"
+}
+
+test "cards show own times and verdicts" {
+  tab = open_tab("/")
+  expect tab.texts(css(".step-card .time"))[4..8] == ["7.27 ms", "212 ms", "478 ms", "1.97 s"]
+  expect tab.texts(css(".step-card .verdict"))[4..7]
+    == ["↑974× inherited", "↑848× starts here", "estimate OK"]
+  expect tab.count(css(".pipe.tone-blamed")) == 1 and tab.count(css(".pipe.tone-inherited")) == 3
+  tab.click("Parallel workers")
+  expect tab.texts(css(".step-card .time"))[..3] == ["0.009 ms", "2.59 s gap", "367 ms"]
+  tab.click("Idle branch")
+  expect tab.texts(css(".step-card .verdict"))[3..] == List.filled(5, "never ran")
+}
+
+test "a click selects a card, until another plan is opened" {
+  tab = open_tab("/")
+  selected = css(".step-card[aria-current=true] .ordinal")
+  expect tab.texts(selected) == ["6"]
+  tab.click("Step 10: Seq Scan on products p")
+  expect tab.texts(selected) == ["10"]
+  tab.click("Parallel workers")
+  expect tab.texts(selected) == ["5"]
+}

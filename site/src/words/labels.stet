@@ -1,0 +1,46 @@
+// The short names that the page gives to steps and verdicts.
+import ../rules/analysis { Finding }
+import ../rules/blame { Verdict }
+import ../rules/estimates { Assessment }
+import ../rules/plan { Role }
+import ../rules/titles { short_title }
+import ./amounts { times }
+
+pub fn step_label(finding: Finding) -> Text {
+  "Step {finding.at + 1}: {short_title(finding.step.title)}"
+}
+
+pub fn role_label(role: Role) -> Text? {
+  match role {
+    :input => none
+    :init_plan(name) | :sub_plan(name) => name.cut_text(" (").0
+    :cte(name) => "CTE {name}"
+  }
+}
+
+pub fn verdict_label(estimate: Assessment) -> Text {
+  word = match (estimate.verdict, estimate.excuse) {
+    (:never_ran, _) => return "never ran"
+    (:sound, _) => return "estimate OK"
+    (:excused, some(:stopped(_))) => return "stopped early"
+    (:excused, some(:reread)) => return "read again"
+    (:excused, _) => return "not counted"
+    (:inherits, _) => "inherited"
+    (:starts, _) => "starts here"
+    (:worsens, _) => "worse here"
+    (:adds_up, _) => "adds up here"
+  }
+
+  miss = estimate.miss else return word
+  "{if miss.direction == :more { "↑" } else { "↓" }}{times(miss.factor)} {word}"
+}
+
+// The family of colors that something is drawn in.
+pub type Tone = blamed | inherited | sound | idle | time
+
+pub table tone(verdict: Verdict) -> Tone {
+  :starts or :worsens or :adds_up => :blamed
+  :inherits                       => :inherited
+  :sound                          => :sound
+  :never_ran or :excused          => :idle
+}
