@@ -1,0 +1,102 @@
+// Says in sentences why a step got its verdict, and what to make of its time.
+import ../rules/analysis { Finding }
+import ../rules/blame { Miss }
+import ../rules/excuses { Excuse }
+import ../rules/feeders { scanned_cte }
+import ../rules/plan { Plan }
+import ./amounts { exact_time, times }
+
+pub fn explain_estimate(finding: Finding, tolerance: F64) -> Text {
+  estimate = finding.estimate
+  if estimate.excuse is some(excuse) { return explain_excuse(excuse) }
+  miss =
+    estimate.miss else return "This step never ran, so its estimate wasn't tested and isn't blamed."
+  (carried, own) = (times(estimate.carried), times(estimate.own_factor()))
+  cause = match estimate.verdict {
+    :never_ran | :excused | :sound => return explain_sound(finding, tolerance)
+    :starts if estimate.carried < 1.1 =>
+      "Nothing that feeds it accounts for that, so the error starts here."
+    :starts => "Its inputs account for only {carried}, so an error of {own} starts here."
+    :worsens => "It inherited {carried} of that, and adds {own} of its own."
+    :adds_up =>
+      "No one error is that large, but {carried} from its inputs and {own} of its own multiply."
+    :inherits if estimate.own_factor() < 1.1 =>
+      "Its inputs were already that far off, so it only passes the error on."
+    :inherits => "It inherited {carried} of that, and adds only {own}."
+  }
+
+  "{describe(miss)} {cause}"
+}
+
+fn describe(miss: Miss) -> Text {
+  if miss.is_empty {
+    return "It gave no rows, which counts as {times(miss.factor)} fewer than expected."
+  }
+
+  "It gave {times(miss.factor)} {miss.direction.name} rows than expected."
+}
+
+fn explain_sound(finding: Finding, tolerance: F64) -> Text {
+  is_under_one = finding.step.actual_rows() < F64(finding.step.loops())
+  aside = if is_under_one {
+    " Less than a row a loop counts as one, which is the least that a planner expects."
+  } else {
+    ""
+  }
+
+  "Its estimate is off by less than {times(tolerance)}.{aside}"
+}
+
+fn explain_excuse(excuse: Excuse) -> Text {
+  match excuse {
+    :stopped(by) => "Step {by + 1} seems to have stopped asking for rows. The estimate is of all that there were, so it isn't blamed."
+    :reread => "The merge join above reads some of its rows again, and each reading is counted, so it isn't blamed."
+    :uncounted => "This kind of step reports no rows, however many it handled, so it isn't blamed."
+  }
+}
+
+// A warning to go with a step's time, if it needs one.
+pub fn explain_time(plan: Plan, finding: Finding) -> Text? {
+  if finding.cost is :discrepancy(excess) {
+    return "Its children report {exact_time(excess)} more than it does, so its own time can't be known. {likely_cause(plan, finding.at, excess)}"
+  }
+
+  if scanned_cte(plan, finding.at) is some(cte) {
+    return "This may include time in which it waited for step {cte + 1} to make the CTE's rows."
+  }
+
+  if is_under_gather(plan, finding.at) {
+    return "This adds up the time of workers that ran at once, so it can be more than the clock showed."
+  }
+
+  none
+}
+
+fn is_under_gather(plan: Plan, at: Size) -> Bool {
+  var below = at
+  while plan.steps[below].parent is some(parent) {
+    if plan.steps[parent].title.starts_with("Gather") {
+      return plan.steps[below].loops() > plan.steps[parent].loops()
+    }
+
+    below = parent
+  }
+
+  false
+}
+
+fn likely_cause(plan: Plan, at: Size, excess: Int) -> Text {
+  (step, children) = (plan.steps[at], plan.children[at])
+
+  // Each loop's time may have been rounded by half a microsecond.
+  rounding = (step.loops() + children.sum(child => plan.steps[child].loops())) / 2
+  if excess <= rounding {
+    "Times per loop are rounded to 0.001 ms, which is enough to explain it."
+  } else if step.title.starts_with("Gather") {
+    "Its workers ran at once, and their times are added up."
+  } else if children.any(child => plan.steps[child].role != :input) {
+    "A subquery's time is also counted in the step that uses its result, so it may be here twice."
+  } else {
+    "Check that the report is whole, and that its indents are intact."
+  }
+}

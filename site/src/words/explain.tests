@@ -1,0 +1,40 @@
+import ../rules/analysis { analyze }
+import ../rules/report { Report, read_report }
+import ../rules/sketch { sketch }
+
+fn about_root(outline: Text) -> Text {
+  report = Report {
+    plan: sketch(outline),
+    is_timed: false,
+    planning_time: none,
+    execution_time: none,
+  }
+
+  explain_estimate(analyze(report, 10.0).findings[0], 10.0)
+}
+
+test "an explanation splits a miss between a step and its inputs" {
+  (input, cause) = each(
+    ("1 1", "Nothing that feeds it accounts for that, so the error starts here."),
+    ("1 2", "Its inputs account for only 2×, so an error of 30× starts here."),
+    ("1 8", "No one error is that large, but 8× from its inputs and 7.5× of its own multiply."),
+    ("1 20", "It inherited 20× of that, and adds only 3×."),
+    ("1 900", "Its inputs were already that far off, so it only passes the error on."),
+  )
+  expect about_root("Join: 1 60\n  Scan: {input}") == "It gave 60× more rows than expected. {cause}"
+}
+
+fn timed(title: Text, time: Text, loops: Int = 1) -> Text {
+  "{title} (cost=0..1 rows=1 width=4) (actual time=0..{time} rows=1 loops={loops})\n"
+}
+
+test "a discrepancy is given its likely cause" {
+  (text, cause) = each(
+    (timed("Nested Loop", "9.6") + timed("  -> Scan", "0.010", loops: 1000), "rounded"),
+    (timed("Nested Loop", "9.4") + timed("  -> Scan", "0.010", loops: 1000), "report is whole"),
+    (timed("Gather", "10") + timed("  -> Scan", "9", loops: 3), "workers"),
+    (timed("Result", "10") + "  InitPlan 1\n" + timed("    -> Scan", "19"), "subquery"),
+  )
+  report = read_report(text)
+  expect explain_time(report.plan, analyze(report, 10.0).findings[0])?.contains(cause) == true
+}
