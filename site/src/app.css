@@ -1,1 +1,19 @@
 .page { max-width: 110rem; margin: 0 auto; padding: 0 clamp(0.75rem, 2vw, 1.5rem) 2rem }
+
+main { display: grid; grid-template-columns: minmax(0, 1fr) 26rem; align-items: start; gap: 1rem }
+
+/* The side column stays in view, since a step can be selected from anywhere on the page. */
+aside {
+  position: sticky;
+  top: 1rem;
+  display: grid;
+  grid-area: 1 / 2 / 3;
+  gap: 1rem;
+  max-height: calc(100vh - 2rem);
+  overflow-y: auto;
+}
+
+@media (max-width: 60rem) {
+  main { grid-template-columns: minmax(0, 1fr) }
+  aside { display: contents }
+}

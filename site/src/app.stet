@@ -1,3 +1,4 @@
+import ./views/inspector { Inspector }
 import ./views/plan_map { PlanMap }
 import ./views/top_bar { TopBar }
 
@@ -6,6 +7,7 @@ view Page() {
     <TopBar/>
     <main>
       <PlanMap/>
+      <aside><Inspector/></aside>
     </main>
   </div>
 }

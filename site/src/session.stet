@@ -1,12 +1,14 @@
 // Which report is open, and which of its steps is selected.
 import ./rules/analysis { analyze }
+import ./rules/blame { Tolerance }
 import ./rules/report { Report, read_report }
 import ./samples/samples { Sample }
 
 pub var sample = Sample.runaway_loop
+pub var tolerance: Tolerance = 10.0
 var chosen: Size? = none
 
-pub live analysis = analyze(read_sample(@sample), 10.0)
+pub live analysis = analyze(read_sample(@sample), @tolerance)
 
 // Until a step is chosen, the one that most needs a look is selected.
 pub live selected: Size =
@@ -22,3 +24,7 @@ pub fn open(next: Sample) {
 }
 
 pub fn select(at: Size) { @chosen = at }
+
+pub fn move_selection(by: Int) {
+  select((@selected + by).clamp(0, @analysis.findings.size - 1))
+}

@@ -1,0 +1,12 @@
+import ../rules/analysis { Finding }
+import ../rules/titles { short_title }
+import ../session
+
+// A step's number and name, which select it.
+pub view StepLink(finding: Finding, ...button) {
+  <button class="plain step-link" on.click={session.select(finding.at)} ...>
+    <span class="ordinal">"{finding.at + 1}"</span>
+    " "
+    <span class="name">{short_title(finding.step.title)}</span>
+  </button>
+}
