@@ -1,3 +1,5 @@
+import widgets/toasts
+import ./views/findings { Findings }
 import ./views/inspector { Inspector }
 import ./views/plan_map { PlanMap }
 import ./views/top_bar { TopBar }
@@ -7,7 +9,8 @@ view Page() {
     <TopBar/>
     <main>
       <PlanMap/>
-      <aside><Inspector/></aside>
+      <aside><Findings/><Inspector/></aside>
     </main>
+    <toasts.ToastList/>
   </div>
 }

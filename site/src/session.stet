@@ -28,3 +28,5 @@ pub fn select(at: Size) { @chosen = at }
 pub fn move_selection(by: Int) {
   select((@selected + by).clamp(0, @analysis.findings.size - 1))
 }
+
+pub fn set_tolerance(next: Tolerance) { @tolerance = next }

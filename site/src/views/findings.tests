@@ -1,0 +1,37 @@
+import test_tabs { css, open_tab }
+
+with test_tabs
+
+test "the first screen names the bad estimate and the slow step" {
+  tab = open_tab("/")
+  expect tab.texts(css(".headline"))
+    == ["6 Seq Scan on customers c", "8 Index Scan on order_items i"]
+  expect tab.texts(css(".culprits p")) == ["Expected 6 rows, got 5,089. Spreads to 3 steps."]
+  expect tab.texts(css(".time-sinks p")) == ["1.97 s in 45,801 loops, 69% of all own time."]
+  expect tab.is_visible("Ran in 2.85 s") and tab.is_visible("Planned in 1.28 ms")
+}
+
+test "the tolerance decides what's blamed" {
+  tab = open_tab("/")
+  tab.click("Two bad guesses")
+  expect tab.texts(css(".culprits .headline")) == ["2 Index Scan on events", "4 Hash Join"]
+  expect tab.has_text(css(".culprits"), "Makes an inherited error 32× worse. Spreads to 1 step.")
+  tab.click("100×")
+  expect tab.texts(css(".culprits .headline")) == ["4 Hash Join"]
+  expect tab.texts(css(".step-card.tone-blamed .verdict")) == ["↑1,472× adds up here"]
+}
+
+test "the findings can be copied, with any discrepancy" {
+  tab = open_tab("/")
+  tab.click("Parallel workers")
+  tab.click("Copy findings")
+  expect tab.copied() == """
+    Where estimates go wrong
+    No step is to blame for an error of 10× or more.
+
+    Where the time goes
+    - Step 5: Parallel Seq Scan on trips t. 3.07 s in 3 loops, 78% of all own time.
+    - Step 2: Gather Merge. Its children report 2.59 s more than it does.
+    """
+  expect tab.texts(css(".headline")) == ["5 Parallel Seq Scan on trips t", "2 Gather Merge"]
+}

@@ -1,0 +1,52 @@
+// The main findings in a line each, for the page and for a reply to whoever sent the report.
+import ../rules/analysis { Analysis, Finding }
+import ./amounts { brief_time, count, loops, percent, rows, times }
+import ./labels { step_label }
+
+pub fn culprit_line(finding: Finding) -> Text {
+  step = finding.step
+  var line = "Expected {rows(step.expected_rows())}, got {count(step.actual_rows())}."
+  if finding.estimate.verdict == :worsens {
+    line.add(" Makes an inherited error {times(finding.estimate.own_factor())} worse.")
+  }
+
+  if not finding.heirs.is_empty() {
+    line.add(" Spreads to {finding.heirs.size.with_noun("step", "steps")}.")
+  }
+
+  line
+}
+
+pub fn no_culprit_line(tolerance: F64) -> Text {
+  "No step is to blame for an error of {times(tolerance)} or more."
+}
+
+pub fn slowest_line(finding: Finding) -> Text {
+  "{brief_time(finding.cost.own_time())} in {loops(finding.step.loops())}, {percent(finding.share)} of all own time."
+}
+
+pub fn no_slowest_line(analysis: Analysis) -> Str {
+  if analysis.report.is_timed {
+    "No step took any measurable time."
+  } else {
+    "This report has no times for its steps."
+  }
+}
+
+pub fn discrepancy_line(finding: Finding) -> Text {
+  "Its children report {brief_time(finding.cost.excess())} more than it does."
+}
+
+pub fn summary_text(analysis: Analysis, tolerance: F64) -> Text {
+  var lines: List<Text> = ["Where estimates go wrong"]
+  for finding in analysis.culprits() { lines.push(item(finding, culprit_line(finding))) }
+  if analysis.culprits().is_empty() { lines.push(no_culprit_line(tolerance)) }
+  lines.push("\nWhere the time goes")
+  lines.push(
+    analysis.slowest().map(it => item(it, slowest_line(it))) else no_slowest_line(analysis)
+  )
+  for finding in analysis.discrepancies() { lines.push(item(finding, discrepancy_line(finding))) }
+  lines.join("\n")
+}
+
+fn item(finding: Finding, line: Str) -> Text { "- {step_label(finding)}. {line}" }
