@@ -2,6 +2,8 @@
 
 main { display: grid; grid-template-columns: minmax(0, 1fr) 26rem; align-items: start; gap: 1rem }
 
+.lower { display: grid; gap: 1rem }
+
 /* The side column stays in view, since a step can be selected from anywhere on the page. */
 aside {
   position: sticky;

@@ -1,0 +1,36 @@
+import test_tabs { css, open_tab }
+
+with test_tabs
+
+test "steps are ranked by their own time, and not by their total" {
+  tab = open_tab("/")
+  expect tab.texts(css(".ranking .ordinal")).join(" ") == "8 7 6 2 3 4 5 9 10 1"
+  expect tab.texts(css(".ranking .amount"))[..5]
+    == ["1,969.443 ms", "478.366 ms", "212.480 ms", "72.324 ms", "67.586 ms"]
+  expect tab.texts(css(".ranking .share"))[..3] == ["69%", "17%", "7%"]
+  expect tab.texts(css(".ranking td"))[2..5] == ["45,801", "183,204", "estimate OK"]
+}
+
+test "a discrepancy ranks last, and is spelled out" {
+  tab = open_tab("/")
+  tab.click("Parallel workers")
+  expect tab.texts(css(".ranking .amount")).last() == "children exceed it by 2,591.271 ms"
+}
+
+test "a row selects its step" {
+  tab = open_tab("/")
+  tab.click(css(".ranking button", text: "2 HashAggregate"))
+  expect tab.texts(css("#inspector h2")) == ["HashAggregate"]
+  expect tab.texts(css("tr[aria-current=true] .ordinal")) == ["2"]
+}
+
+test "another order lasts only until another plan is opened" {
+  tab = open_tab("/")
+
+  // A narrower window shows cards, which have no headers.
+  tab.resize(1440, 900)
+  tab.click("Step")
+  expect tab.texts(css(".ranking .ordinal"))[..3] == ["1", "2", "3"]
+  tab.click("Idle branch")
+  expect tab.texts(css(".ranking .amount"))[..4] == ["941.350 ms", "0.026 ms", "0.004 ms", "–"]
+}
