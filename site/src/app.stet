@@ -1,8 +1,10 @@
 import widgets/toasts
+import ./views/editor { Editor }
 import ./views/findings { Findings }
 import ./views/inspector { Inspector }
 import ./views/plan_map { PlanMap }
 import ./views/ranking { Ranking }
+import ./views/report_text { ReportText }
 import ./views/top_bar { TopBar }
 import ./session
 
@@ -12,8 +14,9 @@ view Page() {
     <main>
       <PlanMap/>
       <aside><Findings/><Inspector/></aside>
-      <div class="lower"><Ranking key={session.sample}/></div>
+      <div class="lower"><Ranking key={session.text}/><ReportText/></div>
     </main>
+    <Editor/>
     <toasts.ToastList/>
   </div>
 }

@@ -1,26 +1,41 @@
 // Which report is open, and which of its steps is selected.
+import storage
 import ./rules/analysis { analyze }
 import ./rules/blame { Tolerance }
-import ./rules/report { Report, read_report }
+import ./rules/report { Report, find_problem, read_report }
 import ./samples/samples { Sample }
 
-pub var sample = Sample.runaway_loop
-pub var tolerance: Tolerance = 10.0
+// A report can quote private data, so it's kept only as long as its tab. That also lets two tabs
+// show different ones.
+live saved = storage.slot("report", "", area: :session)
+var picked: Sample? = none
 var chosen: Size? = none
+pub var tolerance: Tolerance = 10.0
 
-pub live analysis = analyze(read_sample(@sample), @tolerance)
+pub live own_text: Text? = if find_problem(@saved.value) is none { @saved.value } else { none }
+
+// This is none while the person's own report is open.
+pub live sample: Sample? = if @own_text is none { @picked else :runaway_loop } else { @picked }
+pub live text: Text = if @sample is some(shown) { shown.report } else { @saved.value }
+live report = read_checked(@text)
+pub live analysis = analyze(@report, @tolerance)
 
 // Until a step is chosen, the one that most needs a look is selected.
 pub live selected: Size =
   @chosen else @analysis.culprits().first()?.at else @analysis.slowest()?.at else 0
 
-fn read_sample(shown: Sample) -> Report {
-  read_report(shown.report) catch _ { panic("the tests read every sample") }
+fn read_checked(checked: Str) -> Report {
+  read_report(checked) catch _ { panic("only a sample or a report with no problem is opened") }
 }
 
-pub fn open(next: Sample) {
-  @sample = next
+pub fn open(next: Sample?) {
+  @picked = next
   @chosen = none
+}
+
+pub fn open_own(own: Str) {
+  @saved.set(own)
+  open(none)
 }
 
 pub fn select(at: Size) { @chosen = at }

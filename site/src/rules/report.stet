@@ -26,6 +26,11 @@ pub fn read_report(text: Str) -> Report {
   }
 }
 
+pub fn find_problem(text: Str) -> Problem? {
+  _ = read_report(text) catch problem { return problem }
+  none
+}
+
 fn footer_time(lines: [Line], names: [Str]) -> Micros? {
   for line in lines {
     (name, some(figure)) = line.text.cut(':') else continue

@@ -9,7 +9,7 @@ var scale = Scale.area
 
 pub view PlanMap() {
   <section class="panel map" aria-label="The plan as pipes">
-    <div class="frame"><Drawing key={session.sample}/></div>
+    <div class="frame"><Drawing key={session.text}/></div>
     <footer>
       <ul class="legend" aria-label="Legend">
         <li class="tone-blamed">"Introduces an error"</li>

@@ -2,6 +2,7 @@ header { display: flex; flex-wrap: wrap; align-items: center; gap: 0.625rem 2rem
 h1 { display: flex; align-items: center; gap: 0.5rem; margin: 0; font-size: 1.125rem; white-space: nowrap }
 h1 :global(svg) { color: var(--primary-text) }
 .plans { display: flex; align-items: center; gap: 0.625rem; overflow-x: auto; white-space: nowrap }
+.end { margin-inline-start: auto }
 .segmented { flex: none; max-width: none }
 
 @media (max-width: 72rem) {

@@ -1,6 +1,7 @@
 import icons { Icon }
 import ../samples/samples { Sample }
 import ../session
+import ./editor { open_editor }
 
 pub view TopBar() {
   <header>
@@ -14,6 +15,16 @@ pub view TopBar() {
           </button>
         }
       </div>
+    </div>
+    <div class="row end">
+      if session.own_text is not none {
+        <button aria-pressed={session.sample is none} on.click={session.open(none)}>
+          "Your plan"
+        </button>
+      }
+      <button class="primary" on.click={open_editor("")}>
+        <Icon name={icons.clipboard_paste}/>"Paste a plan"
+      </button>
     </div>
   </header>
 }
