@@ -9,10 +9,6 @@ const outlet_length = 44
 const margin = 28
 const inlet_spacing = 52
 
-// A small plan gets this much room, so that it isn't magnified to fill its frame.
-const least_width = 760
-const least_height = 520
-
 pub data Point { x: Int, y: Int }
 
 // A step's pipe rises from `top`, the middle of its card's upper edge, to `inlet` on its parent.
@@ -54,8 +50,8 @@ fn centered(take places: List<Place>) -> Layout {
     bottom = max(bottom, place.top.y + card_height)
   }
 
-  width = max(least_width, right - left + card_width + 2 * margin)
-  height = max(least_height, bottom + 2 * margin)
+  width = right - left + card_width + 2 * margin
+  height = bottom + 2 * margin
   shift = Point { x: (width - left - right) / 2, y: (height - bottom) / 2 }
   for edit place in places {
     place = Place { top: place.top.plus(shift), inlet: place.inlet.plus(shift) }

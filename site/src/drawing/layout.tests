@@ -3,7 +3,7 @@ import ../rules/sketch { sketch }
 test "a parent is centered over its children, whose pipes enter it side by side" {
   layout = lay_out(sketch("Join: 1 1\n  A: 1 1\n  B: 1 1"))
   expect layout.places.map(place => (place.top.x, place.inlet.x))
-    == [(380, 380), (246, 354), (514, 406)]
+    == [(284, 284), (150, 258), (418, 310)]
 }
 
 test "no card is covered or cut off, and each pipe reaches its parent" (climbs: List<u8>) {

@@ -14,7 +14,7 @@ pub view Inspector() {
 
   <section id="inspector" class="panel" aria-label="Selected step">
     <header>
-      <hgroup aria-live="polite">
+      <hgroup id="inspector-title" aria-live="polite">
         <p>
           "Step {finding.at + 1} of {last + 1}"
           if role_label(step.role) is some(role) { " · {role}" }

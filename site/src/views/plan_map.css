@@ -1,6 +1,9 @@
 .map { overflow: hidden }
 .frame { height: max(26rem, 100svh - 9rem); background: var(--paper) }
 
+/* A zoom is measured against this box, so it has to keep the drawing's shape. */
+svg { width: auto; height: auto; overflow: visible }
+
 footer {
   display: flex;
   flex-wrap: wrap;
@@ -19,5 +22,5 @@ footer {
 .shadow { --ink: color-mix(in srgb, var(--foreground) 20%, transparent) }
 
 @media (max-width: 60rem) {
-  .frame { height: min(95vw, 70svh) }
+  .frame { height: 55svh }
 }

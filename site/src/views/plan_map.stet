@@ -1,4 +1,5 @@
 import extra/zoomable { Zoom, Zoomable }
+import ../drawing/camera { show_card }
 import ../drawing/gauge { Gauge, Scale }
 import ../drawing/layout { lay_out }
 import ../session
@@ -33,15 +34,22 @@ pub view PlanMap() {
 }
 
 view Drawing() {
+  var zoom = Zoom()
   live findings = session.analysis.findings
   live layout = lay_out(session.analysis.report.plan)
   live gauge = Gauge(session.analysis, @scale)
   live trail = Set.of(@findings[session.selected].heirs + [session.selected])
 
   // However large the plan, one card can be made to fill a phone's screen.
-  live most_zoom = F64(max(@layout.width, @layout.height)) / 300.0
+  live most_zoom = max(2.0, F64(max(@layout.width, @layout.height)) / 300.0)
 
-  <Zoomable label="Plan drawing" fills most={@most_zoom}>
+  task follow_selection {
+    restart on session.selected
+
+    @zoom = show_card(@zoom, @layout, session.selected, Window.size())
+  }
+
+  <Zoomable label="Plan drawing" fills zoom={edit @zoom} most={@most_zoom}>
     <svg
       viewBox="0 0 {@layout.width} {@layout.height}"
       width="{@layout.width}"

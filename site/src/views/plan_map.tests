@@ -1,4 +1,5 @@
-import test_tabs { BrowserTab, css, open_tab }
+import test_tabs { BrowserTab, css, open_tab, wait }
+import ./pasting { enter }
 
 with test_tabs
 
@@ -44,4 +45,32 @@ test "a click selects a card, until another plan is opened" {
   expect tab.texts(selected) == ["10"]
   tab.click("Parallel workers")
   expect tab.texts(selected) == ["5"]
+}
+
+fn partitions(count: Int) -> Text {
+  figures = "(cost=0..1 rows=5 width=4) (actual time=0..1 rows=5 loops=1)"
+  scans = List.filled_by(count, number => "\n  ->  Seq Scan on part_{number} {figures}")
+  "Append {figures}{scans.join("")}"
+}
+
+fn can_read_selected_card(tab: BrowserTab) -> Bool {
+  wait(1s)
+  (card, frame) =
+    (tab.bounding_box(css(".step-card[aria-current=true]")), tab.bounding_box(css(".map .frame")))
+  card.width > 130.0
+    and frame.x <= card.x
+    and card.x + card.width <= frame.x + frame.width
+    and frame.y <= card.y
+    and card.y + card.height <= frame.y + frame.height
+}
+
+test "in a wide plan, the view follows the selected step" {
+  set_time_limit(120s)
+  tab = open_tab("/")
+  tab.resize(each(390, 1440), 800)
+  enter(tab, partitions(40))
+  expect can_read_selected_card(tab)
+  tab.click("Previous step")
+  expect can_read_selected_card(tab)
+  expect not tab.overflows_horizontally(css("html"))
 }

@@ -31,8 +31,8 @@ pub view Ranking() {
   live columns = [
     data_table.column("step", "Step"),
     data_table.column("own_time", "Own time"),
-    data_table.column("loops", "Loops"),
-    data_table.column("rows", "Rows"),
+    data_table.column("loops", "Loops", cell_class: "wide-only"),
+    data_table.column("rows", "Rows", cell_class: "wide-only"),
     data_table.column("miss", "Estimate"),
   ]
   live table = data_table.table(
@@ -46,7 +46,7 @@ pub view Ranking() {
     <h2>
       if @is_timed { "Steps by their own time" } else { "Steps" }
     </h2>
-    <data_table.Table table={@table} label="Steps" class="in-pane">
+    <data_table.Table table={@table} label="Steps">
       view row(index, row) {
         <data_table.TableRow
           table={@table}

@@ -27,8 +27,6 @@ test "a row selects its step" {
 test "another order lasts only until another plan is opened" {
   tab = open_tab("/")
 
-  // A narrower window shows cards, which have no headers.
-  tab.resize(1440, 900)
   tab.click("Step")
   expect tab.texts(css(".ranking .ordinal"))[..3] == ["1", "2", "3"]
   tab.click("Idle branch")

@@ -4,7 +4,12 @@ import ../session
 
 // A step's number and name, which select it.
 pub view StepLink(finding: Finding, ...button) {
-  <button class="plain step-link" on.click={session.select(finding.at)} ...>
+  fn select() {
+    session.select(finding.at)
+    Window.scroll_into_view("inspector-title")
+  }
+
+  <button class="plain step-link" on.click={select()} ...>
     <span class="ordinal">"{finding.at + 1}"</span>
     " "
     <span class="name">{short_title(finding.step.title)}</span>
