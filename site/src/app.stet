@@ -1,4 +1,6 @@
+import uploads
 import widgets/toasts
+import ./session
 import ./views/editor { Editor }
 import ./views/findings { Findings }
 import ./views/inspector { Inspector }
@@ -6,17 +8,26 @@ import ./views/plan_map { PlanMap }
 import ./views/ranking { Ranking }
 import ./views/report_text { ReportText }
 import ./views/top_bar { TopBar }
-import ./session
 
 view Page() {
-  <div class="page">
-    <TopBar/>
-    <main>
-      <PlanMap/>
-      <aside><Findings/><Inspector/></aside>
-      <div class="lower"><Ranking key={session.text}/><ReportText/></div>
-    </main>
-    <Editor/>
+  <div on.paste={paste(event)}>
+    <uploads.DropZone class="page" on.files={editor.receive_files(value)}>
+      <TopBar/>
+      <main>
+        <PlanMap/>
+        <aside><Findings/><Inspector/></aside>
+        <div class="lower"><Ranking key={session.text}/><ReportText/></div>
+      </main>
+      <Editor/>
+    </uploads.DropZone>
     <toasts.ToastList/>
   </div>
+}
+
+fn paste(event: TextEvent) {
+  if event.in_text_field { return }
+
+  // The editor may open and take the focus, and would then get the text a second time.
+  event.prevent_default()
+  editor.receive(event.text)
 }

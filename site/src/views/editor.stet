@@ -1,6 +1,8 @@
-// The dialog in which a report is pasted or corrected.
+// The ways that a report comes in, and the dialog in which it's pasted or corrected.
+import uploads
 import extra/code_view
 import widgets/dialog
+import widgets/toasts
 import ../rules/report { find_problem }
 import ../session
 import ../words/problems { describe_problem }
@@ -26,8 +28,43 @@ fn discard() { (@is_open, @draft, @began_as) = (false, "", "") }
 
 fn submit() {
   if find_problem(@draft) is not none { return }
-  session.open_own(@draft)
+  replace_own(@draft)
   discard()
+}
+
+// A report that's pasted or dropped on the page is shown at once, unless it needs mending.
+pub fn receive(text: Str) {
+  if text.is_blank() { return }
+  if @is_open {
+    @draft = text
+  } else if find_problem(text) is none {
+    replace_own(text)
+  } else {
+    open_editor(text)
+  }
+}
+
+pub action receive_files(files: List<File>) {
+  restart if running
+
+  file = files.first() else return
+  if await Files.read_text(file) is some(text) and not text.is_blank() {
+    receive(text)
+  } else {
+    toasts.show("That file is empty, or isn't UTF-8 text.", kind: :error)
+  }
+}
+
+action replace_own(text: Text) {
+  restart if running
+
+  previous = session.own_text
+  session.open_own(text)
+  if previous is some(lost) and lost != text {
+    if await toasts.show_with_button("Your earlier plan was replaced.", "Undo") {
+      session.open_own(lost)
+    }
+  }
 }
 
 fn mark_line(text: Str, number: Int?) -> List<code_view.Mark> {
@@ -59,6 +96,9 @@ pub view Editor() {
         if @problem is some(found) { {describe_problem(found)} }
       </p>
       <footer>
+        <uploads.FileButton class="ghost open" multiple={false} on.files={receive_files(value)}>
+          "Open a file"
+        </uploads.FileButton>
         <button type="button" on.click={discard()}>"Cancel"</button>
         <button class="primary" disabled={@draft.is_blank() or @problem is not none}>
           "Read plan"

@@ -1,0 +1,46 @@
+import test_tabs { css, open_tab }
+import ./views/pasting { cards, small_report, untimed_report }
+
+with test_tabs
+
+test "a plan that's pasted on the page is shown at once" {
+  tab = open_tab("/")
+  tab.paste("Next step", small_report)
+  tab.paste("Previous step", small_report)
+  expect cards(tab) == ["Sort", "Seq Scan"] and not tab.is_visible("Undo")
+}
+
+test "the latest paste can be undone" {
+  tab = open_tab("/")
+  for report in [untimed_report, small_report, untimed_report] { tab.paste("Edit", report) }
+  expect cards(tab) == ["Result"]
+  tab.click("Undo")
+  expect cards(tab) == ["Sort", "Seq Scan"]
+}
+
+test "a paste that isn't a plan opens in the editor, and replaces nothing" {
+  tab = open_tab("/")
+  tab.paste("Edit", small_report)
+  tab.paste("Edit", "select 1")
+  expect tab.value("Report text") == "select 1"
+  tab.click("Cancel")
+  expect cards(tab) == ["Sort", "Seq Scan"]
+}
+
+test "a file can be dropped on the page, if it's text" {
+  tab = open_tab("/")
+  tab.add_file("photo.png", "image/png", [0xff, 0xfe, 0x80])
+  tab.drop_files(css("h1"), ["photo.png"])
+  expect tab.is_visible("That file is empty, or isn't UTF-8 text.")
+  tab.add_file("plan.txt", "text/plain", small_report.bytes)
+  tab.drop_files(css("h1"), ["plan.txt"])
+  expect cards(tab) == ["Sort", "Seq Scan"]
+}
+
+test "a file that comes while the editor is open goes into it" {
+  tab = open_tab("/")
+  tab.click("Paste a plan")
+  tab.add_file("plan.txt", "text/plain", small_report.bytes)
+  tab.drop_files("Report text", ["plan.txt"])
+  expect tab.value("Report text") == small_report
+}
