@@ -3,6 +3,7 @@ import widgets/toasts
 import ./session
 import ./views/editor { Editor }
 import ./views/findings { Findings }
+import ./views/guide { Guide }
 import ./views/inspector { Inspector }
 import ./views/plan_map { PlanMap }
 import ./views/ranking { Ranking }
@@ -10,7 +11,7 @@ import ./views/report_text { ReportText }
 import ./views/top_bar { TopBar }
 
 view Page() {
-  <div on.paste={paste(event)}>
+  <div on.paste={paste(event)} on.keydown={guide.press(event)}>
     <uploads.DropZone class="page" on.files={editor.receive_files(value)}>
       <TopBar/>
       <main>
@@ -20,6 +21,7 @@ view Page() {
       </main>
       <Editor/>
     </uploads.DropZone>
+    <Guide/>
     <toasts.ToastList/>
   </div>
 }

@@ -9,3 +9,9 @@ h1 :global(svg) { color: var(--primary-text) }
   header { column-gap: 0.5rem }
   .plans { order: 1; width: 100% }
 }
+
+@media (max-width: 30rem) {
+  h1 { font-size: 1rem }
+  .end { --gap: 0 }
+  .primary :global(svg) { display: none }
+}

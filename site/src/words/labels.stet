@@ -27,7 +27,7 @@ pub fn verdict_label(estimate: Assessment) -> Text {
     (:excused, _) => return "not counted"
     (:inherits, _) => "inherited"
     (:starts, _) => "starts here"
-    (:worsens, _) => "worse here"
+    (:worsens, _) => "grows here"
     (:adds_up, _) => "adds up here"
   }
 
