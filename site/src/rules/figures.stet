@@ -33,6 +33,8 @@ pub fn read_figures(line: Str) -> Figures {
 
 // A report that was made with TIMING OFF has no times, and they're then read as zero.
 fn read_run(group: Str) -> Run? {
+  // Other words mean that it was cut off, and has been joined to a line that isn't its own.
+  if not group.words().list().all(word => word.has('=')) { return none }
   var time_per_loop: Micros = 0
   if group.contains("time") {
     // The first of the two times is until the first row, and is part of the second.

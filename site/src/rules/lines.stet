@@ -3,7 +3,7 @@
 // `number` counts from 1, and `text` has no space at either end.
 pub data Line { number: Int, indent: Int, text: Text }
 
-pub fn Line.has_arrow(self) -> Bool { @text.starts_with("->") }
+pub fn Line.has_arrow(self) -> Bool { @text.starts_with("->") and not @text.starts_with("->>") }
 
 pub fn Line.has_figures(self) -> Bool {
   @text.contains("(cost=") or @text.contains("(actual time=") or @text.contains("(actual rows=")

@@ -59,6 +59,16 @@ test "a line that an email broke is joined again" {
     == [("Sort", 2), ("Seq Scan on orders", 5)]
 }
 
+test "a line that was cut off isn't completed by the detail under it" {
+  cut_off = "Seq Scan {planned} (actual time=0.1..0.2 rows=7 loops=12"
+  expect find_problem("{cut_off}\n  Filter: (a = 1)")?.reason == :figures(:bad_figure)
+}
+
+test "a JSON operator in the query isn't taken for an arrow" {
+  expect parents("select body\n  ->> 'name' from t;\nResult  {ran}") == [none]
+  expect read_report("->> 'name';\nResult  {ran}").plan.steps[0].title == "Result"
+}
+
 test "a branch that was copied out of a larger plan is read" {
   expect parents("   ->  Sort  {ran}\n         ->  Result  {ran}") == [none, 0]
 }
