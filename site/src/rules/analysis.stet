@@ -74,6 +74,13 @@ pub fn Analysis.slowest(self) -> Finding? {
   if first.cost.own_time() > 0 { first } else { none }
 }
 
+// The time that no step accounts for, if that's more than a tenth of the whole.
+pub fn Analysis.time_outside_steps(self) -> Micros? {
+  whole = try @report.execution_time
+  outside = whole - @report.plan.steps[0].total_time()
+  if @report.is_timed and outside > whole / 10 { outside } else { none }
+}
+
 pub fn Analysis.discrepancies(self) -> List<Finding> {
   @findings.filter(finding => finding.cost is :discrepancy(_))
 }

@@ -62,6 +62,7 @@ view TimeSinks() {
         some(finding) => <Item finding={finding} line={summary.slowest_line(finding)}/>
         none => <li>{summary.no_slowest_line(session.analysis)}</li>
       }
+      if summary.outside_line(session.analysis) is some(line) { <li>{line}</li> }
       for finding in session.analysis.discrepancies() {
         <Item finding={finding} line={summary.discrepancy_line(finding)}/>
       }

@@ -1,4 +1,5 @@
 import test_tabs { css, open_tab }
+import ./pasting { small_report }
 
 with test_tabs
 
@@ -19,6 +20,13 @@ test "the tolerance decides what's blamed" {
   tab.click("100×")
   expect tab.texts(css(".culprits .headline")) == ["4 Hash Join"]
   expect tab.texts(css(".step-card.tone-blamed .verdict")) == ["↑1,472× adds up here"]
+}
+
+test "time that no step accounts for is pointed out" {
+  tab = open_tab("/")
+  expect not tab.has_text(css(".time-sinks"), "outside the steps")
+  tab.paste("Edit", "{small_report}\nTrigger audit: time=79.9 calls=900\nExecution Time: 84.200 ms")
+  expect tab.has_text(css(".time-sinks"), "Another 80.0 ms went outside the steps")
 }
 
 test "the findings can be copied, with any discrepancy" {

@@ -37,6 +37,11 @@ pub fn discrepancy_line(finding: Finding) -> Text {
   "Its children report {brief_time(finding.cost.excess())} more than it does."
 }
 
+pub fn outside_line(analysis: Analysis) -> Text? {
+  time = brief_time(try analysis.time_outside_steps())
+  "Another {time} went outside the steps, as on starting up or on triggers."
+}
+
 pub fn summary_text(analysis: Analysis, tolerance: F64) -> Text {
   var lines: List<Text> = ["Where estimates go wrong"]
   for finding in analysis.culprits() { lines.push(item(finding, culprit_line(finding))) }
@@ -45,6 +50,7 @@ pub fn summary_text(analysis: Analysis, tolerance: F64) -> Text {
   lines.push(
     analysis.slowest().map(it => item(it, slowest_line(it))) else no_slowest_line(analysis)
   )
+  if outside_line(analysis) is some(line) { lines.push(line) }
   for finding in analysis.discrepancies() { lines.push(item(finding, discrepancy_line(finding))) }
   lines.join("\n")
 }
