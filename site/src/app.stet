@@ -1,5 +1,6 @@
 import uploads
 import widgets/toasts
+import widgets/tooltips
 import ./session
 import ./views/editor { Editor }
 import ./views/findings { Findings }
@@ -22,6 +23,7 @@ view Page() {
       <Editor/>
     </uploads.DropZone>
     <Guide/>
+    <tooltips.Tooltips/>
     <toasts.ToastList/>
   </div>
 }

@@ -10,16 +10,20 @@ const comfortable = 0.8
 pub fn show_card(current: Zoom, layout: Layout, at: Size, window: (Int, Int)) -> Zoom {
   (frame_width, frame_height) = rough_frame(window)
   (width, height) = (F64(layout.width), F64(layout.height))
-  top = layout.places[at].top
-  (x, y) = (F64(top.x) / width, F64(top.y) / height)
   fitted = min(1.0, min(frame_width / width, frame_height / height))
-  magnified = fitted * current.scale
-  if magnified < least_legible { return Zoom(scale: comfortable / fitted, x: x, y: y) }
+  scale = if fitted * current.scale < least_legible { comfortable / fitted } else { current.scale }
+  (top, magnified) = (layout.places[at].top, fitted * scale)
+  x = aim(current.x * width, F64(top.x), F64(card_width) / 2.0, frame_width / magnified, width)
+  y = aim(current.y * height, F64(top.y), F64(card_height), frame_height / magnified, height)
+  Zoom(scale: scale, x: x / width, y: y / height)
+}
 
-  reach_across = ((x - current.x).abs() * width + F64(card_width) / 2.0) * magnified
-  reach_down = ((y - current.y).abs() * height + F64(card_height)) * magnified
-  if reach_across <= frame_width / 2.0 and reach_down <= frame_height / 2.0 { return current }
-  Zoom(scale: current.scale, x: x, y: y)
+// Along one axis, the middle of a view that's `seen` long and shows all within `reach` of a target.
+// It doesn't look past the drawing's edges.
+fn aim(middle: F64, target: F64, reach: F64, seen: F64, whole: F64) -> F64 {
+  if seen >= whole { return whole / 2.0 }
+  if (target - middle).abs() + reach <= seen / 2.0 { return middle }
+  target.clamp(seen / 2.0, whole - seen / 2.0)
 }
 
 // About what app.css and plan_map.css leave of a window. Measuring the frame instead would make

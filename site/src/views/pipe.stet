@@ -20,7 +20,7 @@ pub view Pipe(finding: Finding, place: Place, gauge: Gauge, is_flowing: Bool) {
   >
     <path class="actual" d={course} stroke-width="{thickness}"/>
     if is_flowing {
-      <path class="ripples" d={course} stroke-width="{thickness}"/>
+      <path class="ripples" d={course} stroke-width="{thickness / 2.0}"/>
     }
     if shadow_rows(finding) is some(expected) {
       <path class="expected" d={course} stroke-width="{gauge.thickness(expected)}"/>

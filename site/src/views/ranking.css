@@ -1,5 +1,4 @@
-.ranking { display: grid; grid-template-columns: minmax(0, 1fr); gap: 0.5rem; padding: 1rem }
-.ranking { --background: var(--card) }
+.ranking { display: grid; grid-template-columns: minmax(0, 1fr); gap: 0.5rem; padding: 1rem; --background: var(--card) }
 h2 { margin: 0; font-size: 1rem }
 .ranking :global(tr[aria-current="true"]) { --row-background: var(--muted) }
 

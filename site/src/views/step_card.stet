@@ -16,12 +16,13 @@ pub view StepCard(finding: Finding, place: Place) {
       class="plain step-card tone-{tone(finding.estimate.verdict).name}"
       style.--share="{(finding.share * 100.0).round_to(1)}%"
       aria-label={step_label(finding)}
+      data-tip={finding.step.title}
       aria-current={session.selected == finding.at}
       on.click={session.select(finding.at)}
     >
       <span class="line">
         <span class="ordinal">"{finding.at + 1}"</span>
-        <strong>{operation(finding.step.title)}</strong>
+        <strong>{operation(finding.step.title).replace("Parallel ", "∥ ")}</strong>
         if session.analysis.report.is_timed and finding.step.run is not none {
           match finding.cost {
             :own(time) => <span class="time">{brief_time(time)}</span>

@@ -23,7 +23,7 @@ pub view TopBar() {
       </div>
     </div>
     <div class="row end">
-      <button class="ghost help" aria-label="How to read this" on.click={open_guide()}>
+      <button class="ghost" aria-label="How to read this" on.click={open_guide()}>
         <Icon name={icons.book_open}/><span class="wide-only">"How to read this"</span>
       </button>
       <button class="primary" on.click={open_editor("")}>
