@@ -3,7 +3,7 @@ import ./blame { Tolerance }
 import ./estimates { Assessment, assess, origins }
 import ./plan { Micros, Plan, Step }
 import ./report { Report }
-import ./timing { Cost, costs, rank }
+import ./timing { Cost, costs, is_cost_of, rank }
 
 // One step, and what was found out about it.
 pub data Finding {
@@ -29,6 +29,7 @@ pub fn analyze(report: Report, tolerance: Tolerance) -> Analysis {
     finding.at == at and if steps[at].run is none { not finding.estimate.verdict.is_blamed }
   }
 
+  claim every at in 0..steps.size { is_cost_of(result.findings[at].cost, steps, at) }
   claim is_permutation(result.ranking, range_list(0, steps.size))
   claim every place in 1..steps.size {
     (earlier, later) = (result.ranking[place - 1], result.ranking[place])

@@ -2,7 +2,7 @@
 import ./blame { Miss, Tolerance, Verdict, carried_factor, judge, measure }
 import ./excuses { Excuse, find_excuses }
 import ./feeders { feeders }
-import ./plan { Plan }
+import ./plan { Plan, Step }
 
 pub data Assessment {
   verdict: Verdict,
@@ -34,6 +34,11 @@ pub fn assess(plan: Plan, tolerance: Tolerance) -> List<Assessment> {
     every source in assessment.sources { has_run(plan, source) }
   }
 
+  // Nor is a step blamed if its estimate was within the tolerance.
+  claim every at in 0..result.size {
+    if result[at].verdict.is_blamed { is_off(plan.steps[at], tolerance) }
+  }
+
   excuses = find_excuses(plan)
   List.filled_by(plan.steps.size, at => assess_step(plan, excuses, at, tolerance))
 }
@@ -42,8 +47,13 @@ spec fn has_run(plan: Plan, at: Size) -> Bool {
   at < plan.steps.size and plan.steps[at].run is not none
 }
 
+spec fn is_off(step: Step, tolerance: Tolerance) -> Bool {
+  measure(step) is some(miss) and miss.factor >= tolerance
+}
+
 fn assess_step(plan: Plan, excuses: [Excuse?], at: Size, tolerance: Tolerance) -> Assessment {
   claim has_run(plan, at) == (result.verdict != :never_ran)
+  claim if result.verdict.is_blamed { is_off(plan.steps[at], tolerance) }
   claim every source in result.sources { has_run(plan, source) }
 
   miss = measure(plan.steps[at]) else return Assessment { verdict: :never_ran }

@@ -17,15 +17,19 @@ pub spec fn time_under(steps: [Step], parent: Int) -> Int {
   steps.sum(step => if step.parent == some(parent) { step.total_time() } else { 0 })
 }
 
+pub spec fn is_cost_of(cost: Cost, steps: [Step], at: Int) -> Bool {
+  require 0 <= at < steps.size
+
+  (total, children) = (steps[at].total_time(), time_under(steps, at))
+  match cost {
+    :own(time) => children <= total and time == total - children
+    :discrepancy(time) => children > total and time == children - total
+  }
+}
+
 pub fn costs(plan: Plan) -> List<Cost> {
   claim result.size == plan.steps.size
-  claim every at in 0..result.size {
-    (total, children) = (plan.steps[at].total_time(), time_under(plan.steps, at))
-    match result[at] {
-      :own(time) => children <= total and time == total - children
-      :discrepancy(time) => children > total and time == children - total
-    }
-  }
+  claim every at in 0..result.size { is_cost_of(result[at], plan.steps, at) }
 
   // No time is lost or made up.
   claim result.sum(cost => cost.own_time() - cost.excess()) == plan.steps[0].total_time()
