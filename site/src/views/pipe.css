@@ -5,7 +5,7 @@ path { fill: none; transition: stroke-width 0.25s, stroke 0.25s }
 .dry .ripples { display: none }
 
 @media (prefers-reduced-motion: no-preference) {
-  .ripples { stroke: #fff6; stroke-dasharray: 3 13; animation: rise 0.9s linear infinite }
+  .ripples { stroke: #fff6; stroke-dasharray: 3 13; animation: rise 0.9s linear 6 }
 }
 
 @keyframes rise { to { stroke-dashoffset: -16 } }
