@@ -44,3 +44,23 @@ test "a file that comes while the editor is open goes into it" {
   tab.drop_files("Report text", ["plan.txt"])
   expect tab.value("Report text") == small_report
 }
+
+test "extreme figures are shown as numbers" {
+  tab = open_tab("/")
+  (expected, measured) = each(
+    ("1{"0".repeat(100)}", "actual time=0..0 rows=0 loops=9223372036854775807"),
+    ("0", "actual time=0..0 rows=1{"0".repeat(100)} loops=9223372036854775807"),
+    ("0", "never executed"),
+  )
+  line = "Nested Loop (cost=0..1 rows={expected} width=0) ({measured})"
+  slow = "Result (cost=0..1 rows=1 width=0) (actual time=0..5 rows=1 loops=1)"
+  tab.paste("Edit", "{line}\n  ->  {line}\n  ->  {line}\n  ->  {slow}")
+  tab.click("Step 1: Nested Loop")
+  expect cards(tab).size == 4 and tab.is_visible("Step 1 of 4")
+  expect not tab.screen().contains("NaN") and not tab.screen().contains("Infinity")
+}
+
+test "clicking about at random breaks nothing" {
+  set_time_limit(120s)
+  open_tab("/").run_random_steps(60)
+}

@@ -89,8 +89,8 @@ fn likely_cause(plan: Plan, at: Size, excess: Int) -> Text {
   (step, children) = (plan.steps[at], plan.children[at])
 
   // Each loop's time may have been rounded by half a microsecond.
-  rounding = (step.loops() + children.sum(child => plan.steps[child].loops())) / 2
-  if excess <= rounding {
+  rounding = (F64(step.loops()) + children.sum(child => F64(plan.steps[child].loops()))) / 2.0
+  if F64(excess) <= rounding {
     "Times per loop are rounded to 0.001 ms, which is enough to explain it."
   } else if step.title.starts_with("Gather") {
     "Its workers ran at once, and their times are added up."
