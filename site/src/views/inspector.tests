@@ -30,6 +30,16 @@ test "a discrepancy is shown in place of a negative time" {
   expect tab.has_text(css(".row-working"), "Step 1 seems to have stopped asking for rows.")
 }
 
+test "a time that's shared with workers or a CTE comes with a warning" {
+  tab = open_tab("/")
+  expect tab.count(css(".time-working p")) == 0
+  tab.click("Parallel workers")
+  expect tab.has_text(css(".time-working"), "This adds up the time of workers")
+  tab.click("Two bad guesses")
+  tab.click("Step 7: CTE Scan on alerts d")
+  expect tab.has_text(css(".time-working"), "it waited for step 2")
+}
+
 test "an inherited error can be followed to where it started" {
   tab = open_tab("/")
   tab.click("Step 3: Hash Join")

@@ -47,6 +47,24 @@ test "a click selects a card, until another plan is opened" {
   expect tab.texts(selected) == ["5"]
 }
 
+test "a pipe runs from its own card to its parent's" {
+  tab = open_tab("/")
+  expect tab.attribute(css(".pipe:nth-of-type(6) .actual"), "d")
+    == "M150 692V672C150 641 258 641 258 610v-4"
+}
+
+test "ripples follow the selected step's error up the tree" {
+  tab = open_tab("/")
+  expect tab.count(css(".ripples")) == 4 and tab.count(css(".tone-inherited .ripples")) == 3
+}
+
+test "a card's bar is its share of the time, and its arrow is the way that it missed" {
+  tab = open_tab("/")
+  expect tab.attribute("Step 8: Index Scan on order_items i", "style")?.contains("69.1%") == true
+  tab.click("Idle branch")
+  expect tab.texts(css(".step-card.tone-blamed .verdict")) == ["↓41,000× starts here"]
+}
+
 fn partitions(count: Int) -> Text {
   figures = "(cost=0..1 rows=5 width=4) (actual time=0..1 rows=5 loops=1)"
   scans = List.filled_by(count, number => "\n  ->  Seq Scan on part_{number} {figures}")

@@ -24,6 +24,13 @@ test "a row selects its step" {
   expect tab.texts(css("tr[aria-current=true] .ordinal")) == ["2"]
 }
 
+test "steps can be sorted by how far off their estimates were" {
+  tab = open_tab("/")
+  expect tab.attribute(css("tr[aria-current=true] .bar"), "style")?.contains("7.5%") == true
+  tab.click("Estimate")
+  expect tab.texts(css(".ranking .ordinal"))[3..7] == ["7", "2", "1", "6"]
+}
+
 test "another order lasts only until another plan is opened" {
   tab = open_tab("/")
 
