@@ -52,8 +52,6 @@ fn balances(plan: Plan) -> List<Int> {
       left[at] == plan.steps[at].total_time() - time_under(plan.steps[..done], at)
     }
 
-    invariant every at in done..plan.steps.size { time_under(plan.steps[..done], at) == 0 }
-
     left.push(step.total_time())
     if step.parent is some(parent) { left[parent] -= step.total_time() }
   }
