@@ -15,6 +15,12 @@ aside {
   overflow-y: auto;
 }
 
+/* Here the table needs the whole width. */
+@media (max-width: 78rem) {
+  aside { position: static; grid-row: 1; max-height: none }
+  .lower { grid-column: 1 / -1 }
+}
+
 @media (max-width: 60rem) {
   main { grid-template-columns: minmax(0, 1fr) }
   aside { display: contents }

@@ -21,7 +21,7 @@ dt { color: inherit; font: inherit }
 .details { gap: 0.25rem; font-family: var(--mono); font-size: 0.75rem; overflow-wrap: anywhere }
 .details p { padding-left: 2ch; text-indent: -2ch }
 
-/* On a phone, selecting a step scrolls to its title, and should show what's under that too. */
-@media (max-width: 60rem) {
+/* In a narrow window, selecting a step scrolls to its title, and should show what's under that too. */
+@media (max-width: 78rem) {
   hgroup { scroll-margin: 1rem 0 50vh }
 }

@@ -31,6 +31,14 @@ test "steps can be sorted by how far off their estimates were" {
   expect tab.texts(css(".ranking .ordinal"))[3..7] == ["7", "2", "1", "6"]
 }
 
+test "a step's name keeps its room on a tablet" {
+  set_time_limit(120s)
+  tab = open_tab("/")
+  tab.resize(each(820, 1024), 768)
+  expect tab.bounding_box(css("tr[aria-current=true]")).height < 70.0
+  expect not tab.overflows_horizontally(css("html"))
+}
+
 test "another order lasts only until another plan is opened" {
   tab = open_tab("/")
 

@@ -22,7 +22,7 @@ pub view StepCard(finding: Finding, place: Place) {
     >
       <span class="line">
         <span class="ordinal">"{finding.at + 1}"</span>
-        <strong>{operation(finding.step.title).replace("Parallel ", "∥ ")}</strong>
+        <strong>{operation(finding.step.title).replace("Parallel ", "Par. ")}</strong>
         if session.analysis.report.is_timed and finding.step.run is not none {
           match finding.cost {
             :own(time) => <span class="time">{brief_time(time)}</span>
