@@ -8,7 +8,7 @@ h2 { margin: 0; font-size: 1rem }
 .gap { padding: 0 0.375rem; border: 1px dashed; border-radius: 4px; color: var(--time) }
 
 .bar {
-  width: clamp(3rem, 8vw, 10rem);
+  width: clamp(3rem, 6vw, 10rem);
   height: 0.5rem;
   border-radius: 2px;
   background: linear-gradient(var(--time) 0 0) left / var(--share) no-repeat var(--border);

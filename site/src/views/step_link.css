@@ -1,4 +1,13 @@
-.step-link { display: inline-flex; align-items: baseline; gap: 0.4em; text-align: start; white-space: normal; cursor: pointer }
+.step-link {
+  display: inline-flex;
+  align-items: baseline;
+  justify-content: start;
+  gap: 0.4em;
+  text-align: start;
+  white-space: normal;
+  cursor: pointer;
+}
+
 .step-link:hover .name { text-decoration: underline }
 .name { font-weight: 600; overflow-wrap: anywhere }
 
