@@ -1,0 +1,35 @@
+import ./report { read_report }
+
+// What EXPLAIN (ANALYZE, VERBOSE) prints for a parallel query, with a JIT block under each worker.
+pub const verbose_report: Str = embed "verbose-report.txt"
+
+pub type Form = whole | broken | without_workers_jit | logged
+
+pub fn verbose(form: Form) -> Text {
+  var text = ""
+  for index, line in verbose_report.lines() {
+    text.add(match (form, index + 1) {
+      (:without_workers_jit, 10..=13 | 15..=18) | (:logged, 23 | 28) => ""
+      (:logged, _) => "\t{line}\n"
+      (:broken, _) => "{line.replace(" (actual", "\n(actual")}\n"
+      else => "{line}\n"
+    })
+  }
+
+  text
+}
+
+pub fn verbose_lines(first: Int, last: Int) -> List<Text> {
+  verbose_report.lines()[first - 1..last].map(line => "{line.trim()}")
+}
+
+test "a worker's JIT block doesn't end the plan" {
+  steps = read_report(verbose(each(Form.whole, :broken, :without_workers_jit, :logged))).plan.steps
+  expect steps.map(step => step.parent) == [none, 0, 1, 2]
+}
+
+test "a worker's lines are its step's details, and the last JIT block is nobody's" {
+  steps = read_report(verbose(each(Form.whole, :broken, :logged))).plan.steps
+  expect steps.map(step => step.details)
+    == [verbose_lines(2, 2), verbose_lines(4, 6), verbose_lines(8, 18), verbose_lines(20, 22)]
+}
