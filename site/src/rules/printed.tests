@@ -1,0 +1,135 @@
+// Prints generated plans as PostgreSQL would, and passes them on as psql, a log or mail would.
+import ./plan { Role, Run, Step }
+import ./report { read_report }
+
+table Worker | lines: Str {
+  plain      | "Worker 0:  actual time=70.100..80.200 rows=7000 loops=9"
+  idle       | "Worker 1:  JIT:\n    Functions: 2"
+  sorting    | "Worker 2:  Sort Method: external merge  Disk: 97960kB\n  Buffers: shared hit=4 read=9"
+  compiled   | "Worker 3:  actual time=0.100..0.200 rows=1 loops=1\n{indented(jit_block, 2)}"
+}
+
+const jit_block = """
+  JIT:
+    Functions: 4
+    Options: Inlining false, Optimization false, Expressions true, Deforming true
+    Timing: Generation 0.400 ms (Deform 0.100 ms), Inlining 0.000 ms, Total 4.800 ms
+  """
+
+table Footer | lines: Str {
+  absent     | ""
+  jit_only   | jit_block
+  full       | "Planning Time: 0.250 ms\n{jit_block}\nExecution Time: 9.000 ms"
+}
+
+table Margin  | first: Str | others: Str {
+  bare        | ""         | ""
+  psql        | " "        | " "
+  log         | "\t"       | "\t"
+  trimmed_log | ""         | "\t"
+}
+
+// Narrower lines could break a step into more than four, which is refused.
+type Width = Int where 40 <= it <= 100
+type Breaks = unbroken | before_actual | at(Width)
+
+type Kind = input | sub_plan | cte
+type Workers = List<Worker> where it.size <= 3
+data Node { climb: u8, kind: Kind, rows: u16?, workers: Workers }
+type Nodes = List<Node> where 1 <= it.size <= 8
+data Paste { nodes: Nodes, footer: Footer, margin: Margin, breaks: Breaks, is_quoted: Bool }
+
+fn indented(lines: Str, by: Int) -> Text {
+  lines.lines().map(line => "{" ".repeat(by)}{line}").join("\n")
+}
+
+// Returns the plan's text, and the steps that it stands for.
+fn print_plan(nodes: [Node]) -> (Text, List<Step>) {
+  var text = "", steps = List<Step>()
+
+  // Each open step's position, and the indent of what stands under it.
+  var path = List<(Size, Int)>()
+  for at, node in nodes {
+    path.truncate(max(1, path.size - Int(node.climb % 3)))
+    var indent = path.last().map(open => open.1) else 0, role = Role.input
+    if at > 0 and node.kind != :input {
+      label = if node.kind == :cte { "CTE c{at}" } else { "SubPlan {at}" }
+      role = if node.kind == :cte { :cte("c{at}") } else { :sub_plan(label) }
+      text.add("{indented(label, indent)}\n")
+      indent += 2
+    }
+
+    var measured: Text = "never executed", run: Run? = none
+    if node.rows is some(rows) {
+      measured = "actual time=0.001..{at}.500 rows={rows} loops=3"
+      run = Run { rows_per_loop: F64(rows), time_per_loop: at * 1000 + 500, loops: 3 }
+    }
+
+    line = "Step {at}  (cost=0.00..1.00 rows={at} width=4) ({measured})"
+    text.add("{if at == 0 { line } else { indented("->  {line}", indent) }}\n")
+    indent += if at == 0 { 2 } else { 6 }
+    var details = "Output: a, b"
+    for worker in node.workers { details.add("\n{worker.lines}") }
+    text.add("{indented(details, indent)}\n")
+    steps.push(Step {
+      title: "Step {at}",
+      expected_per_loop: F64(at),
+      run,
+      parent: path.last().map(open => open.0),
+      role,
+      details: details.lines().map(detail => "{detail.trim()}"),
+    })
+
+    path.push((at, indent))
+  }
+
+  (text, steps)
+}
+
+// Mail breaks a line at a space, and puts the rest at the left margin.
+fn broken(line: Str, width: Int) -> Text {
+  var text: Text = line[..line.size - line.trim_start().size], column: Int = text.size
+  for index, word in line.trim_start().split(' ').list() {
+    if index > 0 {
+      fits = word.is_empty() or column + 1 + word.size <= width
+      text.add(if fits { " " } else { "\n" })
+      column = if fits { column + 1 } else { 0 }
+    }
+
+    text.add(word)
+    column += word.size
+  }
+
+  text
+}
+
+fn Paste.text(self) -> Text {
+  var text = ""
+  for index, printed in "{print_plan(@nodes).0}{@footer.lines}".lines() {
+    line = "{if index == 0 { @margin.first } else { @margin.others }}{printed}"
+    parts = match @breaks {
+      :unbroken => line
+      :before_actual => line.replace(" (actual", "\n(actual")
+      :at(width) => broken(line, width)
+    }
+
+    for part in parts.lines() { text.add("{if @is_quoted { "> " } else { "" }}{part}\n") }
+  }
+
+  text
+}
+
+// Every verdict and rank is worked out from what's left.
+fn without_lines(step: Step) -> Step { Step { ..step, details: [], first_line: 1, last_line: 1 } }
+
+test "every step is read once, with its own parent and figures" (paste: Paste) {
+  report = read_report(paste.text())
+  expect report.plan.steps.map(without_lines) == print_plan(paste.nodes).1.map(without_lines)
+  expect report.planning_time == if paste.footer == :full { some(250) } else { none }
+  expect report.execution_time == if paste.footer == :full { some(9000) } else { none }
+}
+
+test "each step's details are the lines that stand under it" (paste: Paste) {
+  steps = read_report(Paste { ..paste, breaks: :unbroken }.text()).plan.steps
+  expect steps.map(step => step.details) == print_plan(paste.nodes).1.map(step => step.details)
+}
