@@ -16,6 +16,8 @@ It's written in Stet, whose pages are experimental. It has only been tried in Ch
 
 ## The rules
 
+**Workers.** A worker's lines, with its `JIT:` block, are details of the step that they stand under. They're shown when that step is selected, and never change any step's figures, verdict or rank. The `JIT:` block at a report's end belongs to no step.
+
 **Loops.** Times, actual rows and estimated rows are multiplied by a step's loops before they're compared.
 
 **Own time** is a step's total less its children's. If theirs is larger, the page shows the discrepancy and its likely cause, and ranks the step as having no time of its own.

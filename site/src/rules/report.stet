@@ -49,6 +49,8 @@ type Tree {
   path: List<Ancestor> = [],
   next_role: Role = :input,
   is_timed: Bool? = none,
+  // The indent of the latest step's `Worker` lines, once it has had one.
+  worker_indent: Int? = none,
   is_in_footer: Bool = false,
 }
   claim is_tree(@steps)
@@ -64,7 +66,7 @@ fn Tree.read_from(edit self, lines: [Line]) -> Int {
   }
 
   if is_step(line.text) { fail Problem { line: line.number, reason: :second_root } }
-  if is_footer(line.text) { @is_in_footer = true }
+  if is_footer(line.text) and not @is_under_worker(line) { @is_in_footer = true }
   if @is_in_footer { return 1 }
   if subquery_role(line.text) is some(role) {
     @climb_to(line.indent)
@@ -104,6 +106,12 @@ fn is_footer(text: Str) -> Bool {
   text.cut(':').0.lower_ascii() is "planning" | "planning time" | "execution time" | "jit"
 }
 
+// A worker can have a `JIT:` block too, and only its place tells it from the footer's. Being
+// indented isn't enough, since a log's margin is often lost from the first line alone.
+fn Tree.is_under_worker(self, line: Line) -> Bool {
+  @worker_indent is some(indent) and line.indent > indent
+}
+
 fn subquery_role(text: Str) -> Role? {
   if text.starts_with("InitPlan") { return :init_plan(text) }
   if text.starts_with("SubPlan") { return :sub_plan(text) }
@@ -129,6 +137,7 @@ fn Tree.add_step(edit self, figures: Figures, line: Line, last_line: Int) {
     @is_timed = figures.is_timed
   }
 
+  @worker_indent = none
   @path.push(Ancestor { position: @steps.size, indent: line.indent })
   @steps.push(Step {
     title: figures.title,
@@ -144,6 +153,7 @@ fn Tree.add_step(edit self, figures: Figures, line: Line, last_line: Int) {
 fn Tree.add_detail(edit self, line: Line) {
   owner = @path.last() else return
   if line.indent < owner.indent + 2 { return }
+  if line.text.cut(' ').0 == "Worker" { @worker_indent = line.indent }
   edit step = @steps[owner.position]
   step.details.push(line.text)
   step.last_line = line.number
