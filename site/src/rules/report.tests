@@ -97,5 +97,43 @@ test "a problem names its line" {
   panic("it was read")
 }
 
+test "a second plan is refused even if its line is broken, cut off or short of figures" {
+  between = each("", "  Filter: (a = 1)", "Execution Time: 1.000 ms")
+  second = each(
+    "Sort  {planned}\n(actual time=0.010..0.020 rows=3 loops=2)",
+    "CTE Scan on c  {planned}\n(never executed)",
+    "Sort\n{ran}",
+    "Seq Scan on \"bob's\"  (cost=0.00..1.00 ro",
+    "Sort  {planned}",
+    "Sort (actual\nrows=3 loops=2)",
+    "->  Seq Scan on t",
+  )
+  expect find_problem("Result  {ran}\n{between}\n{second}")?.line == 3
+}
+
+test "a branch that's pasted after a plan's end isn't made part of it" {
+  footer = each("Execution Time", "Total runtime")
+  expect find_problem("Result  {ran}\n{footer}: 1.000 ms\n  ->  Sort\n{ran}")
+    == Problem { line: 3, reason: :second_root }
+}
+
+test "a step that has run into the line before it is refused" {
+  front = each("->  Sort  {ran}", "Output: a")
+  expect find_problem("Limit  {ran}\n  {front} ->  Result  {planned}\n(never executed)")?.line == 2
+}
+
+test "figures that are only quoted aren't a step" {
+  quoting = each(
+    "  Filter: (plan = '->  Sort  {ran}'::text)",
+    "  Filter: (plan = 'Sort  {planned}\n(actual rows=3 loops=2)'::text)",
+    "Execution Time: 1.000 ms\nWhy does it say {ran}?\n-> Any ideas?",
+  )
+  expect parents("Seq Scan on \"{planned}\"  {ran}\n{quoting}") == [none]
+}
+
+test "a step that's broken into more than four lines is refused" {
+  expect find_problem("Limit  {ran}\n  ->  Sort {ran.replace(" ", "\n")}")?.line == 2
+}
+
 expect read_report("") fails Problem { reason: :no_plan, .. }
 expect read_report("select 1;") fails Problem { reason: :no_plan, .. }

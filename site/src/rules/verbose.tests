@@ -1,4 +1,4 @@
-import ./report { read_report }
+import ./report { Problem, find_problem, read_report }
 
 // What EXPLAIN (ANALYZE, VERBOSE) prints for a parallel query, with a JIT block under each worker.
 pub const verbose_report: Str = embed "verbose-report.txt"
@@ -32,4 +32,9 @@ test "a worker's lines are its step's details, and the last JIT block is nobody'
   steps = read_report(verbose(each(Form.whole, :broken, :logged))).plan.steps
   expect steps.map(step => step.details)
     == [verbose_lines(2, 2), verbose_lines(4, 6), verbose_lines(8, 18), verbose_lines(20, 22)]
+}
+
+test "the report twice over is refused where the second begins" {
+  (form, line) = each((Form.whole, 29), (Form.broken, 33))
+  expect find_problem(verbose(form).repeat(2)) == Problem { line, reason: :second_root }
 }
