@@ -1,6 +1,6 @@
 // Prints generated plans as PostgreSQL would, and passes them on as psql, a log or mail would.
 import ./plan { Role, Run, Step }
-import ./report { read_report }
+import ./report { find_problem, read_report }
 
 table Worker | lines: Str {
   plain      | "Worker 0:  actual time=70.100..80.200 rows=7000 loops=9"
@@ -132,4 +132,32 @@ test "every step is read once, with its own parent and figures" (paste: Paste) {
 test "each step's details are the lines that stand under it" (paste: Paste) {
   steps = read_report(Paste { ..paste, breaks: :unbroken }.text()).plan.steps
   expect steps.map(step => step.details) == print_plan(paste.nodes).1.map(step => step.details)
+}
+
+test "any plan after any other is refused at its first line" (first: Paste, second: Paste) {
+  problem = find_problem(first.text() + second.text())
+  expect problem?.line == first.text().lines().size + 1 and problem?.reason == :second_root
+}
+
+// What can stand where a step's line should have begun.
+table Mishap | text: Str {
+  lost_break | " "
+  stray_jit  | "\nJIT:\n"
+  stray_time | "\n    Execution Time: 1.000 ms\n"
+  stray_word | "\nplanning\n"
+  page_break | "\n\n--More--\n"
+}
+
+test "a damaged report is read in full, or refused" (paste: Paste, mishap: Mishap, choice: u8) {
+  lines = paste.text().lines().map(line => "{line}")
+  arrows = List.filled_by(lines.size, at => at).filter(at => lines[at].contains("->"))
+  if arrows.is_empty() { return }
+  at = arrows[Int(choice) % arrows.size]
+  text = "{lines[..at].join("\n")}{mishap.text}{lines[at..].join("\n")}"
+  if find_problem(text) is some(problem) {
+    expect problem.line is not none
+  } else {
+    expect read_report(text).plan.steps.map(without_lines)
+      == print_plan(paste.nodes).1.map(without_lines)
+  }
 }
