@@ -2,7 +2,7 @@
 // `Sort  (cost=0.00..4.10 rows=10 width=8) (actual time=0.011..0.050 rows=7 loops=3)`.
 import ./plan { Loops, Micros, Rows, Run }
 
-pub type Fault = no_figures | no_estimate | no_measurement | bad_figure | too_long
+pub type Fault = no_figures | no_estimate | no_measurement | bad_figure | too_long | run_together
 
 pub data Figures { title: Text, expected_per_loop: Rows, run: Run?, is_timed: Bool }
 
@@ -18,6 +18,9 @@ pub fn read_figures(line: Str) -> Figures {
   estimate = planned else fail if is_measured { Fault.no_estimate } else { Fault.no_figures }
   if not is_measured { fail Fault.no_measurement }
   if title.is_blank() { fail Fault.no_figures }
+  if title.cut_text("(cost=") is (name, some(_)) and name.count("\"") % 2 == 0 {
+    fail Fault.run_together
+  }
 
   expected_per_loop = read_rows(estimate) else fail Fault.bad_figure
   var figures = Figures { title: title.trim(), expected_per_loop, run: none, is_timed: false }
@@ -29,6 +32,21 @@ pub fn read_figures(line: Str) -> Figures {
   }
 
   figures
+}
+
+// Whether a line has a step in it, even one that can't be read. A condition or a sentence may quote
+// a step's figures too, but in a string, or with more words after them.
+pub fn is_step(line: Str) -> Bool {
+  if line.starts_with("->  ") { return true }
+  for opening in ["(actual time=", "(actual rows=", "(cost="] {
+    (front, some(group)) = line.cut_last_text(opening) else continue
+    condition = front.cut(':').1 else ""
+    if condition.count("'") % 2 == 1 or group.contains("'") { return false }
+    after = (group.cut(')').1 else "").trim()
+    return after.is_empty() or after.starts_with("(") or front.contains("->  ")
+  }
+
+  false
 }
 
 // A report that was made with TIMING OFF has no times, and they're then read as zero.

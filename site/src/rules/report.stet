@@ -1,5 +1,5 @@
 // Reads the text that PostgreSQL prints for EXPLAIN ANALYZE.
-import ./figures { Fault, Figures, read_figures, read_milliseconds }
+import ./figures { Fault, Figures, is_step, read_figures, read_milliseconds }
 import ./lines { Line, split_lines }
 import ./plan { Micros, Plan, Role, Step, is_tree }
 
@@ -65,7 +65,7 @@ fn Tree.read_from(edit self, lines: [Line]) -> Int {
     return count
   }
 
-  if is_step(line.text) { fail Problem { line: line.number, reason: :second_root } }
+  if begins_step(lines) { fail Problem { line: line.number, reason: :second_root } }
   if is_footer(line.text) and not @is_under_worker(line) { @is_in_footer = true }
   if @is_in_footer { return 1 }
   if subquery_role(line.text) is some(role) {
@@ -97,13 +97,16 @@ fn read_wrapped(lines: [Line]) -> (Figures, Int) {
   (figures, 1)
 }
 
-fn is_step(text: Str) -> Bool {
-  _ = read_figures(text) catch _ { return false }
-  true
+// A line may have been broken just where its figures begin.
+fn begins_step(lines: [Line]) -> Bool {
+  (first, next) = (lines[0].text, lines.get(1)?.text else "")
+  is_broken = next.starts_with("(cost=") or first.ends_with("(actual")
+  is_step(if is_broken { "{first} {next}" } else { first })
 }
 
 fn is_footer(text: Str) -> Bool {
-  text.cut(':').0.lower_ascii() is "planning" | "planning time" | "execution time" | "jit"
+  text.cut(':').0.lower_ascii() is "planning" | "planning time" | "execution time" | "total runtime"
+    | "jit"
 }
 
 // A worker can have a `JIT:` block too, and only its place tells it from the footer's. Being

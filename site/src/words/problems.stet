@@ -9,6 +9,7 @@ pub fn describe_problem(problem: Problem) -> Text {
     :figures(:no_measurement) => "This step has no actual rows. Run EXPLAIN with ANALYZE."
     :figures(:bad_figure) => "One of this step's figures is missing, cut off or not a number."
     :figures(:too_long) => "This step's loops come to over 1,000 days, which can't be right."
+    :figures(:run_together) => "Two steps have run together. Was a line break lost in copying?"
     :not_indented => "This step isn't indented under another. Were the spaces lost in copying?"
     :second_root => "This step has no arrow, or begins a second plan. Paste one plan at a time."
     :partly_timed => "Either every step that ran must have a time, or none of them."
