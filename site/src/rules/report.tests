@@ -135,5 +135,16 @@ test "a step that's broken into more than four lines is refused" {
   expect find_problem("Limit  {ran}\n  ->  Sort {ran.replace(" ", "\n")}")?.line == 2
 }
 
+test "the rest of a broken condition isn't a subquery's heading" {
+  expect parents("""
+    Limit  {ran}
+          ->  Hash Join  {ran}
+                Join Filter: (NOT (hashed
+        SubPlan 1))
+                ->  Result  {ran}
+    """)
+    == [none, 0, 1]
+}
+
 expect read_report("") fails Problem { reason: :no_plan, .. }
 expect read_report("select 1;") fails Problem { reason: :no_plan, .. }
