@@ -29,6 +29,13 @@ table Margin  | first: Str | others: Str {
   trimmed_log | ""         | "\t"
 }
 
+// Mail adds this after it has broken the lines.
+table Quoting   | first: Str | others: Str {
+  unquoted      | ""         | ""
+  reply         | "> "       | "> "
+  trimmed_block | ""         | "    "
+}
+
 // Narrower lines could break a step into more than four, which is refused.
 type Width = Int where 40 <= it <= 100
 type Breaks = unbroken | before_actual | at(Width)
@@ -37,7 +44,7 @@ type Kind = input | sub_plan | cte
 type Workers = List<Worker> where it.size <= 3
 data Node { climb: u8, kind: Kind, rows: u16?, workers: Workers }
 type Nodes = List<Node> where 1 <= it.size <= 8
-data Paste { nodes: Nodes, footer: Footer, margin: Margin, breaks: Breaks, is_quoted: Bool }
+data Paste { nodes: Nodes, footer: Footer, margin: Margin, breaks: Breaks, quoting: Quoting }
 
 fn indented(lines: Str, by: Int) -> Text {
   lines.lines().map(line => "{" ".repeat(by)}{line}").join("\n")
@@ -68,7 +75,7 @@ fn print_plan(nodes: [Node]) -> (Text, List<Step>) {
     line = "Step {at}  (cost=0.00..1.00 rows={at} width=4) ({measured})"
     text.add("{if at == 0 { line } else { indented("->  {line}", indent) }}\n")
     indent += if at == 0 { 2 } else { 6 }
-    var details = "Output: a, b"
+    var details = "Output: a, b\nFilter: ((note = '(cost=1)') OR (NOT (hashed SubPlan 9)))"
     for worker in node.workers { details.add("\n{worker.lines}") }
     text.add("{indented(details, indent)}\n")
     steps.push(Step {
@@ -113,7 +120,10 @@ fn Paste.text(self) -> Text {
       :at(width) => broken(line, width)
     }
 
-    for part in parts.lines() { text.add("{if @is_quoted { "> " } else { "" }}{part}\n") }
+    for part in parts.lines() {
+      mark = if text.is_empty() { @quoting.first } else { @quoting.others }
+      text.add("{mark}{part}\n")
+    }
   }
 
   text
