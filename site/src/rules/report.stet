@@ -116,6 +116,8 @@ fn Tree.is_under_worker(self, line: Line) -> Bool {
 }
 
 fn subquery_role(text: Str) -> Role? {
+  // A line that closes what it didn't open is the rest of a condition, as in `(hashed SubPlan 1)`.
+  if text.cut('(').0.has(')') and not text.starts_with("CTE ") { return none }
   if text.starts_with("InitPlan") { return :init_plan(text) }
   if text.starts_with("SubPlan") { return :sub_plan(text) }
   :cte(try text.strip_prefix("CTE "))
