@@ -38,3 +38,23 @@ test "the report twice over is refused where the second begins" {
   (form, line) = each((Form.whole, 29), (Form.broken, 33))
   expect find_problem(verbose(form).repeat(2)) == Problem { line, reason: :second_root }
 }
+
+test "a worker's line that mail broke is shown whole" {
+  text = verbose(:broken).replace(" Expressions", "\nExpressions").replace(" loops=", "\nloops=")
+  steps = read_report(text).plan.steps
+  expect steps[2].details == verbose_lines(8, 18) and steps[3].details == verbose_lines(20, 22)
+  expect text.lines()[steps[3].last_line - 1] == "loops=1"
+}
+
+test "what follows the plan isn't the rest of its last worker's line" {
+  after = each(
+    "Query Identifier: 42",
+    "Settings: work_mem = '64kB'",
+    "Trigger audit: time=79.9 calls=900",
+    "(22 rows)",
+    "shop=#",
+    "Is it true that this took 901 ms",
+  )
+  text = "{verbose_report.lines()[..22].join("\n")}\n{after}"
+  expect read_report(text).plan.steps[3].details == verbose_lines(20, 22)
+}
