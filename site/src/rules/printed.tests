@@ -171,3 +171,12 @@ test "a damaged report is read in full, or refused" (paste: Paste, mishap: Misha
       == print_plan(paste.nodes).1.map(without_lines)
   }
 }
+
+fn workers_words(step: Step) -> Text {
+  (step.details.join(" ").cut_text("Worker").1 else "").words().list().join(" ")
+}
+
+test "a step has all its workers' words, wherever their lines were broken" (paste: Paste) {
+  expect read_report(paste.text()).plan.steps.map(workers_words)
+    == print_plan(paste.nodes).1.map(workers_words)
+}
