@@ -18,7 +18,7 @@ It's written in Stet, whose pages are experimental. It has only been tried in Ch
 
 **Reading.** If the page takes a report, every step in it is drawn once, under its own parent. Otherwise the page refuses it, and names the line. A step that mail has broken into as many as four lines is joined again. A second plan is refused even if it's broken, cut off or short of figures, and so is a step that has run into the line before it.
 
-**Workers.** A worker's lines, with its `JIT:` block, are details of the step that they stand under. They're shown when that step is selected, and never change any step's figures, verdict or rank. The `JIT:` block at a report's end belongs to no step.
+**Workers.** A worker's lines, with its `JIT:` block, are details of the step that they stand under. They're shown when that step is selected, and never change any step's figures, verdict or rank. The `JIT:` block at a report's end belongs to no step. If mail broke a worker's line, the rest is known by its words, and is joined to it. Of any other broken detail, the step shows only what's indented under it.
 
 **Loops.** Times, actual rows and estimated rows are multiplied by a step's loops before they're compared.
 

@@ -2,6 +2,7 @@
 import ./figures { Fault, Figures, is_step, read_figures, read_milliseconds }
 import ./lines { Line, split_lines }
 import ./plan { Micros, Plan, Role, Step, is_tree }
+import ./workers { begins_worker, continues_worker }
 
 pub data Report { plan: Plan, is_timed: Bool, planning_time: Micros?, execution_time: Micros? }
 
@@ -157,9 +158,16 @@ fn Tree.add_step(edit self, figures: Figures, line: Line, last_line: Int) {
 
 fn Tree.add_detail(edit self, line: Line) {
   owner = @path.last() else return
-  if line.indent < owner.indent + 2 { return }
-  if line.text.cut(' ').0 == "Worker" { @worker_indent = line.indent }
   edit step = @steps[owner.position]
-  step.details.push(line.text)
+  follows_worker = @worker_indent is not none and line.number == step.last_line + 1
+  if line.indent >= owner.indent + 2 {
+    if begins_worker(line.text) { @worker_indent = line.indent }
+    step.details.push(line.text)
+  } else if follows_worker and continues_worker(line.text) {
+    step.details[step.details.size - 1].add(" {line.text}")
+  } else {
+    return
+  }
+
   step.last_line = line.number
 }
