@@ -35,6 +35,8 @@ A CTE feeds the scans that read it, and other subqueries feed nothing. A step is
 
 ## What's proved
 
+While a report is read, a line that can be recognized as a step by itself always adds one, or has the report refused. No later line, a worker's included, changes a step's figures or its parent.
+
 These hold for every plan, once it has been read.
 
 - A step's totals are its figures per loop times its loops.
@@ -46,13 +48,14 @@ These hold for every plan, once it has been read.
 
 ## What's only tested
 
-Reading a report; working out a miss, and how much of it the inputs account for; deciding which steps feed which, and which are excused; tracing an error to where it began; and all that the page draws and says. A script opens plans of 2,001 steps and of 500 levels in the built site. The samples and the tests' reports were written by hand, and none came from a running database.
+The rest of reading a report, such as recognizing a step, joining broken lines, and finding a step's parent and whether it's a subquery; working out a miss, and how much of it the inputs account for; deciding which steps feed which, and which are excused; tracing an error to where it began; and all that the page draws and says. Generated plans are printed with workers, margins and broken lines, and are read back whole, damaged and two at a time. A script opens plans of 2,001 steps, with and without workers, and of 500 levels in the built site. The samples and the tests' reports were written by hand, and none came from a running database.
 
     stet prove --thorough && stet test --thorough --scripts
 
 ## What a report can't tell
 
 - It never says that a step was stopped early, so that's a guess from the operations and their counts.
+- Two plans can look like one, if the first is cut off before a step's figures, or if it has no footer and the second is an indented branch.
 - It rounds its figures per loop, and multiplying magnifies the rounding. Before PostgreSQL 18, 0.4 rows a loop is printed as 0.
 - Parallel workers count as loops, so their times add up to more than the clock showed. A CTE's or an InitPlan's time is also counted in the step that reads it. The page doesn't adjust for either.
 

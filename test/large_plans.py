@@ -44,5 +44,12 @@ if not chromium:
 
 wide = [step(0, "Append", 5, 3000)] + [step(1, f"Seq Scan on p{n}", 5, 1) for n in range(2000)]
 check("wide", wide, {"sound": 2001, "blamed": 0}, chromium)
+worker = """
+        Worker 0:  actual time=0.001..9.000
+rows=900 loops=1
+          JIT:
+            Functions: 4"""
+verbose = [line.replace(" (actual", "\n(actual") + worker for line in wide]
+check("verbose", verbose, {"sound": 2001, "blamed": 0}, chromium)
 deep = [step(depth, "Sort", 500, 500 - depth) for depth in range(500)]
 check("deep", deep, {"inherited": 499, "blamed": 1}, chromium)

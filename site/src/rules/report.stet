@@ -59,6 +59,15 @@ type Tree {
 
 // Reads what the first line begins, and returns how many lines that took.
 fn Tree.read_from(edit self, lines: [Line]) -> Int {
+  // A step is never passed over.
+  claim if succeeds and is_step(lines[0].text) { @steps.size == old @steps.size + 1 }
+
+  // No line, whether a worker's or another, changes the figures or the place of an earlier step.
+  claim every at in 0..old @steps.size {
+    (was, now) = ((old @steps)[at], @steps[at])
+    identical(now, Step { ..was, details: now.details, last_line: now.last_line })
+  }
+
   line = lines[0]
   if @steps.is_empty() or (line.has_arrow() and not @is_in_footer) {
     (figures, count) = read_wrapped(lines)
@@ -102,7 +111,7 @@ fn read_wrapped(lines: [Line]) -> (Figures, Int) {
 fn begins_step(lines: [Line]) -> Bool {
   (first, next) = (lines[0].text, lines.get(1)?.text else "")
   is_broken = next.starts_with("(cost=") or first.ends_with("(actual")
-  is_step(if is_broken { "{first} {next}" } else { first })
+  is_step(first) or (is_broken and is_step("{first} {next}"))
 }
 
 fn is_footer(text: Str) -> Bool {

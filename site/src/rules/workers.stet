@@ -16,7 +16,9 @@ pub fn continues_worker(line: Str) -> Bool {
   line.words().list().all(word => is_figure(word) or is_in_vocabulary(word))
 }
 
-fn is_figure(word: Str) -> Bool { (word.cut('=').1 else word).bytes.first()?.is_digit() == true }
+fn is_figure(word: Str) -> Bool {
+  (word.cut('=').1 else word).bytes.first()?.is_digit() == true
+}
 
 fn is_in_vocabulary(word: Str) -> Bool {
   bare = word.trim_prefix("(").trim_suffix(",").trim_suffix(":").trim_suffix(")")
