@@ -146,5 +146,15 @@ test "the rest of a broken condition isn't a subquery's heading" {
     == [none, 0, 1]
 }
 
+test "a subquery's heading may be broken" {
+  plan = read_report("Limit  {ran}\n  ->  Sort  {ran}\n  CTE\nrecent\n    ->  Result  {ran}").plan
+  expect plan.steps[2].parent == 0 and plan.steps[2].role == :cte("recent")
+}
+
+test "a worker's line may be broken just before its JIT" {
+  text = "Limit  {ran}\n  Worker 1:\nJIT:\n      Functions: 2\n  ->  Result  {ran}"
+  expect read_report(text).plan.steps[0].details == ["Worker 1: JIT:", "Functions: 2"]
+}
+
 expect read_report("") fails Problem { reason: :no_plan, .. }
 expect read_report("select 1;") fails Problem { reason: :no_plan, .. }
