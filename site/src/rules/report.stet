@@ -2,7 +2,7 @@
 import ./figures { Fault, Figures, is_step, read_figures, read_milliseconds }
 import ./lines { Line, split_lines }
 import ./plan { Micros, Plan, Role, Step, is_tree }
-import ./workers { begins_worker, continues_worker }
+import ./workers { begins_worker, continues_worker, is_only_label }
 
 pub data Report { plan: Plan, is_timed: Bool, planning_time: Micros?, execution_time: Micros? }
 
@@ -76,9 +76,9 @@ fn Tree.read_from(edit self, lines: [Line]) -> Int {
   }
 
   if begins_step(lines) { fail Problem { line: line.number, reason: :second_root } }
-  if is_footer(line.text) and not @is_under_worker(line) { @is_in_footer = true }
+  if is_footer(line.text) and not @belongs_to_worker(line) { @is_in_footer = true }
   if @is_in_footer { return 1 }
-  if subquery_role(line.text) is some(role) {
+  if subquery_role(whole_heading(lines)) is some(role) {
     @climb_to(line.indent)
     @next_role = role
   } else {
@@ -121,8 +121,21 @@ fn is_footer(text: Str) -> Bool {
 
 // A worker can have a `JIT:` block too, and only its place tells it from the footer's. Being
 // indented isn't enough, since a log's margin is often lost from the first line alone.
-fn Tree.is_under_worker(self, line: Line) -> Bool {
-  @worker_indent is some(indent) and line.indent > indent
+fn Tree.belongs_to_worker(self, line: Line) -> Bool {
+  indent = @worker_indent else return false
+  line.indent > indent or (@steps.last()?.details.last() is some(above) and is_only_label(above))
+}
+
+// Deep in a plan, even a subquery's heading may be broken before its name.
+fn whole_heading(lines: [Line]) -> Text {
+  first = lines[0]
+  if first.text is "CTE" | "InitPlan" | "SubPlan"
+      and lines.get(1) is some(next)
+      and next.indent < first.indent {
+    return "{first.text} {next.text}"
+  }
+
+  first.text
 }
 
 fn subquery_role(text: Str) -> Role? {

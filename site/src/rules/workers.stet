@@ -3,11 +3,14 @@
 
 pub fn begins_worker(line: Str) -> Bool { line.cut(' ').0 == "Worker" }
 
+// Something always follows `Worker 0:`, so a line that ends there was broken.
+pub fn is_only_label(line: Str) -> Bool { line.words().list() is ["Worker", _] }
+
 // Besides figures, these are the words in a worker's lines on JIT, sorts, caches and buffers.
 const vocabulary = """
   actual Inlining Optimization Expressions Deforming true false Generation Deform Emission Total ms
   Sort Method Methods quicksort top-N heapsort external merge sort Average Peak Memory Disk Usage
-  Batches Hits Misses Evictions Overflows shared local temp
+  Batches Hits Misses Evictions Overflows shared local temp JIT
   """
 
 // Mail puts the rest of a long line at the left margin. Whatever follows the plan stands there too,
