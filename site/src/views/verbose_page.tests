@@ -1,5 +1,6 @@
 import test_tabs { css, open_tab }
 import ../rules/verbose { Form, verbose, verbose_lines }
+import ./pasting { fill }
 
 with test_tabs
 
@@ -26,3 +27,11 @@ test "a worker's lines are shown with the step that they stand under" {
 }
 
 fn squeezed(lines: [Text]) -> List<Text> { lines.map(line => line.replace("  ", " ")) }
+
+test "a paste that would lose a step is refused by its line" {
+  tab = open_tab("/")
+  tab.paste("Edit", verbose(:broken).repeat(2))
+  expect tab.has_text(css(".problem"), "Line 33: This step has no arrow, or begins a second plan.")
+  fill(tab, verbose(:whole).replace("\n  Output: count(*)\n", ""))
+  expect tab.has_text(css(".problem"), "Line 1: Two steps have run together.")
+}
