@@ -35,7 +35,7 @@ A CTE feeds the scans that read it, and other subqueries feed nothing. A step is
 
 ## What's proved
 
-While a report is read, a line that can be recognized as a step by itself always adds one, or has the report refused. No later line, a worker's included, changes a step's figures or its parent.
+Each time the reader starts on a line that it recognizes as a step, it adds one or refuses the report. Which lines it skips, as coming before the plan or as the rest of a broken step, is only tested. No later line, a worker's included, changes a step's figures or its parent.
 
 These hold for every plan, once it has been read.
 
