@@ -23,7 +23,9 @@ pub data Analysis { report: Report, findings: List<Finding>, ranking: List<Int> 
 
 pub fn analyze(report: Report, tolerance: Tolerance) -> Analysis {
   spec steps = report.plan.steps
+  claim identical(result.report, report)
   claim result.findings.size == steps.size
+  claim every at in 0..steps.size { identical(result.findings[at].step, steps[at]) }
   claim every at in 0..steps.size {
     finding = result.findings[at]
     finding.at == at and if steps[at].run is none { not finding.estimate.verdict.is_blamed }

@@ -59,9 +59,23 @@ pub spec fn is_tree(steps: [Step]) -> Bool {
 pub type Plan { pub readonly steps: List<Step>, pub readonly children: List<List<Size>> }
   claim @steps.size > 0 and is_tree(@steps)
   claim @children.size == @steps.size
+  // A step's children are just the steps that name it as their parent, each once and in order.
+  claim every parent, children in @children {
+    every child in children { child < @steps.size and @steps[child].parent == parent }
+  }
+  claim every at, step in @steps {
+    if step.parent is some(parent) { @children[parent].has(at) }
+  }
+  claim every children in @children { is_ascending(children) }
+
+// The positions are in the report's order, and none is there twice.
+pub spec fn is_ascending(positions: [Size]) -> Bool {
+  every later in 1..positions.size { positions[later - 1] < positions[later] }
+}
 
 pub fn Plan.new(take steps: List<Step>) -> Plan {
   proved require steps.size > 0 and is_tree(steps)
+  claim identical(result.steps, steps)
 
   var children = List.filled(steps.size, List<Size>())
   for at, step in steps {
@@ -73,5 +87,12 @@ pub fn Plan.new(take steps: List<Step>) -> Plan {
 
 // A step's children, without its subqueries. A join's outer input comes before its inner one.
 pub fn Plan.inputs(self, at: Size) -> List<Size> {
+  claim every child: Size {
+    result.has(child)
+      == (@steps.get(child) is some(step) and step.parent == at and step.role == :input)
+  }
+
+  claim is_ascending(result)
+
   @children[at].filter(child => @steps[child].role == :input)
 }
