@@ -19,6 +19,21 @@ pub fn Miss.leads_to(self, later: Miss, tolerance: Tolerance) -> Bool {
   @is_bad(tolerance) and @direction == later.direction
 }
 
+// Rounding can turn a ratio of exactly 10 into 9.999999999999998, which would pass for a good
+// estimate. So one that falls short of a whole number by this part of itself, or less, is made
+// whole.
+const rounding = 1.0e-14
+
+pub fn ratio(larger: F64, smaller: F64) -> F64 {
+  spec plain = larger / smaller
+  claim if plain >= 1.0 {
+    result == plain or plain <= result and result - plain <= plain * 1.0e-14
+  }
+
+  quotient = larger / smaller
+  if quotient.ceil() - quotient <= quotient * rounding { quotient.ceil() } else { quotient }
+}
+
 pub fn measure(step: Step) -> Miss? {
   claim (result is none) == (step.run is none)
 
@@ -27,8 +42,11 @@ pub fn measure(step: Step) -> Miss? {
   // The planner never expects less than a row a loop, so finding none instead of one isn't a miss.
   least = F64(step.loops())
   (actual, expected) = (max(step.actual_rows(), least), max(step.expected_rows(), least))
-  if actual >= expected { return Miss { direction: :more, factor: actual / expected } }
-  Miss { direction: :fewer, factor: expected / actual, is_empty: step.actual_rows() == 0.0 }
+  if actual >= expected {
+    return Miss { direction: :more, factor: ratio(actual, expected) }
+  }
+
+  Miss { direction: :fewer, factor: ratio(expected, actual), is_empty: step.actual_rows() == 0.0 }
 }
 
 // How much of a miss its step's inputs account for, as a factor.
@@ -62,7 +80,7 @@ pub fn judge(miss: Miss, inputs: [Miss], tolerance: Tolerance) -> Verdict {
     input.factor >= tolerance and input.direction == miss.direction
   }
 
-  spec adds_bad_error = miss.factor / carried_factor(miss, inputs) >= tolerance
+  spec adds_bad_error = ratio(miss.factor, carried_factor(miss, inputs)) >= tolerance
   claim (result == :sound) == (not is_bad)
   claim (result == :inherits) == (is_bad and was_bad and not adds_bad_error)
   claim (result == :worsens) == (is_bad and was_bad and adds_bad_error)
@@ -73,7 +91,7 @@ pub fn judge(miss: Miss, inputs: [Miss], tolerance: Tolerance) -> Verdict {
 
   if not miss.is_bad(tolerance) { return :sound }
   has_bad_input = inputs.any(input => input.leads_to(miss, tolerance))
-  verdict_on_bad(has_bad_input, miss.factor / carried_factor(miss, inputs) >= tolerance)
+  verdict_on_bad(has_bad_input, ratio(miss.factor, carried_factor(miss, inputs)) >= tolerance)
 }
 
 table verdict_on_bad(has_bad_input: Bool, has_own_error: Bool) -> Verdict {

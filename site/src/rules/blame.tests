@@ -26,6 +26,15 @@ test "an estimate is bad from the tolerance on" {
   expect judge(more(10.0), [], 10.0) == :starts
 }
 
+test "a miss of exactly the tolerance is bad, whatever the loops" {
+  expect miss_of("11 1.1 {each(1, 7, 100)}") == fewer(10.0)
+}
+
+test "a miss that's one row short of the tolerance isn't bad" {
+  miss = miss_of("100000000000 999999999999") else panic("it ran")
+  expect judge(miss, [], 10.0) == :sound
+}
+
 test "a step inherits what its inputs account for, and no more" {
   expect judge(more(900.0), [more(100.0), more(1.0)], 10.0) == :inherits
   expect judge(more(1000.0), [more(100.0), more(1.0)], 10.0) == :worsens

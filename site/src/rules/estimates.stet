@@ -1,5 +1,5 @@
 // Gives a verdict on every step's estimate, and traces the bad ones to where they came from.
-import ./blame { Miss, Tolerance, Verdict, carried_factor, judge, measure }
+import ./blame { Miss, Tolerance, Verdict, carried_factor, judge, measure, ratio }
 import ./excuses { Excuse, find_excuses }
 import ./feeders { feeders }
 import ./plan { Plan, Step }
@@ -16,7 +16,7 @@ pub data Assessment {
 }
 
 // The part of the miss's factor that the step added itself.
-pub fn Assessment.own_factor(self) -> F64 { (@miss?.factor else 1.0) / @carried }
+pub fn Assessment.own_factor(self) -> F64 { ratio(@miss?.factor else 1.0, @carried) }
 
 pub fn assess(plan: Plan, tolerance: Tolerance) -> List<Assessment> {
   claim result.size == plan.steps.size

@@ -20,6 +20,12 @@ test "a bad estimate is traced to the steps that made it" {
   expect origins(assessments, 0) == [1, 4] and origins(assessments, 4).is_empty()
 }
 
+test "an own error of exactly the tolerance is bad, even if the misses are thirds" {
+  join = assess(sketch("Hash Join: 3 1000\n  Seq Scan: 3 100"), 10.0)[0]
+  expect join.verdict == :worsens and join.own_factor() == 10.0
+  expect verdicts("Hash Join: 3 999\n  Seq Scan: 3 100") == [:inherits, :starts]
+}
+
 test "a trail ends at a step whose estimate is good again" {
   assessments = assess(sketch("ProjectSet: 1 500\n  Aggregate: 1 1\n    Seq Scan: 1 500"), 10.0)
   expect assessments.map(it => it.verdict) == [:starts, :sound, :starts]
