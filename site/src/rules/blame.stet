@@ -2,7 +2,7 @@
 //
 // A planner works out a step's estimate from those of its inputs. So if a join's inputs gave 4 and
 // 5 times the rows that were expected, a join that gives 20 times too many has added no error.
-import ./plan { Step }
+import ./plan { Run, Step, most_rows }
 
 // An estimate is bad if it's off by this many times or more.
 pub type Tolerance = F64 where it > 1.0
@@ -10,7 +10,13 @@ pub type Tolerance = F64 where it > 1.0
 pub type Direction = more | fewer
 
 // A step gave `factor` times more or fewer rows than expected. An exact estimate has a factor of 1.
-pub data Miss { direction: Direction, factor: F64, is_empty: Bool = false }
+pub type Miss {
+  pub readonly direction: Direction,
+  pub readonly factor: F64,
+  pub readonly is_empty: Bool = false,
+}
+  claim 1.0 <= @factor <= most_rows
+  claim if @is_empty { @direction == :fewer }
 
 pub fn Miss.is_bad(self, tolerance: Tolerance) -> Bool { @factor >= tolerance }
 
@@ -26,16 +32,30 @@ const rounding = 1.0e-14
 
 pub fn ratio(larger: F64, smaller: F64) -> F64 {
   spec plain = larger / smaller
-  claim if plain >= 1.0 {
-    result == plain or plain <= result and result - plain <= plain * 1.0e-14
-  }
+  claim if plain >= 1.0 { plain <= result <= plain * (1.0 + 1.0e-14) }
+  claim if 1.0 <= smaller <= larger <= most_rows { 1.0 <= result <= most_rows }
 
   quotient = larger / smaller
-  if quotient.ceil() - quotient <= quotient * rounding { quotient.ceil() } else { quotient }
+  prove if 1.0 <= smaller <= larger <= most_rows { 1.0 <= quotient <= larger }
+  prove if 1.0 <= quotient <= most_rows { quotient.ceil() <= most_rows.ceil() }
+  if quotient.ceil() <= quotient * (1.0 + rounding) { quotient.ceil() } else { quotient }
 }
 
 pub fn measure(step: Step) -> Miss? {
   claim (result is none) == (step.run is none)
+
+  // Both counts are over the step's own loops, and less than a row a loop counts as one.
+  claim if step.run is some(run) and result is some(miss) {
+    loops = F64(run.loops)
+    actual = max(run.rows_per_loop * loops, loops)
+    expected = max(step.expected_per_loop * loops, loops)
+    (miss.direction == :fewer) == (actual < expected)
+      and miss.factor == ratio(max(actual, expected), min(actual, expected))
+      and miss.is_empty == (actual < expected and run.rows_per_loop == 0.0)
+  }
+
+  // A step whose estimate was right for each loop has no error, however often it ran.
+  claim if step.run?.rows_per_loop == step.expected_per_loop { result?.factor == 1.0 }
 
   if step.run is none { return none }
 
@@ -49,12 +69,77 @@ pub fn measure(step: Step) -> Miss? {
   Miss { direction: :fewer, factor: ratio(expected, actual), is_empty: step.actual_rows() == 0.0 }
 }
 
+// The loops cancel out: apart from rounding, a miss is the ratio of the figures per loop. The
+// prover can't follow the rounding of much larger counts.
+pub proof fn loops_cancel_out(step: Step, run: Run, miss: Miss) {
+  require identical(step.run, some(run)), identical(measure(step), some(miss))
+  require 1.0 <= run.rows_per_loop <= 1.0e18, 1.0 <= step.expected_per_loop <= 1.0e18
+
+  spec (actual, expected) = (run.rows_per_loop, step.expected_per_loop)
+  spec per_loop = if miss.direction == :more { actual / expected } else { expected / actual }
+  claim is_close(miss.factor, per_loop)
+
+  loops = F64(run.loops)
+  prove actual * loops >= loops, expected * loops >= loops
+  prove max(actual * loops, loops) == actual * loops,
+    max(expected * loops, loops) == expected * loops
+  if miss.direction == :more {
+    prove miss.factor == ratio(actual * loops, expected * loops)
+    common_factor_cancels(actual, expected, loops)
+  } else {
+    prove miss.factor == ratio(expected * loops, actual * loops)
+    common_factor_cancels(expected, actual, loops)
+  }
+}
+
+spec fn is_close(found: F64, exact: F64) -> Bool {
+  exact * (1.0 - 1.0e-12) <= found <= exact * (1.0 + 1.0e-12)
+}
+
+proof fn common_factor_cancels(larger: F64, smaller: F64, loops: F64) {
+  require 1.0 <= larger <= 1.0e18, 1.0 <= smaller <= 1.0e18, 1.0 <= loops <= 1.0e19
+  require larger * loops >= smaller * loops
+  claim is_close(ratio(larger * loops, smaller * loops), larger / smaller)
+
+  quotient = (larger * loops) / (smaller * loops)
+  prove is_close(quotient, larger / smaller), is_close(quotient * (1.0 + 1.0e-14), larger / smaller)
+}
+
+// The product of the misses in one direction.
+pub spec fn product_toward(direction: Direction, misses: [Miss]) -> F64 {
+  claim result >= 1.0
+  claim every miss in misses {
+    if miss.direction == direction { result >= miss.factor }
+  }
+
+  claim if every miss in misses { miss.direction != direction } { result == 1.0 }
+
+  last = misses.last() else return 1.0
+  earlier = product_toward(direction, misses[..misses.size - 1])
+  if last.direction == direction { earlier * last.factor } else { earlier }
+}
+
 // How much of a miss its step's inputs account for, as a factor.
 pub fn carried_factor(miss: Miss, inputs: [Miss]) -> F64 {
+  spec is_starved = miss.is_empty and any input in inputs { input.is_empty }
+  claim result
+    == if is_starved {
+      miss.factor
+    } else {
+      min(product_toward(miss.direction, inputs), miss.factor)
+    }
+
+  // Inputs never account for more than the whole miss, and those that missed the other way account
+  // for none of it.
+  claim 1.0 <= result <= miss.factor
+  claim if every input in inputs { input.direction != miss.direction } { result == 1.0 }
+
   // An input that's unexpectedly empty accounts for an empty result, however much was expected.
   if miss.is_empty and inputs.any(input => input.is_empty) { return miss.factor }
   var product = 1.0
-  for input in inputs {
+  for done, input in inputs {
+    invariant identical(product, product_toward(miss.direction, inputs[..done]))
+
     if input.direction == miss.direction { product *= input.factor }
   }
 

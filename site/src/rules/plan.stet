@@ -5,6 +5,9 @@
 pub type Rows = F64 where 0.0 <= it <= 1.0e101
 pub type Loops = Int where it >= 1
 
+// This is more than any Rows times any Loops. Claims use it to rule out infinities.
+pub const most_rows = 1.0e121
+
 // Times are whole microseconds, the finest that a report prints, so that their sums are exact.
 pub type Micros = Int where it >= 0
 
@@ -37,15 +40,26 @@ pub fn Step.total_time(self) -> Micros {
 
 pub fn Step.actual_rows(self) -> F64 {
   claim if @run is some(run) { result == run.rows_per_loop * F64(run.loops) } else { result == 0.0 }
+  claim 0.0 <= result <= most_rows
 
+  proof if @run is some(run) { total_is_finite(run.rows_per_loop, F64(run.loops)) }
   if @run is some(run) { run.rows_per_loop * F64(run.loops) } else { 0.0 }
 }
 
 // The estimate is per loop too, so it needs the same multiplying before the two are compared.
 pub fn Step.expected_rows(self) -> F64 {
   claim if @run is some(run) { result == @expected_per_loop * F64(run.loops) }
+  claim 0.0 <= result <= most_rows
 
+  proof total_is_finite(@expected_per_loop, F64(@loops()))
   @expected_per_loop * F64(@loops())
+}
+
+proof fn total_is_finite(per_loop: Rows, loops: F64) {
+  require 0.0 <= loops <= 1.0e19
+  claim 0.0 <= per_loop * loops <= most_rows
+
+  prove per_loop * loops <= 1.0e101 * loops <= 1.0e101 * 1.0e19
 }
 
 // The first step is the root, and every other comes after its parent.
