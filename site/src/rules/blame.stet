@@ -20,6 +20,8 @@ pub type Miss {
 
 pub fn Miss.is_bad(self, tolerance: Tolerance) -> Bool { @factor >= tolerance }
 
+spec fn Miss.is_exact(self) -> Bool { @factor == 1.0 and not @is_empty }
+
 // Whether an input that missed like this passed a bad estimate on to a step that has `later`.
 pub fn Miss.leads_to(self, later: Miss, tolerance: Tolerance) -> Bool {
   @is_bad(tolerance) and @direction == later.direction
@@ -112,7 +114,9 @@ pub spec fn product_toward(direction: Direction, misses: [Miss]) -> F64 {
     if miss.direction == direction { result >= miss.factor }
   }
 
-  claim if every miss in misses { miss.direction != direction } { result == 1.0 }
+  claim if every miss in misses { miss.direction != direction or miss.factor == 1.0 } {
+    result == 1.0
+  }
 
   last = misses.last() else return 1.0
   earlier = product_toward(direction, misses[..misses.size - 1])
@@ -167,6 +171,8 @@ pub fn judge(miss: Miss, inputs: [Miss], tolerance: Tolerance) -> Verdict {
 
   spec adds_bad_error = ratio(miss.factor, carried_factor(miss, inputs)) >= tolerance
   claim (result == :sound) == (not is_bad)
+  claim (result == :starts) == (is_bad and not was_bad and adds_bad_error)
+  claim (result == :adds_up) == (is_bad and not was_bad and not adds_bad_error)
   claim (result == :inherits) == (is_bad and was_bad and not adds_bad_error)
   claim (result == :worsens) == (is_bad and was_bad and adds_bad_error)
 
@@ -174,6 +180,22 @@ pub fn judge(miss: Miss, inputs: [Miss], tolerance: Tolerance) -> Verdict {
   claim if result.is_blamed { is_bad }
   claim if is_bad and not was_bad { result.is_blamed }
 
+  // An error that no input had any part in starts here.
+  claim if is_bad
+      and every input in inputs { input.direction != miss.direction or input.is_exact() } {
+    result == :starts
+  }
+
+  // A step that's no further off than one of its inputs isn't blamed for that input's error.
+  claim every input in inputs {
+    if input.direction == miss.direction and input.factor >= miss.factor { not result.is_blamed }
+  }
+
+  prove ratio(miss.factor, 1.0) >= miss.factor, ratio(miss.factor, miss.factor) == 1.0
+  spec carried = carried_factor(miss, inputs)
+  prove if carried == 1.0 { identical(carried, 1.0) }
+  prove if carried == miss.factor { identical(carried, miss.factor) }
+  prove if product_toward(miss.direction, inputs) >= miss.factor { carried == miss.factor }
   if not miss.is_bad(tolerance) { return :sound }
   has_bad_input = inputs.any(input => input.leads_to(miss, tolerance))
   verdict_on_bad(has_bad_input, ratio(miss.factor, carried_factor(miss, inputs)) >= tolerance)
