@@ -48,6 +48,7 @@ fn find_stoppers(plan: Plan) -> List<Size?> {
   var stoppers = List<Size?>()
   for at, step in plan.steps {
     stoppers.push(match step.parent {
+      _ if found_nothing(step) => none
       some(parent) if stops_child(plan, parent, at) => parent
       some(parent) if not reads_everything_first(plan.steps[parent]) => stoppers[parent]
       else => none
@@ -55,6 +56,11 @@ fn find_stoppers(plan: Plan) -> List<Size?> {
   }
 
   stoppers
+}
+
+// If its only loop gave nothing, it must have looked at everything.
+fn found_nothing(step: Step) -> Bool {
+  step.run is some(run) and run.loops == 1 and run.rows_per_loop == 0.0
 }
 
 fn reads_everything_first(step: Step) -> Bool {
@@ -66,9 +72,6 @@ fn reads_everything_first(step: Step) -> Bool {
 fn stops_child(plan: Plan, parent: Size, child: Size) -> Bool {
   (above, below) = (plan.steps[parent], plan.steps[child])
   run = below.run else return false
-
-  // If its only loop gave nothing, it must have looked at everything.
-  if run.loops == 1 and run.rows_per_loop == 0.0 { return false }
   gave_one_row = run.rows_per_loop <= 1.0
 
   // One row answers an EXISTS.

@@ -17,6 +17,17 @@ test "a limit that wasn't reached stops nothing" {
   expect excuses("Limit: 10 3\n  Seq Scan: 9000 3") == [none, none]
 }
 
+test "a step whose only loop gave nothing wasn't stopped, and nor were those under it" {
+  expect excuses("""
+    Limit: 10 10
+      Append: 18000 10
+        Subquery Scan: 9000 0
+          Seq Scan: 9000 3
+        Seq Scan: 9000 10
+    """)
+    == [none, :stopped(0), none, none, :stopped(0)]
+}
+
 test "a semi join stops only its inner input" {
   expect excuses("""
     Nested Loop Semi Join: 1 1
