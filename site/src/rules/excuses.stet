@@ -30,13 +30,14 @@ fn is_uncounted(step: Step) -> Bool {
 }
 
 // A merge join goes back over its inner rows for each repeated key, and they're counted each time.
+// This compares single loops, since a step that stores its input runs that once for all of them.
 fn is_reread(plan: Plan, at: Size) -> Bool {
   step = plan.steps[at]
   parent = step.parent else return false
   input = plan.inputs(at).first() else return false
   is_merge_join(plan.steps[parent])
     and step.title is "Sort" | "Materialize"
-    and step.actual_rows() > plan.steps[input].actual_rows()
+    and step.rows_per_loop() > plan.steps[input].rows_per_loop()
 }
 
 fn is_merge_join(step: Step) -> Bool {

@@ -58,6 +58,17 @@ test "a merge join may stop one input, and read the other again" {
   expect excuses("Merge Join: 90000 800{inputs}") == [none, none, :reread, none]
 }
 
+test "a sort that gives its stored rows once in each loop hasn't been read again" {
+  expect excuses("""
+    Merge Join: 800 800 100
+      Sort: 5 500 100
+        Seq Scan: 5 500
+      Sort: 20 800 100
+        Seq Scan: 20 20
+    """)
+    == [none, none, none, :reread, none]
+}
+
 test "some steps don't count their rows" {
   expect excuses("Update on t: 90 0\n  BitmapOr: 90 0") == [:uncounted, :uncounted]
   expect excuses("Update on t: 90 2") == [none]
