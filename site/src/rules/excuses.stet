@@ -8,8 +8,74 @@ pub type Excuse = stopped(by: Size) | reread | uncounted
 pub fn find_excuses(plan: Plan) -> List<Excuse?> {
   claim result.size == plan.steps.size
 
+  // A step has an excuse just when one is warranted.
+  claim every at in 0..result.size {
+    match result[at] {
+      some(excuse) => is_warranted(excuse, plan, at)
+      none => every excuse: Excuse { not is_warranted(excuse, plan, at) }
+    }
+  }
+
+  // Only being read again excuses too many rows.
+  claim every at, step in plan.steps {
+    if step.actual_rows() > step.expected_rows() { result[at] is none | some(:reread) }
+  }
+
   stoppers = find_stoppers(plan)
   List.filled_by(plan.steps.size, at => excuse_for(plan, at, stoppers[at]))
+}
+
+spec fn is_warranted(excuse: Excuse, plan: Plan, at: Size) -> Bool {
+  require at < plan.steps.size
+
+  step = plan.steps[at]
+  match excuse {
+    :stopped(by) => step.actual_rows() < step.expected_rows() and is_stopped_by(plan, at, by)
+    :reread => step.title is "Sort" | "Materialize"
+      and step.parent is some(parent)
+      and is_merge_join(plan.steps[parent])
+      and plan.inputs(at).first() is some(input)
+      and step.rows_per_loop() > plan.steps[input].rows_per_loop()
+    :uncounted => step.actual_rows() == 0.0
+      and plain_operation(step.title) is "BitmapAnd" | "BitmapOr" | "Insert" | "Update" | "Delete"
+        | "Merge"
+  }
+}
+
+// A stop passes down the tree. It doesn't reach a step that found nothing, or the inputs of one
+// that needs all their rows before it gives any.
+spec fn is_stopped_by(plan: Plan, at: Size, by: Size) -> Bool {
+  require at < plan.steps.size
+  claim if result { by < at }
+  decreases at
+
+  step = plan.steps[at]
+  parent = step.parent else return false
+  if step.loops() == 1 and step.rows_per_loop() == 0.0 { return false }
+  if parent == by { return may_stop(plan, parent, at) }
+  plain_operation(plan.steps[parent].title) is not "Sort" | "Hash" | "Aggregate" | "HashAggregate"
+      | "HashSetOp" | "Bitmap Heap Scan"
+    and is_stopped_by(plan, parent, by)
+}
+
+// These are all the ways in which a stop begins.
+spec fn may_stop(plan: Plan, parent: Size, child: Size) -> Bool {
+  require parent < plan.steps.size, child < plan.steps.size
+
+  (above, below) = (plan.steps[parent], plan.steps[child])
+  (operation, inputs) = (plain_operation(above.title), plan.inputs(parent))
+  gave_one_row = below.rows_per_loop() <= 1.0
+  if below.run is none { return false }
+  if below.role is :sub_plan(_) | :init_plan(_) { return gave_one_row }
+  if is_merge_join(above) { return above.actual_rows() * 2.0 > above.expected_rows() }
+  is_full_limit = operation is "Limit" and above.actual_rows() >= above.expected_rows()
+  needs_one_match =
+    operation is "Nested Loop Semi Join" | "Nested Loop Anti Join" and inputs.last() == child
+  has_nothing_to_match = operation is "Hash Join" | "Hash Semi Join" | "Hash Right Join"
+    and inputs is [outer, hash]
+    and outer == child
+    and plan.steps[hash].run?.rows_per_loop == 0.0
+  is_full_limit or (gave_one_row and (needs_one_match or has_nothing_to_match))
 }
 
 fn excuse_for(plan: Plan, at: Size, stopper: Size?) -> Excuse? {
@@ -41,13 +107,20 @@ fn is_reread(plan: Plan, at: Size) -> Bool {
 }
 
 fn is_merge_join(step: Step) -> Bool {
+  claim result
+    == (appears_at(step.title, "Merge", 0) and appears_at(step.title, "Join", step.title.size - 4))
+
   step.title.starts_with("Merge") and step.title.ends_with("Join")
 }
 
 // For each step, the one above it that seems to have stopped asking for its rows.
 fn find_stoppers(plan: Plan) -> List<Size?> {
+  claim result.size == plan.steps.size and are_stoppers(result, plan)
+
   var stoppers = List<Size?>()
   for at, step in plan.steps {
+    invariant stoppers.size == at and are_stoppers(stoppers, plan)
+
     stoppers.push(match step.parent {
       _ if found_nothing(step) => none
       some(parent) if stops_child(plan, parent, at) => parent
@@ -57,6 +130,17 @@ fn find_stoppers(plan: Plan) -> List<Size?> {
   }
 
   stoppers
+}
+
+spec fn are_stoppers(stoppers: [Size?], plan: Plan) -> Bool {
+  require stoppers.size <= plan.steps.size
+
+  every at, stopper in stoppers {
+    match stopper {
+      some(by) => is_stopped_by(plan, at, by)
+      none => every by: Size { not is_stopped_by(plan, at, by) }
+    }
+  }
 }
 
 // If its only loop gave nothing, it must have looked at everything.
@@ -71,6 +155,8 @@ fn reads_everything_first(step: Step) -> Bool {
 
 // A report never says this outright, so it's judged by the operation and by what it got.
 fn stops_child(plan: Plan, parent: Size, child: Size) -> Bool {
+  claim result == may_stop(plan, parent, child)
+
   (above, below) = (plan.steps[parent], plan.steps[child])
   run = below.run else return false
   gave_one_row = run.rows_per_loop <= 1.0
