@@ -52,6 +52,7 @@ spec fn is_off(step: Step, tolerance: Tolerance) -> Bool {
 }
 
 fn assess_step(plan: Plan, excuses: [Excuse?], at: Size, tolerance: Tolerance) -> Assessment {
+  proved require excuses.size == plan.steps.size, at < plan.steps.size
   claim has_run(plan, at) == (result.verdict != :never_ran)
   claim if result.verdict.is_blamed { is_off(plan.steps[at], tolerance) }
   claim every source in result.sources { has_run(plan, source) }

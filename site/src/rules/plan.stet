@@ -103,6 +103,8 @@ pub fn Plan.new(take steps: List<Step>) -> Plan {
 
 // A step's children, without its subqueries. A join's outer input comes before its inner one.
 pub fn Plan.inputs(self, at: Size) -> List<Size> {
+  require at < @steps.size
+
   claim every child: Size {
     result.has(child)
       == (@steps.get(child) is some(step) and step.parent == at and step.role == :input)
