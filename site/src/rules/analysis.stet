@@ -1,6 +1,7 @@
 // Puts together all that the page knows about a report.
 import ./blame { Tolerance }
-import ./estimates { Assessment, assess, origins }
+import ./estimates { Assessment, assess, is_accounted_for, is_judged, origins }
+import ./excuses { find_excuses }
 import ./plan { Micros, Plan, Step }
 import ./report { Report }
 import ./timing { Cost, costs, is_cost_of, rank }
@@ -29,6 +30,14 @@ pub fn analyze(report: Report, tolerance: Tolerance) -> Analysis {
   claim every at in 0..steps.size {
     finding = result.findings[at]
     finding.at == at and if steps[at].run is none { not finding.estimate.verdict.is_blamed }
+  }
+
+  // Each step has the verdict that the rules give it, at the tolerance that was asked for.
+  spec all_excuses = find_excuses(report.plan)
+  claim every at in 0..steps.size {
+    estimate = result.findings[at].estimate
+    is_judged(estimate, report.plan, all_excuses, at, tolerance)
+      and is_accounted_for(estimate, report.plan, all_excuses, at, tolerance)
   }
 
   claim every at in 0..steps.size { is_cost_of(result.findings[at].cost, steps, at) }

@@ -1,7 +1,7 @@
 // Gives a verdict on every step's estimate, and traces the bad ones to where they came from.
 import ./blame { Miss, Tolerance, Verdict, carried_factor, judge, measure, ratio }
 import ./excuses { Excuse, find_excuses }
-import ./feeders { feeders }
+import ./feeders { feeders, feeds }
 import ./plan { Plan, Step }
 
 pub data Assessment {
@@ -19,7 +19,12 @@ pub data Assessment {
 pub fn Assessment.own_factor(self) -> F64 { ratio(@miss?.factor else 1.0, @carried) }
 
 pub fn assess(plan: Plan, tolerance: Tolerance) -> List<Assessment> {
+  spec all_excuses = find_excuses(plan)
   claim result.size == plan.steps.size
+  claim every at in 0..result.size { is_judged(result[at], plan, all_excuses, at, tolerance) }
+  claim every at in 0..result.size {
+    is_accounted_for(result[at], plan, all_excuses, at, tolerance)
+  }
 
   // A step that never ran is never blamed, nor named as the source of another's bad estimate.
   claim every at in 0..result.size {
@@ -51,8 +56,81 @@ spec fn is_off(step: Step, tolerance: Tolerance) -> Bool {
   measure(step) is some(miss) and miss.factor >= tolerance
 }
 
+// A step that ran is excused only if its miss is bad and it has an excuse. Any other is judged on
+// its own miss and on those of all its feeders that ran and have no excuse.
+pub spec fn is_judged(
+  it: Assessment,
+  plan: Plan,
+  excuses: [Excuse?],
+  at: Size,
+  tolerance: Tolerance,
+) -> Bool {
+  require excuses.size == plan.steps.size, at < plan.steps.size
+
+  miss = measure(plan.steps[at]) else return identical(it, Assessment { verdict: :never_ran })
+  if miss.factor >= tolerance and excuses[at] is not none {
+    return identical(it, Assessment { verdict: :excused, excuse: excuses[at] })
+  }
+
+  inputs = misses_of(plan, excuses, feeders(plan, excuses, at))
+  identical(it.miss, some(miss))
+    and it.excuse is none
+    and it.verdict == judge(miss, inputs, tolerance)
+    and identical(it.carried, carried_factor(miss, inputs))
+}
+
+spec fn misses_of(plan: Plan, excuses: [Excuse?], steps: [Size]) -> [Miss] {
+  require excuses.size == plan.steps.size
+
+  steps.filter_map(at => if at < excuses.size and excuses[at] is none {
+    measure(plan.steps[at])
+  } else {
+    none
+  })
+}
+
+// A bad estimate that has no excuse is blamed, unless a feeder passed it one.
+pub spec fn is_accounted_for(
+  it: Assessment,
+  plan: Plan,
+  excuses: [Excuse?],
+  at: Size,
+  tolerance: Tolerance,
+) -> Bool {
+  require excuses.size == plan.steps.size, at < plan.steps.size
+
+  (it.verdict.is_blamed or it.verdict == :inherits) == has_error(plan, excuses, at, tolerance)
+    and (it.verdict is :inherits | :worsens) == (it.sources.size > 0)
+    and every source: Size {
+      it.sources.has(source) == passes_error(plan, excuses, source, at, tolerance)
+    }
+}
+
+pub spec fn has_error(plan: Plan, excuses: [Excuse?], at: Size, tolerance: Tolerance) -> Bool {
+  require excuses.size == plan.steps.size
+
+  at < plan.steps.size and is_off(plan.steps[at], tolerance) and excuses[at] is none
+}
+
+spec fn passes_error(
+  plan: Plan,
+  excuses: [Excuse?],
+  from: Size,
+  to: Size,
+  tolerance: Tolerance,
+) -> Bool {
+  require excuses.size == plan.steps.size
+
+  has_error(plan, excuses, from, tolerance)
+    and has_error(plan, excuses, to, tolerance)
+    and feeds(plan, excuses, from, to)
+    and measure(plan.steps[from])?.direction == measure(plan.steps[to])?.direction
+}
+
 fn assess_step(plan: Plan, excuses: [Excuse?], at: Size, tolerance: Tolerance) -> Assessment {
   proved require excuses.size == plan.steps.size, at < plan.steps.size
+  claim is_judged(result, plan, excuses, at, tolerance)
+  claim is_accounted_for(result, plan, excuses, at, tolerance)
   claim has_run(plan, at) == (result.verdict != :never_ran)
   claim if result.verdict.is_blamed { is_off(plan.steps[at], tolerance) }
   claim every source in result.sources { has_run(plan, source) }
@@ -62,8 +140,18 @@ fn assess_step(plan: Plan, excuses: [Excuse?], at: Size, tolerance: Tolerance) -
     return Assessment { verdict: :excused, excuse }
   }
 
+  feeding = feeders(plan, excuses, at)
   var inputs = List<Miss>(), sources = List<Size>()
-  for feeder in feeders(plan, excuses, at) {
+  for done, feeder in feeding {
+    invariant identical(inputs, misses_of(plan, excuses, feeding[..done]))
+    invariant every source in sources { passes_error(plan, excuses, source, at, tolerance) }
+    invariant every source in feeding[..done] {
+      if passes_error(plan, excuses, source, at, tolerance) { sources.has(source) }
+    }
+
+    invariant (sources.size > 0)
+      == (miss.factor >= tolerance and any input in inputs { input.leads_to(miss, tolerance) })
+
     if excuses[feeder] is not none { continue }
     input = measure(plan.steps[feeder]) else continue
     inputs.push(input)
