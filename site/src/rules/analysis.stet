@@ -1,8 +1,8 @@
 // Puts together all that the page knows about a report.
 import ./blame { Tolerance }
-import ./estimates { Assessment, assess, is_accounted_for, is_judged, origins }
+import ./estimates { Assessment, assess, is_accounted_for, is_judged, is_origin, origins }
 import ./excuses { find_excuses }
-import ./plan { Micros, Plan, Step }
+import ./plan { Micros, Plan, Step, is_ascending }
 import ./report { Report }
 import ./timing { Cost, costs, is_cost_of, rank }
 
@@ -40,6 +40,27 @@ pub fn analyze(report: Report, tolerance: Tolerance) -> Analysis {
       and is_accounted_for(estimate, report.plan, all_excuses, at, tolerance)
   }
 
+  // A step's origins are the blamed steps whose errors reach it, and each has it as an heir.
+  spec judged = result.findings.map(finding => finding.estimate)
+  claim every at, finding in result.findings {
+    every origin: Size { finding.origins.has(origin) == is_origin(judged, origin, at) }
+  }
+
+  claim every at, finding in result.findings {
+    every heir: Size {
+      finding.heirs.has(heir) == (heir < steps.size and result.findings[heir].origins.has(at))
+    }
+  }
+
+  claim every finding in result.findings {
+    is_ascending(finding.origins) and is_ascending(finding.heirs)
+  }
+
+  // A step that never ran is never named as an origin.
+  claim every finding in result.findings {
+    every origin in finding.origins { origin < steps.size and steps[origin].run is not none }
+  }
+
   claim every at in 0..steps.size { is_cost_of(result.findings[at].cost, steps, at) }
   claim is_permutation(result.ranking, range_list(0, steps.size))
   claim every place in 1..steps.size {
@@ -61,13 +82,48 @@ pub fn analyze(report: Report, tolerance: Tolerance) -> Analysis {
     heirs: heirs[at],
   })
 
+  prove identical(findings.map(finding => finding.estimate), assessments)
   Analysis { report, findings, ranking: rank(step_costs) }
 }
 
 fn invert(traced: [List<Size>]) -> List<List<Size>> {
+  proved require every found in traced { is_ascending(found) }
+  claim result.size == traced.size
+  claim every origin, found in result {
+    is_ascending(found) and every heir: Size {
+      found.has(heir) == (heir < traced.size and traced[heir].has(origin))
+    }
+  }
+
   var heirs = List.filled(traced.size, List<Size>())
   for heir, found in traced {
-    for origin in found { heirs[origin].push(heir) }
+    invariant heirs.size == traced.size
+    invariant every at, so_far in heirs {
+      is_ascending(so_far) and every other: Size {
+        so_far.has(other) == (other < heir and traced[other].has(at))
+      }
+    }
+
+    for done, origin in found {
+      invariant heirs.size == traced.size
+      invariant every at, so_far in heirs {
+        is_ascending(so_far) and every other: Size {
+          so_far.has(other)
+            == if other == heir {
+              found[..done].has(at)
+            } else {
+              other < heir and traced[other].has(at)
+            }
+        }
+      }
+
+      prove not found[..done].has(origin)
+      prove if origin < heirs.size {
+        every other in heirs[origin] { other < heir }
+      }
+
+      heirs[origin].push(heir)
+    }
   }
 
   heirs

@@ -2,7 +2,9 @@
 import ./blame { Miss, Tolerance, Verdict, carried_factor, judge, measure, ratio }
 import ./excuses { Excuse, find_excuses }
 import ./feeders { feeders, feeds }
-import ./plan { Plan, Step }
+import ./plan { Plan, Step, is_ascending }
+
+part proofs/estimates
 
 pub data Assessment {
   verdict: Verdict,
@@ -164,12 +166,56 @@ fn assess_step(plan: Plan, excuses: [Excuse?], at: Size, tolerance: Tolerance) -
 
 // The blamed steps whose errors reach this one, in the report's order.
 pub fn origins(assessments: [Assessment], at: Size) -> List<Size> {
+  require at < assessments.size
+  claim every origin: Size { result.has(origin) == is_origin(assessments, origin, at) }
+  claim is_ascending(result)
+
+  proof sources_reach(assessments, at, at)
   var reached = Set<Size>(), pending = copy assessments[at].sources
   while pending.pop() is some(source) {
+    invariant every step in pending { reaches(assessments, step, at) }
+    invariant every step in reached { step < assessments.size and reaches(assessments, step, at) }
+    invariant every step in 0..assessments.size {
+      if step == at or reached.has(step) {
+        every next in assessments[step].sources { reached.has(next) or pending.has(next) }
+      }
+    }
+
     if reached.has(source) { continue }
     reached.add(source)
     pending.extend(assessments[source].sources)
+    proof sources_reach(assessments, source, at)
+  }
+
+  prove every from: Size {
+    every hops: Hops {
+      if reaches_within(assessments, from, at, hops.count) { reached.has(from) }
+    }
+  } by {
+    all_are_reached(assessments, reached, from, at, hops.count)
   }
 
   reached.into_list().filter(source => assessments[source].verdict.is_blamed).sorted()
+}
+
+pub spec fn is_origin(assessments: [Assessment], origin: Size, at: Size) -> Bool {
+  origin < assessments.size
+    and assessments[origin].verdict.is_blamed
+    and reaches(assessments, origin, at)
+}
+
+spec data Hops { count: Int }
+
+// A chain of steps leads from one to the other, and each is a source of the next.
+spec fn reaches(assessments: [Assessment], from: Size, to: Size) -> Bool {
+  any hops: Hops { reaches_within(assessments, from, to, hops.count) }
+}
+
+spec fn reaches_within(assessments: [Assessment], from: Size, to: Size, hops: Int) -> Bool {
+  decreases hops
+
+  hops > 0 and any next in 0..assessments.size {
+    assessments[next].sources.has(from)
+      and (next == to or reaches_within(assessments, next, to, hops - 1))
+  }
 }
