@@ -1,6 +1,9 @@
 // Puts together all that the page knows about a report.
 import ./blame { Tolerance }
-import ./estimates { Assessment, assess, is_accounted_for, is_judged, is_origin, origins }
+import ./estimates {
+  Assessment, assess, is_accounted_for, is_judged, is_origin, origins, has_error,
+  sources_lead_to_origins,
+}
 import ./excuses { find_excuses }
 import ./plan { Micros, Plan, Step, is_ascending }
 import ./report { Report }
@@ -56,6 +59,18 @@ pub fn analyze(report: Report, tolerance: Tolerance) -> Analysis {
     is_ascending(finding.origins) and is_ascending(finding.heirs)
   }
 
+  // Every inherited error leads back to a step that's blamed for it.
+  claim every finding in result.findings {
+    (finding.estimate.verdict is :inherits | :worsens) == (finding.origins.size > 0)
+  }
+
+  // So if any bad estimate has no excuse, some step is blamed.
+  claim every at in 0..steps.size {
+    if has_error(report.plan, all_excuses, at, tolerance) {
+      any finding in result.findings { finding.estimate.verdict.is_blamed }
+    }
+  }
+
   // A step that never ran is never named as an origin.
   claim every finding in result.findings {
     every origin in finding.origins { origin < steps.size and steps[origin].run is not none }
@@ -71,6 +86,12 @@ pub fn analyze(report: Report, tolerance: Tolerance) -> Analysis {
   (step_costs, assessments) = (costs(report.plan), assess(report.plan, tolerance))
   all_time = max(1, step_costs.sum(cost => Int(cost.own_time())))
   traced = List.filled_by(assessments.size, at => origins(assessments, at))
+  proof sources_lead_to_origins(assessments, report.plan, all_excuses, tolerance)
+  prove every at, found in traced {
+    if found.size > 0 { is_origin(assessments, found[0], at) }
+  }
+
+  prove every at, found in traced { (found.size > 0) == (assessments[at].sources.size > 0) }
   heirs = invert(traced)
   findings = List.filled_by(assessments.size, at => Finding {
     at,

@@ -1,7 +1,7 @@
 // Gives a verdict on every step's estimate, and traces the bad ones to where they came from.
 import ./blame { Miss, Tolerance, Verdict, carried_factor, judge, measure, ratio }
 import ./excuses { Excuse, find_excuses }
-import ./feeders { feeders, feeds }
+import ./feeders { feeders, feeds, flows_upward, level }
 import ./plan { Plan, Step, is_ascending }
 
 part proofs/estimates
