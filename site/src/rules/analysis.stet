@@ -153,12 +153,20 @@ fn invert(traced: [List<Size>]) -> List<List<Size>> {
 // The blamed steps. Those where an estimate first goes wrong come before those that worsen one, and
 // then those whose errors spread furthest.
 pub fn Analysis.culprits(self) -> List<Finding> {
+  claim is_permutation(
+    result,
+    @findings.filter(finding => finding.estimate.verdict is :starts | :worsens | :adds_up),
+  )
+
   @findings
     .filter(finding => finding.estimate.verdict.is_blamed)
     .sorted_by(it => (it.estimate.verdict == :worsens, -it.heirs.size, -it.estimate.own_factor()))
 }
 
 pub fn Analysis.slowest(self) -> Finding? {
+  spec top = @findings[@ranking[0]]
+  claim if top.cost.own_time() > 0 { identical(result, some(top)) } else { result is none }
+
   first = @findings[@ranking[0]]
   if first.cost.own_time() > 0 { first } else { none }
 }
@@ -171,6 +179,8 @@ pub fn Analysis.time_outside_steps(self) -> Micros? {
 }
 
 pub fn Analysis.discrepancies(self) -> List<Finding> {
+  claim identical(result, @findings.filter(finding => finding.cost is not :own(_)))
+
   @findings.filter(finding => finding.cost is :discrepancy(_))
 }
 

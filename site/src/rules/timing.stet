@@ -6,15 +6,50 @@ import ./plan { Micros, Plan, Step }
 pub type Cost = own(Micros) | discrepancy(Micros)
 
 pub fn Cost.own_time(self) -> Micros {
+  claim self == :own(result) or (self is :discrepancy(_) and result == 0)
+
   if self is :own(time) { time } else { 0 }
 }
 
 pub fn Cost.excess(self) -> Micros {
+  claim self == :discrepancy(result) or (self is :own(_) and result == 0)
+
   if self is :discrepancy(time) { time } else { 0 }
 }
 
 pub spec fn time_under(steps: [Step], parent: Int) -> Int {
   steps.sum(step => if step.parent == some(parent) { step.total_time() } else { 0 })
+}
+
+// The time that's shown for a step's children is the time that was taken out of its own.
+pub fn children_time(plan: Plan, at: Size) -> Int {
+  require at < plan.steps.size
+  claim result == time_under(plan.steps, at)
+
+  proof children_add_up(plan, at, plan.steps.size, plan.children[at].size)
+  plan.children[at].sum(child => Int(plan.steps[child].total_time()))
+}
+
+// This is for the steps before `end`, among which the parent has `count` children.
+proof fn children_add_up(plan: Plan, parent: Size, end: Int, count: Int) {
+  require parent < plan.steps.size,
+    0 <= end <= plan.steps.size,
+    0 <= count <= plan.children[parent].size
+  require every order, child in plan.children[parent] { (order < count) == (child < end) }
+
+  spec children = plan.children[parent]
+  claim children[..count].sum(child => Int(plan.steps[child].total_time()))
+    == time_under(plan.steps[..end], parent)
+
+  decreases end
+
+  if end > 0 {
+    is_child = count > 0 and children[count - 1] == end - 1
+    prove is_child == (plan.steps[end - 1].parent == parent)
+    children_add_up(plan, parent, end - 1, if is_child { count - 1 } else { count })
+  } else {
+    prove if count > 0 { children[0] < end }
+  }
 }
 
 pub spec fn is_cost_of(cost: Cost, steps: [Step], at: Int) -> Bool {

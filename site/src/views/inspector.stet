@@ -1,6 +1,7 @@
 import icons { Icon }
 import ../rules/analysis { Finding }
 import ../rules/plan { Run }
+import ../rules/timing { children_time }
 import ../session
 import ../words/amounts { count, exact_time, loops, percent, rows }
 import ../words/explain { explain_estimate, explain_time }
@@ -99,10 +100,7 @@ view TimeWorking(finding: Finding, run: Run) {
         total={exact_time(finding.step.total_time())}
       />
       if not children.is_empty() {
-        <Sum
-          label="Children"
-          total={exact_time(children.sum(child => Int(plan.steps[child].total_time())))}
-        />
+        <Sum label="Children" total={exact_time(children_time(plan, finding.at))}/>
         match finding.cost {
           :own(time) => <Sum label="Own" total={exact_time(time)}/>
           :discrepancy(time) => <Sum label="Discrepancy" total={exact_time(time)}/>
