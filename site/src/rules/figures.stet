@@ -18,8 +18,10 @@ pub fn read_figures(line: Str) -> Figures {
   estimate = planned else fail if is_measured { Fault.no_estimate } else { Fault.no_figures }
   if not is_measured { fail Fault.no_measurement }
   if title.is_blank() { fail Fault.no_figures }
-  if title.cut_text("(cost=") is (name, some(_)) and name.count("\"") % 2 == 0 {
-    fail Fault.run_together
+  for opening in ["(cost=", "(actual time=", "(actual rows=", never_ran] {
+    if title.cut_text(opening) is (name, some(_)) and name.count("\"") % 2 == 0 {
+      fail Fault.run_together
+    }
   }
 
   expected_per_loop = read_rows(estimate) else fail Fault.bad_figure

@@ -111,6 +111,17 @@ test "a second plan is refused even if its line is broken, cut off or short of f
   expect find_problem("Result  {ran}\n{between}\n{second}")?.line == 3
 }
 
+test "a step that has no estimate isn't joined to a later step that has one" {
+  first = each(
+    "Result (actual rows=1 loops=1)",
+    "Result (actual time=0.1..0.2 rows=1 loops=1)",
+    "->  Result (never executed)",
+  )
+  between = each(" ", "\n", "\nPlanning Time: 1.000 ms\nExecution Time: 2.000 ms\n")
+  reason = Reason.figures(if between == " " { :run_together } else { :no_estimate })
+  expect find_problem("{first}{between}Sort  {ran}") == Problem { line: 1, reason }
+}
+
 test "a branch that's pasted after a plan's end isn't made part of it" {
   footer = each("Execution Time", "Total runtime")
   expect find_problem("Result  {ran}\n{footer}: 1.000 ms\n  ->  Sort\n{ran}")
