@@ -39,6 +39,11 @@ pub fn read_figures(line: Str) -> Figures {
 // Whether a line has a step in it, even one that can't be read. A condition or a sentence may quote
 // a step's figures too, but in a string, or with more words after them.
 pub fn is_step(line: Str) -> Bool {
+  claim if line.starts_with("->  ") { result }
+  claim if result and not line.starts_with("->") {
+    line.contains("(cost=") or line.contains("(actual time=") or line.contains("(actual rows=")
+  }
+
   if line.starts_with("->  ") { return true }
   for opening in ["(actual time=", "(actual rows=", "(cost="] {
     (front, some(group)) = line.cut_last_text(opening) else continue

@@ -10,6 +10,8 @@ pub fn Line.has_figures(self) -> Bool {
 }
 
 pub fn split_lines(report: Str) -> List<Line> {
+  claim are_in_order(result)
+
   spaced = report.replace("\u{feff}", "").replace("\u{a0}", " ").replace("\t", " ".repeat(8))
   var lines = List<Line>()
   for index, framed in spaced.lines() {
@@ -21,6 +23,12 @@ pub fn split_lines(report: Str) -> List<Line> {
   }
 
   lines
+}
+
+pub spec fn are_in_order(lines: [Line]) -> Bool {
+  every later in 0..lines.size {
+    every earlier in 0..later { lines[earlier].number < lines[later].number }
+  }
 }
 
 fn without_reply_marks(line: Str) -> Str {

@@ -1,8 +1,10 @@
 // Reads the text that PostgreSQL prints for EXPLAIN ANALYZE.
 import ./figures { Fault, Figures, is_step, read_figures, read_milliseconds }
-import ./lines { Line, split_lines }
+import ./lines { Line, are_in_order, split_lines }
 import ./plan { Micros, Plan, Role, Step, is_tree }
 import ./workers { begins_worker, continues_worker, is_only_label }
+
+part proofs/report
 
 pub data Report { plan: Plan, is_timed: Bool, planning_time: Micros?, execution_time: Micros? }
 
@@ -10,12 +12,33 @@ pub type Reason = no_plan | figures(Fault) | not_indented | second_root | partly
 pub data Problem { line: Int?, reason: Reason }
 
 pub fn read_report(text: Str) -> Report {
+  spec all_lines = split_lines(text)
+
+  // Each step is read from a line of its own, in the report's order, and has that line's figures.
+  claim if succeeds { are_read_in_order(result.plan.steps, all_lines) }
+
+  // No step is lost.
+  claim if succeeds {
+    every at in 0..all_lines.size { is_kept(all_lines, at, result.plan.steps) }
+  }
+
   lines = split_lines(text)
 
   // Whatever comes before the root, such as a prompt or the query, is passed over.
   start = lines.find_where(line => line.has_arrow() or line.has_figures()) else lines.size
   var tree = Tree {}, at: Int = start
-  while at < lines.size { at += tree.read_from(lines[at..]) }
+  prove every skipped in 0..start { not is_step(lines[skipped].text) }
+  while at < lines.size {
+    invariant start <= at <= lines.size, (tree.steps.size == 0) == (at == start)
+    invariant are_read_in_order(tree.steps, lines)
+    invariant every step in tree.steps { step.first_line <= lines[at - 1].number }
+    invariant every done in 0..at { is_kept(lines, done, tree.steps) }
+
+    spec (before, from) = (tree.steps, at)
+    at += tree.read_from(lines[at..])
+    proof reading_goes_on(lines, from, at, before, tree.steps)
+  }
+
   if tree.steps.is_empty() { fail Problem { line: none, reason: :no_plan } }
 
   rest = lines[start..]
@@ -25,6 +48,41 @@ pub fn read_report(text: Str) -> Report {
     planning_time: footer_time(rest, ["planning time"]),
     execution_time: footer_time(rest, ["execution time", "total runtime"]),
   }
+}
+
+spec fn are_read_in_order(steps: [Step], lines: [Line]) -> Bool {
+  (every later in 1..steps.size { steps[later - 1].first_line < steps[later].first_line })
+    and every position, step in steps {
+      any at in 0..lines.size {
+        is_read_from(step, lines[at..]) and (position == 0 or lines[at].has_arrow())
+      }
+    }
+}
+
+spec fn is_read_from(step: Step, lines: [Line]) -> Bool {
+  lines.size > 0
+    and step.first_line == lines[0].number
+    and read_wrapped(lines) returns (figures, _)
+    and step.title == figures.title
+    and step.expected_per_loop == figures.expected_per_loop
+    and identical(step.run, figures.run)
+}
+
+// A line that has a step in it begins one of the plan's steps. Or else it has no arrow, and was
+// joined to the broken line of one.
+spec fn is_kept(lines: [Line], at: Int, steps: [Step]) -> Bool {
+  require 0 <= at < lines.size
+
+  if not is_step(lines[at].text) or begins_one_of(steps, lines[at]) { return true }
+  not lines[at].has_arrow() and any first in 0..at {
+    begins_one_of(steps, lines[first])
+      and read_wrapped(lines[first..]) returns (_, count)
+      and at < first + count
+  }
+}
+
+spec fn begins_one_of(steps: [Step], line: Line) -> Bool {
+  any step in steps { step.first_line == line.number }
 }
 
 pub fn find_problem(text: Str) -> Problem? {
@@ -68,6 +126,8 @@ fn Tree.read_from(edit self, lines: [Line]) -> Int {
     identical(now, Step { ..was, details: now.details, last_line: now.last_line })
   }
 
+  claim if succeeds { is_next(old @steps, @steps, lines, result) }
+
   line = lines[0]
   if @steps.is_empty() or (line.has_arrow() and not @is_in_footer) {
     (figures, count) = read_wrapped(lines)
@@ -88,8 +148,38 @@ fn Tree.read_from(edit self, lines: [Line]) -> Int {
   1
 }
 
+// What reading `count` lines may do to the steps.
+spec fn is_next(before: [Step], after: [Step], lines: [Line], count: Int) -> Bool {
+  if not (1 <= count <= lines.size and after.size >= before.size) { return false }
+  are_unchanged = every at, was in before {
+    identical(after[at], Step { ..was, details: after[at].details, last_line: after[at].last_line })
+  }
+
+  if after.size == before.size {
+    return are_unchanged and before.size > 0 and count == 1 and not is_step(lines[0].text)
+  }
+
+  are_unchanged
+    and after.size == before.size + 1
+    and is_read_from(after[before.size], lines)
+    and (before.size == 0 or lines[0].has_arrow())
+    and read_wrapped(lines) returns (_, joined)
+    and joined == count
+    and every at in 1..count { not lines[at].has_arrow() }
+}
+
 // Mail programs break long lines, so a step's figures may end a line or two further on.
 fn read_wrapped(lines: [Line]) -> (Figures, Int) {
+  // It joins up to four lines, and stops before the next arrow.
+  claim if succeeds {
+    1 <= result.1 <= min(lines.size, 4) and every at in 1..result.1 { not lines[at].has_arrow() }
+  }
+
+  // A line that can be read by itself is joined to nothing.
+  claim if read_figures(lines[0].text.trim_prefix("->")) returns alone {
+    succeeds and identical(result.0, alone) and result.1 == 1
+  }
+
   first = lines[0].text.trim_prefix("->")
   figures = read_figures(first) catch fault {
     var joined: Text = first
