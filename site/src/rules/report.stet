@@ -22,6 +22,9 @@ pub fn read_report(text: Str) -> Report {
     every at in 0..all_lines.size { is_kept(all_lines, at, result.plan.steps) }
   }
 
+  // Each step stands under its parent, and under no later step.
+  claim if succeeds { are_nested(result.plan.steps, all_lines) }
+
   lines = split_lines(text)
 
   // Whatever comes before the root, such as a prompt or the query, is passed over.
@@ -33,10 +36,12 @@ pub fn read_report(text: Str) -> Report {
     invariant are_read_in_order(tree.steps, lines)
     invariant every step in tree.steps { step.first_line <= lines[at - 1].number }
     invariant every done in 0..at { is_kept(lines, done, tree.steps) }
+    invariant are_nested(tree.steps, lines), is_path(tree.path, tree.steps, lines, at)
 
-    spec (before, from) = (tree.steps, at)
+    spec (before, path, from) = (tree.steps, tree.path, at)
     at += tree.read_from(lines[at..])
     proof reading_goes_on(lines, from, at, before, tree.steps)
+    proof nesting_goes_on(lines, from, at, before, tree.steps, path, tree.path)
   }
 
   if tree.steps.is_empty() { fail Problem { line: none, reason: :no_plan } }
@@ -85,6 +90,41 @@ spec fn begins_one_of(steps: [Step], line: Line) -> Bool {
   any step in steps { step.first_line == line.number }
 }
 
+spec fn are_nested(steps: [Step], lines: [Line]) -> Bool {
+  every child, step in steps {
+    if step.parent is some(parent) { parent < child and is_parent(parent, child, steps, lines) }
+  }
+}
+
+// Each step after the parent, as far as the child, is indented under the parent, and the branch of
+// each one between them has ended.
+spec fn is_parent(parent: Int, child: Int, steps: [Step], lines: [Line]) -> Bool {
+  require 0 <= parent < child < steps.size
+
+  least = indent_of(steps[parent].first_line, lines) + 2
+  (every at in parent + 1..=child { indent_of(steps[at].first_line, lines) >= least })
+    and every at in parent + 1..child {
+      has_ended(steps[at].first_line, steps[child].first_line, lines)
+    }
+}
+
+// Only a step or a subquery's heading ends a branch, by not being indented under its top.
+spec fn has_ended(top: Int, by_line: Int, lines: [Line]) -> Bool {
+  any line in lines {
+    top < line.number <= by_line
+      and line.indent < indent_of(top, lines) + 2
+      and (line.has_arrow() or may_be_heading(line.text))
+  }
+}
+
+spec fn may_be_heading(text: Str) -> Bool {
+  text.starts_with("CTE") or text.starts_with("InitPlan") or text.starts_with("SubPlan")
+}
+
+spec fn indent_of(number: Int, lines: [Line]) -> Int {
+  lines.first_where(line => line.number == number)?.indent else 0
+}
+
 pub fn find_problem(text: Str) -> Problem? {
   _ = read_report(text) catch problem { return problem }
   none
@@ -127,6 +167,7 @@ fn Tree.read_from(edit self, lines: [Line]) -> Int {
   }
 
   claim if succeeds { is_next(old @steps, @steps, lines, result) }
+  claim if succeeds { is_next_path(old @path, @path, old @steps, @steps, lines[0]) }
 
   line = lines[0]
   if @steps.is_empty() or (line.has_arrow() and not @is_in_footer) {
@@ -166,6 +207,26 @@ spec fn is_next(before: [Step], after: [Step], lines: [Line], count: Int) -> Boo
     and read_wrapped(lines) returns (_, joined)
     and joined == count
     and every at in 1..count { not lines[at].has_arrow() }
+}
+
+// What reading a line may do to the path.
+spec fn is_next_path(
+  path: [Ancestor],
+  next: [Ancestor],
+  before: [Step],
+  after: [Step],
+  line: Line,
+) -> Bool {
+  above = path.filter(ancestor => ancestor.indent + 2 <= line.indent)
+  if after.size <= before.size {
+    return next == path or (may_be_heading(line.text) and next == above)
+  }
+
+  next.size == above.size + 1
+    and next[..above.size] == above
+    and next[above.size].position == before.size
+    and next[above.size].indent == line.indent
+    and after[before.size].parent == above.last()?.position
 }
 
 // Mail programs break long lines, so a step's figures may end a line or two further on.

@@ -19,3 +19,79 @@ proof fn reading_goes_on(lines: [Line], from: Int, to: Int, before: [Step], afte
     after[before.size].first_line == lines[from].number and begins_one_of(after, lines[from])
   }
 }
+
+// Once `done` lines have been read, the path has the steps whose branches haven't ended.
+spec fn is_path(path: [Ancestor], steps: [Step], lines: [Line], done: Int) -> Bool {
+  require 0 <= done <= lines.size
+
+  is_in_order(path)
+    and (every ancestor in path { is_open(ancestor, steps, lines) })
+    and every at, step in steps {
+      (any ancestor in path { ancestor.position == at })
+        or (done > 0 and has_ended(step.first_line, lines[done - 1].number, lines))
+    }
+}
+
+spec fn is_in_order(path: [Ancestor]) -> Bool {
+  every later in 0..path.size {
+    every earlier in 0..later { path[earlier].position < path[later].position }
+  }
+}
+
+spec fn is_open(ancestor: Ancestor, steps: [Step], lines: [Line]) -> Bool {
+  ancestor.position < steps.size
+    and ancestor.indent == indent_of(steps[ancestor.position].first_line, lines)
+    and every at in ancestor.position + 1..steps.size {
+      indent_of(steps[at].first_line, lines) >= ancestor.indent + 2
+    }
+}
+
+proof fn nesting_goes_on(
+  lines: [Line],
+  from: Int,
+  to: Int,
+  before: [Step],
+  after: [Step],
+  path: [Ancestor],
+  next: [Ancestor],
+) {
+  require are_in_order(lines), 0 <= from < to <= lines.size
+  require every step in before { step.first_line < lines[from].number }
+  require are_nested(before, lines), is_path(path, before, lines, from)
+  require is_next(before, after, lines[from..], to - from),
+    is_next_path(path, next, before, after, lines[from])
+  claim are_nested(after, lines)
+  claim is_path(next, after, lines, to)
+
+  line = lines[from]
+  above = path.filter(ancestor => ancestor.indent + 2 <= line.indent)
+  prove every at in 0..before.size {
+    after[at].first_line == before[at].first_line and after[at].parent == before[at].parent
+  }
+
+  prove indent_of(line.number, lines) == line.indent
+  prove is_in_order(above)
+  prove every ancestor in above { is_open(ancestor, after, lines) }
+  prove if line.has_arrow() or may_be_heading(line.text) {
+    every at, step in before {
+      (any ancestor in above { ancestor.position == at })
+        or has_ended(step.first_line, line.number, lines)
+    }
+  }
+
+  prove every step in before {
+    if from > 0 and has_ended(step.first_line, lines[from - 1].number, lines) {
+      has_ended(step.first_line, line.number, lines)
+    }
+  }
+
+  prove every step in before {
+    if has_ended(step.first_line, line.number, lines) {
+      has_ended(step.first_line, lines[to - 1].number, lines)
+    }
+  }
+
+  prove is_in_order(next)
+  prove every ancestor in next { is_open(ancestor, after, lines) }
+  prove every ancestor in above { next.has(ancestor) }
+}
