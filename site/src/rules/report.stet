@@ -25,6 +25,15 @@ pub fn read_report(text: Str) -> Report {
   // Each step stands under its parent, and under no later step.
   claim if succeeds { are_nested(result.plan.steps, all_lines) }
 
+  // It says that there's no plan just when no line could begin one.
+  claim (fails Problem { reason: :no_plan, .. })
+    == every line in all_lines { not line.has_arrow() and not line.has_figures() }
+
+  // Any other refusal names a line that begins a step.
+  claim if fails problem and problem.reason != :no_plan {
+    any at in 0..all_lines.size { is_at_fault(all_lines[at..], problem) }
+  }
+
   lines = split_lines(text)
 
   // Whatever comes before the root, such as a prompt or the query, is passed over.
@@ -125,6 +134,17 @@ spec fn indent_of(number: Int, lines: [Line]) -> Int {
   lines.first_where(line => line.number == number)?.indent else 0
 }
 
+spec fn is_at_fault(lines: [Line], problem: Problem) -> Bool {
+  line = lines.first() else return false
+  problem.line == line.number and match problem.reason {
+    :no_plan => false
+    :figures(fault) => (line.has_arrow() or line.has_figures())
+      and read_figures(line.text.trim_prefix("->")) fails fault
+    :not_indented | :partly_timed => line.has_arrow() or line.has_figures()
+    :second_root => begins_step(lines)
+  }
+}
+
 pub fn find_problem(text: Str) -> Problem? {
   _ = read_report(text) catch problem { return problem }
   none
@@ -157,6 +177,10 @@ type Tree {
 
 // Reads what the first line begins, and returns how many lines that took.
 fn Tree.read_from(edit self, lines: [Line]) -> Int {
+  proved require if @steps.size == 0 {
+    lines.first() is some(root) and (root.has_arrow() or root.has_figures())
+  }
+
   // A step is never passed over.
   claim if succeeds and is_step(lines[0].text) { @steps.size == old @steps.size + 1 }
 
@@ -168,6 +192,7 @@ fn Tree.read_from(edit self, lines: [Line]) -> Int {
 
   claim if succeeds { is_next(old @steps, @steps, lines, result) }
   claim if succeeds { is_next_path(old @path, @path, old @steps, @steps, lines[0]) }
+  claim if fails problem { is_at_fault(lines, problem) }
 
   line = lines[0]
   if @steps.is_empty() or (line.has_arrow() and not @is_in_footer) {
