@@ -1,8 +1,10 @@
 import ./sketch { sketch }
 
-fn more(factor: F64) -> Miss { Miss { direction: :more, factor } }
+type Factor = F64 where 1.0 <= it <= most_rows
 
-fn fewer(factor: F64, is_empty: Bool = false) -> Miss {
+fn more(factor: Factor) -> Miss { Miss { direction: :more, factor } }
+
+fn fewer(factor: Factor, is_empty: Bool = false) -> Miss {
   Miss { direction: :fewer, factor, is_empty }
 }
 
