@@ -1,7 +1,7 @@
 // Puts together all that the page knows about a report.
 import ./blame { Tolerance }
 import ./estimates {
-  Assessment, assess, is_accounted_for, is_judged, is_origin, origins, has_error,
+  Assessment, assess, has_error, is_accounted_for, is_judged, is_origin, origins,
   sources_lead_to_origins,
 }
 import ./excuses { find_excuses }
@@ -118,15 +118,7 @@ fn invert(traced: [List<Size>]) -> List<List<Size>> {
 
   var heirs = List.filled(traced.size, List<Size>())
   for heir, found in traced {
-    invariant heirs.size == traced.size
-    invariant every at, so_far in heirs {
-      is_ascending(so_far) and every other: Size {
-        so_far.has(other) == (other < heir and traced[other].has(at))
-      }
-    }
-
     for done, origin in found {
-      invariant heirs.size == traced.size
       invariant every at, so_far in heirs {
         is_ascending(so_far) and every other: Size {
           so_far.has(other)
@@ -136,11 +128,6 @@ fn invert(traced: [List<Size>]) -> List<List<Size>> {
               other < heir and traced[other].has(at)
             }
         }
-      }
-
-      prove not found[..done].has(origin)
-      prove if origin < heirs.size {
-        every other in heirs[origin] { other < heir }
       }
 
       heirs[origin].push(heir)

@@ -83,13 +83,9 @@ pub proof fn loops_cancel_out(step: Step, run: Run, miss: Miss) {
 
   loops = F64(run.loops)
   prove actual * loops >= loops, expected * loops >= loops
-  prove max(actual * loops, loops) == actual * loops,
-    max(expected * loops, loops) == expected * loops
   if miss.direction == :more {
-    prove miss.factor == ratio(actual * loops, expected * loops)
     common_factor_cancels(actual, expected, loops)
   } else {
-    prove miss.factor == ratio(expected * loops, actual * loops)
     common_factor_cancels(expected, actual, loops)
   }
 }
@@ -102,9 +98,6 @@ proof fn common_factor_cancels(larger: F64, smaller: F64, loops: F64) {
   require 1.0 <= larger <= 1.0e18, 1.0 <= smaller <= 1.0e18, 1.0 <= loops <= 1.0e19
   require larger * loops >= smaller * loops
   claim is_close(ratio(larger * loops, smaller * loops), larger / smaller)
-
-  quotient = (larger * loops) / (smaller * loops)
-  prove is_close(quotient, larger / smaller), is_close(quotient * (1.0 + 1.0e-14), larger / smaller)
 }
 
 // The product of the misses in one direction.
@@ -192,10 +185,6 @@ pub fn judge(miss: Miss, inputs: [Miss], tolerance: Tolerance) -> Verdict {
   }
 
   prove ratio(miss.factor, 1.0) >= miss.factor, ratio(miss.factor, miss.factor) == 1.0
-  spec carried = carried_factor(miss, inputs)
-  prove if carried == 1.0 { identical(carried, 1.0) }
-  prove if carried == miss.factor { identical(carried, miss.factor) }
-  prove if product_toward(miss.direction, inputs) >= miss.factor { carried == miss.factor }
   if not miss.is_bad(tolerance) { return :sound }
   has_bad_input = inputs.any(input => input.leads_to(miss, tolerance))
   verdict_on_bad(has_bad_input, ratio(miss.factor, carried_factor(miss, inputs)) >= tolerance)

@@ -37,6 +37,8 @@ pub spec fn feeds(plan: Plan, excuses: [Excuse?], from: Size, to: Size) -> Bool 
   flows_into(plan, excuses, from, to) and not is_replaced(excuses, from)
 }
 
+// `from` is an input of `to` or the CTE that it scans, or gets to it through steps that are
+// replaced.
 spec fn flows_into(plan: Plan, excuses: [Excuse?], from: Size, to: Size) -> Bool {
   require to < plan.steps.size
   decreases from

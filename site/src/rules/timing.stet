@@ -45,10 +45,7 @@ proof fn children_add_up(plan: Plan, parent: Size, end: Int, count: Int) {
 
   if end > 0 {
     is_child = count > 0 and children[count - 1] == end - 1
-    prove is_child == (plan.steps[end - 1].parent == parent)
     children_add_up(plan, parent, end - 1, if is_child { count - 1 } else { count })
-  } else {
-    prove if count > 0 { children[0] < end }
   }
 }
 

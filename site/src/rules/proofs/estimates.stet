@@ -83,11 +83,8 @@ proof fn follow_to_origin(
   claim any origin: Size { is_origin(assessments, origin, to) }
   decreases level(plan, from)
 
-  if assessments[from].verdict.is_blamed {
-    prove is_origin(assessments, from, to)
-  } else {
+  if not assessments[from].verdict.is_blamed {
     source = assessments[from].sources[0]
-    prove passes_error(plan, excuses, source, from, tolerance)
     flows_upward(plan, excuses, source, from)
     sources_reach(assessments, from, to)
     follow_to_origin(assessments, plan, excuses, tolerance, source, to)

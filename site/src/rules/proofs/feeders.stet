@@ -35,7 +35,6 @@ proof fn cte_is_lower(plan: Plan, scan: Size, target: [u8], holder: Size, end: I
   claim if cte_from(plan, target, holder, end) is some(cte) { level(plan, cte) < level(plan, scan) }
   decreases holder
 
-  drops_halve(plan, holder, end)
   held =
     plan.children[holder].first_where(child => child < end and is_cte_named(plan, child, target))
   if held is some(cte) {
@@ -110,10 +109,6 @@ proof fn all_are_found(plan: Plan, excuses: [Excuse?], at: Size, found: [Size], 
   } by {
     all_are_met(plan, excuses, replaced, step, at)
   }
-
-  prove every step: Size {
-    if is_met(plan, replaced, step, at) { found.has(step) or replaced.has(step) }
-  }
 }
 
 // A search that has nothing left to look at has met every step that it should.
@@ -143,10 +138,4 @@ pub proof fn sorted_is_ascending(positions: [Size]) {
   require every at: Size { positions.count_of(at) <= 1 }
   require every later in 1..positions.size { positions[later - 1] <= positions[later] }
   claim is_ascending(positions)
-
-  prove every later in 1..positions.size { positions[later - 1] != positions[later] } by {
-    prove positions.count_of(positions[later])
-      == positions[..later].count_of(positions[later])
-        + positions[later..].count_of(positions[later])
-  }
 }

@@ -1,6 +1,7 @@
 // Lemmas for the claims in report.stet.
 part of report
 
+// What held of the lines before `from` still holds once those up to `to` have been read.
 proof fn reading_goes_on(lines: [Line], from: Int, to: Int, before: [Step], after: [Step]) {
   require are_in_order(lines), 0 <= from < to <= lines.size
   require are_read_in_order(before, lines), every done in 0..from { is_kept(lines, done, before) }
@@ -11,13 +12,6 @@ proof fn reading_goes_on(lines: [Line], from: Int, to: Int, before: [Step], afte
   claim every step in after { step.first_line <= lines[to - 1].number }
 
   prove every at in 0..before.size { after[at].first_line == before[at].first_line }
-  prove every line in lines {
-    if begins_one_of(before, line) { begins_one_of(after, line) }
-  }
-
-  prove if after.size > before.size {
-    after[before.size].first_line == lines[from].number and begins_one_of(after, lines[from])
-  }
 }
 
 // Once `done` lines have been read, the path has the steps whose branches haven't ended.
@@ -65,33 +59,14 @@ proof fn nesting_goes_on(
 
   line = lines[from]
   above = path.filter(ancestor => ancestor.indent + 2 <= line.indent)
-  prove every at in 0..before.size {
-    after[at].first_line == before[at].first_line and after[at].parent == before[at].parent
-  }
 
-  prove indent_of(line.number, lines) == line.indent
   prove is_in_order(above)
-  prove every ancestor in above { is_open(ancestor, after, lines) }
+
+  // A step or a heading ends the branch of each step that it takes off the path.
   prove if line.has_arrow() or may_be_heading(line.text) {
     every at, step in before {
       (any ancestor in above { ancestor.position == at })
         or has_ended(step.first_line, line.number, lines)
     }
   }
-
-  prove every step in before {
-    if from > 0 and has_ended(step.first_line, lines[from - 1].number, lines) {
-      has_ended(step.first_line, line.number, lines)
-    }
-  }
-
-  prove every step in before {
-    if has_ended(step.first_line, line.number, lines) {
-      has_ended(step.first_line, lines[to - 1].number, lines)
-    }
-  }
-
-  prove is_in_order(next)
-  prove every ancestor in next { is_open(ancestor, after, lines) }
-  prove every ancestor in above { next.has(ancestor) }
 }
