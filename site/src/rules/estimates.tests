@@ -66,6 +66,12 @@ test "a scan inherits from the CTE that it reads, and from no other" {
   expect verdicts("CTE Scan on a: 1 500\n  CTE a\n    CTE Scan on a: 1 500") == [:inherits, :starts]
 }
 
+test "an error that reaches a step by two ways has one origin" {
+  scan = "\n  CTE Scan on a: 1 500"
+  assessments = assess(sketch("Append: 2 1000\n  CTE a\n    Seq Scan: 1 500{scan}{scan}"), 10.0)
+  expect assessments[0].sources == [2, 3] and origins(assessments, 0) == [1]
+}
+
 test "an error is followed through a step that counts no rows" {
   expect verdicts("""
     Bitmap Heap Scan: 10 9000

@@ -31,7 +31,11 @@ pub data Step {
 
 pub fn Step.loops(self) -> Int { @run?.loops else 0 }
 
-pub fn Step.rows_per_loop(self) -> Rows { @run?.rows_per_loop else 0.0 }
+pub fn Step.rows_per_loop(self) -> Rows {
+  claim if @run is some(run) { result == run.rows_per_loop } else { result == 0.0 }
+
+  @run?.rows_per_loop else 0.0
+}
 
 // The time of all its loops, which includes its children's.
 pub fn Step.total_time(self) -> Micros {

@@ -22,3 +22,15 @@ test "a title comes apart" {
   expect short_title(title) == "Parallel Index Scan on orders o"
   expect operation("Hash Join") == "Hash Join" and target("Hash Join") is none
 }
+
+// The claims about excuses take a step's operation from this.
+test plain_operation {
+  "Limit"                         => "Limit"
+  "Incremental Sort"              => "Incremental Sort"
+  "Parallel Hash"                 => "Hash"
+  "Partial HashAggregate"         => "HashAggregate"
+  "Finalize Aggregate"            => "Aggregate"
+  "Merge on stock s"              => "Merge"
+  "Merge Append"                  => "Merge Append"
+  `Seq Scan on "Sort using Hash"` => "Seq Scan"
+}
