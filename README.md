@@ -24,31 +24,61 @@ It's written in Stet, whose pages are experimental. It has only been tried in Ch
 
 **Own time** is a step's total less its children's. If theirs is larger, the page shows the discrepancy and its likely cause, and ranks the step as having no time of its own.
 
-**Blame.** A step that never ran is never blamed. For any other, the miss is the ratio of its actual and expected rows, where less than a row a loop counts as one. Its inputs account for the product of their own misses in the same direction, and an unexpectedly empty input accounts for an empty result. What's left is its own error. A step whose miss is bad gets one of these verdicts.
+**Blame.** A step that never ran is never blamed. For any other, the miss is the ratio of its actual and expected rows, where less than a row a loop counts as one. Its inputs account for the product of their own misses in the same direction, up to the whole miss, and an unexpectedly empty input accounts for an empty result. What's left is its own error. A step whose miss is bad gets one of these verdicts.
 
 | | Its own error is bad | It isn't |
 |-|-|-|
 | No input was bad in that direction | starts here | adds up here |
 | One was | grows here | inherited, and not blamed |
 
-A CTE feeds the scans that read it, and other subqueries feed nothing. A step isn't blamed if its count can't be compared with its estimate, as when a Limit stopped it early.
+An error of exactly the tolerance is bad. So that rounding can't hide one, a ratio that's short of a whole number by one part in 10^14 or less is made whole.
+
+A CTE feeds the scans that read it, and other subqueries feed nothing.
+
+**Excuses.** A step isn't blamed if its count can't be compared with its estimate, and its miss then accounts for no other's. There are three such cases. In the last two, its own inputs feed the step above it.
+
+- It was *stopped early*, and gave too few rows. A full Limit stops its input, and so does a merge join that gave over half its estimate. These count as stopped too, if they gave at most a row a loop: a SubPlan or an InitPlan, the inner input of a semi or anti nested loop, and the outer input of an inner, semi or right hash join whose hash was empty. A stop passes down as far as a step that reads all its input first, such as a Sort. A step whose only loop gave nothing wasn't stopped.
+- It was *read again*: it's a Sort or a Materialize under a merge join, and gave more rows a loop than its input did.
+- It's *not counted*: it reports no rows, and is a BitmapAnd, a BitmapOr or a change to a table.
 
 ## What's proved
 
-Each time the reader starts on a line that it recognizes as a step, it adds one or refuses the report. Which lines it skips, as coming before the plan or as the rest of a broken step, is only tested. No later line, a worker's included, changes a step's figures or its parent.
+The proofs say what an answer is, if one comes. That the code never panics or hangs is only tested. No rule above is left to a check at run time.
 
-These hold for every plan, once it has been read.
+**Reading.** These hold for any text, once it has been split into lines.
 
+- If it's taken, each step was read from a line of its own, in the report's order, and that line has an arrow unless it's the root's. A step keeps the title and figures that were read there. No later line, a worker's included, changes those or its parent.
+- Every line that's recognized as a step begins one, unless it has no arrow and is the rest of a broken step. A line that begins with an arrow and two spaces is always recognized. A step's lines are only joined if the first can't be read alone, and never more than four.
+- A step is indented under its parent, and so is every step between them. The branch of each of those was ended by a line that isn't indented under it, and that has an arrow or begins as a subquery's heading does.
+- It says that there's no plan just when no line has an arrow or figures. Any other refusal names a line that seems to begin a step, and only faults its figures if they can't be read.
+
+**Times.** These and the rest hold for every plan, once it has been read.
+
+- A step's children are just the steps that have it as their parent, each once and in order. Each finding is about the step at its position.
 - A step's totals are its figures per loop times its loops.
 - Its own time is exactly its total less its children's, and is never negative. It has a discrepancy just when theirs is larger, and of just that much.
 - All own times, less all discrepancies, come to the root's time.
-- The ranking has each step once, from the most own time to the least.
-- A step that never ran is never blamed, nor named as the source of another's error. Nor is a step blamed if its miss is within the tolerance.
-- Given a step's miss and its inputs' misses, a bad one with no bad input in its direction is always blamed. It's called inherited just when there is such an input and the error that's left isn't bad.
+- The ranking has each step once, from the most own time to the least. The first is named as the slowest, if it took any time.
+
+**Blame.** Rows are floating-point numbers, so these are about rounded products and ratios.
+
+- A miss compares a step's actual and expected rows over its own loops. An estimate that's right for each loop has no error. If both figures are from 1 to 10^18, the miss is their ratio to within one part in 10^12, however many loops there were.
+- Which steps feed which, how much of a miss they account for, which steps are excused, and each step's verdict are all as the rules above say, given each step's operation.
+- A step that never ran is never blamed, nor named as a source or an origin of another's error. Nor is a step blamed if its miss is within the tolerance, or is no larger than that of an unexcused step that feeds it and missed the same way.
+- A step's origins are just the blamed steps whose errors reach it, and each of those lists it among the steps that it spreads to.
+- Every bad miss that has no excuse is blamed, or is inherited and has an origin. So if there's such a miss, some step is blamed.
+- The list of findings has each blamed step and each discrepancy once, and no others.
 
 ## What's only tested
 
-The rest of reading a report, such as recognizing a step, joining broken lines, and finding a step's parent and whether it's a subquery; working out a miss, and how much of it the inputs account for; deciding which steps feed which, and which are excused; tracing an error to where it began; and all that the page draws and says. Generated plans are printed with workers, margins and broken lines, and are read back whole, damaged and two at a time. A script opens plans of 2,001 steps, with and without workers, and of 500 levels in the built site. The samples and the tests' reports were written by hand, and none came from a running database.
+- **That a good report is taken.** The proofs leave room to refuse one as badly indented, partly timed or a second plan, and don't say that a broken step is ever joined.
+- **Reading a line:** splitting the text and removing frames, recognizing a step that has no arrow, putting broken lines together, and reading a title and its figures. So is telling a heading, a detail, a worker's line and the footer apart, and with that whether a step is a subquery.
+- **Finding the operation in a title,** which the excuses depend on.
+- **That an error of exactly the tolerance survives rounding.**
+- **The lesser figures:** shares of the time, the own error that's shown, the order of the blamed steps, the time outside the steps, and why a step ran so often.
+- **All that the page draws and says.**
+
+Generated plans are printed with workers, margins and broken lines, and are read back whole, damaged and two at a time. A script opens plans of 2,001 steps, with and without workers, and of 500 levels in the built site. The samples and the tests' reports were written by hand, and none came from a running database.
 
     stet prove --thorough && stet test --thorough --scripts
 
@@ -61,7 +91,7 @@ The rest of reading a report, such as recognizing a step, joining broken lines, 
 
 ## The code
 
-In site/src, rules/ reads and judges a plan, drawing/ lays it out, and words/ has the sentences. None of those has any state. session.stet holds what's open, and views/ shows it.
+In site/src, rules/ reads and judges a plan, drawing/ lays it out, and words/ has the sentences. None of those has any state. Claims stand beside the code that they're about, and the longer lemmas are in rules/proofs/. session.stet holds what's open, and views/ shows it.
 
 It uses Stet's look, data_table, zoomable, code_view, uploads, icons, dialog, toasts, tooltips and shortcuts. It leaves out three parts that might have fitted:
 
