@@ -66,6 +66,15 @@ test "a scan inherits from the CTE that it reads, and from no other" {
   expect verdicts("CTE Scan on a: 1 500\n  CTE a\n    CTE Scan on a: 1 500") == [:inherits, :starts]
 }
 
+test "a scan inherits from a CTE whose name it puts in quotes" {
+  expect verdicts("""
+    CTE Scan on "recentOrders" r: 1 500
+      CTE recentOrders
+        Seq Scan: 1 500
+    """)
+    == [:inherits, :starts]
+}
+
 test "an error that reaches a step by two ways has one origin" {
   scan = "\n  CTE Scan on a: 1 500"
   assessments = assess(sketch("Append: 2 1000\n  CTE a\n    Seq Scan: 1 500{scan}{scan}"), 10.0)
