@@ -62,14 +62,26 @@ pub fn scanned_cte(plan: Plan, scan: Size) -> Size? {
   loop {
     invariant holder < plan.steps.size and cte_of(plan, scan) == cte_from(plan, target, holder, end)
 
-    for child in plan.children[holder] {
+    for done, child in plan.children[holder] {
+      invariant every other in plan.children[holder][..done] {
+        other >= end or not is_cte_named(plan, other, target)
+      }
+
       :cte(name) = plan.steps[child].role else continue
-      if child < end and "{target} ".starts_with("{name} ") { return child }
+      if child < end and matches_name(target, name) { return child }
     }
 
     end = holder
     holder = try plan.steps[holder].parent
   }
+}
+
+// A CTE's heading gives its name as it is, even if a scan's title has to quote it.
+fn matches_name(target: Str, name: Str) -> Bool {
+  claim result == is_target_for(target, name)
+
+  "{target} ".starts_with("{name} ")
+    or (target.starts_with(`"`) and "{target} ".starts_with("\"{name.replace(`"`, `""`)}\" "))
 }
 
 spec fn cte_of(plan: Plan, scan: Size) -> Size? {
@@ -94,9 +106,12 @@ spec fn cte_from(plan: Plan, target: [u8], holder: Size, end: Int) -> Size? {
   held
 }
 
-// A scan's target is its CTE's name, which may be followed by an alias.
 spec fn is_cte_named(plan: Plan, at: Size, target: [u8]) -> Bool {
-  at < plan.steps.size
-    and plan.steps[at].role is :cte(name)
-    and appears_at(target + " ", name + " ", 0)
+  at < plan.steps.size and plan.steps[at].role is :cte(name) and is_target_for(target, name)
+}
+
+// A scan's target is its CTE's name, which may be in quotes, and may be followed by an alias.
+spec fn is_target_for(target: [u8], name: Str) -> Bool {
+  appears_at(target + " ", name + " ", 0)
+    or appears_at(target + " ", `"` + name.replace(`"`, `""`) + `" `, 0)
 }
