@@ -1,7 +1,8 @@
 // Gives a verdict on every step's estimate, and traces the bad ones to where they came from.
 import ./blame { Miss, Tolerance, Verdict, carried_factor, judge, measure, ratio }
+import ./ctes { level }
 import ./excuses { Excuse, find_excuses }
-import ./feeders { feeders, feeds, flows_upward, level }
+import ./feeders { feeders, feeds, flows_upward }
 import ./plan { Plan, Step, is_ascending }
 
 part proofs/estimates

@@ -1,8 +1,8 @@
 // Says in sentences why a step got its verdict, and what to make of its time.
 import ../rules/analysis { Finding }
 import ../rules/blame { Miss }
+import ../rules/ctes { scanned_cte }
 import ../rules/excuses { Excuse }
-import ../rules/feeders { scanned_cte }
 import ../rules/plan { Plan }
 import ./amounts { exact_time, times }
 
