@@ -1,0 +1,131 @@
+// When a CTE counts as stopped early, and what that does to the blame.
+import ./estimates { assess }
+import ./sketch { sketch }
+
+// Steps are numbered from 1 here, as they are on the page.
+fn verdicts(outline: Text) -> Text {
+  assess(sketch(outline), 10.0)
+    .map(it => if it.excuse is some(:stopped(by)) {
+      "stopped by {by + 1}"
+    } else {
+      "{it.verdict.name}"
+    })
+    .join(", ")
+}
+
+test "a CTE is stopped with its only scan" {
+  (name, written) = each(("recent", "recent"), ("Recent", `"Recent"`))
+  expect verdicts("""
+    Limit: 10 10
+      CTE {name}
+        Seq Scan: 100000 10
+      CTE Scan on {written}: 100000 10
+    """)
+    == "sound, stopped by 1, stopped by 1"
+}
+
+test "a CTE wasn't stopped if one of its scans read it all" {
+  expect verdicts("""
+    Limit: 10 10
+      CTE recent
+        Seq Scan: 100000 50
+      Hash Join: 100000 10
+        CTE Scan on recent a: 100000 10
+        Hash: 100000 50
+          CTE Scan on recent b: 100000 50
+    """)
+    == "sound, starts, stopped by 1, stopped by 1, stopped by 1, inherits"
+}
+
+test "a scan that never ran has no say" {
+  expect verdicts("""
+    Limit: 10 10
+      CTE recent
+        Seq Scan: 100000 10
+      Append: 200000 10
+        CTE Scan on recent a: 100000 10
+        CTE Scan on recent b: 100000 never
+    """)
+    == "sound, stopped by 1, stopped by 1, stopped by 1, never_ran"
+}
+
+test "a CTE wasn't stopped if no scan of it ran" {
+  limit = "Limit: 10 10\n  CTE gone\n    Delete on orders: 100000 50"
+  expect verdicts("{limit}\n  Seq Scan: 10 10") == "sound, starts, sound"
+  expect verdicts("{limit}\n  CTE Scan on gone: 10 never") == "sound, starts, never_ran"
+}
+
+test "a stop passes from one CTE to another that it scans" {
+  expect verdicts("""
+    Aggregate: 1 1
+      CTE a
+        Seq Scan: 100000 10
+      CTE b
+        CTE Scan on a: 100000 10
+      Limit: 10 10
+        CTE Scan on b: 100000 10
+    """)
+    == "sound, stopped by 4, stopped by 4, sound, stopped by 4"
+}
+
+test "a stop reaches a CTE that's inside another, and one that's printed under its scan" {
+  expect verdicts("""
+    Aggregate: 1 1
+      CTE a
+        Seq Scan: 100000 10
+      CTE b
+        CTE Scan on c: 100000 10
+          CTE c
+            CTE Scan on a: 100000 10
+      Limit: 10 10
+        CTE Scan on b: 100000 10
+    """)
+    == "sound, stopped by 5, stopped by 5, stopped by 5, sound, stopped by 5"
+}
+
+test "a merge join doesn't stop a CTE that's only printed under it" {
+  expect verdicts("""
+    Merge Join: 50 50
+      CTE recent
+        Seq Scan: 100000 50
+      Index Scan: 200 200
+      Sort: 100000 50
+        CTE Scan on recent: 100000 50
+    """)
+    == "sound, starts, sound, stopped by 1, inherits"
+}
+
+test "the step that's named stopped the first scan that ran, even if that scan needs no excuse" {
+  expect verdicts("""
+    Append: 30 20
+      CTE recent
+        Seq Scan: 100000 10
+      Limit: 10 never
+        CTE Scan on recent a: 100000 never
+      Limit: 10 10
+        CTE Scan on recent b: 10 10
+      Limit: 10 10
+        CTE Scan on recent c: 100000 10
+    """)
+    == "sound, stopped by 5, never_ran, never_ran, sound, sound, sound, stopped by 7"
+}
+
+test "inside a CTE, a stop goes as far as a Sort, and excuses only too few rows" {
+  expect verdicts("""
+    Aggregate: 1 1
+      CTE recent
+        Nested Loop: 100000 10
+          Sort: 100000 10
+            Seq Scan: 100000 50
+          Index Scan: 1 50 10
+      Limit: 10 10
+        CTE Scan on recent: 100000 10
+    """)
+    == "sound, stopped by 6, stopped by 6, starts, starts, sound, stopped by 6"
+}
+
+test "neither a CTE nor a scan was stopped if its only loop gave nothing" {
+  limit = "Limit: 10 10\n  CTE recent\n    Seq Scan: 100000"
+  expect verdicts("{limit} 0\n  CTE Scan on recent: 100000 0 2") == "sound, starts, stopped by 1"
+  expect verdicts("{limit} 50\n  CTE Scan on recent: 2000 0") == "sound, starts, inherits"
+}
