@@ -34,6 +34,11 @@ fn matches_name(target: Str, name: Str) -> Bool {
     or (target.starts_with(`"`) and "{target} ".starts_with("\"{name.replace(`"`, `""`)}\" "))
 }
 
+// It's a scan of that CTE, and it ran.
+pub spec fn reads(plan: Plan, scan: Size, cte: Size) -> Bool {
+  scan < plan.steps.size and plan.steps[scan].run is not none and cte_of(plan, scan) == cte
+}
+
 pub spec fn cte_of(plan: Plan, scan: Size) -> Size? {
   require scan < plan.steps.size
 

@@ -1,5 +1,6 @@
 // Finds the steps whose row counts can differ from a perfectly good estimate. An estimate is of all
 // the rows that a step has to give, but the count is of those that it was asked for.
+import ./ctes { reads }
 import ./plan { Plan, Step }
 import ./titles { plain_operation }
 
@@ -21,6 +22,31 @@ pub fn find_excuses(plan: Plan) -> List<Excuse?> {
     if step.actual_rows() > step.expected_rows() { result[at] is none | some(:reread) }
   }
 
+  // A CTE is only called stopped if a scan of it ran, and every one that ran was stopped. So no scan
+  // is left to answer for the rows that its CTE was let off.
+  claim every cte, step in plan.steps {
+    if step.role is :cte(_) and result[cte] is some(:stopped(_)) {
+      (any scan in 0..result.size { reads(plan, scan, cte) })
+        and every scan in 0..result.size {
+          if reads(plan, scan, cte) {
+            was_stopped(plan, scan) and (result[scan] is not none or not fell_short(plan.steps[scan]))
+          }
+        }
+    }
+  }
+
+  // Nor does a CTE that found something answer for the rows that none of its scans asked for.
+  claim every cte, step in plan.steps {
+    if fell_short(step)
+        and step.rows_per_loop() > 0.0
+        and (any scan in 0..result.size { reads(plan, scan, cte) })
+        and every scan in 0..result.size {
+          if reads(plan, scan, cte) { result[scan] is some(:stopped(_)) }
+        } {
+      result[cte] is not none
+    }
+  }
+
   stoppers = find_stoppers(plan)
   List.filled_by(plan.steps.size, at => excuse_for(plan, at, stoppers[at]))
 }
@@ -30,7 +56,7 @@ spec fn is_warranted(excuse: Excuse, plan: Plan, at: Size) -> Bool {
 
   step = plan.steps[at]
   match excuse {
-    :stopped(by) => step.actual_rows() < step.expected_rows() and is_stopped_by(plan, at, by)
+    :stopped(by) => fell_short(step) and is_stopped_by(plan, at, by)
     :reread => step.title is "Sort" | "Materialize"
       and step.parent is some(parent)
       and is_merge_join(plan.steps[parent])
@@ -40,6 +66,14 @@ spec fn is_warranted(excuse: Excuse, plan: Plan, at: Size) -> Bool {
       and plain_operation(step.title) is "BitmapAnd" | "BitmapOr" | "Insert" | "Update" | "Delete"
         | "Merge"
   }
+}
+
+spec fn fell_short(step: Step) -> Bool { step.actual_rows() < step.expected_rows() }
+
+spec fn was_stopped(plan: Plan, at: Size) -> Bool {
+  require at < plan.steps.size
+
+  any by: Size { is_stopped_by(plan, at, by) }
 }
 
 // A stop passes down the tree. It doesn't reach a step that found nothing, or the inputs of one

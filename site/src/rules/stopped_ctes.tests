@@ -129,3 +129,41 @@ test "neither a CTE nor a scan was stopped if its only loop gave nothing" {
   expect verdicts("{limit} 0\n  CTE Scan on recent: 100000 0 2") == "sound, starts, stopped by 1"
   expect verdicts("{limit} 50\n  CTE Scan on recent: 2000 0") == "sound, starts, inherits"
 }
+
+type Kind = limit | sort | append | scan | idle_scan
+data Drawn { climb: u8, kind: Kind, is_cte: Bool, pick: u8 }
+
+// Each step but a Limit gives too few rows, so its excuse shows whether it was stopped. A CTE can
+// be scanned once its own branch has ended, and until its parent's does.
+test "wherever a CTE is printed, it's stopped just when its scans are" (steps: List<Drawn>) {
+  var outline = "Limit: 10 10", path: List<Size> = [0]
+  var ctes = List<(Size, Size)>(), readings = List<(Size, Size)>()
+  for index, step in steps {
+    at = index + 1
+    path.truncate(max(1, path.size - Int(step.climb % 3)))
+    margin = " ".repeat(path.size * 4 - 2)
+    in_scope = ctes.filter(((cte, parent)) => path.has(parent) and not path.has(cte))
+    var line = if step.kind == :limit { "Limit: 10 10" } else { "Append: 9000 10" }
+    if step.kind == :sort { line = "Sort: 9000 10" }
+    if step.kind is :scan | :idle_scan and not in_scope.is_empty() {
+      cte = in_scope[Int(step.pick) % in_scope.size].0
+      line = "CTE Scan on c{cte}: 9000 {if step.kind == :scan { "10" } else { "never" }}"
+      if step.kind == :scan { readings.push((cte, at)) }
+    }
+
+    if step.is_cte and step.kind is not :limit | :idle_scan {
+      outline.add("\n{margin}CTE c{at}")
+      ctes.push((at, path[path.size - 1]))
+    }
+
+    outline.add("\n{margin}  {line}")
+    path.push(at)
+  }
+
+  excuses = assess(sketch(outline), 10.0).map(it => it.excuse)
+  for (cte, _) in ctes {
+    of_scans = readings.filter(it => it.0 == cte).map(it => excuses[it.1])
+    is_stopped = not of_scans.is_empty() and of_scans.all(excuse => excuse is not none)
+    expect excuses[cte] == if is_stopped { of_scans[0] } else { none }
+  }
+}
