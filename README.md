@@ -33,11 +33,13 @@ It's written in Stet, whose pages are experimental. It has only been tried in Ch
 
 An error of exactly the tolerance is bad. So that rounding can't hide one, a ratio that's short of a whole number by one part in 10^14 or less is made whole.
 
-A CTE feeds the scans that read it, and other subqueries feed nothing.
+A CTE feeds the scans that read it, even if they put its name in quotes, and other subqueries feed nothing.
 
 **Excuses.** A step isn't blamed if its count can't be compared with its estimate, and its miss then accounts for no other's. There are three such cases. In the last two, its own inputs feed the step above it.
 
 - It was *stopped early*, and gave too few rows. A full Limit stops its input, and so does a merge join that gave over half its estimate. These count as stopped too, if they gave at most a row a loop: a SubPlan or an InitPlan, the inner input of a semi or anti nested loop, and the outer input of an inner, semi or right hash join whose hash was empty. A stop passes down as far as a step that reads all its input first, such as a Sort. A step whose only loop gave nothing wasn't stopped.
+
+  A CTE goes by its scans, and not by the step that it's printed under. It was stopped just when at least one scan of it ran, and every scan of it that ran was stopped, even one that's inside another CTE or needs no excuse itself. The step named as stopping it is the one that stopped the first of those scans in the report. The stop then passes down inside the CTE as any other does. This rule is a guess, since a report never says that a step was stopped.
 - It was *read again*: it's a Sort or a Materialize under a merge join, and gave more rows a loop than its input did.
 - It's *not counted*: it reports no rows, and is a BitmapAnd, a BitmapOr or a change to a table.
 
@@ -64,6 +66,7 @@ The proofs say what an answer is, if one comes. That the code never panics or ha
 
 - A miss compares a step's actual and expected rows over its own loops. An estimate that's right for each loop has no error. If both figures are from 1 to 10^18, the miss is their ratio to within one part in 10^12, however many loops there were.
 - Which steps feed which, how much of a miss they account for, which steps are excused, and each step's verdict are all as the rules above say, given each step's operation.
+- A CTE is never called stopped early if none of its scans ran, or if one ran and wasn't stopped. Nor is it blamed for too few rows if it gave some, and its scans that ran, of which there's at least one, are all called stopped early.
 - A step that never ran is never blamed, nor named as a source or an origin of another's error. Nor is a step blamed if its miss is within the tolerance, or is no larger than that of an unexcused step that feeds it and missed the same way.
 - A step's origins are just the blamed steps whose errors reach it, and each of those lists it among the steps that it spreads to.
 - Every bad miss that has no excuse is blamed, or is inherited and has an origin. So if there's such a miss, some step is blamed.
@@ -74,17 +77,18 @@ The proofs say what an answer is, if one comes. That the code never panics or ha
 - **That a good report is taken.** The proofs leave room to refuse one as badly indented, partly timed or a second plan, and don't say that a broken step is ever joined.
 - **Reading a line:** splitting the text and removing frames, recognizing a step that has no arrow, putting broken lines together, and reading a title and its figures. So is telling a heading, a detail, a worker's line and the footer apart, and with that whether a step is a subquery.
 - **Finding the operation in a title,** which the excuses depend on.
+- **That a scan's title is matched to the CTE that PostgreSQL meant.** The proofs take that to be the nearest of its name that's printed under the scan or before it.
 - **That an error of exactly the tolerance survives rounding.**
 - **The lesser figures:** shares of the time, the own error that's shown, the order of the blamed steps, the time outside the steps, and why a step ran so often.
 - **All that the page draws and says.**
 
-Generated plans are printed with workers, margins and broken lines, and are read back whole, damaged and two at a time. A script opens plans of 2,001 steps, with and without workers, and of 500 levels in the built site. The samples and the tests' reports were written by hand, and none came from a running database.
+Generated plans are printed with workers, margins and broken lines, and are read back whole, damaged and two at a time. Others have CTEs at any depth, whose excuses are compared with their scans'. A script opens plans of 2,001 steps, with and without workers, of 500 levels, and of 1,000 CTEs that each scan the last, in the built site. The samples and the tests' reports were written by hand, and none came from a running database.
 
     stet prove --thorough && stet test --thorough --scripts
 
 ## What a report can't tell
 
-- It never says that a step was stopped early, so that's a guess from the operations and their counts.
+- It never says that a step was stopped early, so that's a guess from the operations and their counts. The guess is wrong for a CTE that changes a table, which PostgreSQL runs to its end even if its scans were stopped.
 - Two plans can look like one, if the first is cut off before a step's figures, or if it has no footer and the second is an indented branch.
 - It rounds its figures per loop, and multiplying magnifies the rounding. Before PostgreSQL 18, 0.4 rows a loop is printed as 0.
 - Parallel workers count as loops, so their times add up to more than the clock showed. A CTE's or an InitPlan's time is also counted in the step that reads it. The page doesn't adjust for either.

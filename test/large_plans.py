@@ -3,8 +3,8 @@
 import functools, http.server, json, os, re, shutil, subprocess, sys, tempfile, threading, time
 
 
-def step(depth, title, rows, milliseconds):
-    return (f"{'  ' * depth}->  {title}  (cost=0.00..1.00 rows=5 width=4)"
+def step(depth, title, rows, milliseconds, expected=5):
+    return (f"{'  ' * depth}->  {title}  (cost=0.00..1.00 rows={expected} width=4)"
             f" (actual time=0.001..{milliseconds}.000 rows={rows} loops=1)")
 
 
@@ -53,3 +53,9 @@ verbose = [line.replace(" (actual", "\n(actual") + worker for line in wide]
 check("verbose", verbose, {"sound": 2001, "blamed": 0}, chromium)
 deep = [step(depth, "Sort", 500, 500 - depth) for depth in range(500)]
 check("deep", deep, {"inherited": 499, "blamed": 1}, chromium)
+chained = [step(0, "Aggregate", 5, 3000)]
+for n in range(1000):
+    source = f'CTE Scan on "C{n - 1}"' if n else "Seq Scan on t"
+    chained += [f"  CTE C{n}", step(2, source, 5, 1, expected=9000)]
+chained += [step(1, "Limit", 5, 1), step(2, 'CTE Scan on "C999"', 5, 1, expected=9000)]
+check("chained", chained, {"idle": 1001, "sound": 2, "blamed": 0}, chromium)

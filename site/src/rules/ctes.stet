@@ -1,7 +1,56 @@
 // Matches CTEs with the scans that read them.
-import ./plan { Plan }
+import ./plan { Plan, is_ascending }
 
 part proofs/ctes
+
+// For each step, the scans that read it as their CTE. One that never ran read nothing.
+pub fn find_readers(plan: Plan) -> List<List<Size>> {
+  claim result.size == plan.steps.size
+  claim every cte, scans in result {
+    is_ascending(scans) and every scan: Size { scans.has(scan) == reads(plan, scan, cte) }
+  }
+
+  var readers = List.filled(plan.steps.size, List<Size>())
+  for at, step in plan.steps {
+    invariant every cte, scans in readers {
+      is_ascending(scans)
+        and every scan: Size { scans.has(scan) == (scan < at and reads(plan, scan, cte)) }
+    }
+
+    if step.run is not none and scanned_cte(plan, at) is some(cte) { readers[cte].push(at) }
+  }
+
+  readers
+}
+
+// Puts each step after those that may ask it for rows. A CTE is printed before the branches that
+// scan it, so this goes down the tree, and takes each step's children from last to first.
+pub fn askers_first(plan: Plan) -> List<Size> {
+  claim every at in 0..plan.steps.size { result.has(at) }
+  claim every place, at in result { follows_askers(plan, at, result[..place]) }
+
+  var order = List<Size>(), pending: List<Size> = [0]
+  while pending.pop() is some(at) {
+    invariant is_frontier(plan, order, pending) and is_stacked(plan, pending)
+    invariant every place, step in order { follows_askers(plan, step, order[..place]) }
+
+    proof top_is_ready(plan, order, pending, at)
+    proof children_stack_up(plan, pending, at)
+    order.push(at)
+    pending.extend(plan.children[at])
+  }
+
+  prove every at in 0..plan.steps.size { order.has(at) } by { higher_is_done(plan, order, [], at) }
+  order
+}
+
+pub spec fn follows_askers(plan: Plan, at: Size, earlier: [Size]) -> Bool {
+  at < plan.steps.size
+    and (if plan.steps[at].parent is some(parent) { earlier.has(parent) })
+    and every scan: Size {
+      if reads(plan, scan, at) { earlier.has(scan) }
+    }
+}
 
 // A CTE is printed under its scan, or else before it, under one of its ancestors.
 pub fn scanned_cte(plan: Plan, scan: Size) -> Size? {

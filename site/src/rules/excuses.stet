@@ -1,8 +1,10 @@
 // Finds the steps whose row counts can differ from a perfectly good estimate. An estimate is of all
 // the rows that a step has to give, but the count is of those that it was asked for.
-import ./ctes { reads }
-import ./plan { Plan, Step }
+import ./ctes { askers_are_higher, askers_first, depth, find_readers, reads }
+import ./plan { Plan, Step, is_ascending }
 import ./titles { plain_operation }
+
+part proofs/excuses
 
 pub type Excuse = stopped(by: Size) | reread | uncounted
 
@@ -22,16 +24,15 @@ pub fn find_excuses(plan: Plan) -> List<Excuse?> {
     if step.actual_rows() > step.expected_rows() { result[at] is none | some(:reread) }
   }
 
-  // A CTE is only called stopped if a scan of it ran, and every one that ran was stopped. So no scan
-  // is left to answer for the rows that its CTE was let off.
+  // A CTE is only called stopped if a scan of it ran, and every one that ran was stopped. So no
+  // scan is left to answer for the rows that its CTE was let off.
   claim every cte, step in plan.steps {
     if step.role is :cte(_) and result[cte] is some(:stopped(_)) {
-      (any scan in 0..result.size { reads(plan, scan, cte) })
-        and every scan in 0..result.size {
-          if reads(plan, scan, cte) {
-            was_stopped(plan, scan) and (result[scan] is not none or not fell_short(plan.steps[scan]))
-          }
+      (any scan in 0..result.size { reads(plan, scan, cte) }) and every scan in 0..result.size {
+        if reads(plan, scan, cte) {
+          was_stopped(plan, scan) and (result[scan] is not none or not fell_short(plan.steps[scan]))
         }
+      }
     }
   }
 
@@ -45,6 +46,8 @@ pub fn find_excuses(plan: Plan) -> List<Excuse?> {
         } {
       result[cte] is not none
     }
+  } by {
+    stopped_with_scans(plan, cte)
   }
 
   stoppers = find_stoppers(plan)
@@ -77,19 +80,41 @@ spec fn was_stopped(plan: Plan, at: Size) -> Bool {
 }
 
 // A stop passes down the tree. It doesn't reach a step that found nothing, or the inputs of one
-// that needs all their rows before it gives any.
+// that needs all their rows before it gives any. A CTE takes it from its scans, and not from the
+// step that it's printed under.
 spec fn is_stopped_by(plan: Plan, at: Size, by: Size) -> Bool {
   require at < plan.steps.size
-  claim if result { by < at }
-  decreases at
+  claim if result { by < plan.steps.size and depth(plan, by) < depth(plan, at) }
+  claim if result {
+    by < at or any step in plan.steps { step.role is :cte(_) }
+  }
+
+  decreases depth(plan, at)
+
+  proof askers_are_higher(plan, at)
 
   step = plan.steps[at]
-  parent = step.parent else return false
   if step.loops() == 1 and step.rows_per_loop() == 0.0 { return false }
+  if step.role is :cte(_) {
+    return (any first: Size {
+      reads_first(plan, first, at) and is_stopped_by(plan, first, by)
+    })
+      and every scan: Size {
+        if reads(plan, scan, at) {
+          any other: Size { is_stopped_by(plan, scan, other) }
+        }
+      }
+  }
+
+  parent = step.parent else return false
   if parent == by { return may_stop(plan, parent, at) }
   plain_operation(plan.steps[parent].title) is not "Sort" | "Hash" | "Aggregate" | "HashAggregate"
       | "HashSetOp" | "Bitmap Heap Scan"
     and is_stopped_by(plan, parent, by)
+}
+
+spec fn reads_first(plan: Plan, scan: Size, cte: Size) -> Bool {
+  reads(plan, scan, cte) and every earlier in 0..scan { not reads(plan, earlier, cte) }
 }
 
 // These are all the ways in which a stop begins.
@@ -147,33 +172,54 @@ fn is_merge_join(step: Step) -> Bool {
   step.title.starts_with("Merge") and step.title.ends_with("Join")
 }
 
-// For each step, the one above it that seems to have stopped asking for its rows.
+// For each step, the one that seems to have stopped asking for its rows.
 fn find_stoppers(plan: Plan) -> List<Size?> {
-  claim result.size == plan.steps.size and are_stoppers(result, plan)
+  claim result.size == plan.steps.size
+  claim every at, stopper in result { is_stopper(stopper, plan, at) }
 
-  var stoppers = List<Size?>()
-  for at, step in plan.steps {
-    invariant stoppers.size == at and are_stoppers(stoppers, plan)
+  (readers, order) = (find_readers(plan), askers_first(plan))
+  var stoppers = List<Size?>.filled(plan.steps.size, none)
+  for done, at in order {
+    invariant stoppers.size == plan.steps.size
+    invariant every other in order[..done] { is_stopper(stoppers[other], plan, other) }
 
-    stoppers.push(match step.parent {
+    step = plan.steps[at]
+    stopper: Size? = match step.parent {
       _ if found_nothing(step) => none
+      _ if step.role is :cte(_) => stopper_of_cte(plan, at, readers[at], stoppers)
       some(parent) if stops_child(plan, parent, at) => parent
       some(parent) if not reads_everything_first(plan.steps[parent]) => stoppers[parent]
       else => none
-    })
+    }
+
+    prove is_stopper(stopper, plan, at)
+    stoppers[at] = stopper
   }
 
   stoppers
 }
 
-spec fn are_stoppers(stoppers: [Size?], plan: Plan) -> Bool {
-  require stoppers.size <= plan.steps.size
+// A CTE makes as many rows as the scan that reads furthest asks for, so one that wasn't stopped
+// takes them all.
+fn stopper_of_cte(plan: Plan, cte: Size, scans: [Size], stoppers: [Size?]) -> Size? {
+  proved require cte < plan.steps.size, stoppers.size == plan.steps.size
+  proved require plan.steps[cte].role is :cte(_), not found_nothing(plan.steps[cte])
+  proved require is_ascending(scans), every scan: Size { scans.has(scan) == reads(plan, scan, cte) }
+  proved require every scan in scans { is_stopper(stoppers[scan], plan, scan) }
+  claim is_stopper(result, plan, cte)
 
-  every at, stopper in stoppers {
-    match stopper {
-      some(by) => is_stopped_by(plan, at, by)
-      none => every by: Size { not is_stopped_by(plan, at, by) }
-    }
+  if scans.any(scan => stoppers[scan] is none) { return none }
+  first = try scans.first()
+  prove reads_first(plan, first, cte)
+  stoppers[first]
+}
+
+spec fn is_stopper(stopper: Size?, plan: Plan, at: Size) -> Bool {
+  require at < plan.steps.size
+
+  match stopper {
+    some(by) => is_stopped_by(plan, at, by)
+    none => not was_stopped(plan, at)
   }
 }
 
