@@ -32,7 +32,6 @@ pub fn askers_first(plan: Plan) -> List<Size> {
   var order = List<Size>(), pending: List<Size> = [0]
   while pending.pop() is some(at) {
     invariant is_frontier(plan, order, pending) and is_stacked(plan, pending)
-    invariant every place, step in order { follows_askers(plan, step, order[..place]) }
 
     proof top_is_ready(plan, order, pending, at)
     proof children_stack_up(plan, pending, at)

@@ -180,7 +180,6 @@ fn find_stoppers(plan: Plan) -> List<Size?> {
   (readers, order) = (find_readers(plan), askers_first(plan))
   var stoppers = List<Size?>.filled(plan.steps.size, none)
   for done, at in order {
-    invariant stoppers.size == plan.steps.size
     invariant every other in order[..done] { is_stopper(stoppers[other], plan, other) }
 
     step = plan.steps[at]

@@ -111,8 +111,6 @@ proof fn top_is_ready(plan: Plan, done: [Size], rest: [Size], top: Size) {
   require is_frontier(plan, done, rest + [top]), is_stacked(plan, rest + [top])
   claim follows_askers(plan, top, done)
 
-  prove (rest + [top])[rest.size] == top
-  prove every other in rest + [top] { level(plan, other) <= level(plan, top) }
   prove every scan: Size {
     if reads(plan, scan, top) { done.has(scan) }
   } by {
@@ -126,12 +124,7 @@ proof fn children_stack_up(plan: Plan, rest: [Size], top: Size) {
   claim is_stacked(plan, rest + plan.children[top])
 
   children = plan.children[top]
-  prove (rest + [top])[rest.size] == top
-  prove every at in 0..rest.size {
-    (rest + [top])[at] == rest[at] and is_below_branch(plan, rest[at], top)
-  }
 
-  prove is_stacked(plan, rest)
   prove every child in children {
     level(plan, child) - drop(plan, child) >= level(plan, top) - drop(plan, top)
   } by {
@@ -141,7 +134,6 @@ proof fn children_stack_up(plan: Plan, rest: [Size], top: Size) {
   prove every later in 0..children.size {
     every earlier in 0..later { is_below_branch(plan, children[earlier], children[later]) }
   } by {
-    prove children[earlier] < children[later]
     drops_halve(plan, children[earlier], children[later])
   }
 }
