@@ -77,7 +77,7 @@ The proofs say what an answer is, if one comes. That the code never panics or ha
 - **That a good report is taken.** The proofs leave room to refuse one as badly indented, partly timed or a second plan, and don't say that a broken step is ever joined.
 - **Reading a line:** splitting the text and removing frames, recognizing a step that has no arrow, putting broken lines together, and reading a title and its figures. So is telling a heading, a detail, a worker's line and the footer apart, and with that whether a step is a subquery.
 - **Finding the operation in a title,** which the excuses depend on.
-- **That a scan's title is matched to the CTE that PostgreSQL meant.** The proofs take that to be the nearest of its name that's printed under the scan or before it.
+- **That a scan's title is matched to the CTE that PostgreSQL meant.** The proofs take that to be the one of its name that's printed under the scan, or else before it, under the nearest step above it that has one. If two names fit there, the first is taken.
 - **That an error of exactly the tolerance survives rounding.**
 - **The lesser figures:** shares of the time, the own error that's shown, the order of the blamed steps, the time outside the steps, and why a step ran so often.
 - **All that the page draws and says.**
@@ -88,7 +88,7 @@ Generated plans are printed with workers, margins and broken lines, and are read
 
 ## What a report can't tell
 
-- It never says that a step was stopped early, so that's a guess from the operations and their counts. The guess is wrong for a CTE that changes a table, which PostgreSQL runs to its end even if its scans were stopped.
+- It never says that a step was stopped early, so that's a guess from the operations and their counts. The guess can be wrong for a CTE that changes a table, which PostgreSQL runs to its end even if its scans were stopped.
 - Two plans can look like one, if the first is cut off before a step's figures, or if it has no footer and the second is an indented branch.
 - It rounds its figures per loop, and multiplying magnifies the rounding. Before PostgreSQL 18, 0.4 rows a loop is printed as 0.
 - Parallel workers count as loops, so their times add up to more than the clock showed. A CTE's or an InitPlan's time is also counted in the step that reads it. The page doesn't adjust for either.
