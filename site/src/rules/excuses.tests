@@ -73,3 +73,73 @@ test "some steps don't count their rows" {
   expect excuses("Update on t: 90 0\n  BitmapOr: 90 0") == [:uncounted, :uncounted]
   expect excuses("Update on t: 90 2") == [none]
 }
+
+test "a stop doesn't pass a HashSetOp, whatever it's for" {
+  expect excuses("""
+    Limit: 10 10
+      HashSetOp {each("Except", "Except All", "Intersect", "Intersect All")}: 200 10
+        Append: 100200 250
+    """)
+    == [none, :stopped(0), none]
+}
+
+test "a subquery isn't stopped with the step that it's printed under" {
+  expect excuses("""
+    Limit: 10 10
+      Seq Scan: 50000 10
+        {each("SubPlan 1", "InitPlan 1")}
+          Seq Scan: 100000 50
+    """)
+    == [none, :stopped(0), none]
+}
+
+test "an Append has finished an input once it goes on to a later one" {
+  expect excuses("""
+    Limit: 10 10
+      Append: 27000 10
+        Seq Scan: 9000 3
+        Seq Scan: 9000 7
+        Seq Scan: 9000 never
+    """)
+    == [none, :stopped(0), none, :stopped(0), none]
+}
+
+test "inputs that are read side by side, or in different loops, may all be stopped" {
+  (append, scan, loops) = each(
+    ("Parallel Append", "Parallel Seq Scan", 1),
+    ("Merge Append", "Index Scan", 1),
+    ("Append", "Async Foreign Scan", 1),
+    ("Append", "Index Scan", 2),
+  )
+  expect excuses("""
+    Limit: 10 10 {loops}
+      {append}: 18000 10 {loops}
+        {scan}: 9000 3
+        {scan}: 9000 7
+    """)
+    == [none, :stopped(0), :stopped(0), :stopped(0)]
+}
+
+test "a stop doesn't excuse an inner scan whose loops mostly found no match" {
+  (loops, excuse) = each((5000, none), (20, none), (19, some(Excuse.stopped(0))))
+  expect excuses("""
+    Limit: 10 10
+      Nested Loop: 9000000 10
+        Index Scan: 9000 {loops}
+        Index Scan: 1000 1 {loops}
+    """)
+    == [none, :stopped(0), :stopped(0), excuse]
+}
+
+test "a merge join doesn't stop an input whose unmatched rows it gives" {
+  (join, stopped) = each(
+    ("Merge Semi Join", [true, true]),
+    ("Merge Left Join", [false, true]),
+    ("Merge Anti Join", [false, true]),
+    ("Merge Right Join", [true, false]),
+    ("Merge Right Anti Join", [true, false]),
+    ("Merge Full Join", [false, false]),
+  )
+  found = excuses("{join}: 40 40\n  Index Scan: 9000 40\n  Index Scan: 9000 40")
+  expect found[1..].map(excuse => excuse is not none) == stopped
+}
