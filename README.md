@@ -37,7 +37,9 @@ A CTE feeds the scans that read it, even if they put its name in quotes, and oth
 
 **Excuses.** A step isn't blamed if its count can't be compared with its estimate, and its miss then accounts for no other's. There are three such cases. In the last two, its own inputs feed the step above it.
 
-- It was *stopped early*, and gave too few rows. A full Limit stops its input, and so does a merge join that gave over half its estimate. These count as stopped too, if they gave at most a row a loop: a SubPlan or an InitPlan, the inner input of a semi or anti nested loop, and the outer input of an inner, semi or right hash join whose hash was empty. A stop passes down as far as a step that reads all its input first, such as a Sort. A step whose only loop gave nothing wasn't stopped.
+- It was *stopped early*, and gave too few rows. A full Limit stops its input, and so does a merge join that gave over half its estimate, unless it gives that input's unmatched rows, as a left join does. These count as stopped too, if they gave at most a row a loop: a SubPlan or an InitPlan, the inner input of a semi or anti nested loop, and the outer input of an inner, semi or right hash join whose hash was empty. A step whose only loop gave nothing wasn't stopped.
+
+  A stop passes down from a step to its inputs, and not to its subqueries. It doesn't reach the input of a step that reads it all first, such as a Sort, or one that an Append had gone on from. Nor does it reach the inner input of a plain Nested Loop, if that ran at least twice for each row that the join gave.
 
   A CTE goes by its scans, and not by the step that it's printed under. It was stopped just when at least one scan of it ran, and every scan of it that ran was stopped, even one that's inside another CTE or needs no excuse itself. The step named as stopping it is the one that stopped the first of those scans in the report. The stop then passes down inside the CTE as any other does. This rule is a guess, since a report never says that a step was stopped.
 - It was *read again*: it's a Sort or a Materialize under a merge join, and gave more rows a loop than its input did.
@@ -82,7 +84,7 @@ The proofs say what an answer is, if one comes. That the code never panics or ha
 - **The lesser figures:** shares of the time, the own error that's shown, the order of the blamed steps, the time outside the steps, and why a step ran so often.
 - **All that the page draws and says.**
 
-Generated plans are printed with workers, margins and broken lines, and are read back whole, damaged and two at a time. Others have CTEs at any depth, whose excuses are compared with their scans'. A script opens plans of 2,001 steps, with and without workers, of 500 levels, and of 1,000 CTEs that each scan the last, in the built site. The samples and the tests' reports were written by hand, and none came from a running database.
+Generated plans are printed with workers, margins and broken lines, and are read back whole, damaged and two at a time. Others have CTEs at any depth, whose excuses are compared with their scans', or are run by a small model of a database, to see which steps were really stopped. A script opens plans of 2,001 steps, with and without workers, of 500 levels, and of 1,000 CTEs that each scan the last, in the built site. The samples and the tests' reports were written by hand, and none came from a running database.
 
     stet prove --thorough && stet test --thorough --scripts
 

@@ -79,9 +79,8 @@ spec fn was_stopped(plan: Plan, at: Size) -> Bool {
   any by: Size { is_stopped_by(plan, at, by) }
 }
 
-// A stop passes down the tree. It doesn't reach a step that found nothing, or the inputs of one
-// that needs all their rows before it gives any. A CTE takes it from its scans, and not from the
-// step that it's printed under.
+// A stop passes down the tree. It doesn't reach a step that found nothing, or one that its parent
+// had finished with. A CTE takes it from its scans, and not from the step that it's printed under.
 spec fn is_stopped_by(plan: Plan, at: Size, by: Size) -> Bool {
   require at < plan.steps.size
   claim if result { by < plan.steps.size and depth(plan, by) < depth(plan, at) }
@@ -108,9 +107,28 @@ spec fn is_stopped_by(plan: Plan, at: Size, by: Size) -> Bool {
 
   parent = step.parent else return false
   if parent == by { return may_stop(plan, parent, at) }
-  plain_operation(plan.steps[parent].title) is not "Sort" | "Hash" | "Aggregate" | "HashAggregate"
-      | "HashSetOp" | "Bitmap Heap Scan"
-    and is_stopped_by(plan, parent, by)
+  not is_out_of_reach(plan, parent, at) and is_stopped_by(plan, parent, by)
+}
+
+// These are all the ways in which a stop fails to pass from a step to its child.
+spec fn is_out_of_reach(plan: Plan, parent: Size, child: Size) -> Bool {
+  require parent < plan.steps.size, child < plan.steps.size
+
+  (above, below) = (plan.steps[parent], plan.steps[child])
+  reads_all_first = plain_operation(above.title) is "Sort" | "Hash" | "Aggregate" | "HashAggregate"
+    | "HashSetOp" | "Bitmap Heap Scan"
+  went_on = above.title == "Append"
+    and not appears_at(below.title, "Async ", 0)
+    and any later in child + 1..plan.steps.size {
+      plan.steps[later].parent == parent
+        and plan.steps[later].role == :input
+        and plan.steps[later].loops() == above.loops()
+    }
+
+  seldom_matched = above.title == "Nested Loop"
+    and plan.inputs(parent).last() == child
+    and F64(below.loops()) >= 2.0 * max(above.actual_rows(), F64(above.loops()))
+  below.role != :input or reads_all_first or went_on or seldom_matched
 }
 
 spec fn reads_first(plan: Plan, scan: Size, cte: Size) -> Bool {
@@ -126,7 +144,13 @@ spec fn may_stop(plan: Plan, parent: Size, child: Size) -> Bool {
   gave_one_row = below.rows_per_loop() <= 1.0
   if below.run is none { return false }
   if below.role is :sub_plan(_) | :init_plan(_) { return gave_one_row }
-  if is_merge_join(above) { return above.actual_rows() * 2.0 > above.expected_rows() }
+  if is_merge_join(above) {
+    keeps_outer = above.title is "Merge Left Join" | "Merge Anti Join" | "Merge Full Join"
+    keeps_inner = above.title is "Merge Right Join" | "Merge Right Anti Join" | "Merge Full Join"
+    is_kept = if inputs.first() == child { keeps_outer } else { keeps_inner }
+    return not is_kept and above.actual_rows() * 2.0 > above.expected_rows()
+  }
+
   is_full_limit = operation is "Limit" and above.actual_rows() >= above.expected_rows()
   needs_one_match =
     operation is "Nested Loop Semi Join" | "Nested Loop Anti Join" and inputs.last() == child
@@ -187,7 +211,7 @@ fn find_stoppers(plan: Plan) -> List<Size?> {
       _ if found_nothing(step) => none
       _ if step.role is :cte(_) => stopper_of_cte(plan, at, readers[at], stoppers)
       some(parent) if stops_child(plan, parent, at) => parent
-      some(parent) if not reads_everything_first(plan.steps[parent]) => stoppers[parent]
+      some(parent) if stoppers[parent] is some(by) and not has_finished(plan, parent, at) => by
       else => none
     }
 
@@ -227,6 +251,28 @@ fn found_nothing(step: Step) -> Bool {
   step.run is some(run) and run.loops == 1 and run.rows_per_loop == 0.0
 }
 
+// Whether a step that was stopped had already got all that it wanted from this child.
+fn has_finished(plan: Plan, parent: Size, child: Size) -> Bool {
+  claim result == is_out_of_reach(plan, parent, child)
+
+  (above, below) = (plan.steps[parent], plan.steps[child])
+
+  // A subquery answers a condition, which is never left half worked out.
+  if below.role != :input { return true }
+  match above.title {
+    // An Append takes its inputs in turn, apart from those that run in the background.
+    "Append" => not below.title.starts_with("Async ") and plan.children[parent].any(later => {
+      later > child
+        and plan.steps[later].role == :input
+        and plan.steps[later].loops() == above.loops()
+    })
+    // A loop is only cut short after a match. If half had none, that can't explain a bad miss.
+    "Nested Loop" => plan.inputs(parent).last() == child
+      and F64(below.loops()) >= 2.0 * max(above.actual_rows(), F64(above.loops()))
+    else => reads_everything_first(above)
+  }
+}
+
 fn reads_everything_first(step: Step) -> Bool {
   plain_operation(step.title) is "Sort" | "Hash" | "Aggregate" | "HashAggregate" | "HashSetOp"
     | "Bitmap Heap Scan"
@@ -244,7 +290,10 @@ fn stops_child(plan: Plan, parent: Size, child: Size) -> Bool {
   if below.role is :sub_plan(_) | :init_plan(_) { return gave_one_row }
 
   // A merge join ends with its shorter input. That's no excuse if the join fell short too.
-  if is_merge_join(above) { return above.actual_rows() * 2.0 > above.expected_rows() }
+  if is_merge_join(above) {
+    return above.actual_rows() * 2.0 > above.expected_rows()
+      and not gives_unmatched_rows(above.title, plan.inputs(parent).first() == child)
+  }
 
   match plain_operation(above.title) {
     "Limit" => above.actual_rows() >= above.expected_rows()
@@ -252,6 +301,16 @@ fn stops_child(plan: Plan, parent: Size, child: Size) -> Bool {
       gave_one_row and plan.inputs(parent).last() == child
     "Hash Join" | "Hash Semi Join" | "Hash Right Join" =>
       gave_one_row and probes_empty_hash(plan, parent, child)
+    else => false
+  }
+}
+
+// To give the rows of an input that have no match, a join has to read it to its end.
+fn gives_unmatched_rows(merge_join: Str, is_outer: Bool) -> Bool {
+  match merge_join {
+    "Merge Full Join" => true
+    "Merge Left Join" | "Merge Anti Join" => is_outer
+    "Merge Right Join" | "Merge Right Anti Join" => not is_outer
     else => false
   }
 }

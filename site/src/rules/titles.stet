@@ -5,6 +5,7 @@ pub fn operation(title: Str) -> Str { title.cut_text(" on ").0.cut_text(" using 
 
 // Here that's "Index Scan".
 pub fn plain_operation(title: Str) -> Str {
+  if title.starts_with("HashSetOp ") { return "HashSetOp" }
   operation(title).trim_prefix("Parallel ").trim_prefix("Partial ").trim_prefix("Finalize ")
 }
 
@@ -30,6 +31,7 @@ test plain_operation {
   "Parallel Hash"                 => "Hash"
   "Partial HashAggregate"         => "HashAggregate"
   "Finalize Aggregate"            => "Aggregate"
+  "HashSetOp Except All"          => "HashSetOp"
   "Merge on stock s"              => "Merge"
   "Merge Append"                  => "Merge Append"
   `Seq Scan on "Sort using Hash"` => "Seq Scan"
