@@ -143,3 +143,10 @@ test "a merge join doesn't stop an input whose unmatched rows it gives" {
   found = excuses("{join}: 40 40\n  Index Scan: 9000 40\n  Index Scan: 9000 40")
   expect found[1..].map(excuse => excuse is not none) == stopped
 }
+
+test "an empty hash stops the outer input, unless the join gives its unmatched rows" {
+  kind = each("", "Semi ", "Right ", "Right Semi ", "Right Anti ", "Left ", "Anti ", "Full ")
+  outer =
+    excuses("{each("", "Parallel ")}Hash {kind}Join: 700 0\n  Seq Scan: 9000 1\n  Hash: 80 0")[1]
+  expect (outer is none) == (kind is "Left " | "Anti " | "Full ")
+}
