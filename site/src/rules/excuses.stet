@@ -155,6 +155,7 @@ spec fn may_stop(plan: Plan, parent: Size, child: Size) -> Bool {
   needs_one_match =
     operation is "Nested Loop Semi Join" | "Nested Loop Anti Join" and inputs.last() == child
   has_nothing_to_match = operation is "Hash Join" | "Hash Semi Join" | "Hash Right Join"
+      | "Hash Right Semi Join" | "Hash Right Anti Join"
     and inputs is [outer, hash]
     and outer == child
     and plan.steps[hash].run?.rows_per_loop == 0.0
@@ -299,8 +300,8 @@ fn stops_child(plan: Plan, parent: Size, child: Size) -> Bool {
     "Limit" => above.actual_rows() >= above.expected_rows()
     "Nested Loop Semi Join" | "Nested Loop Anti Join" =>
       gave_one_row and plan.inputs(parent).last() == child
-    "Hash Join" | "Hash Semi Join" | "Hash Right Join" =>
-      gave_one_row and probes_empty_hash(plan, parent, child)
+    "Hash Join" | "Hash Semi Join" | "Hash Right Join" | "Hash Right Semi Join"
+      | "Hash Right Anti Join" => gave_one_row and probes_empty_hash(plan, parent, child)
     else => false
   }
 }
