@@ -167,5 +167,22 @@ test "a worker's line may be broken just before its JIT" {
   expect read_report(text).plan.steps[0].details == ["Worker 1: JIT:", "Functions: 2"]
 }
 
+fn titles(text: Str) -> List<Text> { read_report(text).plan.steps.map(step => step.title) }
+
+test "a name keeps its quotes, if pgAdmin doubled them or mail broke the line before them" {
+  text = each(
+    "\"Sort  {ran}\"\n\"  ->  CTE Scan on \"\"Recent\"\"  {ran}\"",
+    "\"Sort  {ran}\"\n\"  ->  CTE Scan on \"Recent\"  {ran}\"",
+    "Sort  {ran}\n  ->  CTE Scan on\n\"Recent\"  {ran}",
+  )
+  expect titles(text) == ["Sort", `CTE Scan on "Recent"`]
+}
+
+test "a frame can stay on a report that's quoted in a reply" {
+  border = each("|", "│", "\"")
+  expect titles("> {border}Sort  {ran}{border}\n> {border}  ->  Result  {ran}{border}")
+    == ["Sort", "Result"]
+}
+
 expect read_report("") fails Problem { reason: :no_plan, .. }
 expect read_report("select 1;") fails Problem { reason: :no_plan, .. }
