@@ -1,6 +1,7 @@
 // Prints generated plans as PostgreSQL would, and passes them on as psql, a log or mail would.
 import ./plan { Role, Run, Step }
 import ./report { find_problem, read_report }
+import ./sketch { identifier }
 
 table Worker | lines: Str {
   plain      | "Worker 0:  actual time=70.100..80.200 rows=7000 loops=9"
@@ -179,4 +180,45 @@ fn workers_words(step: Step) -> Text {
 test "a step has all its workers' words, wherever their lines were broken" (paste: Paste) {
   expect read_report(paste.text()).plan.steps.map(workers_words)
     == print_plan(paste.nodes).1.map(workers_words)
+}
+
+const name_parts: List<Text> = ["orders", "Big", "_by_customer_and_day", " Top", `"`, "|"]
+
+type Name = List<u8> where 1 <= it.size <= 3
+
+fn scan_title(index: Name, table: Name) -> Text {
+  names = [index, table].map(parts => "x{parts.map(part => name_parts[part % 6]).join("")}")
+  "Index Scan using {identifier(names[0])} on {identifier(names[1])}"
+}
+
+type MailWidth = Int where 60 <= it <= 100
+
+// Mail can break the lines of a report that has no frame.
+type Carrier = psql_border | unicode_border | pg_admin | csv | mail(MailWidth)
+
+fn carried(line: Str, carrier: Carrier) -> Text {
+  match carrier {
+    :psql_border => "| {line.pad_end(200)} |"
+    :unicode_border => "│ {line.pad_end(200)} │"
+    :csv if not line.has(',') and not line.has('"') => line
+    :pg_admin | :csv => `"` + line.replace(`"`, `""`) + `"`
+    :mail(width) => broken(line, width)
+  }
+}
+
+test "a title comes through any frame, whatever its names" (
+  index: Name,
+  table: Name,
+  carrier: Carrier,
+  is_reply: Bool,
+) {
+  figures = "(cost=0.00..1.00 rows=5 width=4) (actual rows=3 loops=2)"
+  (root, scan, detail) = ("Limit", scan_title(index, table), `Output: "A", b`)
+  printed =
+    "QUERY PLAN\n{root}  {figures}\n  ->  {scan}  {figures}\n        {detail}\nPlanning Time: 1 ms"
+  text = printed.lines().map(line => carried(line, carrier)).join("\n")
+  report =
+    read_report(text.lines().map(line => "{if is_reply { "> " } else { "" }}{line}").join("\n"))
+  expect report.plan.steps.map(step => step.title) == [root, scan]
+  expect report.plan.steps[1].details == [detail] and report.planning_time == 1000
 }

@@ -19,3 +19,9 @@ fn report_line(line: Str) -> Text {
 
   "{margin}->  {title.trim()}  (cost=0..1 rows={figures[0]} width=4) ({measured})"
 }
+
+// As PostgreSQL writes a name in a step's title.
+pub fn identifier(name: Str) -> Text {
+  if name.bytes.all(byte => byte is 'a'..='z' | '0'..='9' | '_') { return name }
+  `"` + name.split('"').list().join(`""`) + `"`
+}
