@@ -14,12 +14,16 @@ pub fn split_lines(report: Str) -> List<Line> {
 
   spaced = report.replace("\u{feff}", "").replace("\u{a0}", " ").replace("\t", " ".repeat(8))
   var lines = List<Line>()
-  for index, framed in spaced.lines() {
-    line = without_borders(without_reply_marks(framed.trim_end()))
-    indent = line.size - line.trim_start().size
-    if not line.is_blank() {
-      lines.push(Line { number: index + 1, indent, text: line.trim() })
-    }
+  for index, given in spaced.lines() {
+    line = without_reply_marks(given.trim_end())
+    framed = line.trim_start()
+    inside = without_borders(framed)
+    if inside.is_blank() { continue }
+
+    // The margin outside a frame counts too, since CSV quotes only the lines that need it.
+    indent = (line.size - framed.size) + (inside.size - inside.trim_start().size)
+    text: Text = if is_in_quotes(framed) { inside.trim().replace(`""`, `"`) } else { inside.trim() }
+    lines.push(Line { number: index + 1, indent, text })
   }
 
   lines
@@ -38,11 +42,19 @@ fn without_reply_marks(line: Str) -> Str {
 }
 
 fn without_borders(line: Str) -> Str {
-  for border in ["\"", "|", "│"] {
+  if is_in_quotes(line) { return line.trim_prefix(`"`).trim_suffix(`"`) }
+  for border in ["|", "│"] {
     if line.strip_prefix(border) is some(inside) { return inside.trim_suffix(border) }
   }
 
   line
+}
+
+// The rest of a broken line may begin with a name in quotes. A whole line is told from that by
+// being indented, or by being the root's or the footer's.
+fn is_in_quotes(line: Str) -> Bool {
+  inside = line.strip_prefix(`"`) else return false
+  inside.starts_with(" ") or inside.ends_with(`)"`) or (inside.ends_with(`"`) and inside.has(':'))
 }
 
 test "a line's indent is measured inside its frame" {

@@ -182,7 +182,14 @@ test "a step has all its workers' words, wherever their lines were broken" (past
     == print_plan(paste.nodes).1.map(workers_words)
 }
 
-const name_parts: List<Text> = ["orders", "Big", "_by_customer_and_day", " Top", `"`, "|"]
+const name_parts: List<Text> = [
+  "orders",
+  "Big",
+  "_by_customer_and_region_and_day_of_the_week",
+  " Top",
+  `"`,
+  "|",
+]
 
 type Name = List<u8> where 1 <= it.size <= 3
 
@@ -214,11 +221,22 @@ test "a title comes through any frame, whatever its names" (
 ) {
   figures = "(cost=0.00..1.00 rows=5 width=4) (actual rows=3 loops=2)"
   (root, scan, detail) = ("Limit", scan_title(index, table), `Output: "A", b`)
-  printed =
-    "QUERY PLAN\n{root}  {figures}\n  ->  {scan}  {figures}\n        {detail}\nPlanning Time: 1 ms"
-  text = printed.lines().map(line => carried(line, carrier)).join("\n")
-  report =
-    read_report(text.lines().map(line => "{if is_reply { "> " } else { "" }}{line}").join("\n"))
+  printed: List<Text> = [
+    "QUERY PLAN",
+    "{root}  {figures}",
+    "  ->  {scan}  {figures}",
+    "        {detail}",
+    "Planning Time: 1 ms",
+  ]
+
+  parts = printed.map(line => carried(line, carrier))
+  text = parts.join("\n").lines().map(line => "{if is_reply { "> " } else { "" }}{line}").join("\n")
+  if parts[2].lines().size > 4 {
+    expect find_problem(text)?.line == parts[1].lines().size + 2
+    return
+  }
+
+  report = read_report(text)
   expect report.plan.steps.map(step => step.title) == [root, scan]
   expect report.plan.steps[1].details == [detail] and report.planning_time == 1000
 }
