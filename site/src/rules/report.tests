@@ -184,5 +184,16 @@ test "a frame can stay on a report that's quoted in a reply" {
     == ["Sort", "Result"]
 }
 
+test "the root's title may be broken, or parted from its figures" {
+  text = each("Index Scan using i on\norders  {ran}", "Index Scan using i on orders\n{ran}")
+  expect titles("The Seq Scan is gone now.\n{text}") == ["Index Scan using i on orders"]
+}
+
+test "a line that begins with JSON's arrow isn't a step, or a part of one" {
+  plan = "Limit  {ran}\n  Output: ((body\n-> 'name'::text))\n  ->  Result  {ran}"
+  expect titles("select body\n-> 'name' from t;\nLimit  {ran}") == ["Limit"]
+  expect titles(plan) == ["Limit", "Result"]
+}
+
 expect read_report("") fails Problem { reason: :no_plan, .. }
 expect read_report("select 1;") fails Problem { reason: :no_plan, .. }
