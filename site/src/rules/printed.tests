@@ -213,16 +213,24 @@ fn carried(line: Str, carrier: Carrier) -> Text {
   }
 }
 
-test "a title comes through any frame, whatever its names" (
+// What may stand just before a plan.
+table Preamble | lines: Str {
+  nothing      | ""
+  heading      | "QUERY PLAN\n----------"
+  message      | "The Seq Scan on orders is slow\n-> see below"
+  query        | "Query Text: select body\n  ->> 'a', body\n  -> 'b', list\n  -> 0 from t"
+}
+
+test "a title comes through any frame, whatever its names and whatever is before it" (
+  preamble: Preamble,
   index: Name,
   table: Name,
   carrier: Carrier,
   is_reply: Bool,
 ) {
   figures = "(cost=0.00..1.00 rows=5 width=4) (actual rows=3 loops=2)"
-  (root, scan, detail) = ("Limit", scan_title(index, table), `Output: "A", b`)
+  (root, scan, detail) = (scan_title([0], table), scan_title(index, table), `Output: "A", b`)
   printed: List<Text> = [
-    "QUERY PLAN",
     "{root}  {figures}",
     "  ->  {scan}  {figures}",
     "        {detail}",
@@ -230,9 +238,11 @@ test "a title comes through any frame, whatever its names" (
   ]
 
   parts = printed.map(line => carried(line, carrier))
-  text = parts.join("\n").lines().map(line => "{if is_reply { "> " } else { "" }}{line}").join("\n")
-  if parts[2].lines().size > 4 {
-    expect find_problem(text)?.line == parts[1].lines().size + 2
+  text = "{preamble.lines}\n{parts.join("\n")}".lines()
+    .map(line => "{if is_reply { "> " } else { "" }}{line}")
+    .join("\n")
+  if parts[1].lines().size > 4 {
+    expect find_problem(text)?.line == "{preamble.lines}\n{parts[0]}".lines().size + 1
     return
   }
 
