@@ -1,6 +1,6 @@
 // Reads the text that PostgreSQL prints for EXPLAIN ANALYZE.
 import ./figures { Fault, Figures, is_step, read_figures, read_milliseconds }
-import ./lines { Line, are_in_order, split_lines }
+import ./lines { Line, are_in_order, has_capital, split_lines }
 import ./plan { Micros, Plan, Role, Step, is_tree }
 import ./workers { begins_worker, continues_worker, is_only_label }
 
@@ -37,7 +37,7 @@ pub fn read_report(text: Str) -> Report {
   lines = split_lines(text)
 
   // Whatever comes before the root, such as a prompt or the query, is passed over.
-  start = lines.find_where(line => line.has_arrow() or line.has_figures()) else lines.size
+  start = find_root(lines) else lines.size
   var tree = Tree {}, at: Int = start
   prove every skipped in 0..start { not is_step(lines[skipped].text) }
   while at < lines.size {
@@ -62,6 +62,29 @@ pub fn read_report(text: Str) -> Report {
     planning_time: footer_time(rest, ["planning time"]),
     execution_time: footer_time(rest, ["execution time", "total runtime"]),
   }
+}
+
+// If mail broke the root's line before its figures, its title began on an earlier line.
+fn find_root(lines: [Line]) -> Size? {
+  claim (result is none) == every line in lines { not line.has_arrow() and not line.has_figures() }
+  claim if result is some(root) {
+    root < lines.size
+      and may_be_root(lines[root..])
+      and every at in 0..root { not lines[at].has_arrow() and not lines[at].has_figures() }
+  }
+
+  first = try lines.find_where(line => line.has_arrow() or line.has_figures())
+  if lines[first].has_arrow() { return first }
+  var quotes = 0
+  for at in reverse max(0, first - 3)..=first {
+    quotes += lines[at].text.count(`"`)
+    if has_capital(lines[at].text) and quotes % 2 == 0 {
+      _ = read_wrapped(lines[at..]) catch _ { break }
+      return at
+    }
+  }
+
+  first
 }
 
 spec fn are_read_in_order(steps: [Step], lines: [Line]) -> Bool {
@@ -173,13 +196,12 @@ type Tree {
   is_in_footer: Bool = false,
 }
   claim is_tree(@steps)
+  claim if @steps.size == 0 { @is_timed is none }
   claim every ancestor in @path { ancestor.position < @steps.size }
 
 // Reads what the first line begins, and returns how many lines that took.
 fn Tree.read_from(edit self, lines: [Line]) -> Int {
-  proved require if @steps.size == 0 {
-    lines.first() is some(root) and (root.has_arrow() or root.has_figures())
-  }
+  proved require if @steps.size == 0 { may_be_root(lines) }
 
   // A step is never passed over.
   claim if succeeds and is_step(lines[0].text) { @steps.size == old @steps.size + 1 }
@@ -212,6 +234,11 @@ fn Tree.read_from(edit self, lines: [Line]) -> Int {
   }
 
   1
+}
+
+spec fn may_be_root(lines: [Line]) -> Bool {
+  lines.first() is some(root)
+    and (root.has_arrow() or root.has_figures() or read_wrapped(lines) returns _)
 }
 
 // What reading `count` lines may do to the steps.
