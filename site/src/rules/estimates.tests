@@ -75,6 +75,17 @@ test "a scan inherits from a CTE whose name it puts in quotes" {
     == [:inherits, :starts]
 }
 
+test "a scan's name and alias aren't taken for the name of another CTE" {
+  expect verdicts("""
+    CTE Scan on a b: 1 500
+      CTE a b
+        Seq Scan: 500 500
+      CTE a
+        Seq Scan: 1 500
+    """)
+    == [:inherits, :sound, :starts]
+}
+
 test "an error that reaches a step by two ways has one origin" {
   scan = "\n  CTE Scan on a: 1 500"
   assessments = assess(sketch("Append: 2 1000\n  CTE a\n    Seq Scan: 1 500{scan}{scan}"), 10.0)
