@@ -12,9 +12,11 @@ test "a scan finds its CTE by any name" (spelling: Spelling, has_alias: Bool) {
         Result: 1 1
       CTE {name}2
         Result: 1 1
+      CTE {name} x
+        Result: 1 1
       CTE {name}
         Result: 1 1
       CTE Scan on {identifier(name)}{if has_alias { " x" } else { "" }}: 1 1
     """)
-  expect scanned_cte(plan, 4) == 3
+  expect scanned_cte(plan, 5) == 4
 }
