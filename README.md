@@ -79,7 +79,7 @@ The proofs say what an answer is, if one comes. That the code never panics or ha
 - **That a good report is taken.** The proofs leave room to refuse one as badly indented, partly timed or a second plan, and don't say that a broken step is ever joined.
 - **Reading a line:** splitting the text and removing frames, recognizing a step that has no arrow, putting broken lines together, and reading a title and its figures. So is telling a heading, a detail, a worker's line and the footer apart, and with that whether a step is a subquery.
 - **Finding the operation in a title,** which the excuses depend on.
-- **That a scan's title is matched to the CTE that PostgreSQL meant.** The proofs take that to be the one of its name that's printed under the scan, or else before it, under the nearest step above it that has one. If two names fit there, the first is taken.
+- **That a scan's title is matched to the CTE that PostgreSQL meant.** The proofs take that to be the one of its name that's printed under the scan, or else before it, under the nearest step above it that has one. If two there have the same name, the first is taken.
 - **That an error of exactly the tolerance survives rounding.**
 - **The lesser figures:** shares of the time, the own error that's shown, the order of the blamed steps, the time outside the steps, and why a step ran so often.
 - **All that the page draws and says.**

@@ -78,7 +78,7 @@ pub fn scanned_cte(plan: Plan, scan: Size) -> Size? {
 fn matches_name(target: Str, name: Str) -> Bool {
   claim result == is_target_for(target, name)
 
-  "{target} ".starts_with("{name} ")
+  (not name.has(' ') and "{target} ".starts_with("{name} "))
     or (target.starts_with(`"`) and "{target} ".starts_with("\"{name.replace(`"`, `""`)}\" "))
 }
 
@@ -113,8 +113,9 @@ spec fn is_cte_named(plan: Plan, at: Size, target: [u8]) -> Bool {
   at < plan.steps.size and plan.steps[at].role is :cte(name) and is_target_for(target, name)
 }
 
-// A scan's target is its CTE's name, which may be in quotes, and may be followed by an alias.
+// A scan's target is its CTE's name, which may be followed by an alias. The name may be in quotes,
+// and has to be if it has a space.
 spec fn is_target_for(target: [u8], name: Str) -> Bool {
-  appears_at(target + " ", name + " ", 0)
+  (not name.has(' ') and appears_at(target + " ", name + " ", 0))
     or appears_at(target + " ", `"` + name.replace(`"`, `""`) + `" `, 0)
 }
