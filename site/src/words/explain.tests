@@ -38,3 +38,12 @@ test "a discrepancy is given its likely cause" {
   report = read_report(text)
   expect explain_time(report.plan, analyze(report, 10.0).findings[0])?.contains(cause) == true
 }
+
+test "an empty result is put down to an empty input, and not to a miss that no input had" {
+  (input, cause) = each(
+    ("2 0", "An input gave none either. That was a small miss there, and becomes a bad one here."),
+    ("80 0", "An input gave none either, so it only passes the error on."),
+  )
+  expect about_root("Join: 5000 0\n  Scan: {input}")
+    == "It gave no rows, which counts as 5,000× fewer than expected. {cause}"
+}
