@@ -47,3 +47,29 @@ test "an empty result is put down to an empty input, and not to a miss that no i
   expect about_root("Join: 5000 0\n  Scan: {input}")
     == "It gave no rows, which counts as 5,000× fewer than expected. {cause}"
 }
+
+const counts: List<Int> = [0, 1, 2, 8, 80, 5000]
+
+type Choice = Int where 0 <= it < 6
+data Drawn { expected: Choice, actual: Choice }
+
+fn Drawn.figures(self) -> Text { "{counts[@expected]} {counts[@actual]}" }
+
+fn Drawn.factor(self) -> F64 {
+  (expected, actual) = (F64(max(1, counts[@expected])), F64(max(1, counts[@actual])))
+  max(expected / actual, actual / expected)
+}
+
+test "no sentence says that the inputs were further off than they were" (
+  join: Drawn,
+  outer: Drawn,
+  inner: Drawn,
+) {
+  said = about_root("Join: {join.figures()}\n  Scan: {outer.figures()}\n  Scan: {inner.figures()}")
+  most = outer.factor() * inner.factor()
+  if said.contains("already that far off") { expect join.factor() < most * 1.1 }
+  for opening in ["account for only ", "It inherited ", "that large, but "] {
+    rest = said.cut_text(opening).1 else continue
+    expect (rest.cut_text("×").0.replace(",", "").to_float() else panic("it's a number")) <= most
+  }
+}
