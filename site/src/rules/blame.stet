@@ -27,6 +27,11 @@ pub fn Miss.leads_to(self, later: Miss, tolerance: Tolerance) -> Bool {
   @is_bad(tolerance) and @direction == later.direction
 }
 
+// An input that's unexpectedly empty accounts for an empty result, however much was expected.
+pub fn Miss.is_starved_by(self, inputs: [Miss]) -> Bool {
+  @is_empty and inputs.any(input => input.is_empty)
+}
+
 // Rounding can turn a ratio of exactly 10 into 9.999999999999998, which would pass for a good
 // estimate. So one that falls short of a whole number by this part of itself, or less, is made
 // whole.
@@ -131,8 +136,7 @@ pub fn carried_factor(miss: Miss, inputs: [Miss]) -> F64 {
   claim 1.0 <= result <= miss.factor
   claim if every input in inputs { input.direction != miss.direction } { result == 1.0 }
 
-  // An input that's unexpectedly empty accounts for an empty result, however much was expected.
-  if miss.is_empty and inputs.any(input => input.is_empty) { return miss.factor }
+  if miss.is_starved_by(inputs) { return miss.factor }
   var product = 1.0
   for done, input in inputs {
     invariant identical(product, product_toward(miss.direction, inputs[..done]))

@@ -14,6 +14,8 @@ pub data Assessment {
   excuse: Excuse? = none,
   // The part of the miss's factor that the step's feeders account for.
   carried: F64 = 1.0,
+  // A feeder accounts for all of it by being empty, however small its own miss was.
+  is_starved: Bool = false,
   // The feeders that passed it a bad estimate.
   sources: List<Size> = [],
 }
@@ -162,7 +164,8 @@ fn assess_step(plan: Plan, excuses: [Excuse?], at: Size, tolerance: Tolerance) -
   }
 
   verdict = judge(miss, inputs, tolerance)
-  Assessment { verdict, miss, carried: carried_factor(miss, inputs), sources }
+  (carried, is_starved) = (carried_factor(miss, inputs), miss.is_starved_by(inputs))
+  Assessment { verdict, miss, carried, is_starved, sources }
 }
 
 // The blamed steps whose errors reach this one, in the report's order.

@@ -18,8 +18,11 @@ pub fn explain_estimate(finding: Finding, tolerance: F64) -> Text {
       "Nothing that feeds it accounts for that, so the error starts here."
     :starts => "Its inputs account for only {carried}, so an error of {own} starts here."
     :worsens => "It inherited {carried} of that, and adds {own} of its own."
+    :adds_up if estimate.is_starved =>
+      "An input gave none either. That was a small miss there, and becomes a bad one here."
     :adds_up =>
       "No one error is that large, but {carried} from its inputs and {own} of its own multiply."
+    :inherits if estimate.is_starved => "An input gave none either, so it only passes the error on."
     :inherits if estimate.own_factor() < 1.1 =>
       "Its inputs were already that far off, so it only passes the error on."
     :inherits => "It inherited {carried} of that, and adds only {own}."
