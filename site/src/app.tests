@@ -18,6 +18,13 @@ test "the latest paste can be undone" {
   expect cards(tab) == ["Sort", "Seq Scan"]
 }
 
+test "pasting twice doesn't take the Undo away" {
+  tab = open_tab("/")
+  for report in [small_report, untimed_report, untimed_report] { tab.paste("Edit", report) }
+  tab.click("Undo")
+  expect cards(tab) == ["Sort", "Seq Scan"]
+}
+
 test "a paste that isn't a plan opens in the editor, and replaces nothing" {
   tab = open_tab("/")
   tab.paste("Edit", small_report)

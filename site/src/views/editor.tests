@@ -51,6 +51,16 @@ test "Escape keeps a draft, and Cancel drops it" {
   expect tab.value("Report text") == ""
 }
 
+test "a half-mended report can be got back after the editor was shut" {
+  tab = open_tab("/")
+  tab.paste("Edit", "damaged")
+  fill(tab, "half mended")
+  tab.press("escape")
+  tab.click("Paste a plan")
+  tab.click("Undo")
+  expect tab.value("Report text") == "half mended"
+}
+
 test "editing a sample makes a plan of your own, and leaves the sample alone" {
   tab = open_tab("/")
   tab.click("Edit")
