@@ -1,4 +1,4 @@
-import test_tabs { css, open_tab }
+import test_tabs { BrowserTab, css, open_tab }
 import ./pasting { cards, enter, fill, small_report, untimed_report }
 
 with test_tabs
@@ -59,6 +59,35 @@ test "a half-mended report can be got back after the editor was shut" {
   tab.click("Paste a plan")
   tab.click("Undo")
   expect tab.value("Report text") == "half mended"
+}
+
+// These are all the ways in which text gets into the editor.
+type Way = paste_button | edit_button | bad_paste | file
+
+fn come_in(tab: BrowserTab, way: Way) {
+  if way != :file and tab.is_visible("Report text") { tab.press("escape") }
+  match way {
+    :paste_button => tab.click("Paste a plan")
+    :edit_button => tab.click("Edit")
+    :bad_paste => tab.paste("Edit", "damaged")
+    :file => {
+      if not tab.is_visible("Report text") { tab.click("Paste a plan") }
+      tab.drop_files("Report text", ["plan.txt"])
+    }
+  }
+}
+
+test "whatever comes into the editor, what was typed there is kept or can be got back" {
+  set_time_limit(120s)
+  (first, later) = (Way.all[each(0..Way.all.size)], Way.all[each(0..Way.all.size)])
+  tab = open_tab("/")
+  tab.add_file("plan.txt", "text/plain", small_report.bytes)
+  come_in(tab, first)
+  expect not tab.is_visible("Undo")
+  fill(tab, "typed")
+  for _ in 0..2 { come_in(tab, later) }
+  if tab.value("Report text") != "typed" { tab.click("Undo") }
+  expect tab.value("Report text") == "typed"
 }
 
 test "editing a sample makes a plan of your own, and leaves the sample alone" {
