@@ -10,6 +10,7 @@ It's written in Stet, whose pages are experimental. It has only been tried in Ch
 ## Using it
 
 - Open a sample, or paste or drop a report anywhere on the page. If it can't be read, an editor opens and says which line is at fault. An email's reply marks can stay, and so can psql's frame or pgAdmin's quotes if mail hasn't broken the lines. `TIMING OFF` is fine, but JSON, `COSTS OFF` and a plain `EXPLAIN` are refused.
+- If something new replaces your plan, or what you had typed in the editor, Undo is offered for ten seconds. A reload keeps your plan, but not the editor's text.
 - Red steps introduce a bad estimate, and amber ones inherit one. You choose whether bad means 2, 10 or 100 times off.
 - Select a step to see the sums behind its figures, and where its error came from or spreads to. J and K move between steps, and ? opens a guide.
 - A pipe's cross-section follows its rows, down to a hairline. You can have its width follow them instead, or use a log scale.

@@ -20,8 +20,28 @@ live problem = if @draft.is_blank() { none } else { find_problem(@draft) }
 
 // Opening it on the same text again brings back what was typed, so a stray click loses nothing.
 pub fn open_editor(text: Str) {
-  if text != @began_as { (@draft, @began_as) = (text, text) }
+  if text != @began_as {
+    replace_draft(text)
+    @began_as = text
+  }
+
   @is_open = true
+}
+
+fn replace_draft(text: Str) {
+  if @draft != @began_as and @draft != text and not @draft.is_blank() {
+    offer_draft_back(@draft, @began_as)
+  }
+
+  @draft = text
+}
+
+action offer_draft_back(lost: Text, lost_began_as: Text) {
+  restart if running
+
+  if await toasts.show_with_button("What you had typed was replaced.", "Undo") {
+    (@is_open, @draft, @began_as) = (true, lost, lost_began_as)
+  }
 }
 
 fn discard() { (@is_open, @draft, @began_as) = (false, "", "") }
@@ -36,7 +56,7 @@ fn submit() {
 pub fn receive(text: Str) {
   if text.is_blank() { return }
   if @is_open {
-    @draft = text
+    replace_draft(text)
   } else if find_problem(text) is none {
     replace_own(text)
   } else {
@@ -55,15 +75,16 @@ pub action receive_files(files: List<File>) {
   }
 }
 
-action replace_own(text: Text) {
+fn replace_own(text: Str) {
+  if session.own_text is some(lost) and lost != text { offer_plan_back(lost) }
+  session.open_own(text)
+}
+
+action offer_plan_back(lost: Text) {
   restart if running
 
-  previous = session.own_text
-  session.open_own(text)
-  if previous is some(lost) and lost != text {
-    if await toasts.show_with_button("Your earlier plan was replaced.", "Undo") {
-      session.open_own(lost)
-    }
+  if await toasts.show_with_button("Your earlier plan was replaced.", "Undo") {
+    session.open_own(lost)
   }
 }
 

@@ -78,16 +78,21 @@ fn come_in(tab: BrowserTab, way: Way) {
 }
 
 test "whatever comes into the editor, what was typed there is kept or can be got back" {
-  set_time_limit(120s)
-  (first, later) = (Way.all[each(0..Way.all.size)], Way.all[each(0..Way.all.size)])
+  set_time_limit(240s)
   tab = open_tab("/")
+  tab.paste("Edit", untimed_report)
   tab.add_file("plan.txt", "text/plain", small_report.bytes)
-  come_in(tab, first)
-  expect not tab.is_visible("Undo")
-  fill(tab, "typed")
-  for _ in 0..2 { come_in(tab, later) }
-  if tab.value("Report text") != "typed" { tab.click("Undo") }
-  expect tab.value("Report text") == "typed"
+  for first in Way.all {
+    for later in Way.all {
+      come_in(tab, first)
+      expect not tab.is_visible("Undo")
+      fill(tab, "typed")
+      for _ in 0..2 { come_in(tab, later) }
+      if tab.value("Report text") != "typed" { tab.click("Undo") }
+      expect tab.value("Report text") == "typed"
+      tab.click("Cancel")
+    }
+  }
 }
 
 test "editing a sample makes a plan of your own, and leaves the sample alone" {
