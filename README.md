@@ -7,6 +7,16 @@ It's written in Stet, whose pages are experimental. It has only been tried in Ch
     stet run --watch    # serves it, and prints its address
     stet release        # writes the site to site/dist
 
+## Open questions
+
+The spec doesn't settle these. Each can give a misleading answer today.
+
+1. **Should a CTE's time be taken out of its scan's?** It's counted in both, so a scan that only waited for its CTE can be named as the slowest step. Only the selected step's panel warns of that.
+2. **Should a report that's cut off between two steps be refused?** It's taken without a warning. A join that has lost an input then gets that input's time and blame.
+3. **Should more steps be excused as stopped early?** These can be blamed for rows that nobody asked for: the input of a Limit that's full in only some of its loops, the input of a WindowAgg that has a `Run Condition`, and an inner input or a SubPlan that gave several rows a loop before its first match.
+4. **Should fewer be?** These can be let off though they ran to their end: a CTE that changes a table, a subquery that had just one row, whichever input of a merge join ended first, and the inner input of a stopped nested loop that's a left, semi or anti join, or that found a match in most loops.
+5. **Should an error be traced in more ways?** An Append is blamed for the rows of partitions that never ran, and a WorkTable Scan for an error in the first part of its recursive CTE. A join that's 100 times over only inherits, even if one input was 100 times over and the other as far under.
+
 ## Using it
 
 - Open a sample, or paste or drop a report anywhere on the page. If it can't be read, an editor opens and says which line is at fault. An email's reply marks can stay, and so can psql's frame or pgAdmin's quotes if mail hasn't broken the lines. `TIMING OFF` is fine, but JSON, `COSTS OFF` and a plain `EXPLAIN` are refused.
@@ -78,8 +88,8 @@ The proofs say what an answer is, if one comes. That the code never panics or ha
 ## What's only tested
 
 - **That a good report is taken.** The proofs leave room to refuse one as badly indented, partly timed or a second plan, and don't say that a broken step is ever joined.
-- **Reading a line:** splitting the text and removing frames, recognizing a step that has no arrow, putting broken lines together, and reading a title and its figures. So is telling a heading, a detail, a worker's line and the footer apart, and with that whether a step is a subquery.
-- **Finding the operation in a title,** which the excuses depend on.
+- **Reading a line:** splitting the text and removing frames, recognizing a step that has no arrow, finding where the root's line begins, putting broken lines together, and reading a title and its figures. So is telling a heading, a detail, a worker's line and the footer apart, and with that whether a step is a subquery.
+- **Finding the operation in a title,** which the excuses depend on, and that the excuses fit what a database really does.
 - **That a scan's title is matched to the CTE that PostgreSQL meant.** The proofs take that to be the one of its name that's printed under the scan, or else before it, under the nearest step above it that has one. If two there have the same name, the first is taken.
 - **That an error of exactly the tolerance survives rounding.**
 - **The lesser figures:** shares of the time, the own error that's shown, the order of the blamed steps, the time outside the steps, and why a step ran so often.
@@ -91,7 +101,7 @@ Generated plans are printed with workers, margins and broken lines, and are read
 
 ## What a report can't tell
 
-- It never says that a step was stopped early, so that's a guess from the operations and their counts. The guess can be wrong for a CTE that changes a table, which PostgreSQL runs to its end even if its scans were stopped.
+- It never says that a step was stopped early, so that's a guess from the operations and their counts. The open questions say where it's known to go wrong.
 - Two plans can look like one, if the first is cut off before a step's figures, or if it has no footer and the second is an indented branch.
 - It rounds its figures per loop, and multiplying magnifies the rounding. Before PostgreSQL 18, 0.4 rows a loop is printed as 0.
 - Parallel workers count as loops, so their times add up to more than the clock showed. A CTE's or an InitPlan's time is also counted in the step that reads it. The page doesn't adjust for either.
