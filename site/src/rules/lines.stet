@@ -7,11 +7,14 @@ pub data Line { number: Int, indent: Int, text: Text }
 pub fn Line.has_arrow(self) -> Bool {
   rest = @text.strip_prefix("->") else return false
   if rest.starts_with(">") { return false }
-  rest.is_empty() or rest.starts_with("  ") or has_capital(rest.trim_start()) or @has_figures()
+  rest.is_empty()
+    or rest.starts_with("  ")
+    or begins_with_capital(rest.trim_start())
+    or @has_figures()
 }
 
-// Every step's title begins with one.
-pub fn has_capital(text: Str) -> Bool { text.bytes.first() is some('A'..='Z') }
+// Every step's title does.
+pub fn begins_with_capital(text: Str) -> Bool { text.bytes.first() is some('A'..='Z') }
 
 pub fn Line.has_figures(self) -> Bool {
   @text.contains("(cost=") or @text.contains("(actual time=") or @text.contains("(actual rows=")

@@ -1,6 +1,6 @@
 // Reads the text that PostgreSQL prints for EXPLAIN ANALYZE.
 import ./figures { Fault, Figures, is_step, read_figures, read_milliseconds }
-import ./lines { Line, are_in_order, has_capital, split_lines }
+import ./lines { Line, are_in_order, begins_with_capital, split_lines }
 import ./plan { Micros, Plan, Role, Step, is_tree }
 import ./workers { begins_worker, continues_worker, is_only_label }
 
@@ -78,7 +78,7 @@ fn find_root(lines: [Line]) -> Size? {
   var quotes = 0
   for at in reverse max(0, first - 3)..=first {
     quotes += lines[at].text.count(`"`)
-    if has_capital(lines[at].text) and quotes % 2 == 0 {
+    if begins_with_capital(lines[at].text) and quotes % 2 == 0 {
       _ = read_wrapped(lines[at..]) catch _ { break }
       return at
     }
