@@ -1,0 +1,35 @@
+// The owner's reports, which the tests of the rules and of the page share.
+
+pub const one_scan = """
+  Aggregate  (cost=0.00..9.00 rows=1 width=8) (actual time=0.001..1020.000 rows=1 loops=1)
+    CTE c
+      ->  Seq Scan on orders  (cost=0.00..9.00 rows=1000 width=8) (actual time=0.001..1000.000 rows=1000 loops=1)
+    ->  CTE Scan on c  (cost=0.00..9.00 rows=1000 width=8) (actual time=0.001..1010.000 rows=1000 loops=1)
+  """
+
+pub const two_scans = """
+  Hash Join  (cost=0.00..9.00 rows=1000 width=8) (actual time=0.001..1100.000 rows=1000 loops=1)
+    CTE c
+      ->  Seq Scan on orders  (cost=0.00..9.00 rows=1000 width=8) (actual time=0.001..1000.000 rows=1000 loops=1)
+    ->  CTE Scan on c a  (cost=0.00..9.00 rows=1000 width=8) (actual time=0.001..50.000 rows=1000 loops=1)
+    ->  Hash  (cost=0.00..9.00 rows=1000 width=8) (actual time=0.001..1030.000 rows=1000 loops=1)
+          ->  CTE Scan on c b  (cost=0.00..9.00 rows=1000 width=8) (actual time=0.001..1010.000 rows=1000 loops=1)
+  """
+
+pub const chained_ctes = """
+  CTE Scan on b  (cost=0.00..9.00 rows=1000 width=8) (actual time=0.001..950.000 rows=1000 loops=1)
+    CTE a
+      ->  Seq Scan on orders  (cost=0.00..9.00 rows=10 width=8) (actual time=0.001..300.000 rows=10 loops=1)
+    CTE b
+      ->  Nested Loop  (cost=0.00..9.00 rows=1000 width=8) (actual time=0.001..900.000 rows=1000 loops=1)
+            ->  Seq Scan on shops  (cost=0.00..9.00 rows=100 width=8) (actual time=0.001..10.000 rows=100 loops=1)
+            ->  CTE Scan on a  (cost=0.00..9.00 rows=10 width=8) (actual time=0.001..8.000 rows=10 loops=100)
+  """
+
+pub const deleting_cte = """
+  Limit  (cost=0.00..9.00 rows=10 width=8) (actual time=0.001..1.000 rows=10 loops=1)
+    CTE gone
+      ->  Delete on orders  (cost=0.00..9.00 rows=100000 width=8) (actual time=0.001..5.000 rows=50 loops=1)
+            ->  Seq Scan on orders  (cost=0.00..9.00 rows=100000 width=8) (actual time=0.001..4.000 rows=50 loops=1)
+    ->  CTE Scan on gone  (cost=0.00..9.00 rows=100000 width=8) (actual time=0.001..0.900 rows=10 loops=1)
+  """
