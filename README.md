@@ -11,11 +11,10 @@ It's written in Stet, whose pages are experimental. It has only been tried in Ch
 
 The spec doesn't settle these. Each can give a misleading answer today.
 
-1. **Should a CTE's time be taken out of its scan's?** It's counted in both, so a scan that only waited for its CTE can be named as the slowest step. Only the selected step's panel warns of that.
-2. **Should a report that's cut off between two steps be refused?** It's taken without a warning. A join that has lost an input then gets that input's time and blame.
-3. **Should more steps be excused as stopped early?** These can be blamed for rows that nobody asked for: the input of a Limit that's full in only some of its loops, the input of a WindowAgg that has a `Run Condition`, and an inner input or a SubPlan that gave several rows a loop before its first match.
-4. **Should fewer be?** These can be let off though they ran to their end: a CTE that changes a table, a subquery that had just one row, whichever input of a merge join ended first, and the inner input of a stopped nested loop that's a left, semi or anti join, or that found a match in most loops.
-5. **Should an error be traced in more ways?** An Append is blamed for the rows of partitions that never ran, and a WorkTable Scan for an error in the first part of its recursive CTE. A join that's 100 times over only inherits, even if one input was 100 times over and the other as far under.
+1. **Should a report that's cut off between two steps be refused?** It's taken without a warning. A join that has lost an input then gets that input's time and blame.
+2. **Should more steps be excused as stopped early?** These can be blamed for rows that nobody asked for: the input of a Limit that's full in only some of its loops, the input of a WindowAgg that has a `Run Condition`, and an inner input or a SubPlan that gave several rows a loop before its first match.
+3. **Should fewer be?** These can be let off though they ran to their end: a CTE that changes a table, a subquery that had just one row, whichever input of a merge join ended first, and the inner input of a stopped nested loop that's a left, semi or anti join, or that found a match in most loops.
+4. **Should an error be traced in more ways?** An Append is blamed for the rows of partitions that never ran, and a WorkTable Scan for an error in the first part of its recursive CTE. A join that's 100 times over only inherits, even if one input was 100 times over and the other as far under.
 
 ## Using it
 
@@ -34,6 +33,8 @@ The spec doesn't settle these. Each can give a misleading answer today.
 **Loops.** Times, actual rows and estimated rows are multiplied by a step's loops before they're compared.
 
 **Own time** is a step's total less its children's. If theirs is larger, the page shows the discrepancy and its likely cause, and ranks the step as having no time of its own.
+
+**A CTE's time** is spent inside its scans, so it's taken out of theirs, as a child's is. A scan's *room* is its total less those of its children that aren't CTEs, or zero if that's negative. The scan with most room goes first, or the first in the report on a tie, and none gives more than its room. Only what's left over comes out of the step that the CTE is printed under, where it can show as a discrepancy. A selected step's sums show how much was taken out for which CTE. With several scans this rule is a guess, since a report doesn't say which of them waited.
 
 **Blame.** A step that never ran is never blamed. For any other, the miss is the ratio of its actual and expected rows, where less than a row a loop counts as one. Its inputs account for the product of their own misses in the same direction, up to the whole miss, and an unexpectedly empty input accounts for an empty result. What's left is its own error. A step whose miss is bad gets one of these verdicts.
 
@@ -71,7 +72,9 @@ The proofs say what an answer is, if one comes. That the code never panics or ha
 
 - A step's children are just the steps that have it as their parent, each once and in order. Each finding is about the step at its position.
 - A step's totals are its figures per loop times its loops.
-- Its own time is exactly its total less its children's, and is never negative. It has a discrepancy just when theirs is larger, and of just that much.
+- A CTE's whole total is taken out exactly once: from its scans, in the order and up to the room that the rule gives, and the rest from the step that it's printed under.
+- A step's own time is exactly its total, less those of its children that aren't CTEs, and less the CTE times that are listed for it. It's never negative. The step has a discrepancy just when more is taken out than its total, and of just that much.
+- Unless a CTE that's printed under it has time left over, a step's discrepancy is just what its other children exceed it by. So scanning a CTE never gives it one by itself.
 - All own times, less all discrepancies, come to the root's time.
 - The ranking has each step once, from the most own time to the least. The first is named as the slowest, if it took any time.
 
@@ -95,7 +98,7 @@ The proofs say what an answer is, if one comes. That the code never panics or ha
 - **The lesser figures:** shares of the time, the own error that's shown, the order of the blamed steps, the time outside the steps, and why a step ran so often.
 - **All that the page draws and says.**
 
-Generated plans are printed with workers, margins and broken lines, and are read back whole, damaged and two at a time. Others have CTEs at any depth, whose excuses are compared with their scans', or are run by a small model of a database, to see which steps were really stopped. A script opens plans of 2,001 steps, with and without workers, of 500 levels, and of 1,000 CTEs that each scan the last, in the built site. The samples and the tests' reports were written by hand, and none came from a running database.
+Generated plans are printed with workers, margins and broken lines, and are read back whole, damaged and two at a time. Others have CTEs at any depth, whose excuses are compared with their scans', or are run by small models of a database, to see which steps were really stopped and how much work each did. A script opens plans of 2,001 steps, with and without workers, of 500 levels, and of 1,000 CTEs that each scan the last, in the built site. The samples and the tests' reports were written by hand, and none came from a running database.
 
     stet prove --thorough && stet test --thorough --scripts
 
@@ -104,7 +107,7 @@ Generated plans are printed with workers, margins and broken lines, and are read
 - It never says that a step was stopped early, so that's a guess from the operations and their counts. The open questions say where it's known to go wrong.
 - Two plans can look like one, if the first is cut off before a step's figures, or if it has no footer and the second is an indented branch.
 - It rounds its figures per loop, and multiplying magnifies the rounding. Before PostgreSQL 18, 0.4 rows a loop is printed as 0.
-- Parallel workers count as loops, so their times add up to more than the clock showed. A CTE's or an InitPlan's time is also counted in the step that reads it. The page doesn't adjust for either.
+- Parallel workers count as loops, so their times add up to more than the clock showed. An InitPlan's time is also counted in the step that reads it. The page doesn't adjust for either.
 
 ## The code
 

@@ -1,5 +1,6 @@
 // Puts together all that the page knows about a report.
 import ./blame { Tolerance }
+import ./cte_time { CteTime, cte_times, is_taken_out, left_over_under, split_times }
 import ./estimates {
   Assessment, assess, has_error, is_accounted_for, is_judged, is_origin, origins,
   sources_lead_to_origins,
@@ -7,13 +8,14 @@ import ./estimates {
 import ./excuses { find_excuses }
 import ./plan { Micros, Plan, Step, is_ascending }
 import ./report { Report }
-import ./timing { Cost, costs, is_cost_of, rank }
+import ./timing { Cost, costs, is_cost_of, parts_add_up, rank, taken_out, time_under }
 
 // One step, and what was found out about it.
 pub data Finding {
   key at: Size,
   step: Step,
   cost: Cost,
+  cte_times: List<CteTime>,
   // Its part of all the steps' own time, from 0 to 1. A share of the root's time could be more than
   // the whole, since parallel workers run at once.
   share: F64,
@@ -76,14 +78,49 @@ pub fn analyze(report: Report, tolerance: Tolerance) -> Analysis {
     every origin in finding.origins { origin < steps.size and steps[origin].run is not none }
   }
 
-  claim every at in 0..steps.size { is_cost_of(result.findings[at].cost, steps, at) }
+  spec all_splits = split_times(report.plan)
+  claim every at in 0..steps.size {
+    is_cost_of(result.findings[at].cost, report.plan, all_splits, at)
+  }
+
+  claim result.findings.sum(it => it.cost.own_time() - it.cost.excess()) == steps[0].total_time()
+
+  // The sums that are shown for a step name each CTE that's taken out of it, and they add up.
+  claim every at, finding in result.findings {
+    every taken: CteTime {
+      finding.cte_times.has(taken) == is_taken_out(taken, report.plan, all_splits, at)
+    }
+  }
+
+  claim every at, finding in result.findings {
+    finding.cost.own_time() - finding.cost.excess()
+      == steps[at].total_time() - time_under(steps, at) - finding.cte_times.sum(it => Int(it.time))
+  }
+
+  // Scanning a CTE never gives a step a discrepancy, or makes one larger.
+  claim every at, finding in result.findings {
+    if not finding.cte_times.any(it => it.is_left_over) {
+      finding.cost.excess() == max(0, time_under(steps, at) - steps[at].total_time())
+    }
+  }
+
   claim is_permutation(result.ranking, range_list(0, steps.size))
   claim every place in 1..steps.size {
     (earlier, later) = (result.ranking[place - 1], result.ranking[place])
     result.findings[earlier].cost.own_time() >= result.findings[later].cost.own_time()
   }
 
-  (step_costs, assessments) = (costs(report.plan), assess(report.plan, tolerance))
+  splits = split_times(report.plan)
+  (step_costs, assessments) = (costs(report.plan, splits), assess(report.plan, tolerance))
+  prove every at in 0..steps.size {
+    taken_out(report.plan, splits, at)
+      == time_under(steps, at)
+        + splits[at].waited
+        + left_over_under(report.plan.children[at], report.plan, splits)
+  } by {
+    parts_add_up(report.plan, splits, at)
+  }
+
   all_time = max(1, step_costs.sum(cost => Int(cost.own_time())))
   traced = List.filled_by(assessments.size, at => origins(assessments, at))
   proof sources_lead_to_origins(assessments, report.plan, all_excuses, tolerance)
@@ -97,6 +134,7 @@ pub fn analyze(report: Report, tolerance: Tolerance) -> Analysis {
     at,
     step: report.plan.steps[at],
     cost: step_costs[at],
+    cte_times: cte_times(report.plan, splits, at),
     share: F64(step_costs[at].own_time()) / F64(all_time),
     estimate: assessments[at],
     origins: traced[at],
@@ -104,6 +142,7 @@ pub fn analyze(report: Report, tolerance: Tolerance) -> Analysis {
   })
 
   prove identical(findings.map(finding => finding.estimate), assessments)
+  prove identical(findings.map(finding => finding.cost), step_costs)
   Analysis { report, findings, ranking: rank(step_costs) }
 }
 

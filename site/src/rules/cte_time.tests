@@ -1,7 +1,7 @@
 // Which steps a CTE's time is taken out of.
 import ./analysis { Analysis, analyze }
 import ./cases { chained_ctes, deleting_cte, one_scan, two_scans }
-import ./plan { Plan, Run, Step }
+import ./plan { Run, Step }
 import ./report { Report, read_report }
 
 fn of_report(text: Str) -> Analysis { analyze(read_report(text), 10.0) }
@@ -120,7 +120,11 @@ test "each step is shown the work that it did, but a CTE's scans may trade their
     }
 
     expect peers.sum(peer => shown[peer]) == peers.sum(peer => nodes[peer].time)
-    expect shown[at] >= 0
+
+    // The rule keeps no room in a scan for a CTE that's printed under it and has no scans.
+    runs_cte = positions(nodes, it => it.kind == :cte and it.parent == at)
+      .any(cte => not nodes.any(it => it.scanned == cte))
+    expect shown[at] >= 0 or (runs_cte and peers.size > 1)
   }
 }
 

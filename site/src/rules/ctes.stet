@@ -97,7 +97,7 @@ pub spec fn cte_of(plan: Plan, scan: Size) -> Size? {
 // The first CTE of that name among the holder's children before `end`, or else further up.
 spec fn cte_from(plan: Plan, target: [u8], holder: Size, end: Int) -> Size? {
   require holder < plan.steps.size
-  claim if result is some(cte) { is_cte_named(plan, cte, target) }
+  claim if result is some(cte) { cte > 0 and is_cte_named(plan, cte, target) }
   decreases holder
 
   held =

@@ -1,7 +1,10 @@
 // Separates each step's own time from its children's, and ranks the steps by it.
-import ./plan { Micros, Plan, Step }
+import ./cte_time { Split, are_splits_of, left_over_under }
+import ./plan { Micros, Plan, Step, is_ascending }
 
-// When a step's children took longer than it did, its own time can't be known. It then has a
+part proofs/timing
+
+// When more is taken out of a step than its total, its own time can't be known. It then has a
 // discrepancy, which is by how much. Neither case can hold a negative time.
 pub type Cost = own(Micros) | discrepancy(Micros)
 
@@ -17,8 +20,13 @@ pub fn Cost.excess(self) -> Micros {
   if self is :discrepancy(time) { time } else { 0 }
 }
 
+// The totals of a step's children, apart from its CTEs.
 pub spec fn time_under(steps: [Step], parent: Int) -> Int {
-  steps.sum(step => if step.parent == some(parent) { step.total_time() } else { 0 })
+  steps.sum(step => if step.parent == some(parent) and step.role is not :cte(_) {
+    step.total_time()
+  } else {
+    0
+  })
 }
 
 // The time that's shown for a step's children is the time that was taken out of its own.
@@ -27,65 +35,82 @@ pub fn children_time(plan: Plan, at: Size) -> Int {
   claim result == time_under(plan.steps, at)
 
   proof children_add_up(plan, at, plan.steps.size, plan.children[at].size)
-  plan.children[at].sum(child => Int(plan.steps[child].total_time()))
+  plan.children[at].sum(child => time_as_child(plan.steps[child]))
 }
 
-// This is for the steps before `end`, among which the parent has `count` children.
-proof fn children_add_up(plan: Plan, parent: Size, end: Int, count: Int) {
-  require parent < plan.steps.size,
-    0 <= end <= plan.steps.size,
-    0 <= count <= plan.children[parent].size
-  require every order, child in plan.children[parent] { (order < count) == (child < end) }
-
-  spec children = plan.children[parent]
-  claim children[..count].sum(child => Int(plan.steps[child].total_time()))
-    == time_under(plan.steps[..end], parent)
-
-  decreases end
-
-  if end > 0 {
-    is_child = count > 0 and children[count - 1] == end - 1
-    children_add_up(plan, parent, end - 1, if is_child { count - 1 } else { count })
-  }
+fn time_as_child(step: Step) -> Int {
+  if step.role is :cte(_) { 0 } else { step.total_time() }
 }
 
-pub spec fn is_cost_of(cost: Cost, steps: [Step], at: Int) -> Bool {
-  require 0 <= at < steps.size
+// All that's taken out of a step: what it waited for a CTE, and what its children passed up.
+pub spec fn taken_out(plan: Plan, splits: [Split], at: Size) -> Int {
+  require at < plan.steps.size, splits.size == plan.steps.size
 
-  (total, children) = (steps[at].total_time(), time_under(steps, at))
+  splits[at].waited + plan.children[at].sum(child => Int(splits[child].passed_up))
+}
+
+pub spec fn is_cost_of(cost: Cost, plan: Plan, splits: [Split], at: Size) -> Bool {
+  require at < plan.steps.size, splits.size == plan.steps.size
+
+  (total, taken) = (plan.steps[at].total_time(), taken_out(plan, splits, at))
   match cost {
-    :own(time) => children <= total and time == total - children
-    :discrepancy(time) => children > total and time == children - total
+    :own(time) => taken <= total and time == total - taken
+    :discrepancy(time) => taken > total and time == taken - total
   }
 }
 
-pub fn costs(plan: Plan) -> List<Cost> {
+pub fn costs(plan: Plan, splits: [Split]) -> List<Cost> {
+  proved require splits.size == plan.steps.size
   claim result.size == plan.steps.size
-  claim every at in 0..result.size { is_cost_of(result[at], plan.steps, at) }
+  claim every at in 0..result.size { is_cost_of(result[at], plan, splits, at) }
 
   // No time is lost or made up.
-  claim result.sum(cost => cost.own_time() - cost.excess()) == plan.steps[0].total_time()
+  claim if are_splits_of(splits, plan) {
+    result.sum(cost => cost.own_time() - cost.excess()) == plan.steps[0].total_time()
+  }
 
-  balances(plan).map(left => if left >= 0 { Cost.own(left) } else { Cost.discrepancy(-left) })
+  left = balances(plan, splits)
+  prove if are_splits_of(splits, plan) { splits[0].passed_up == plan.steps[0].total_time() }
+  found = left.map(time => if time >= 0 { Cost.own(time) } else { Cost.discrepancy(-time) })
+  prove found.sum(cost => cost.own_time() - cost.excess()) == left.sum()
+  found
 }
 
-// What's left of each step's time once its children's is taken out, which may be negative.
-fn balances(plan: Plan) -> List<Int> {
-  claim result.size == plan.steps.size and result.sum() == plan.steps[0].total_time()
+// What's left of each step's time, which may be negative.
+fn balances(plan: Plan, splits: [Split]) -> List<Int> {
+  proved require splits.size == plan.steps.size
+  claim result.size == plan.steps.size
+  claim result.sum() + splits.sum(it => it.waited + it.passed_up)
+    == splits[0].passed_up + plan.steps.sum(it => it.total_time())
   claim every at in 0..result.size {
-    result[at] == plan.steps[at].total_time() - time_under(plan.steps, at)
+    result[at] == plan.steps[at].total_time() - taken_out(plan, splits, at)
   }
 
   var left = List<Int>()
   for done, step in plan.steps {
     invariant left.size == done
-    invariant if done > 0 { left.sum() == plan.steps[0].total_time() }
-    invariant every at in 0..done {
-      left[at] == plan.steps[at].total_time() - time_under(plan.steps[..done], at)
+    invariant if done > 0 {
+      left.sum() + splits[..done].sum(it => it.waited + it.passed_up)
+        == splits[0].passed_up + plan.steps[..done].sum(it => it.total_time())
     }
 
-    left.push(step.total_time())
-    if step.parent is some(parent) { left[parent] -= step.total_time() }
+    invariant every at in 0..done {
+      left[at]
+        == plan.steps[at].total_time()
+          - splits[at].waited
+          - passed_up_before(done, plan.children[at], splits)
+    }
+
+    prove every children in plan.children {
+      passed_up_before(done + 1, children, splits)
+        == passed_up_before(done, children, splits)
+          + if children.has(done) { Int(splits[done].passed_up) } else { 0 }
+    } by {
+      one_more_passes_up(done, children, splits)
+    }
+
+    left.push(step.total_time() - splits[done].waited)
+    if step.parent is some(parent) { left[parent] -= splits[done].passed_up }
   }
 
   left

@@ -1,4 +1,7 @@
+import ./cte_time { split_times }
 import ./plan { Loops, Run }
+
+fn costs_of(plan: Plan) -> List<Cost> { costs(plan, split_times(plan)) }
 
 fn timed(parent: Size?, time_per_loop: Micros, loops: Loops = 1) -> Step {
   run = Run { rows_per_loop: 1.0, time_per_loop, loops }
@@ -7,16 +10,17 @@ fn timed(parent: Size?, time_per_loop: Micros, loops: Loops = 1) -> Step {
 
 test "own time leaves out the children's loops, and takes a grandchild out only once" {
   plan = Plan([timed(none, 1000), timed(0, 300), timed(1, 250), timed(0, 6, loops: 100)])
-  expect costs(plan) == [:own(100), :own(50), :own(250), :own(600)]
-  expect rank(costs(plan)) == [3, 2, 0, 1]
+  expect costs_of(plan) == [:own(100), :own(50), :own(250), :own(600)]
+  expect rank(costs_of(plan)) == [3, 2, 0, 1]
 }
 
 test "children that take longer than their parent leave a discrepancy" {
-  expect costs(Plan([timed(none, 100), timed(0, 90, loops: 3)])) == [:discrepancy(170), :own(270)]
+  expect costs_of(Plan([timed(none, 100), timed(0, 90, loops: 3)]))
+    == [:discrepancy(170), :own(270)]
 }
 
 test "children that take just as long leave none" {
-  expect costs(Plan([timed(none, 90), timed(0, 30, loops: 3)])) == [:own(0), :own(90)]
+  expect costs_of(Plan([timed(none, 90), timed(0, 30, loops: 3)])) == [:own(0), :own(90)]
 }
 
 test "a discrepancy doesn't raise a step's rank, and ties keep their order" {

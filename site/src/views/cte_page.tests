@@ -1,5 +1,6 @@
-// Reads back what the page makes of a plan that has both a CTE and a Limit.
-import test_tabs { css, open_tab }
+// Reads back what the page makes of a plan that has a CTE.
+import test_tabs { BrowserTab, css, open_tab }
+import ../rules/cases { chained_ctes, deleting_cte, one_scan, two_scans }
 import ./pasting { enter }
 
 with test_tabs
@@ -55,4 +56,63 @@ test "a CTE whose scan was stopped isn't blamed, and names the Limit that's prin
     tab.click(step)
     expect tab.has_text(css(".row-working"), "Step 3 seems to have stopped asking for rows.")
   }
+}
+
+fn time_sums(tab: BrowserTab, step: Str) -> List<Text> {
+  tab.click(step)
+  (labels, totals) = (tab.texts(css(".time-working dt")), tab.texts(css(".time-working .total")))
+  List.filled_by(labels.size, at => "{labels[at]} {totals[at]}")
+}
+
+test "the cards, the ranking and the findings all leave a CTE's time out of its scan's" {
+  tab = open_tab("/")
+  enter(tab, one_scan)
+  expect tab.texts(css(".step-card .time")) == ["10.0 ms", "1.00 s", "10.0 ms"]
+  expect tab.texts(css(".ranking .ordinal")) == ["2", "1", "3"]
+  expect tab.texts(css(".ranking .share")) == ["98%", "<1%", "<1%"]
+  tab.click("Copy findings")
+  expect tab.copied() == """
+    Where estimates go wrong
+    No step is to blame for an error of 10× or more.
+
+    Where the time goes
+    - Step 2: Seq Scan on orders. 1.00 s in 1 loop, 98% of all own time.
+    """
+}
+
+test "a step's sums show how much was taken out for which CTE" {
+  tab = open_tab("/")
+  enter(tab, one_scan)
+  expect time_sums(tab, "Step 3: CTE Scan on c")
+    == ["Total 1,010.000 ms", "CTE c 1,000.000 ms", "Own 10.000 ms"]
+  expect tab.is_visible("waited for step 2")
+  expect time_sums(tab, "Step 1: Aggregate")
+    == ["Total 1,020.000 ms", "Children 1,010.000 ms", "Own 10.000 ms"]
+  expect tab.is_visible("apart from CTEs")
+  enter(tab, two_scans)
+  expect time_sums(tab, "Step 4: Hash")
+    == ["Total 1,030.000 ms", "Children 1,010.000 ms", "Own 20.000 ms"]
+  expect time_sums(tab, "Step 3: CTE Scan on c a")
+    == ["Total 50.000 ms", "CTE c 0.000 ms", "Own 50.000 ms"]
+  enter(tab, chained_ctes)
+  expect time_sums(tab, "Step 1: CTE Scan on b")
+    == ["Total 950.000 ms", "CTE b 900.000 ms", "Own 50.000 ms"]
+}
+
+test "what's left of a CTE's time is shown under its name, and explains a discrepancy" {
+  tab = open_tab("/")
+  enter(tab, deleting_cte)
+  expect time_sums(tab, "Step 1: Limit")
+    == ["Total 1.000 ms", "Children 0.900 ms", "CTE gone 4.100 ms", "Discrepancy 4.000 ms"]
+  expect tab.is_visible("left over from step 2")
+  expect tab.has_text(css(".time-working"), "The CTE took longer than its scans had room for")
+  expect tab.texts(css(".time-sinks p")).last()
+    == "Its children, with the CTE time that's counted here, report 4.00 ms more than it does."
+}
+
+test "a CTE's long name doesn't push the sums out of sight" {
+  tab = open_tab("/")
+  enter(tab, deleting_cte.replace("gone", "orders_that_were_never_paid_for_by_region_and_day"))
+  tab.click("Step 1: Limit")
+  expect not tab.overflows_horizontally(css(".time-working"))
 }

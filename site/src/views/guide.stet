@@ -62,9 +62,13 @@ view Terms() {
     <dt class="tone-idle">"dashed card"</dt>
     <dd>"It never ran, or its count can't be compared. It isn't blamed."</dd>
     <dt class="tone-time">"own time"</dt>
-    <dd>"Its time less its children's. The bar is its share of all own time."</dd>
+    <dd>
+      "Its time less its children's. A CTE's comes out of its scans first. The bar is its share of all own time."
+    </dd>
     <dt class="tone-time">"gap"</dt>
-    <dd>"Its children report this much more time than it does."</dd>
+    <dd>
+      "Its children, with any CTE time that's counted here, come to this much more than it does."
+    </dd>
     <dt>"Area, Width, Log"</dt>
     <dd>"Rows set a pipe's cross-section, or its width, or its width on a log scale."</dd>
   </dl>

@@ -11,7 +11,7 @@ h3 { display: flex; justify-content: space-between; font-size: 0.875rem }
 
 dl { display: block }
 .sum { display: flex; align-items: baseline; gap: 0.75rem; font-variant-numeric: tabular-nums }
-dt { color: inherit; font: inherit }
+dt { max-width: 9rem; color: inherit; font: inherit; overflow-wrap: anywhere }
 .working { flex: 1; color: var(--muted-foreground); text-align: end }
 .total { min-width: 5.75rem; font-weight: 600; text-align: end; white-space: nowrap }
 

@@ -81,6 +81,7 @@ view RowWorking(finding: Finding) {
 view TimeWorking(finding: Finding, run: Run) {
   plan = session.analysis.report.plan
   children = plan.children[finding.at]
+  ctes = children.count(child => plan.steps[child].role is :cte(_))
 
   <div class="part time-working tone-time">
     <h3>
@@ -99,8 +100,21 @@ view TimeWorking(finding: Finding, run: Run) {
         working="{exact_time(run.time_per_loop)} × {loops(run.loops)}"
         total={exact_time(finding.step.total_time())}
       />
-      if not children.is_empty() {
-        <Sum label="Children" total={exact_time(children_time(plan, finding.at))}/>
+      if children.size > ctes {
+        <Sum
+          label="Children"
+          working={if ctes > 0 { "apart from CTEs" } else { "" }}
+          total={exact_time(children_time(plan, finding.at))}
+        />
+      }
+      for i, taken in finding.cte_times key i {
+        <Sum
+          label={role_label(plan.steps[taken.cte].role) else panic("it's a CTE")}
+          working="{if taken.is_left_over { "left over from" } else { "waited for" }} step {taken.cte + 1}"
+          total={exact_time(taken.time)}
+        />
+      }
+      if not children.is_empty() or not finding.cte_times.is_empty() {
         match finding.cost {
           :own(time) => <Sum label="Own" total={exact_time(time)}/>
           :discrepancy(time) => <Sum label="Discrepancy" total={exact_time(time)}/>

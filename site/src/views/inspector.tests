@@ -37,7 +37,7 @@ test "a time that's shared with workers or a CTE comes with a warning" {
   expect tab.has_text(css(".time-working"), "This adds up the time of workers")
   tab.click("Two bad guesses")
   tab.click("Step 7: CTE Scan on alerts d")
-  expect tab.has_text(css(".time-working"), "it waited for step 2")
+  expect tab.has_text(css(".time-working"), "If it has several, each one's part is a guess.")
 }
 
 test "an inherited error can be followed to where it started" {

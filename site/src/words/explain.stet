@@ -1,7 +1,6 @@
 // Says in sentences why a step got its verdict, and what to make of its time.
 import ../rules/analysis { Finding }
 import ../rules/blame { Miss }
-import ../rules/ctes { scanned_cte }
 import ../rules/excuses { Excuse }
 import ../rules/plan { Plan }
 import ./amounts { exact_time, times }
@@ -61,11 +60,11 @@ fn explain_excuse(excuse: Excuse) -> Text {
 // A warning to go with a step's time, if it needs one.
 pub fn explain_time(plan: Plan, finding: Finding) -> Text? {
   if finding.cost is :discrepancy(excess) {
-    return "Its children report {exact_time(excess)} more than it does, so its own time can't be known. {likely_cause(plan, finding.at, excess)}"
+    return "{describe_excess(finding, exact_time(excess))}, so its own time can't be known. {likely_cause(plan, finding, excess)}"
   }
 
-  if scanned_cte(plan, finding.at) is some(cte) {
-    return "This may include time in which it waited for step {cte + 1} to make the CTE's rows."
+  if finding.cte_times.any(taken => not taken.is_left_over) {
+    return "A CTE's time is taken out of its scans. If it has several, each one's part is a guess."
   }
 
   if is_under_gather(plan, finding.at) {
@@ -73,6 +72,18 @@ pub fn explain_time(plan: Plan, finding: Finding) -> Text? {
   }
 
   none
+}
+
+pub fn describe_excess(finding: Finding, excess: Str) -> Text {
+  if left_over(finding) > 0 {
+    return "Its children, with the CTE time that's counted here, report {excess} more than it does"
+  }
+
+  "Its children report {excess} more than it does"
+}
+
+fn left_over(finding: Finding) -> Int {
+  finding.cte_times.sum(taken => if taken.is_left_over { Int(taken.time) } else { 0 })
 }
 
 fn is_under_gather(plan: Plan, at: Size) -> Bool {
@@ -88,8 +99,8 @@ fn is_under_gather(plan: Plan, at: Size) -> Bool {
   false
 }
 
-fn likely_cause(plan: Plan, at: Size, excess: Int) -> Text {
-  (step, children) = (plan.steps[at], plan.children[at])
+fn likely_cause(plan: Plan, finding: Finding, excess: Int) -> Text {
+  (step, children) = (finding.step, plan.children[finding.at])
 
   // Each loop's time may have been rounded by half a microsecond.
   rounding = (F64(step.loops()) + children.sum(child => F64(plan.steps[child].loops()))) / 2.0
@@ -97,8 +108,10 @@ fn likely_cause(plan: Plan, at: Size, excess: Int) -> Text {
     "Times per loop are rounded to 0.001 ms, which is enough to explain it."
   } else if step.title.starts_with("Gather") {
     "Its workers ran at once, and their times are added up."
-  } else if children.any(child => plan.steps[child].role != :input) {
-    "A subquery's time is also counted in the step that uses its result, so it may be here twice."
+  } else if excess <= left_over(finding) {
+    "The CTE took longer than its scans had room for, as when it goes on changing a table after they end."
+  } else if children.any(child => plan.steps[child].role is :init_plan(_) | :sub_plan(_)) {
+    "An InitPlan's or a SubPlan's time is also counted in the step that uses its result, so it may be here twice."
   } else {
     "Check that the report is whole, and that its indents are intact."
   }

@@ -1,6 +1,7 @@
 // The main findings in a line each, for the page and for a reply to whoever sent the report.
 import ../rules/analysis { Analysis, Finding }
 import ./amounts { brief_time, count, loops, percent, rows, times }
+import ./explain { describe_excess }
 import ./labels { step_label }
 
 pub fn culprit_line(finding: Finding) -> Text {
@@ -34,7 +35,7 @@ pub fn no_slowest_line(analysis: Analysis) -> Str {
 }
 
 pub fn discrepancy_line(finding: Finding) -> Text {
-  "Its children report {brief_time(finding.cost.excess())} more than it does."
+  "{describe_excess(finding, brief_time(finding.cost.excess()))}."
 }
 
 pub fn outside_line(analysis: Analysis) -> Text? {
