@@ -33,3 +33,10 @@ pub const deleting_cte = """
             ->  Seq Scan on orders  (cost=0.00..9.00 rows=100000 width=8) (actual time=0.001..4.000 rows=50 loops=1)
     ->  CTE Scan on gone  (cost=0.00..9.00 rows=100000 width=8) (actual time=0.001..0.900 rows=10 loops=1)
   """
+
+pub const hash_join = """
+  Hash Join  (cost=0.00..9.00 rows=100 width=8) (actual time=0.001..900.000 rows=50000 loops=1)
+    ->  Seq Scan on orders  (cost=0.00..9.00 rows=1000 width=8) (actual time=0.001..20.000 rows=1000 loops=1)
+    ->  Hash  (cost=0.00..9.00 rows=10 width=8) (actual time=0.001..860.000 rows=5000 loops=1)
+          ->  Seq Scan on shops  (cost=0.00..9.00 rows=10 width=8) (actual time=0.001..850.000 rows=5000 loops=1)
+  """
