@@ -2,6 +2,7 @@
 import ./figures { Fault, Figures, is_step, read_figures, read_milliseconds }
 import ./lines { Line, are_in_order, begins_with_capital, split_lines }
 import ./plan { Micros, Plan, Role, Step, is_tree }
+import ./titles { is_join }
 import ./workers { begins_worker, continues_worker, is_only_label }
 
 part proofs/report
@@ -24,6 +25,13 @@ pub fn read_report(text: Str) -> Report {
 
   // Each step stands under its parent, and under no later step.
   claim if succeeds { are_nested(result.plan.steps, all_lines) }
+
+  // No join has lost an input.
+  claim if succeeds {
+    every at, step in result.plan.steps {
+      if is_join(step.title) { result.plan.inputs(at).size >= 2 }
+    }
+  }
 
   // It says that there's no plan just when no line could begin one.
   claim (fails Problem { reason: :no_plan, .. })

@@ -9,6 +9,12 @@ pub fn plain_operation(title: Str) -> Str {
   operation(title).trim_prefix("Parallel ").trim_prefix("Partial ").trim_prefix("Finalize ")
 }
 
+pub fn is_join(title: Str) -> Bool {
+  name = plain_operation(title)
+  name.starts_with("Nested Loop")
+    or (name.ends_with(" Join") and (name.starts_with("Hash ") or name.starts_with("Merge ")))
+}
+
 // Here that's "orders o".
 pub fn target(title: Str) -> Str? { title.cut_text(" on ").1 }
 
