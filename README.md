@@ -11,10 +11,9 @@ It's written in Stet, whose pages are experimental. It has only been tried in Ch
 
 The spec doesn't settle these. Each can give a misleading answer today.
 
-1. **Should a report that's cut off between two steps be refused?** It's taken without a warning. A join that has lost an input then gets that input's time and blame.
-2. **Should more steps be excused as stopped early?** These can be blamed for rows that nobody asked for: the input of a Limit that's full in only some of its loops, the input of a WindowAgg that has a `Run Condition`, and an inner input or a SubPlan that gave several rows a loop before its first match.
-3. **Should fewer be?** These can be let off though they ran to their end: a CTE that changes a table, a subquery that had just one row, whichever input of a merge join ended first, and the inner input of a stopped nested loop that's a left, semi or anti join, or that found a match in most loops.
-4. **Should an error be traced in more ways?** An Append is blamed for the rows of partitions that never ran, and a WorkTable Scan for an error in the first part of its recursive CTE. A join that's 100 times over only inherits, even if one input was 100 times over and the other as far under.
+1. **Should more steps be excused as stopped early?** These can be blamed for rows that nobody asked for: the input of a Limit that's full in only some of its loops, the input of a WindowAgg that has a `Run Condition`, and an inner input or a SubPlan that gave several rows a loop before its first match.
+2. **Should fewer be?** These can be let off though they ran to their end: a CTE that changes a table, a subquery that had just one row, whichever input of a merge join ended first, and the inner input of a stopped nested loop that's a left, semi or anti join, or that found a match in most loops.
+3. **Should an error be traced in more ways?** An Append is blamed for the rows of partitions that never ran, and a WorkTable Scan for an error in the first part of its recursive CTE. A join that's 100 times over only inherits, even if one input was 100 times over and the other as far under.
 
 ## Using it
 
@@ -27,6 +26,8 @@ The spec doesn't settle these. Each can give a misleading answer today.
 ## The rules
 
 **Reading.** If the page takes a report, every step in it is drawn once, under its own parent. Otherwise the page refuses it, and names the line. A step that mail has broken into as many as four lines is joined again. A second plan is refused even if it's broken, cut off or short of figures, and so is a step that has run into the line before it.
+
+**Missing inputs.** A report that has no other fault is refused as perhaps cut off, at the first step that lacks an input. A Nested Loop, hash join or merge join of any kind needs two. A Hash, Sort, Limit, Materialize, Memoize, Unique, Gather, Gather Merge, Bitmap Heap Scan or any kind of Aggregate needs one. That includes their parallel forms, and steps that never ran. A subquery isn't an input.
 
 **Workers.** A worker's lines, with its `JIT:` block, are details of the step that they stand under. They're shown when that step is selected, and never change any step's figures, verdict or rank. The `JIT:` block at a report's end belongs to no step. If mail broke a worker's line, the rest is known by its words, and is joined to it. Of any other broken detail, the step shows only what's indented under it.
 
@@ -66,6 +67,7 @@ The proofs say what an answer is, if one comes. That the code never panics or ha
 - If it's taken, each step was read from a line of its own, in the report's order, and that line has an arrow unless it's the root's. A step keeps the title and figures that were read there. No later line, a worker's included, changes those or its parent.
 - Every line that's recognized as a step begins one, unless it has no arrow and is the rest of a broken step. A line that begins with an arrow and two spaces is always recognized. A step's lines are only joined if the first can't be read alone, and never more than four.
 - A step is indented under its parent, and so is every step between them. The branch of each of those was ended by a line that isn't indented under it, and that has an arrow or begins as a subquery's heading does.
+- If it's taken, every join has two inputs or more, and every other step that needs an input has one, given each step's operation.
 - It says that there's no plan just when no line has an arrow or figures. Any other refusal names a line that seems to begin a step, and only faults its figures if they can't be read.
 
 **Times.** These and the rest hold for every plan, once it has been read.
@@ -90,21 +92,22 @@ The proofs say what an answer is, if one comes. That the code never panics or ha
 
 ## What's only tested
 
-- **That a good report is taken.** The proofs leave room to refuse one as badly indented, partly timed or a second plan, and don't say that a broken step is ever joined.
+- **That a good report is taken.** The proofs leave room to refuse one as badly indented, partly timed, cut off or a second plan, and don't say that a broken step is ever joined.
 - **Reading a line:** splitting the text and removing frames, recognizing a step that has no arrow, finding where the root's line begins, putting broken lines together, and reading a title and its figures. So is telling a heading, a detail, a worker's line and the footer apart, and with that whether a step is a subquery.
-- **Finding the operation in a title,** which the excuses depend on, and that the excuses fit what a database really does.
+- **Finding the operation in a title,** which the excuses and the inputs that a step needs depend on, and that the excuses fit what a database really does.
 - **That a scan's title is matched to the CTE that PostgreSQL meant.** The proofs take that to be the one of its name that's printed under the scan, or else before it, under the nearest step above it that has one. If two there have the same name, the first is taken.
 - **That an error of exactly the tolerance survives rounding.**
 - **The lesser figures:** shares of the time, the own error that's shown, the order of the blamed steps, the time outside the steps, and why a step ran so often.
 - **All that the page draws and says.**
 
-Generated plans are printed with workers, margins and broken lines, and are read back whole, damaged and two at a time. Others have CTEs at any depth, whose excuses are compared with their scans', or are run by small models of a database, to see which steps were really stopped and how much work each did. A script opens plans of 2,001 steps, with and without workers, of 500 levels, and of 1,000 CTEs that each scan the last, in the built site. The samples and the tests' reports were written by hand, and none came from a running database.
+Generated plans are printed with workers, margins and broken lines, and are read back whole, damaged and two at a time, or are cut after each line. Others have CTEs at any depth, whose excuses are compared with their scans', or are run by small models of a database, to see which steps were really stopped and how much work each did. A script opens plans of 2,001 steps, with and without workers, of 500 levels, and of 1,000 CTEs that each scan the last, in the built site. The samples and the tests' reports were written by hand, and none came from a running database.
 
     stet prove --thorough && stet test --thorough --scripts
 
 ## What a report can't tell
 
 - It never says that a step was stopped early, so that's a guess from the operations and their counts. The open questions say where it's known to go wrong.
+- A cut that leaves every step the inputs that it needs isn't noticed, such as one between an Append's inputs, before a SubPlan, or under an Incremental Sort or a WindowAgg. The step above then gets the lost steps' time and blame.
 - Two plans can look like one, if the first is cut off before a step's figures, or if it has no footer and the second is an indented branch.
 - It rounds its figures per loop, and multiplying magnifies the rounding. Before PostgreSQL 18, 0.4 rows a loop is printed as 0.
 - Parallel workers count as loops, so their times add up to more than the clock showed. An InitPlan's time is also counted in the step that reads it. The page doesn't adjust for either.

@@ -59,9 +59,10 @@ test "extreme figures are shown as numbers" {
     ("0", "actual time=0..0 rows=1{"0".repeat(100)} loops=9223372036854775807"),
     ("0", "never executed"),
   )
-  line = "Nested Loop (cost=0..1 rows={expected} width=0) ({measured})"
+  figures = "(cost=0..1 rows={expected} width=0) ({measured})"
+  scan = "Seq Scan {figures}"
   slow = "Result (cost=0..1 rows=1 width=0) (actual time=0..5 rows=1 loops=1)"
-  tab.paste("Edit", "{line}\n  ->  {line}\n  ->  {line}\n  ->  {slow}")
+  tab.paste("Edit", "Nested Loop {figures}\n  ->  {scan}\n  ->  {scan}\n  ->  {slow}")
   tab.click("Step 1: Nested Loop")
   expect cards(tab).size == 4 and tab.is_visible("Step 1 of 4")
   expect not tab.screen().contains("NaN") and not tab.screen().contains("Infinity")

@@ -2,14 +2,21 @@
 import ./figures { Fault, Figures, is_step, read_figures, read_milliseconds }
 import ./lines { Line, are_in_order, begins_with_capital, split_lines }
 import ./plan { Micros, Plan, Role, Step, is_tree }
-import ./titles { is_join }
+import ./titles { is_join, least_inputs }
 import ./workers { begins_worker, continues_worker, is_only_label }
 
 part proofs/report
 
 pub data Report { plan: Plan, is_timed: Bool, planning_time: Micros?, execution_time: Micros? }
 
-pub type Reason = no_plan | figures(Fault) | not_indented | second_root | partly_timed
+pub type Reason =
+  | no_plan
+  | figures(Fault)
+  | not_indented
+  | second_root
+  | partly_timed
+  | missing_input
+
 pub data Problem { line: Int?, reason: Reason }
 
 pub fn read_report(text: Str) -> Report {
@@ -26,7 +33,11 @@ pub fn read_report(text: Str) -> Report {
   // Each step stands under its parent, and under no later step.
   claim if succeeds { are_nested(result.plan.steps, all_lines) }
 
-  // No join has lost an input.
+  // No join has lost an input, and nor has any other step that needs one.
+  claim if succeeds {
+    every at in 0..result.plan.steps.size { not lacks_input(result.plan, at) }
+  }
+
   claim if succeeds {
     every at, step in result.plan.steps {
       if is_join(step.title) { result.plan.inputs(at).size >= 2 }
@@ -63,13 +74,35 @@ pub fn read_report(text: Str) -> Report {
 
   if tree.steps.is_empty() { fail Problem { line: none, reason: :no_plan } }
 
+  plan = Plan(tree.steps)
+  if first_lacking_input(plan) is some(short) {
+    fail Problem { line: plan.steps[short].first_line, reason: :missing_input }
+  }
+
   rest = lines[start..]
   Report {
-    plan: Plan(tree.steps),
+    plan,
     is_timed: tree.is_timed == true,
     planning_time: footer_time(rest, ["planning time"]),
     execution_time: footer_time(rest, ["execution time", "total runtime"]),
   }
+}
+
+fn first_lacking_input(plan: Plan) -> Size? {
+  claim if result is some(at) { at < plan.steps.size and lacks_input(plan, at) }
+  claim every at in 0..(result else plan.steps.size) { not lacks_input(plan, at) }
+
+  for at, step in plan.steps {
+    if plan.inputs(at).size < least_inputs(step.title) { return at }
+  }
+
+  none
+}
+
+spec fn lacks_input(plan: Plan, at: Size) -> Bool {
+  require at < plan.steps.size
+
+  plan.inputs(at).size < least_inputs(plan.steps[at].title)
 }
 
 // If mail broke the root's line before its figures, its title began on an earlier line.
@@ -173,6 +206,7 @@ spec fn is_at_fault(lines: [Line], problem: Problem) -> Bool {
       and read_figures(line.text.trim_prefix("->")) fails fault
     :not_indented | :partly_timed => line.has_arrow() or line.has_figures()
     :second_root => begins_step(lines)
+    :missing_input => read_wrapped(lines) returns (figures, _) and least_inputs(figures.title) > 0
   }
 }
 

@@ -153,12 +153,13 @@ test "the rest of a broken condition isn't a subquery's heading" {
                 Join Filter: (NOT (hashed
         SubPlan 1))
                 ->  Result  {ran}
+                ->  Result  {ran}
     """)
-    == [none, 0, 1]
+    == [none, 0, 1, 1]
 }
 
 test "a subquery's heading may be broken" {
-  plan = read_report("Limit  {ran}\n  ->  Sort  {ran}\n  CTE\nrecent\n    ->  Result  {ran}").plan
+  plan = read_report("Limit  {ran}\n  ->  Append  {ran}\n  CTE\nrecent\n    ->  Result  {ran}").plan
   expect plan.steps[2].parent == 0 and plan.steps[2].role == :cte("recent")
 }
 
@@ -191,7 +192,7 @@ test "the root's title may be broken, or parted from its figures" {
 
 test "a line that begins with JSON's arrow isn't a step, or a part of one" {
   plan = "Limit  {ran}\n  Output: ((body\n-> 'name'::text))\n  ->  Result  {ran}"
-  expect titles("select body\n-> 'name' from t;\nLimit  {ran}") == ["Limit"]
+  expect titles("select body\n-> 'name' from t;\nResult  {ran}") == ["Result"]
   expect titles(plan) == ["Limit", "Result"]
 }
 

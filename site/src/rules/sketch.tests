@@ -1,11 +1,19 @@
-import ./plan { Plan }
+import ./plan { Plan, Step }
 import ./report { read_report }
 
 // Builds a plan from lines such as "Seq Scan: 10 500 3", which give the expected rows, the actual
 // rows or "never", and perhaps the loops. A line with no colon is kept as it is.
 pub fn sketch(outline: Text) -> Plan {
-  read_report(outline.lines().map(report_line).join("\n")).plan
+  steps = read_report(outline.lines().map(report_line).join("\n")).plan.steps
+  Plan(steps.map(step => Step {
+    ..step,
+    title: step.title.trim_prefix(disguise).trim_suffix(disguise),
+  }))
 }
+
+// A sketch may leave out the inputs that don't matter to its test. The reader would refuse that, if
+// it knew the steps by their titles.
+const disguise = "~"
 
 fn report_line(line: Str) -> Text {
   (title, some(rest)) = line.cut(':') else return line
@@ -17,7 +25,7 @@ fn report_line(line: Str) -> Text {
     "actual rows={figures[1]} loops={figures.get(2) else "1"}"
   }
 
-  "{margin}->  {title.trim()}  (cost=0..1 rows={figures[0]} width=4) ({measured})"
+  "{margin}->  {disguise}{title.trim()}{disguise}  (cost=0..1 rows={figures[0]} width=4) ({measured})"
 }
 
 // As PostgreSQL writes a name in a step's title.

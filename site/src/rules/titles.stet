@@ -15,6 +15,17 @@ pub fn is_join(title: Str) -> Bool {
     or (name.ends_with(" Join") and (name.starts_with("Hash ") or name.starts_with("Merge ")))
 }
 
+// A step that has fewer inputs than this shows that its report was cut off.
+pub fn least_inputs(title: Str) -> Int {
+  if is_join(title) { return 2 }
+  match plain_operation(title) {
+    "Hash" | "Sort" | "Limit" | "Materialize" | "Memoize" | "Unique" | "Gather" | "Gather Merge"
+      | "Bitmap Heap Scan" => 1
+    name if name.ends_with("Aggregate") => 1
+    else => 0
+  }
+}
+
 // Here that's "orders o".
 pub fn target(title: Str) -> Str? { title.cut_text(" on ").1 }
 

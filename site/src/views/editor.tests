@@ -38,6 +38,13 @@ test "a report that can't be read says why, until it's mended" {
   expect not tab.is_disabled("Read plan")
 }
 
+test "a report that's cut off between two steps opens in the editor, and isn't drawn" {
+  tab = open_tab("/")
+  tab.paste("Edit", small_report.lines()[0])
+  expect tab.is_visible("Line 1: This step lacks an input, so the report may be cut off.")
+  expect tab.is_disabled("Read plan") and cards(tab).size == 10
+}
+
 test "Escape keeps a draft, and Cancel drops it" {
   tab = open_tab("/")
   tab.click("Paste a plan")

@@ -6,7 +6,7 @@ with test_tabs
 
 const every_verdict = """
   Append  (cost=0..1 rows=5000 width=4) (actual rows=5000 loops=1)
-    ->  Hash Join  (cost=0..1 rows=3 width=4) (actual rows=1000 loops=1)
+    ->  ProjectSet  (cost=0..1 rows=3 width=4) (actual rows=1000 loops=1)
       ->  Bitmap Heap Scan on a  (cost=0..1 rows=3 width=4) (actual rows=100 loops=1)
         ->  BitmapOr  (cost=0..1 rows=30 width=4) (actual rows=0 loops=1)
           ->  Bitmap Index Scan on i  (cost=0..1 rows=3 width=4) (actual rows=100 loops=1)
@@ -34,7 +34,7 @@ test "each verdict is explained" {
   enter(tab, every_verdict)
   for (step, reason) in [
     ("Step 1: Append", "Its estimate is off by less than 10×."),
-    ("Step 2: Hash Join", "It inherited 33× of that, and adds 10× of its own."),
+    ("Step 2: ProjectSet", "It inherited 33× of that, and adds 10× of its own."),
     ("Step 3: Bitmap Heap Scan on a", "so it only passes the error on."),
     ("Step 4: BitmapOr", "This kind of step reports no rows"),
     ("Step 5: Bitmap Index Scan on i", "so the error starts here."),

@@ -29,13 +29,17 @@ fn timed(title: Text, time: Text, loops: Int = 1) -> Text {
 }
 
 test "a discrepancy is given its likely cause" {
+  outer = timed("  -> Scan", "0")
   scanned_cte = timed("Append", "10")
     + "  CTE c\n"
     + timed("    -> Scan", "3")
     + timed("  -> CTE Scan on c", "4")
   (text, cause) = each(
-    (timed("Nested Loop", "9.6") + timed("  -> Scan", "0.010", loops: 1000), "rounded"),
-    (timed("Nested Loop", "9.4") + timed("  -> Scan", "0.010", loops: 1000), "report is whole"),
+    (timed("Nested Loop", "9.6") + outer + timed("  -> Scan", "0.010", loops: 1000), "rounded"),
+    (
+      timed("Nested Loop", "9.4") + outer + timed("  -> Scan", "0.010", loops: 1000),
+      "report is whole",
+    ),
     (timed("Gather", "10") + timed("  -> Scan", "9", loops: 3), "workers"),
     (timed("Result", "10") + "  InitPlan 1\n" + timed("    -> Scan", "19"), "An InitPlan's"),
     (timed("Result", "10") + "  CTE c\n" + timed("    -> Scan", "19"), "its scans had room for"),

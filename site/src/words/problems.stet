@@ -13,6 +13,7 @@ pub fn describe_problem(problem: Problem) -> Text {
     :not_indented => "This step isn't indented under another. Were the spaces lost in copying?"
     :second_root => "This step has no arrow, or begins a second plan. Paste one plan at a time."
     :partly_timed => "Either every step that ran must have a time, or none of them."
+    :missing_input => "This step lacks an input, so the report may be cut off."
   }
 
   if problem.line is some(number) { "Line {number}: {advice}" } else { advice }

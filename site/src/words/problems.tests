@@ -14,6 +14,7 @@ test "each refusal names its line, and says what's wrong there" {
     ("->  Scan {planned} {measured}", "This step isn't indented"),
     ("Scan {planned} {measured}", "This step has no arrow"),
     ("  ->  Scan {planned} (actual rows=3 loops=2)", "Either every step that ran"),
+    ("  ->  Sort {planned} {measured}", "This step lacks an input, so the report may be cut off."),
   )
   problem = find_problem("Limit {planned} {measured}\n{second}") else panic("it was read")
   expect describe_problem(problem).starts_with("Line 2: {advice}")
