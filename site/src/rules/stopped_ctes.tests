@@ -130,6 +130,35 @@ test "neither a CTE nor a scan was stopped if its only loop gave nothing" {
   expect verdicts("{limit} 50\n  CTE Scan on recent: 2000 0") == "sound, starts, inherits"
 }
 
+test "a CTE that changes a table ran to its end, though its scan was stopped" {
+  expect verdicts("""
+    Limit: 10 10
+      CTE gone
+        {each("Insert", "Update", "Delete", "Merge")} on orders: 100000 50
+          Seq Scan on orders: 100000 50
+      CTE Scan on gone: 100000 10
+    """)
+    == "sound, inherits, starts, stopped by 1"
+}
+
+test "a stop that begins inside a CTE that changes a table still counts" {
+  expect verdicts("""
+    Limit: 10 10
+      CTE gone
+        Delete on orders: 50 50
+          Limit: 50 50
+            Seq Scan on orders: 100000 50
+      CTE Scan on gone: 100000 10
+    """)
+    == "sound, sound, sound, stopped by 3, stopped by 1"
+}
+
+test "a CTE whose top step only merges its inputs can be stopped" {
+  top = each("Merge Append", "Merge Left Join")
+  expect verdicts("Limit: 10 10\n  CTE c\n    {top}: 100000 10\n  CTE Scan on c: 100000 10")
+    == "sound, stopped by 1, stopped by 1"
+}
+
 type Kind = limit | sort | append | scan | idle_scan
 data Drawn { climb: u8, kind: Kind, is_cte: Bool, pick: u8 }
 

@@ -58,6 +58,13 @@ test "a CTE whose scan was stopped isn't blamed, and names the Limit that's prin
   }
 }
 
+test "an error in a CTE that changes a table is found, even under a Limit" {
+  tab = open_tab("/")
+  enter(tab, deleting_cte)
+  expect tab.texts(css(".step-card .verdict"))
+    == ["estimate OK", "↓2,000× inherited", "↓2,000× starts here", "stopped early"]
+}
+
 fn time_sums(tab: BrowserTab, step: Str) -> List<Text> {
   tab.click(step)
   (labels, totals) = (tab.texts(css(".time-working dt")), tab.texts(css(".time-working .total")))
