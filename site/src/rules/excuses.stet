@@ -36,6 +36,13 @@ pub fn find_excuses(plan: Plan) -> List<Excuse?> {
     }
   }
 
+  // A CTE that changes a table is always run to its end.
+  claim every cte, step in plan.steps {
+    if step.role is :cte(_) and plain_operation(step.title) is "Insert" | "Update" | "Delete" | "Merge" {
+      not was_stopped(plan, cte) and result[cte] is not some(:stopped(_))
+    }
+  }
+
   // Nor does a CTE that found something answer for the rows that none of its scans asked for.
   claim every cte, step in plan.steps {
     if fell_short(step)

@@ -159,14 +159,17 @@ test "a CTE whose top step only merges its inputs can be stopped" {
     == "sound, stopped by 1, stopped by 1"
 }
 
-type Kind = limit | sort | append | scan | idle_scan
+type Kind = limit | sort | append | change | scan | idle_scan
 data Drawn { climb: u8, kind: Kind, is_cte: Bool, pick: u8 }
 
 // Each step but a Limit gives too few rows, so its excuse shows whether it was stopped. A CTE can
 // be scanned once its own branch has ended, and until its parent's does.
-test "wherever a CTE is printed, it's stopped just when its scans are" (steps: List<Drawn>) {
+test "wherever a CTE is printed, it's stopped just when its scans are, unless it changes a table" (
+  steps: List<Drawn>,
+) {
   var outline = "Limit: 10 10", path: List<Size> = [0]
   var ctes = List<(Size, Size)>(), readings = List<(Size, Size)>()
+  var inside_changes = List<(Size, Size)>()
   for index, step in steps {
     at = index + 1
     path.truncate(max(1, path.size - Int(step.climb % 3)))
@@ -174,6 +177,7 @@ test "wherever a CTE is printed, it's stopped just when its scans are" (steps: L
     in_scope = ctes.filter(((cte, parent)) => path.has(parent) and not path.has(cte))
     var line = if step.kind == :limit { "Limit: 10 10" } else { "Append: 9000 10" }
     if step.kind == :sort { line = "Sort: 9000 10" }
+    if step.kind == :change { line = "Update on t: 9000 10" }
     if step.kind is :scan | :idle_scan and not in_scope.is_empty() {
       cte = in_scope[Int(step.pick) % in_scope.size].0
       line = "CTE Scan on c{cte}: 9000 {if step.kind == :scan { "10" } else { "never" }}"
@@ -187,12 +191,22 @@ test "wherever a CTE is printed, it's stopped just when its scans are" (steps: L
 
     outline.add("\n{margin}  {line}")
     path.push(at)
+    for (cte, _) in ctes {
+      if steps[cte - 1].kind == :change and path.has(cte) { inside_changes.push((cte, at)) }
+    }
   }
 
   excuses = assess(sketch(outline), 10.0).map(it => it.excuse)
   for (cte, _) in ctes {
     of_scans = readings.filter(it => it.0 == cte).map(it => excuses[it.1])
-    is_stopped = not of_scans.is_empty() and of_scans.all(excuse => excuse is not none)
+    is_stopped = steps[cte - 1].kind != :change
+      and not of_scans.is_empty()
+      and of_scans.all(excuse => excuse is not none)
     expect excuses[cte] == if is_stopped { of_scans[0] } else { none }
+  }
+
+  // No stop gets into one that changes a table from outside.
+  for (cte, at) in inside_changes {
+    if excuses[at] is some(:stopped(by)) { expect inside_changes.has((cte, by)) }
   }
 }
