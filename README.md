@@ -12,7 +12,7 @@ It's written in Stet, whose pages are experimental. It has only been tried in Ch
 The spec doesn't settle these. Each can give a misleading answer today.
 
 1. **Should more steps be excused as stopped early?** These can be blamed for rows that nobody asked for: the input of a Limit that's full in only some of its loops, the input of a WindowAgg that has a `Run Condition`, and an inner input or a SubPlan that gave several rows a loop before its first match.
-2. **Should fewer be?** These can be let off though they ran to their end: a CTE that changes a table, a subquery that had just one row, whichever input of a merge join ended first, and the inner input of a stopped nested loop that's a left, semi or anti join, or that found a match in most loops.
+2. **Should fewer be?** These can be let off though they ran to their end: a subquery that had just one row, whichever input of a merge join ended first, and the inner input of a stopped nested loop that's a left, semi or anti join, or that found a match in most loops.
 3. **Should an error be traced in more ways?** An Append is blamed for the rows of partitions that never ran, and a WorkTable Scan for an error in the first part of its recursive CTE. A join that's 100 times over only inherits, even if one input was 100 times over and the other as far under.
 
 ## Using it
@@ -54,7 +54,7 @@ A CTE feeds the scans that read it, even if they put its name in quotes, and oth
 
   A stop passes down from a step to its inputs, and not to its subqueries. It doesn't reach the input of a step that reads it all first, such as a Sort, or one that an Append had gone on from. Nor does it reach the inner input of a plain Nested Loop, if that ran at least twice for each row that the join gave.
 
-  A CTE goes by its scans, and not by the step that it's printed under. It was stopped just when at least one scan of it ran, and every scan of it that ran was stopped, even one that's inside another CTE or needs no excuse itself. The step named as stopping it is the one that stopped the first of those scans in the report. The stop then passes down inside the CTE as any other does. This rule is a guess, since a report never says that a step was stopped.
+  A CTE whose top step is an Insert, Update, Delete or Merge is never stopped, though a stop that begins inside it still counts. Any other CTE goes by its scans, and not by the step that it's printed under. It was stopped just when at least one scan of it ran, and every scan of it that ran was stopped, even one that's inside another CTE or needs no excuse itself. The step named as stopping it is the one that stopped the first of those scans in the report. The stop then passes down inside the CTE as any other does. This rule is a guess, since a report never says that a step was stopped.
 - It was *read again*: it's a Sort or a Materialize under a merge join, and gave more rows a loop than its input did.
 - It's *not counted*: it reports no rows, and is a BitmapAnd, a BitmapOr or a change to a table.
 
@@ -84,7 +84,7 @@ The proofs say what an answer is, if one comes. That the code never panics or ha
 
 - A miss compares a step's actual and expected rows over its own loops. An estimate that's right for each loop has no error. If both figures are from 1 to 10^18, the miss is their ratio to within one part in 10^12, however many loops there were.
 - Which steps feed which, how much of a miss they account for, which steps are excused, and each step's verdict are all as the rules above say, given each step's operation.
-- A CTE is never called stopped early if none of its scans ran, or if one ran and wasn't stopped. Nor is it blamed for too few rows if it gave some, and its scans that ran, of which there's at least one, are all called stopped early.
+- A CTE is never called stopped early if it changes a table, if none of its scans ran, or if one ran and wasn't stopped. One that changes no table isn't blamed for too few rows if it gave some, and its scans that ran, of which there's at least one, are all called stopped early.
 - A step that never ran is never blamed, nor named as a source or an origin of another's error. Nor is a step blamed if its miss is within the tolerance, or is no larger than that of an unexcused step that feeds it and missed the same way.
 - A step's origins are just the blamed steps whose errors reach it, and each of those lists it among the steps that it spreads to.
 - Every bad miss that has no excuse is blamed, or is inherited and has an origin. So if there's such a miss, some step is blamed.

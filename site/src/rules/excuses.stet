@@ -38,14 +38,16 @@ pub fn find_excuses(plan: Plan) -> List<Excuse?> {
 
   // A CTE that changes a table is always run to its end.
   claim every cte, step in plan.steps {
-    if step.role is :cte(_) and plain_operation(step.title) is "Insert" | "Update" | "Delete" | "Merge" {
+    if step.role is :cte(_)
+        and plain_operation(step.title) is "Insert" | "Update" | "Delete" | "Merge" {
       not was_stopped(plan, cte) and result[cte] is not some(:stopped(_))
     }
   }
 
-  // Nor does a CTE that found something answer for the rows that none of its scans asked for.
+  // No other CTE that found something answers for the rows that none of its scans asked for.
   claim every cte, step in plan.steps {
     if fell_short(step)
+        and not changes_table(step)
         and step.rows_per_loop() > 0.0
         and (any scan in 0..result.size { reads(plan, scan, cte) })
         and every scan in 0..result.size {
@@ -102,6 +104,7 @@ spec fn is_stopped_by(plan: Plan, at: Size, by: Size) -> Bool {
   step = plan.steps[at]
   if step.loops() == 1 and step.rows_per_loop() == 0.0 { return false }
   if step.role is :cte(_) {
+    if plain_operation(step.title) is "Insert" | "Update" | "Delete" | "Merge" { return false }
     return (any first: Size {
       reads_first(plan, first, at) and is_stopped_by(plan, first, by)
     })
@@ -182,8 +185,11 @@ fn excuse_for(plan: Plan, at: Size, stopper: Size?) -> Excuse? {
 // These report no rows, however many they handled.
 fn is_uncounted(step: Step) -> Bool {
   step.actual_rows() == 0.0
-    and plain_operation(step.title) is "BitmapAnd" | "BitmapOr" | "Insert" | "Update" | "Delete"
-      | "Merge"
+    and (plain_operation(step.title) is "BitmapAnd" | "BitmapOr" or changes_table(step))
+}
+
+fn changes_table(step: Step) -> Bool {
+  plain_operation(step.title) is "Insert" | "Update" | "Delete" | "Merge"
 }
 
 // A merge join goes back over its inner rows for each repeated key, and they're counted each time.
@@ -231,7 +237,7 @@ fn find_stoppers(plan: Plan) -> List<Size?> {
 }
 
 // A CTE makes as many rows as the scan that reads furthest asks for, so one that wasn't stopped
-// takes them all.
+// takes them all. One that changes a table is run to its end, whatever they ask for.
 fn stopper_of_cte(plan: Plan, cte: Size, scans: [Size], stoppers: [Size?]) -> Size? {
   proved require cte < plan.steps.size, stoppers.size == plan.steps.size
   proved require plan.steps[cte].role is :cte(_), not found_nothing(plan.steps[cte])
@@ -239,7 +245,7 @@ fn stopper_of_cte(plan: Plan, cte: Size, scans: [Size], stoppers: [Size?]) -> Si
   proved require every scan in scans { is_stopper(stoppers[scan], plan, scan) }
   claim is_stopper(result, plan, cte)
 
-  if scans.any(scan => stoppers[scan] is none) { return none }
+  if changes_table(plan.steps[cte]) or scans.any(scan => stoppers[scan] is none) { return none }
   first = try scans.first()
   prove reads_first(plan, first, cte)
   stoppers[first]

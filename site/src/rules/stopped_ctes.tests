@@ -50,7 +50,7 @@ test "a scan that never ran has no say" {
 }
 
 test "a CTE wasn't stopped if no scan of it ran" {
-  limit = "Limit: 10 10\n  CTE gone\n    Delete on orders: 100000 50"
+  limit = "Limit: 10 10\n  CTE gone\n    {each("Delete", "Seq Scan")} on orders: 100000 50"
   expect verdicts("{limit}\n  Seq Scan: 10 10") == "sound, starts, sound"
   expect verdicts("{limit}\n  CTE Scan on gone: 10 never") == "sound, starts, never_ran"
 }

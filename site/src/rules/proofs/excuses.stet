@@ -4,6 +4,7 @@ part of excuses
 // If any scan ran, one of them is the first.
 proof fn stopped_with_scans(plan: Plan, cte: Size) {
   require cte < plan.steps.size, plan.steps[cte].rows_per_loop() > 0.0
+  require not changes_table(plan.steps[cte])
   require any scan in 0..plan.steps.size { reads(plan, scan, cte) }
   require every scan: Size {
     if reads(plan, scan, cte) { was_stopped(plan, scan) }
