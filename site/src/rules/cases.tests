@@ -40,3 +40,10 @@ pub const hash_join = """
     ->  Hash  (cost=0.00..9.00 rows=10 width=8) (actual time=0.001..860.000 rows=5000 loops=1)
           ->  Seq Scan on shops  (cost=0.00..9.00 rows=10 width=8) (actual time=0.001..850.000 rows=5000 loops=1)
   """
+
+pub const top_rows = """
+  Nested Loop  (cost=0.00..9.00 rows=5000 width=8) (actual time=0.001..30.000 rows=4000 loops=1)
+    ->  Seq Scan on shops  (cost=0.00..9.00 rows=1000 width=8) (actual time=0.001..1.000 rows=1000 loops=1)
+    ->  Limit  (cost=0.00..9.00 rows=5 width=8) (actual time=0.001..0.020 rows=4 loops=1000)
+          ->  Index Scan using orders_shop on orders  (cost=0.00..9.00 rows=500 width=8) (actual time=0.001..0.015 rows=4 loops=1000)
+  """

@@ -1,0 +1,24 @@
+// A Limit that runs once for each group, as in a query for each shop's five latest orders.
+import ./cases { top_rows }
+import ./estimates { assess }
+import ./report { read_report }
+import ./sketch { sketch }
+
+test "a Limit that isn't full in every loop still stops its scan" {
+  found = assess(read_report(top_rows).plan, 10.0)
+  expect found[3].excuse == :stopped(2)
+  expect found.map(it => it.verdict) == [:sound, :sound, :sound, :excused]
+}
+
+test "a Limit that gave half its estimate or less stops nothing" {
+  (per_loop, total) = each(("2", "2000"), ("2.50", "2500"))
+  text = top_rows.replace("rows=4 ", "rows={per_loop} ").replace("rows=4000 ", "rows={total} ")
+  expect assess(read_report(text).plan, 10.0).map(it => it.verdict)
+    == [:sound, :sound, :sound, :starts]
+}
+
+test "a Limit that ran once has to be full" {
+  (loops, verdict) = each((1, "starts"), (2, "excused"))
+  expect assess(sketch("Limit: 5 4 {loops}\n  Index Scan: 500 4 {loops}"), 10.0)[1].verdict.name
+    == verdict
+}
