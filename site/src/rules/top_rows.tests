@@ -22,3 +22,18 @@ test "a Limit that ran once has to be full" {
   expect assess(sketch("Limit: 5 4 {loops}\n  Index Scan: 500 4 {loops}"), 10.0)[1].verdict.name
     == verdict
 }
+
+type Wanted = Int where 1 <= it <= 6
+type GroupSize = Int where 0 <= it <= 12
+type Groups = List<GroupSize> where 1 <= it.size <= 20
+
+test "a scan isn't blamed if most groups filled the Limit, and is if none half filled it" (
+  wanted: Wanted,
+  groups: Groups,
+) {
+  rows = F64(groups.sum(size => Int(min(size, wanted)))) / F64(groups.size)
+  measured = "{rows.to_fixed(2)} {groups.size}"
+  scan = assess(sketch("Limit: {wanted} {measured}\n  Index Scan: 500 {measured}"), 10.0)[1]
+  if groups.count(size => size >= wanted) * 2 > groups.size { expect scan.excuse == :stopped(0) }
+  if groups.all(size => size * 2 <= wanted) { expect scan.verdict.is_blamed }
+}
