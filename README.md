@@ -11,8 +11,8 @@ It's written in Stet, whose pages are experimental. It has only been tried in Ch
 
 The spec doesn't settle these. Each can give a misleading answer today.
 
-1. **Should more steps be excused as stopped early?** These can be blamed for rows that nobody asked for: the input of a Limit that's full in only some of its loops, the input of a WindowAgg that has a `Run Condition`, and an inner input or a SubPlan that gave several rows a loop before its first match.
-2. **Should fewer be?** These can be let off though they ran to their end: a subquery that had just one row, whichever input of a merge join ended first, and the inner input of a stopped nested loop that's a left, semi or anti join, or that found a match in most loops.
+1. **Should more steps be excused as stopped early?** These can be blamed for rows that nobody asked for: the input of a WindowAgg that has a `Run Condition`, and an inner input or a SubPlan that gave several rows a loop before its first match.
+2. **Should fewer be?** These can be let off though they ran to their end: the input of a Limit that was over half full in every loop but never full, a subquery that had just one row, whichever input of a merge join ended first, and the inner input of a stopped nested loop that's a left, semi or anti join, or that found a match in most loops.
 3. **Should an error be traced in more ways?** An Append is blamed for the rows of partitions that never ran, and a WorkTable Scan for an error in the first part of its recursive CTE. A join that's 100 times over only inherits, even if one input was 100 times over and the other as far under.
 
 ## Using it
@@ -50,7 +50,7 @@ A CTE feeds the scans that read it, even if they put its name in quotes, and oth
 
 **Excuses.** A step isn't blamed if its count can't be compared with its estimate, and its miss then accounts for no other's. There are three such cases. In the last two, its own inputs feed the step above it.
 
-- It was *stopped early*, and gave too few rows. A full Limit stops its input, and so does a merge join that gave over half its estimate, unless it gives that input's unmatched rows, as a left join does. These count as stopped too, if they gave at most a row a loop: a SubPlan or an InitPlan, the inner input of a semi or anti nested loop, and the outer input of an inner, semi or right hash join whose hash was empty. A step whose only loop gave nothing wasn't stopped.
+- It was *stopped early*, and gave too few rows. A full Limit stops its input, and so does one that ran more than once and gave over half its estimate, which is a guess that most of its loops were full. So does a merge join that gave over half its estimate, unless it gives that input's unmatched rows, as a left join does. These count as stopped too, if they gave at most a row a loop: a SubPlan or an InitPlan, the inner input of a semi or anti nested loop, and the outer input of an inner, semi or right hash join whose hash was empty. A step whose only loop gave nothing wasn't stopped.
 
   A stop passes down from a step to its inputs, and not to its subqueries. It doesn't reach the input of a step that reads it all first, such as a Sort, or one that an Append had gone on from. Nor does it reach the inner input of a plain Nested Loop, if that ran at least twice for each row that the join gave.
 

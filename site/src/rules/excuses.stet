@@ -161,7 +161,9 @@ spec fn may_stop(plan: Plan, parent: Size, child: Size) -> Bool {
     return not is_kept and above.actual_rows() * 2.0 > above.expected_rows()
   }
 
-  is_full_limit = operation is "Limit" and above.actual_rows() >= above.expected_rows()
+  is_limited = operation is "Limit"
+    and (above.actual_rows() >= above.expected_rows()
+      or (above.loops() > 1 and above.actual_rows() * 2.0 > above.expected_rows()))
   needs_one_match =
     operation is "Nested Loop Semi Join" | "Nested Loop Anti Join" and inputs.last() == child
   has_nothing_to_match = operation is "Hash Join" | "Hash Semi Join" | "Hash Right Join"
@@ -169,7 +171,7 @@ spec fn may_stop(plan: Plan, parent: Size, child: Size) -> Bool {
     and inputs is [outer, hash]
     and outer == child
     and plan.steps[hash].run?.rows_per_loop == 0.0
-  is_full_limit or (gave_one_row and (needs_one_match or has_nothing_to_match))
+  is_limited or (gave_one_row and (needs_one_match or has_nothing_to_match))
 }
 
 fn excuse_for(plan: Plan, at: Size, stopper: Size?) -> Excuse? {
@@ -305,12 +307,14 @@ fn stops_child(plan: Plan, parent: Size, child: Size) -> Bool {
 
   // A merge join ends with its shorter input. That's no excuse if the join fell short too.
   if is_merge_join(above) {
-    return above.actual_rows() * 2.0 > above.expected_rows()
+    return gave_over_half(above)
       and not gives_unmatched_rows(above.title, plan.inputs(parent).first() == child)
   }
 
   match plain_operation(above.title) {
-    "Limit" => above.actual_rows() >= above.expected_rows()
+    // One that runs for each group is seldom full for all of them.
+    "Limit" =>
+      above.actual_rows() >= above.expected_rows() or (above.loops() > 1 and gave_over_half(above))
     "Nested Loop Semi Join" | "Nested Loop Anti Join" =>
       gave_one_row and plan.inputs(parent).last() == child
     "Hash Join" | "Hash Semi Join" | "Hash Right Join" | "Hash Right Semi Join"
@@ -318,6 +322,8 @@ fn stops_child(plan: Plan, parent: Size, child: Size) -> Bool {
     else => false
   }
 }
+
+fn gave_over_half(step: Step) -> Bool { step.actual_rows() * 2.0 > step.expected_rows() }
 
 // To give the rows of an input that have no match, a join has to read it to its end.
 fn gives_unmatched_rows(merge_join: Str, is_outer: Bool) -> Bool {

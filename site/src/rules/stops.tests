@@ -1,6 +1,7 @@
 // Runs small plans as a database would, so that it's known which steps were cut short. The page
 // sees only their reports.
 import ./excuses { find_excuses }
+import ./plan { Step }
 import ./sketch { sketch }
 
 // Each kind of step has the rest of the plan as one of its children. Any other child is a scan
@@ -88,6 +89,10 @@ fn outline(chain: [Kind], tallies: [Tally], depth: Int) -> List<Text> {
   lines
 }
 
+fn is_partly_full(step: Step) -> Bool {
+  step.title == "Limit" and step.rows_per_loop() < F64(limit)
+}
+
 test "a step is called stopped only if most of its loops were, and always if its one loop was" (
   drawn: Chain,
 ) {
@@ -101,7 +106,10 @@ test "a step is called stopped only if most of its loops were, and always if its
     children = plan.children[at]
     at = if kind.after == "" { children[children.size - 1] } else { children[0] }
     (step, tally) = (plan.steps[at], tallies[depth + 1])
-    if excuses[at] is not none {
+    if excuses[at] is some(:stopped(by)) and is_partly_full(plan.steps[by]) {
+      // That's only a guess, since the report can't show whether any loop was full.
+      expect plan.steps[by].loops() > 1 and plan.steps[by].rows_per_loop() * 2.0 > F64(limit)
+    } else if excuses[at] is not none {
       expect tally.cut_short * 2 > tally.loops
     } else if tally.loops == 1 and step.actual_rows() < step.expected_rows() {
       expect tally.cut_short == 0

@@ -23,6 +23,10 @@ test "a Limit that ran once has to be full" {
     == verdict
 }
 
+test "a scan that ran out in every loop is let off too, if it over half filled the Limit" {
+  expect assess(sketch("Limit: 3 2 6\n  Index Scan: 1000 2 6"), 10.0)[1].excuse == :stopped(0)
+}
+
 type Wanted = Int where 1 <= it <= 6
 type GroupSize = Int where 0 <= it <= 12
 type Groups = List<GroupSize> where 1 <= it.size <= 20
