@@ -51,7 +51,8 @@ rows=900 loops=1
             Functions: 4"""
 verbose = [line.replace(" (actual", "\n(actual") + worker for line in wide]
 check("verbose", verbose, {"sound": 2001, "blamed": 0}, chromium)
-deep = [step(depth, "Sort", 500, 500 - depth) for depth in range(500)]
+deep = [step(depth, "Sort", 500, 500 - depth) for depth in range(499)]
+deep.append(step(499, "Seq Scan on t", 500, 1))
 check("deep", deep, {"inherited": 499, "blamed": 1}, chromium)
 chained = [step(0, "Aggregate", 5, 3000)]
 for n in range(1000):
