@@ -8,6 +8,43 @@ def step(depth, title, rows, milliseconds, expected=5):
             f" (actual time=0.001..{milliseconds}.000 rows={rows} loops=1)")
 
 
+def painted_page(chromium, profile, url):
+    """Returns a page's HTML once its plan has been painted, which --dump-dom doesn't wait for."""
+    # Chromium takes its orders on descriptor 3 and answers on 4.
+    command = ["sh", "-c", 'exec timeout -s KILL 120 "$@" 3<&0 4>&1 >/dev/null 2>&1', "sh", chromium,
+               "--headless", "--no-sandbox", f"--user-data-dir={profile}", "--window-size=1400,900",
+               "--remote-debugging-pipe"]
+    with subprocess.Popen(command, stdin=subprocess.PIPE, stdout=subprocess.PIPE) as browser:
+        session, unread = {}, b""
+
+        def call(method, **params):
+            nonlocal unread
+            order = {"id": 1, "method": method, "params": params, **session}
+            browser.stdin.write(json.dumps(order).encode() + b"\0")
+            browser.stdin.flush()
+            while True:
+                while b"\0" not in unread:
+                    more = browser.stdout.read1()
+                    assert more, "Chromium ended, or ran out of time."
+                    unread += more
+                message, unread = unread.split(b"\0", 1)
+                if "id" in (answer := json.loads(message)):
+                    return answer.get("result", {})
+
+        def evaluate(expression):
+            return call("Runtime.evaluate", expression=expression).get("result", {}).get("value")
+
+        tab = call("Target.createTarget", url=url)
+        session = call("Target.attachToTarget", targetId=tab["targetId"], flatten=True)
+        while not evaluate("document.querySelector('.step-card') != null"):
+            time.sleep(0.05)
+        assert "data" in call("Page.captureScreenshot"), "The page wasn't painted."
+        page = evaluate("document.body.outerHTML")
+        session = {}
+        call("Browser.close")
+        return page
+
+
 def page_showing(report, chromium):
     with tempfile.TemporaryDirectory(ignore_cleanup_errors=True) as folder:
         site = shutil.copytree(os.environ["SITE"], f"{folder}/site")
@@ -19,10 +56,8 @@ def page_showing(report, chromium):
         handler = functools.partial(http.server.SimpleHTTPRequestHandler, directory=site)
         with http.server.ThreadingHTTPServer(("127.0.0.1", 0), handler) as server:
             threading.Thread(target=server.serve_forever, daemon=True).start()
-            command = [chromium, "--headless", "--no-sandbox", f"--user-data-dir={folder}/profile",
-                       "--virtual-time-budget=500", "--dump-dom",
-                       f"http://127.0.0.1:{server.server_port}/seed.html"]
-            page = subprocess.run(command, capture_output=True, text=True, timeout=120).stdout
+            url = f"http://127.0.0.1:{server.server_port}/seed.html"
+            page = painted_page(chromium, f"{folder}/profile", url)
             server.shutdown()
             return page
 
@@ -33,7 +68,9 @@ def check(name, lines, verdicts, chromium):
     for tone, expected in verdicts.items():
         drawn = len(re.findall(f'class="[^"]*step-card tone-{tone}', page))
         assert drawn == expected, f"The {name} plan has {drawn} {tone} cards, and not {expected}."
-    print(f"The {name} plan took {time.monotonic() - started:.1f} s.")
+    seconds = time.monotonic() - started
+    print(f"The {name} plan took {seconds:.1f} s.")
+    return seconds
 
 
 chromium = os.environ.get("CHROME_PATH") or shutil.which("chromium")
@@ -60,3 +97,21 @@ for n in range(1000):
     chained += [f"  CTE C{n}", step(2, source, 5, 1, expected=9000)]
 chained += [step(1, "Limit", 5, 1), step(2, 'CTE Scan on "C999"', 5, 1, expected=9000)]
 check("chained", chained, {"idle": 1001, "sound": 2, "blamed": 0}, chromium)
+
+
+def scans_of_cte(top, expected):
+    return [step(0, top, 10, 9000, expected=10), "  CTE c", step(2, "Seq Scan on t", 10, 1, expected),
+            step(1, "Append", 10, 8000, expected)] + [step(2, "CTE Scan on c", 10, 1, expected)] * 5000
+
+
+# A time is compared with that of a plan of the same shape in which nothing is wrong, so that a slow
+# machine passes too.
+plain = check("plain", scans_of_cte("Result", 10), {"sound": 5003}, chromium)
+
+
+def check_speed(name, lines, verdicts):
+    times = check(name, lines, verdicts, chromium) / plain
+    assert times < 3, f"The {name} plan took {times:.0f} times as long as a plain one."
+
+
+check_speed("limited", scans_of_cte("Limit", 100_000), {"blamed": 1, "inherited": 4999})
