@@ -115,3 +115,9 @@ def check_speed(name, lines, verdicts):
 
 
 check_speed("limited", scans_of_cte("Limit", 100_000), {"blamed": 1, "inherited": 4999})
+
+# These have the other ways in which a pipe can be drawn.
+check_speed("unlimited", scans_of_cte("Result", 100_000), {"blamed": 1, "inherited": 5001})
+idle = "  ->  Seq Scan on p  (cost=0.00..1.00 rows=5 width=4) (never executed)"
+empty = [step(0, "Append", 0, 9000)] + [step(1, "Seq Scan on p", 0, 1), idle] * 2500
+check_speed("empty", empty, {"sound": 2501, "idle": 2500})
