@@ -21,7 +21,7 @@ The spec doesn't settle these. Each can give a misleading answer today.
 - If something new replaces your plan, or what you had typed in the editor, Undo is offered for ten seconds. A reload keeps your plan, but not the editor's text.
 - Red steps introduce a bad estimate, and amber ones inherit one. You choose whether bad means 2, 10 or 100 times off.
 - Select a step to see the sums behind its figures, and where its error came from or spreads to. J and K move between steps, and ? opens a guide.
-- A pipe's cross-section follows its rows, down to a hairline. You can have its width follow them instead, or use a log scale.
+- A pipe's cross-section follows its rows, down to a hairline. You can have its width follow them instead, or use a log scale. An empty pipe is dashed, and ripples follow the selected step's error, except in a pipe that's more than about 37 cards long, where they'd be too slow to paint.
 
 ## The rules
 
@@ -100,7 +100,7 @@ The proofs say what an answer is, if one comes. That the code never panics or ha
 - **The lesser figures:** shares of the time, the own error that's shown, the order of the blamed steps, the time outside the steps, and why a step ran so often.
 - **All that the page draws and says.**
 
-Generated plans are printed with workers, margins and broken lines, and are read back whole, damaged and two at a time, or are cut after each line. Others have CTEs at any depth, whose excuses are compared with their scans', or are run by small models of a database, to see which steps were really stopped and how much work each did. A script opens plans of 2,001 steps, with and without workers, of 500 levels, and of 1,000 CTEs that each scan the last, in the built site. The samples and the tests' reports were written by hand, and none came from a running database.
+Generated plans are printed with workers, margins and broken lines, and are read back whole, damaged and two at a time, or are cut after each line. Others have CTEs at any depth, whose excuses are compared with their scans', or are run by small models of a database, to see which steps were really stopped and how much work each did. A script opens plans of 2,001 steps, with and without workers, of 500 levels, and of 1,000 CTEs that each scan the last, in the built site. It also times plans that are 5,000 steps wide until they're painted, against one in which nothing is wrong. The samples and the tests' reports were written by hand, and none came from a running database.
 
     stet prove --thorough && stet test --thorough --scripts
 

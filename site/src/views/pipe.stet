@@ -4,6 +4,10 @@ import ../rules/analysis { Finding }
 import ../words/amounts { count, rows }
 import ../words/labels { role_label, tone }
 
+// A browser works out every dash of a line for each frame, even those that are out of sight. So a
+// pipe that goes further across than this, which is some 37 cards, has no dashes or ripples.
+const longest_dashed = 10_000
+
 // The pipe that carries a step's rows up to its parent.
 pub view Pipe(finding: Finding, place: Place, gauge: Gauge, is_flowing: Bool) {
   (top, inlet) = (place.top, place.inlet)
@@ -13,13 +17,14 @@ pub view Pipe(finding: Finding, place: Place, gauge: Gauge, is_flowing: Bool) {
   course =
     "M{top.x} {top.y + 20}V{top.y}C{top.x} {middle} {inlet.x} {middle} {inlet.x} {inlet.y}v-4"
   thickness = gauge.thickness(finding.step.actual_rows())
+  may_dash = (top.x - inlet.x).abs() <= longest_dashed
 
   <g
     class="pipe tone-{tone(finding.estimate.verdict).name}"
-    class.dry={finding.step.actual_rows() == 0.0}
+    class.dry={may_dash and finding.step.actual_rows() == 0.0}
   >
     <path class="actual" d={course} stroke-width="{thickness}"/>
-    if is_flowing {
+    if may_dash and is_flowing {
       <path class="ripples" d={course} stroke-width="{thickness / 2.0}"/>
     }
     if shadow_rows(finding) is some(expected) {

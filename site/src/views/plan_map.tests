@@ -92,3 +92,14 @@ test "in a wide plan, the view follows the selected step" {
   expect can_read_selected_card(tab)
   expect not tab.overflows_horizontally(css("html"))
 }
+
+test "only the longest pipes of a wide plan go without dashes and ripples" {
+  figures = "(cost=0..1 rows=50 width=4) (actual rows=0 loops=1)"
+  tab = open_tab("/")
+  scans = "\n  ->  CTE Scan on c {figures}".repeat(80)
+  tab.paste("Edit", "Append {figures}\n  CTE c\n    ->  Result {figures}{scans}")
+
+  // The three outermost cards on each side are more than 10,000 pixels from the Append.
+  expect tab.count(css(".pipe")) == 82
+  expect tab.count(css(".pipe.dry")) == 76 and tab.count(css(".ripples")) == 76
+}
