@@ -60,12 +60,21 @@ pub fn scanned_cte(plan: Plan, scan: Size) -> Size? {
   loop {
     invariant holder < plan.steps.size and cte_of(plan, scan) == cte_from(plan, target, holder, end)
 
-    for done, child in plan.children[holder] {
-      invariant every other in plan.children[holder][..done] {
+    prove every child in plan.children[holder] {
+      if is_cte_named(plan, child, target) { plan.ctes[holder].has(child) }
+    }
+
+    for done, child in plan.ctes[holder] {
+      invariant every other in plan.ctes[holder][..done] {
         other >= end or not is_cte_named(plan, other, target)
       }
 
-      :cte(name) = plan.steps[child].role else continue
+      prove plan.children[holder].has(child)
+      prove every other in plan.ctes[holder] {
+        other >= child or plan.ctes[holder][..done].has(other)
+      }
+
+      :cte(name) = plan.steps[child].role else panic("only CTEs are listed")
       if child < end and matches_name(target, name) { return child }
     }
 

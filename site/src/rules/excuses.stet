@@ -217,7 +217,7 @@ fn find_stoppers(plan: Plan) -> List<Size?> {
   claim result.size == plan.steps.size
   claim every at, stopper in result { is_stopper(stopper, plan, at) }
 
-  (readers, order) = (find_readers(plan), askers_first(plan))
+  (readers, order, latest) = (find_readers(plan), askers_first(plan), latest_inputs(plan))
   var stoppers = List<Size?>.filled(plan.steps.size, none)
   for done, at in order {
     invariant every other in order[..done] { is_stopper(stoppers[other], plan, other) }
@@ -227,7 +227,8 @@ fn find_stoppers(plan: Plan) -> List<Size?> {
       _ if found_nothing(step) => none
       _ if step.role is :cte(_) => stopper_of_cte(plan, at, readers[at], stoppers)
       some(parent) if stops_child(plan, parent, at) => parent
-      some(parent) if stoppers[parent] is some(by) and not has_finished(plan, parent, at) => by
+      some(parent)
+        if stoppers[parent] is some(by) and not has_finished(plan, parent, at, latest[parent]) => by
       else => none
     }
 
@@ -267,8 +268,36 @@ fn found_nothing(step: Step) -> Bool {
   step.run is some(run) and run.loops == 1 and run.rows_per_loop == 0.0
 }
 
+// For each step, the last of its inputs that ran as often as it did.
+fn latest_inputs(plan: Plan) -> List<Size?> {
+  claim result.size == plan.steps.size
+  claim every at, latest in result { is_latest_input(latest, plan, at) }
+
+  List.filled_by(plan.steps.size, at => {
+    plan.inputs(at).last_where(input => plan.steps[input].loops() == plan.steps[at].loops())
+  })
+}
+
+spec fn is_latest_input(latest: Size?, plan: Plan, parent: Size) -> Bool {
+  require parent < plan.steps.size
+
+  (if latest is some(at) { keeps_pace(plan, parent, at) }) and every at: Size {
+    if keeps_pace(plan, parent, at) { latest is some(last) and at <= last }
+  }
+}
+
+spec fn keeps_pace(plan: Plan, parent: Size, at: Size) -> Bool {
+  require parent < plan.steps.size
+
+  plan.steps.get(at) is some(step)
+    and step.parent == parent
+    and step.role == :input
+    and step.loops() == plan.steps[parent].loops()
+}
+
 // Whether a step that was stopped had already got all that it wanted from this child.
-fn has_finished(plan: Plan, parent: Size, child: Size) -> Bool {
+fn has_finished(plan: Plan, parent: Size, child: Size, latest_input: Size?) -> Bool {
+  proved require parent < plan.steps.size, is_latest_input(latest_input, plan, parent)
   claim result == is_out_of_reach(plan, parent, child)
 
   (above, below) = (plan.steps[parent], plan.steps[child])
@@ -277,11 +306,8 @@ fn has_finished(plan: Plan, parent: Size, child: Size) -> Bool {
   if below.role != :input { return true }
   match above.title {
     // An Append takes its inputs in turn, apart from those that run in the background.
-    "Append" => not below.title.starts_with("Async ") and plan.children[parent].any(later => {
-      later > child
-        and plan.steps[later].role == :input
-        and plan.steps[later].loops() == above.loops()
-    })
+    "Append" =>
+      not below.title.starts_with("Async ") and latest_input is some(later) and later > child
     // A loop is only cut short after a match. If half had none, that can't explain a bad miss.
     "Nested Loop" => plan.inputs(parent).last() == child
       and F64(below.loops()) >= 2.0 * max(above.actual_rows(), F64(above.loops()))

@@ -76,7 +76,12 @@ pub spec fn is_tree(steps: [Step]) -> Bool {
 }
 
 // A step is known by its position in `steps`, which are in the report's order.
-pub type Plan { pub readonly steps: List<Step>, pub readonly children: List<List<Size>> }
+pub type Plan {
+  pub readonly steps: List<Step>,
+  pub readonly children: List<List<Size>>,
+  // Each step's children that are CTEs, so that a scan needn't search thousands of its siblings.
+  pub readonly ctes: List<List<Size>>,
+}
   claim @steps.size > 0 and is_tree(@steps)
   claim @children.size == @steps.size
   // A step's children are just the steps that name it as their parent, each once and in order.
@@ -87,6 +92,10 @@ pub type Plan { pub readonly steps: List<Step>, pub readonly children: List<List
     if step.parent is some(parent) { @children[parent].has(at) }
   }
   claim every children in @children { is_ascending(children) }
+  claim @ctes.size == @steps.size
+  claim every at, ctes in @ctes {
+    ctes == @children[at].filter(child => @steps[child].role is :cte(_))
+  }
 
 // The positions are in the report's order, and none is there twice.
 pub spec fn is_ascending(positions: [Size]) -> Bool {
@@ -102,7 +111,8 @@ pub fn Plan.new(take steps: List<Step>) -> Plan {
     if step.parent is some(parent) { children[parent].push(at) }
   }
 
-  Plan { steps, children }
+  ctes = children.map(all => all.filter(child => steps[child].role is :cte(_)))
+  Plan { steps, children, ctes }
 }
 
 // A step's children, without its subqueries. A join's outer input comes before its inner one.

@@ -80,8 +80,7 @@ view RowWorking(finding: Finding) {
 
 view TimeWorking(finding: Finding, run: Run) {
   plan = session.analysis.report.plan
-  children = plan.children[finding.at]
-  ctes = children.count(child => plan.steps[child].role is :cte(_))
+  (children, ctes) = (plan.children[finding.at], plan.ctes[finding.at])
 
   <div class="part time-working tone-time">
     <h3>
@@ -100,10 +99,10 @@ view TimeWorking(finding: Finding, run: Run) {
         working="{exact_time(run.time_per_loop)} × {loops(run.loops)}"
         total={exact_time(finding.step.total_time())}
       />
-      if children.size > ctes {
+      if children.size > ctes.size {
         <Sum
           label="Children"
-          working={if ctes > 0 { "apart from CTEs" } else { "" }}
+          working={if ctes.is_empty() { "" } else { "apart from CTEs" }}
           total={exact_time(children_time(plan, finding.at))}
         />
       }
