@@ -87,6 +87,8 @@ pub fn scanned_cte(plan: Plan, scan: Size) -> Size? {
 fn matches_name(target: Str, name: Str) -> Bool {
   claim result == is_target_for(target, name)
 
+  // This saves building a text for each of the CTEs that a scan passes over.
+  if not name.has('"') and not target.trim_prefix(`"`).starts_with(name) { return false }
   (not name.has(' ') and "{target} ".starts_with("{name} "))
     or (target.starts_with(`"`) and "{target} ".starts_with("\"{name.replace(`"`, `""`)}\" "))
 }
