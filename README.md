@@ -7,14 +7,6 @@ It's written in Stet, whose pages are experimental. It has only been tried in Ch
     stet run --watch    # serves it, and prints its address
     stet release        # writes the site to site/dist
 
-## Open questions
-
-The spec doesn't settle these. Each can give a misleading answer today.
-
-1. **Should more steps be excused as stopped early?** These can be blamed for rows that nobody asked for: the input of a WindowAgg that has a `Run Condition`, and an inner input or a SubPlan that gave several rows a loop before its first match.
-2. **Should fewer be?** These can be let off though they ran to their end: the input of a Limit that was over half full in every loop but never full, a subquery that had just one row, whichever input of a merge join ended first, and the inner input of a stopped nested loop that's a left, semi or anti join, or that found a match in most loops.
-3. **Should an error be traced in more ways?** An Append is blamed for the rows of partitions that never ran, and a WorkTable Scan for an error in the first part of its recursive CTE. A join that's 100 times over only inherits, even if one input was 100 times over and the other as far under.
-
 ## Using it
 
 - Open a sample, or paste or drop a report anywhere on the page. If it can't be read, an editor opens and says which line is at fault. An email's reply marks can stay, and so can psql's frame or pgAdmin's quotes if mail hasn't broken the lines. `TIMING OFF` is fine, but JSON, `COSTS OFF` and a plain `EXPLAIN` are refused.
@@ -95,7 +87,7 @@ The proofs say what an answer is, if one comes. That the code never panics or ha
 - **That a good report is taken.** The proofs leave room to refuse one as badly indented, partly timed, cut off or a second plan, and don't say that a broken step is ever joined.
 - **Reading a line:** splitting the text and removing frames, recognizing a step that has no arrow, finding where the root's line begins, putting broken lines together, and reading a title and its figures. So is telling a heading, a detail, a worker's line and the footer apart, and with that whether a step is a subquery.
 - **Finding the operation in a title,** which the excuses and the inputs that a step needs depend on, and that the excuses fit what a database really does.
-- **That a scan's title is matched to the CTE that PostgreSQL meant.** The proofs take that to be the one of its name that's printed under the scan, or else before it, under the nearest step above it that has one. If two there have the same name, the first is taken.
+- **That a scan's title is matched to the CTE that PostgreSQL meant.** The proofs take that to be the one of its name that's printed under the scan, or else before it, under the nearest step above it that has one.
 - **That an error of exactly the tolerance survives rounding.**
 - **The lesser figures:** shares of the time, the own error that's shown, the order of the blamed steps, the time outside the steps, and why a step ran so often.
 - **All that the page draws and says.**
@@ -104,10 +96,20 @@ Generated plans are printed with workers, margins and broken lines, and are read
 
     stet prove --thorough && stet test --thorough --scripts
 
+## Known limits
+
+Each of these can give a misleading answer.
+
+- **Some steps are blamed for rows that nobody asked for:** the input of a Limit that ran many times and gave half its estimate or less, the input of a WindowAgg that has a `Run Condition`, and an inner input or a SubPlan that gave several rows a loop before its first match.
+- **Some are let off though they ran to their end:** the input of a Limit that ran many times and was over half full but seldom full, a subquery that had just one row, whichever input of a merge join ended first, and the inner input of a stopped nested loop that's a left, semi or anti join, or that found a match in most loops.
+- **Some errors aren't traced.** An Append is blamed for the rows of partitions that never ran, and a WorkTable Scan for an error in the first part of its recursive CTE. A join that's 100 times over only inherits, even if one input was 100 times over and the other as far under.
+- **If two CTEs under one step have the same name,** the first is taken for every scan of that name, both for its rows and for its time.
+- **Which of a CTE's scans waited for it is a guess,** so one may be given another's time. A scan's room also leaves nothing for what's left over of another CTE that's printed under it, which can then show as a discrepancy.
+- **Some cuts aren't noticed.** A report is taken if every step still has the inputs that it needs, as when it's cut between an Append's inputs, before a SubPlan, or under an Incremental Sort or a WindowAgg. The step above then gets the lost steps' time and blame.
+
 ## What a report can't tell
 
-- It never says that a step was stopped early, so that's a guess from the operations and their counts. The open questions say where it's known to go wrong.
-- A cut that leaves every step the inputs that it needs isn't noticed, such as one between an Append's inputs, before a SubPlan, or under an Incremental Sort or a WindowAgg. The step above then gets the lost steps' time and blame.
+- It never says that a step was stopped early, so that's a guess from the operations and their counts. The known limits say where it goes wrong.
 - Two plans can look like one, if the first is cut off before a step's figures, or if it has no footer and the second is an indented branch.
 - It rounds its figures per loop, and multiplying magnifies the rounding. Before PostgreSQL 18, 0.4 rows a loop is printed as 0.
 - Parallel workers count as loops, so their times add up to more than the clock showed. An InitPlan's time is also counted in the step that reads it. The page doesn't adjust for either.
