@@ -22,6 +22,8 @@ pub fn split_times(plan: Plan) -> List<Split> {
 
   order = List.filled_by(splits.size, at => at).sorted_by(at => (-rooms[at], at))
   prove every at in 0..splits.size { order.has(at) }
+
+  // The scans of all the CTEs take turns together, since no scan reads two.
   prove every later in 0..order.size {
     every earlier in 0..later { comes_before(plan, order[earlier], order[later]) }
   }
@@ -103,7 +105,6 @@ pub fn cte_times(plan: Plan, splits: [Split], at: Size) -> List<CteTime> {
   for done, cte in children {
     invariant times.sum(it => Int(it.time))
       == waited + left_over_under(children[..done], plan, splits)
-    invariant times.any(it => it.is_left_over) or times.sum(it => Int(it.time)) == waited
     invariant every taken: CteTime {
       times.has(taken)
         == (is_taken_out(taken, plan, splits, at)

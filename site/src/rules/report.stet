@@ -61,6 +61,8 @@ pub fn read_report(text: Str) -> Report {
   prove every skipped in 0..start { not is_step(lines[skipped].text) }
   while at < lines.size {
     invariant start <= at <= lines.size, (tree.steps.size == 0) == (at == start)
+
+    // What's claimed of all the lines holds of those that have been read.
     invariant are_read_in_order(tree.steps, lines)
     invariant every step in tree.steps { step.first_line <= lines[at - 1].number }
     invariant every done in 0..at { is_kept(lines, done, tree.steps) }

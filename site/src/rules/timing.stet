@@ -69,11 +69,8 @@ pub fn costs(plan: Plan, splits: [Split]) -> List<Cost> {
     result.sum(cost => cost.own_time() - cost.excess()) == plan.steps[0].total_time()
   }
 
-  left = balances(plan, splits)
-  prove if are_splits_of(splits, plan) { splits[0].passed_up == plan.steps[0].total_time() }
-  found = left.map(time => if time >= 0 { Cost.own(time) } else { Cost.discrepancy(-time) })
-  prove found.sum(cost => cost.own_time() - cost.excess()) == left.sum()
-  found
+  balances(plan, splits)
+    .map(left => if left >= 0 { Cost.own(left) } else { Cost.discrepancy(-left) })
 }
 
 // What's left of each step's time, which may be negative.
