@@ -59,7 +59,7 @@ The proofs say what an answer is, if one comes. That the code never panics or ha
 - If it's taken, each step was read from a line of its own, in the report's order, and that line has an arrow unless it's the root's. A step keeps the title and figures that were read there. No later line, a worker's included, changes those or its parent.
 - Every line that's recognized as a step begins one, unless it has no arrow and is the rest of a broken step. A line that begins with an arrow and two spaces is always recognized. A step's lines are only joined if the first can't be read alone, and never more than four.
 - A step is indented under its parent, and so is every step between them. The branch of each of those was ended by a line that isn't indented under it, and that has an arrow or begins as a subquery's heading does.
-- If it's taken, every join has two inputs or more, and every other step that needs an input has one, given each step's operation.
+- If it's taken, every join has two inputs or more, and every other step that needs an input has one. Which steps those are is only tested.
 - It says that there's no plan just when no line has an arrow or figures. Any other refusal names a line that seems to begin a step, and only faults its figures if they can't be read.
 
 **Times.** These and the rest hold for every plan, once it has been read.
@@ -86,13 +86,13 @@ The proofs say what an answer is, if one comes. That the code never panics or ha
 
 - **That a good report is taken.** The proofs leave room to refuse one as badly indented, partly timed, cut off or a second plan, and don't say that a broken step is ever joined.
 - **Reading a line:** splitting the text and removing frames, recognizing a step that has no arrow, finding where the root's line begins, putting broken lines together, and reading a title and its figures. So is telling a heading, a detail, a worker's line and the footer apart, and with that whether a step is a subquery.
-- **Finding the operation in a title,** which the excuses and the inputs that a step needs depend on, and that the excuses fit what a database really does.
+- **Finding the operation in a title,** which the excuses depend on, telling from it how many inputs a step needs, and that the excuses fit what a database really does.
 - **That a scan's title is matched to the CTE that PostgreSQL meant.** The proofs take that to be the one of its name that's printed under the scan, or else before it, under the nearest step above it that has one.
 - **That an error of exactly the tolerance survives rounding.**
 - **The lesser figures:** shares of the time, the own error that's shown, the order of the blamed steps, the time outside the steps, and why a step ran so often.
 - **All that the page draws and says.**
 
-Generated plans are printed with workers, margins and broken lines, and are read back whole, damaged and two at a time, or are cut after each line. Others have CTEs at any depth, whose excuses are compared with their scans', or are run by small models of a database, to see which steps were really stopped and how much work each did. A script opens plans of 2,001 steps, with and without workers, of 500 levels, and of 1,000 CTEs that each scan the last, in the built site. It also times plans that are 5,000 steps wide until they're painted, against one in which nothing is wrong. The samples and the tests' reports were written by hand, and none came from a running database.
+Generated plans are printed with workers, margins and broken lines, and are read back whole, damaged and two at a time, or are cut after each line. Others have CTEs at any depth, whose excuses and times are compared with their scans', or are run by small models of a database, to see which steps were really stopped and how much work each did. A script opens plans of 2,001 steps, with and without workers, of 500 levels, and of 1,000 CTEs that each scan the last, in the built site. It also times plans that are 5,000 steps wide until they're painted, against one in which nothing is wrong. The samples and the tests' reports were written by hand, and none came from a running database.
 
     stet prove --thorough && stet test --thorough --scripts
 

@@ -45,6 +45,15 @@ test "a report that's cut off between two steps opens in the editor, and isn't d
   expect tab.is_disabled("Read plan") and cards(tab).size == 10
 }
 
+test "a kept report that's now refused gives way to a sample" {
+  tab = open_tab("/")
+  enter(tab, small_report)
+  kept = tab.stored(:session, "report") else panic("it was kept")
+  tab.store(:session, "report", kept.replace("Sort", "Hash Join"))
+  tab.reload()
+  expect cards(tab).size == 10 and not tab.is_visible("Your plan")
+}
+
 test "Escape keeps a draft, and Cancel drops it" {
   tab = open_tab("/")
   tab.click("Paste a plan")
