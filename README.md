@@ -12,6 +12,8 @@ It's written in Stet, whose pages are experimental. It has only been tried in Ch
 - Open a sample, or paste or drop a report anywhere on the page. If it can't be read, an editor opens and says which line is at fault. An email's reply marks can stay, and so can psql's frame or pgAdmin's quotes if mail hasn't broken the lines. `TIMING OFF` is fine, but JSON, `COSTS OFF` and a plain `EXPLAIN` are refused.
 - If something new replaces your plan, or what you had typed in the editor, Undo is offered for ten seconds. A reload keeps your plan, but not the editor's text.
 - Red steps introduce a bad estimate, and amber ones inherit one. You choose whether bad means 2, 10 or 100 times off.
+- If a timed report has a step that ran in more than one process, a switch beside "Where the time goes" chooses between Clock and Work. The cards, the ranking and the findings all follow it, and the copied findings then say which was chosen. It starts at Clock, and lasts from plan to plan until a reload. A step that you've selected stays selected.
+- On a phone, the findings come above the drawing.
 - Select a step to see the sums behind its figures, and where its error came from or spreads to. J and K move between steps, and ? opens a guide.
 - A pipe's cross-section follows its rows, down to a hairline. You can have its width follow them instead, or use a log scale. An empty pipe is dashed, and ripples follow the selected step's error, except in a pipe that's more than about 37 cards long, where they'd be too slow to paint.
 
@@ -25,9 +27,20 @@ It's written in Stet, whose pages are experimental. It has only been tried in Ch
 
 **Loops.** Times, actual rows and estimated rows are multiplied by a step's loops before they're compared.
 
-**Own time** is a step's total less its children's. If theirs is larger, the page shows the discrepancy and its likely cause, and ranks the step as having no time of its own.
+**Processes.** A Gather or Gather Merge runs its input in several processes: the input's loops divided by its own, and at least one. That may be a fraction, and is one if either never ran. Every step inside that input, subqueries included, shares the count, and the nearest Gather decides. A step that's inside no Gather's input has one process, even a subquery that's printed under the Gather itself. Workers' lines play no part.
 
-**A CTE's time** is spent inside its scans, so it's taken out of theirs, as a child's is. A scan's *room* is its total less those of its children that aren't CTEs, or zero if that's negative. The scan with most room goes first, or the first in the report on a tie, and none gives more than its room. Only what's left over comes out of the step that the CTE is printed under, where it can show as a discrepancy. A selected step's sums show how much was taken out for which CTE. With several scans this rule is a guess, since a report doesn't say which of them waited.
+**Totals.** A step's *work* is its time per loop times its loops. Its *clock* total is its work divided by its processes, rounded down to 0.001 ms. The switch chooses which of them is the step's *total* in the rules below. It never changes a row count or a verdict, or the total of a step that has one process.
+
+**Own time** is a step's total less its inputs' and SubPlans', and less what's taken out of it for InitPlans and CTEs. If those come to more, the page shows the discrepancy and its likely cause, and ranks the step as having no time of its own. So no own time is negative, and all own times, less all discrepancies, come to the root's time. A selected step's sums show the multiplication by loops, any division by processes, and how much was taken out for which InitPlan or CTE.
+
+**An InitPlan's time** is spent inside a step that reads its result, and its whole total is taken out exactly once.
+
+- A *reader* is the step that the InitPlan is printed under, or any below that step and outside the InitPlan, whose details name its result. That's `$0` or `$1` for `InitPlan 1 (returns $0,$1)`, and `(InitPlan 1).col1`, with any column, for a plain `InitPlan 1`. `$10` isn't `$1`, and text in single or double quotes names nothing.
+- A Gather works out such results before its workers start. So if a reader is inside a Gather's input, and the InitPlan isn't, that Gather is the reader instead. Of several such Gathers, it's the outermost.
+- A step's *room* starts as its total less its inputs' and SubPlans', and shrinks by whatever is taken out for an InitPlan. Negative room counts as none.
+- The InitPlans are taken in the report's order. Each one's total comes out of its readers: the one with most room first, or the first in the report on a tie, and none gives more than its room. What's left over comes out of the step that it's printed under, where it can show as a discrepancy.
+
+**A CTE's time** is spent inside its scans, so it's taken out of theirs, as a child's is. CTEs come after all InitPlans, with the room that those left. The scan with most room goes first, or the first in the report on a tie, and none gives more than its room. Only what's left over comes out of the step that the CTE is printed under, where it can show as a discrepancy. With several scans this rule is a guess, since a report doesn't say which of them waited.
 
 **Blame.** A step that never ran is never blamed. For any other, the miss is the ratio of its actual and expected rows, where less than a row a loop counts as one. Its inputs account for the product of their own misses in the same direction, up to the whole miss, and an unexpectedly empty input accounts for an empty result. What's left is its own error. A step whose miss is bad gets one of these verdicts.
 
@@ -105,6 +118,9 @@ Each of these can give a misleading answer.
 - **Some errors aren't traced.** An Append is blamed for the rows of partitions that never ran, and a WorkTable Scan for an error in the first part of its recursive CTE. A join that's 100 times over only inherits, even if one input was 100 times over and the other as far under.
 - **If two CTEs under one step have the same name,** the first is taken for every scan of that name, both for its rows and for its time.
 - **Which of a CTE's scans waited for it is a guess,** so one may be given another's time. A scan's room also leaves nothing for what's left over of another CTE that's printed under it, which can then show as a discrepancy.
+- **Clock is a guess that processes share their work evenly.** When they don't, the steps inside show the average, and the wait for the slowest shows as the Gather's own time.
+- **Which step waited for an InitPlan is a guess.** Of several readers, one may be given another's time. A report may not show the reader at all: a step's output is only printed with `VERBOSE`, a Limit's count never is, and mail may break the name off its line. The reader then keeps the time, and it also comes out of the step that the InitPlan is printed under.
+- **A prepared statement's `$1` can look like an InitPlan's,** so a step that only uses the parameter may be taken for a reader.
 - **Some cuts aren't noticed.** A report is taken if every step still has the inputs that it needs, as when it's cut between an Append's inputs, before a SubPlan, or under an Incremental Sort or a WindowAgg. The step above then gets the lost steps' time and blame.
 
 ## What a report can't tell
@@ -112,7 +128,7 @@ Each of these can give a misleading answer.
 - It never says that a step was stopped early, so that's a guess from the operations and their counts. The known limits say where it goes wrong.
 - Two plans can look like one, if the first is cut off before a step's figures, or if it has no footer and the second is an indented branch.
 - It rounds its figures per loop, and multiplying magnifies the rounding. Before PostgreSQL 18, 0.4 rows a loop is printed as 0.
-- Parallel workers count as loops, so their times add up to more than the clock showed. An InitPlan's time is also counted in the step that reads it. The page doesn't adjust for either.
+- It doesn't say when each process ran, or which step waited for an InitPlan. The known limits say where those guesses go wrong.
 
 ## The code
 
