@@ -83,7 +83,7 @@ pub fn analyze(report: Report, tolerance: Tolerance) -> Analysis {
     is_cost_of(result.findings[at].cost, report.plan, all_splits, at)
   }
 
-  claim result.findings.sum(it => it.cost.own_time() - it.cost.excess()) == steps[0].total_time()
+  claim result.findings.sum(it => it.cost.own_time() - it.cost.excess()) == steps[0].work()
 
   // The sums that are shown for a step name each CTE that's taken out of it, and they add up.
   claim every at, finding in result.findings {
@@ -94,13 +94,13 @@ pub fn analyze(report: Report, tolerance: Tolerance) -> Analysis {
 
   claim every at, finding in result.findings {
     finding.cost.own_time() - finding.cost.excess()
-      == steps[at].total_time() - time_under(steps, at) - finding.cte_times.sum(it => Int(it.time))
+      == steps[at].work() - time_under(steps, at) - finding.cte_times.sum(it => Int(it.time))
   }
 
   // Scanning a CTE never gives a step a discrepancy, or makes one larger.
   claim every at, finding in result.findings {
     if not finding.cte_times.any(it => it.is_left_over) {
-      finding.cost.excess() == max(0, time_under(steps, at) - steps[at].total_time())
+      finding.cost.excess() == max(0, time_under(steps, at) - steps[at].work())
     }
   }
 
@@ -200,7 +200,7 @@ pub fn Analysis.slowest(self) -> Finding? {
 // The time that no step accounts for, if that's more than a tenth of the whole.
 pub fn Analysis.time_outside_steps(self) -> Micros? {
   whole = try @report.execution_time
-  outside = whole - @report.plan.steps[0].total_time()
+  outside = whole - @report.plan.steps[0].work()
   if @report.is_timed and outside > whole / 10 { outside } else { none }
 }
 

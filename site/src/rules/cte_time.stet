@@ -13,11 +13,11 @@ pub fn split_times(plan: Plan) -> List<Split> {
   var splits = List.filled_by(plan.steps.size, at => Split {
     cte: scanned_cte(plan, at),
     waited: 0,
-    passed_up: plan.steps[at].total_time(),
+    passed_up: plan.steps[at].work(),
   })
 
   rooms = List.filled_by(splits.size, at => {
-    max(0, plan.steps[at].total_time() - children_time(plan, at))
+    max(0, plan.steps[at].work() - children_time(plan, at))
   })
 
   order = List.filled_by(splits.size, at => at).sorted_by(at => (-rooms[at], at))
@@ -49,9 +49,9 @@ pub spec fn are_splits_of(splits: [Split], plan: Plan) -> Bool {
 // Each step's whole total is taken out exactly once, and no scan gives more than its room.
 spec fn are_totals_kept(splits: [Split], plan: Plan) -> Bool {
   splits.size == plan.steps.size
-    and splits.sum(it => it.waited + it.passed_up) == plan.steps.sum(step => step.total_time())
+    and splits.sum(it => it.waited + it.passed_up) == plan.steps.sum(step => step.work())
     and every at, split in splits {
-      total = plan.steps[at].total_time()
+      total = plan.steps[at].work()
       split.cte == cte_of(plan, at)
         and split.waited <= (if split.cte is none { 0 } else { room(plan, at) })
         and split.passed_up + waited_for(splits, at) == total
@@ -62,7 +62,7 @@ spec fn are_totals_kept(splits: [Split], plan: Plan) -> Bool {
 spec fn room(plan: Plan, at: Size) -> Int {
   require at < plan.steps.size
 
-  max(0, plan.steps[at].total_time() - time_under(plan.steps, at))
+  max(0, plan.steps[at].work() - time_under(plan.steps, at))
 }
 
 spec fn waited_for(splits: [Split], cte: Size) -> Int {

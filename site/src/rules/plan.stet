@@ -38,7 +38,7 @@ pub fn Step.rows_per_loop(self) -> Rows {
 }
 
 // The time of all its loops, which includes its children's.
-pub fn Step.total_time(self) -> Micros {
+pub fn Step.work(self) -> Micros {
   claim if @run is some(run) { result == run.time_per_loop * run.loops } else { result == 0 }
 
   (@run?.time_per_loop else 0) * @loops()

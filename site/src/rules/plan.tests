@@ -1,13 +1,13 @@
 test "figures per loop are multiplied by the loops" {
   run = Run { rows_per_loop: 2.5, time_per_loop: 40, loops: 1000 }
   step = Step { title: "Index Scan", expected_per_loop: 3.0, run }
-  expect step.total_time() == 40_000
+  expect step.work() == 40_000
   expect step.actual_rows() == 2500.0 and step.expected_rows() == 3000.0
 }
 
 test "a step that never ran has no time and no rows" {
   step = Step { title: "Seq Scan", expected_per_loop: 900.0, run: none }
-  expect step.total_time() == 0 and step.actual_rows() == 0.0 and step.loops() == 0
+  expect step.work() == 0 and step.actual_rows() == 0.0 and step.loops() == 0
 }
 
 test "each step's children are listed in order" {

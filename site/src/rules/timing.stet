@@ -23,7 +23,7 @@ pub fn Cost.excess(self) -> Micros {
 // The totals of a step's children, apart from its CTEs.
 pub spec fn time_under(steps: [Step], parent: Int) -> Int {
   steps.sum(step => if step.parent == some(parent) and step.role is not :cte(_) {
-    step.total_time()
+    step.work()
   } else {
     0
   })
@@ -39,7 +39,7 @@ pub fn children_time(plan: Plan, at: Size) -> Int {
 }
 
 fn time_as_child(step: Step) -> Int {
-  if step.role is :cte(_) { 0 } else { step.total_time() }
+  if step.role is :cte(_) { 0 } else { step.work() }
 }
 
 // All that's taken out of a step: what it waited for a CTE, and what its children passed up.
@@ -52,7 +52,7 @@ pub spec fn taken_out(plan: Plan, splits: [Split], at: Size) -> Int {
 pub spec fn is_cost_of(cost: Cost, plan: Plan, splits: [Split], at: Size) -> Bool {
   require at < plan.steps.size, splits.size == plan.steps.size
 
-  (total, taken) = (plan.steps[at].total_time(), taken_out(plan, splits, at))
+  (total, taken) = (plan.steps[at].work(), taken_out(plan, splits, at))
   match cost {
     :own(time) => taken <= total and time == total - taken
     :discrepancy(time) => taken > total and time == taken - total
@@ -66,7 +66,7 @@ pub fn costs(plan: Plan, splits: [Split]) -> List<Cost> {
 
   // No time is lost or made up.
   claim if are_splits_of(splits, plan) {
-    result.sum(cost => cost.own_time() - cost.excess()) == plan.steps[0].total_time()
+    result.sum(cost => cost.own_time() - cost.excess()) == plan.steps[0].work()
   }
 
   balances(plan, splits)
@@ -78,9 +78,9 @@ fn balances(plan: Plan, splits: [Split]) -> List<Int> {
   proved require splits.size == plan.steps.size
   claim result.size == plan.steps.size
   claim result.sum() + splits.sum(it => it.waited + it.passed_up)
-    == splits[0].passed_up + plan.steps.sum(it => it.total_time())
+    == splits[0].passed_up + plan.steps.sum(it => it.work())
   claim every at in 0..result.size {
-    result[at] == plan.steps[at].total_time() - taken_out(plan, splits, at)
+    result[at] == plan.steps[at].work() - taken_out(plan, splits, at)
   }
 
   var left = List<Int>()
@@ -88,12 +88,12 @@ fn balances(plan: Plan, splits: [Split]) -> List<Int> {
     invariant left.size == done
     invariant if done > 0 {
       left.sum() + splits[..done].sum(it => it.waited + it.passed_up)
-        == splits[0].passed_up + plan.steps[..done].sum(it => it.total_time())
+        == splits[0].passed_up + plan.steps[..done].sum(it => it.work())
     }
 
     invariant every at in 0..done {
       left[at]
-        == plan.steps[at].total_time()
+        == plan.steps[at].work()
           - splits[at].waited
           - passed_up_before(done, plan.children[at], splits)
     }
@@ -106,7 +106,7 @@ fn balances(plan: Plan, splits: [Split]) -> List<Int> {
       one_more_passes_up(done, children, splits)
     }
 
-    left.push(step.total_time() - splits[done].waited)
+    left.push(step.work() - splits[done].waited)
     if step.parent is some(parent) { left[parent] -= splits[done].passed_up }
   }
 

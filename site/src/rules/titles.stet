@@ -15,6 +15,8 @@ pub fn is_join(title: Str) -> Bool {
     or (name.ends_with(" Join") and (name.starts_with("Hash ") or name.starts_with("Merge ")))
 }
 
+pub fn is_gather(title: Str) -> Bool { plain_operation(title) is "Gather" | "Gather Merge" }
+
 // A step that has fewer inputs than this shows that its report was cut off.
 pub fn least_inputs(title: Str) -> Int {
   if is_join(title) { return 2 }

@@ -97,7 +97,7 @@ view TimeWorking(finding: Finding, run: Run) {
       <Sum
         label="Total"
         working="{exact_time(run.time_per_loop)} × {loops(run.loops)}"
-        total={exact_time(finding.step.total_time())}
+        total={exact_time(finding.step.work())}
       />
       if children.size > ctes.size {
         <Sum
