@@ -18,7 +18,7 @@ pub live own_text: Text? = if find_problem(@saved.value) is none { @saved.value 
 pub live sample: Sample? = if @own_text is none { @picked else :runaway_loop } else { @picked }
 pub live text: Text = if @sample is some(shown) { shown.report } else { @saved.value }
 live report = read_checked(@text)
-pub live analysis = analyze(@report, @tolerance)
+pub live analysis = analyze(@report, @tolerance, :work)
 
 // Until a step is chosen, the one that most needs a look is selected.
 pub live selected: Size =

@@ -7,17 +7,24 @@ import ./estimates {
 }
 import ./excuses { find_excuses }
 import ./plan { Micros, Plan, Step, is_ascending }
+import ./processes { Basis, Processes, count_processes, is_total, processes_of, total_time }
 import ./report { Report }
-import ./timing { Cost, costs, is_cost_of, parts_add_up, rank, taken_out, time_under }
+import ./timing {
+  Cost, children_time, costs, is_cost_of, parts_add_up, rank, taken_out, time_under,
+}
 
 // One step, and what was found out about it.
 pub data Finding {
   key at: Size,
   step: Step,
+  processes: Processes,
+  // These times are by the clock or as work, whichever was asked for.
+  total: Micros,
+  children_time: Micros,
   cost: Cost,
   cte_times: List<CteTime>,
   // Its part of all the steps' own time, from 0 to 1. A share of the root's time could be more than
-  // the whole, since parallel workers run at once.
+  // the whole, if there's a discrepancy.
   share: F64,
   estimate: Assessment,
   // The blamed steps whose errors reach this one, and the steps that this one's error reaches.
@@ -25,11 +32,11 @@ pub data Finding {
   heirs: List<Size> = [],
 }
 
-pub data Analysis { report: Report, findings: List<Finding>, ranking: List<Int> }
+pub data Analysis { report: Report, basis: Basis, findings: List<Finding>, ranking: List<Int> }
 
-pub fn analyze(report: Report, tolerance: Tolerance) -> Analysis {
+pub fn analyze(report: Report, tolerance: Tolerance, basis: Basis) -> Analysis {
   spec steps = report.plan.steps
-  claim identical(result.report, report)
+  claim identical(result.report, report) and result.basis == basis
   claim result.findings.size == steps.size
   claim every at in 0..steps.size { identical(result.findings[at].step, steps[at]) }
   claim every at in 0..steps.size {
@@ -78,9 +85,16 @@ pub fn analyze(report: Report, tolerance: Tolerance) -> Analysis {
     every origin in finding.origins { origin < steps.size and steps[origin].run is not none }
   }
 
-  spec all_splits = split_times(report.plan)
-  claim every at in 0..steps.size {
-    is_cost_of(result.findings[at].cost, report.plan, all_splits, at)
+  claim every at, finding in result.findings {
+    finding.processes == processes_of(report.plan, at)
+      and is_total(finding.total, steps[at], finding.processes, basis)
+  }
+
+  spec all_totals = result.findings.map(finding => finding.total)
+  spec all_splits = split_times(report.plan, all_totals)
+  claim every at, finding in result.findings {
+    finding.children_time == time_under(report.plan, all_totals, at)
+      and is_cost_of(finding.cost, finding.total, taken_out(report.plan, all_splits, at))
   }
 
   claim result.findings.sum(it => it.cost.own_time() - it.cost.excess()) == steps[0].work()
@@ -94,13 +108,13 @@ pub fn analyze(report: Report, tolerance: Tolerance) -> Analysis {
 
   claim every at, finding in result.findings {
     finding.cost.own_time() - finding.cost.excess()
-      == steps[at].work() - time_under(steps, at) - finding.cte_times.sum(it => Int(it.time))
+      == finding.total - finding.children_time - finding.cte_times.sum(it => Int(it.time))
   }
 
   // Scanning a CTE never gives a step a discrepancy, or makes one larger.
   claim every at, finding in result.findings {
     if not finding.cte_times.any(it => it.is_left_over) {
-      finding.cost.excess() == max(0, time_under(steps, at) - steps[at].work())
+      finding.cost.excess() == max(0, finding.children_time - finding.total)
     }
   }
 
@@ -110,15 +124,18 @@ pub fn analyze(report: Report, tolerance: Tolerance) -> Analysis {
     result.findings[earlier].cost.own_time() >= result.findings[later].cost.own_time()
   }
 
-  splits = split_times(report.plan)
-  (step_costs, assessments) = (costs(report.plan, splits), assess(report.plan, tolerance))
+  processes = count_processes(report.plan)
+  totals =
+    List.filled_by(processes.size, at => total_time(report.plan.steps[at], processes[at], basis))
+  splits = split_times(report.plan, totals)
+  (step_costs, assessments) = (costs(report.plan, totals, splits), assess(report.plan, tolerance))
   prove every at in 0..steps.size {
     taken_out(report.plan, splits, at)
-      == time_under(steps, at)
+      == time_under(report.plan, totals, at)
         + splits[at].waited
         + left_over_under(report.plan.children[at], report.plan, splits)
   } by {
-    parts_add_up(report.plan, splits, at)
+    parts_add_up(report.plan, totals, splits, at)
   }
 
   all_time = max(1, step_costs.sum(cost => Int(cost.own_time())))
@@ -133,6 +150,9 @@ pub fn analyze(report: Report, tolerance: Tolerance) -> Analysis {
   findings = List.filled_by(assessments.size, at => Finding {
     at,
     step: report.plan.steps[at],
+    processes: processes[at],
+    total: totals[at],
+    children_time: children_time(report.plan, totals, at),
     cost: step_costs[at],
     cte_times: cte_times(report.plan, splits, at),
     share: F64(step_costs[at].own_time()) / F64(all_time),
@@ -143,7 +163,7 @@ pub fn analyze(report: Report, tolerance: Tolerance) -> Analysis {
 
   prove identical(findings.map(finding => finding.estimate), assessments)
   prove identical(findings.map(finding => finding.cost), step_costs)
-  Analysis { report, findings, ranking: rank(step_costs) }
+  Analysis { report, basis, findings, ranking: rank(step_costs) }
 }
 
 fn invert(traced: [List<Size>]) -> List<List<Size>> {

@@ -2,11 +2,11 @@ import ../samples/samples { Sample }
 import ./report { read_report }
 import ./sketch { sketch }
 
-fn of_sample(sample: Sample) -> Analysis { analyze(read_report(sample.report), 10.0) }
+fn of_sample(sample: Sample) -> Analysis { analyze(read_report(sample.report), 10.0, :work) }
 
 fn of_sketch(outline: Text) -> Analysis {
   plan = sketch(outline)
-  analyze(Report { plan, is_timed: false, planning_time: none, execution_time: none }, 10.0)
+  analyze(Report { plan, is_timed: false, planning_time: none, execution_time: none }, 10.0, :work)
 }
 
 test "a scan's bad estimate is why another scan is slow" {
@@ -35,7 +35,8 @@ test "a step that's stored isn't run again for each outer row" {
 }
 
 test "shares add up to the whole, even with parallel workers" {
-  analysis = of_sample(Sample.all[each(0..Sample.all.size)])
+  report = read_report(Sample.all[each(0..Sample.all.size)].report)
+  analysis = analyze(report, 10.0, each(Basis.clock, :work))
   expect analysis.findings.sum(finding => finding.share).is_near(1.0, 1.0e-9)
 }
 

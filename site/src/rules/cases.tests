@@ -47,3 +47,19 @@ pub const top_rows = """
     ->  Limit  (cost=0.00..9.00 rows=5 width=8) (actual time=0.001..0.020 rows=4 loops=1000)
           ->  Index Scan using orders_shop on orders  (cost=0.00..9.00 rows=500 width=8) (actual time=0.001..0.015 rows=4 loops=1000)
   """
+
+pub const serial_and_parallel = """
+  Hash Join  (cost=0.00..9.00 rows=1000 width=8) (actual time=0.001..2600.000 rows=1000 loops=1)
+    ->  Seq Scan on orders  (cost=0.00..9.00 rows=1000 width=8) (actual time=0.001..1500.000 rows=1000 loops=1)
+    ->  Hash  (cost=0.00..9.00 rows=900 width=8) (actual time=0.001..1001.000 rows=900 loops=1)
+          ->  Gather  (cost=0.00..9.00 rows=900 width=8) (actual time=0.001..1000.000 rows=900 loops=1)
+                ->  Parallel Seq Scan on shops  (cost=0.00..9.00 rows=300 width=8) (actual time=0.001..990.000 rows=300 loops=3)
+  """
+
+pub const five_processes = """
+  Gather  (cost=0.00..9.00 rows=1000 width=8) (actual time=0.001..100.000 rows=1000 loops=1)
+    Workers Launched: 5
+    ->  Nested Loop  (cost=0.00..9.00 rows=200 width=8) (actual time=0.001..38.000 rows=200 loops=5)
+          ->  Parallel Seq Scan on shops  (cost=0.00..9.00 rows=200 width=8) (actual time=0.001..4.000 rows=200 loops=5)
+          ->  Index Scan using i on orders  (cost=0.00..9.00 rows=1 width=8) (actual time=0.001..0.152 rows=1 loops=1002)
+  """

@@ -7,31 +7,31 @@ import ./timing { children_time, time_under }
 // is what's taken out of its parent, which is its total less what its own scans waited.
 pub data Split { cte: Size?, waited: Micros, passed_up: Micros }
 
-pub fn split_times(plan: Plan) -> List<Split> {
-  claim are_splits_of(result, plan)
+pub fn split_times(plan: Plan, totals: [Micros]) -> List<Split> {
+  proved require totals.size == plan.steps.size
+  claim are_splits_of(result, plan, totals)
 
   var splits = List.filled_by(plan.steps.size, at => Split {
     cte: scanned_cte(plan, at),
     waited: 0,
-    passed_up: plan.steps[at].work(),
+    passed_up: totals[at],
   })
 
-  rooms = List.filled_by(splits.size, at => {
-    max(0, plan.steps[at].work() - children_time(plan, at))
-  })
+  rooms =
+    List.filled_by(splits.size, at => { max(0, Int(totals[at]) - children_time(plan, totals, at)) })
 
   order = List.filled_by(splits.size, at => at).sorted_by(at => (-rooms[at], at))
   prove every at in 0..splits.size { order.has(at) }
 
   // The scans of all the CTEs take turns together, since no scan reads two.
   prove every later in 0..order.size {
-    every earlier in 0..later { comes_before(plan, order[earlier], order[later]) }
+    every earlier in 0..later { comes_before(plan, totals, order[earlier], order[later]) }
   }
 
   for done, scan in order {
-    invariant are_totals_kept(splits, plan)
+    invariant are_totals_kept(splits, plan, totals)
     invariant every other in order[done..] { splits[other].waited == 0 }
-    invariant every other in order[..done] { has_had_turn(splits, plan, other) }
+    invariant every other in order[..done] { has_had_turn(splits, plan, totals, other) }
 
     cte = splits[scan].cte else continue
     time = min(rooms[scan], splits[cte].passed_up)
@@ -42,27 +42,29 @@ pub fn split_times(plan: Plan) -> List<Split> {
   splits
 }
 
-pub spec fn are_splits_of(splits: [Split], plan: Plan) -> Bool {
-  are_totals_kept(splits, plan) and every at in 0..splits.size { has_had_turn(splits, plan, at) }
+pub spec fn are_splits_of(splits: [Split], plan: Plan, totals: [Micros]) -> Bool {
+  are_totals_kept(splits, plan, totals)
+    and every at in 0..splits.size { has_had_turn(splits, plan, totals, at) }
 }
 
 // Each step's whole total is taken out exactly once, and no scan gives more than its room.
-spec fn are_totals_kept(splits: [Split], plan: Plan) -> Bool {
+spec fn are_totals_kept(splits: [Split], plan: Plan, totals: [Micros]) -> Bool {
   splits.size == plan.steps.size
-    and splits.sum(it => it.waited + it.passed_up) == plan.steps.sum(step => step.work())
+    and totals.size == plan.steps.size
+    and splits.sum(it => it.waited + it.passed_up) == totals.sum(it => Int(it))
     and every at, split in splits {
-      total = plan.steps[at].work()
+      total = totals[at]
       split.cte == cte_of(plan, at)
-        and split.waited <= (if split.cte is none { 0 } else { room(plan, at) })
+        and split.waited <= (if split.cte is none { 0 } else { room(plan, totals, at) })
         and split.passed_up + waited_for(splits, at) == total
         and ((at > 0 and plan.steps[at].role is :cte(_)) or split.passed_up == total)
     }
 }
 
-spec fn room(plan: Plan, at: Size) -> Int {
-  require at < plan.steps.size
+spec fn room(plan: Plan, totals: [Micros], at: Size) -> Int {
+  require at < plan.steps.size, totals.size == plan.steps.size
 
-  max(0, plan.steps[at].work() - time_under(plan.steps, at))
+  max(0, totals[at] - time_under(plan, totals, at))
 }
 
 spec fn waited_for(splits: [Split], cte: Size) -> Int {
@@ -70,20 +72,21 @@ spec fn waited_for(splits: [Split], cte: Size) -> Int {
 }
 
 // If a scan has room to spare, none of its CTE's time is left over or went to a later turn.
-spec fn has_had_turn(splits: [Split], plan: Plan, scan: Size) -> Bool {
-  require scan < splits.size, splits.size == plan.steps.size
+spec fn has_had_turn(splits: [Split], plan: Plan, totals: [Micros], scan: Size) -> Bool {
+  require scan < splits.size, splits.size == plan.steps.size, totals.size == plan.steps.size
 
   cte = splits[scan].cte else return true
-  if splits[scan].waited == room(plan, scan) { return true }
+  if splits[scan].waited == room(plan, totals, scan) { return true }
   cte < splits.size and splits[cte].passed_up == 0 and every other, split in splits {
-    if split.cte == cte and comes_before(plan, scan, other) { split.waited == 0 }
+    if split.cte == cte and comes_before(plan, totals, scan, other) { split.waited == 0 }
   }
 }
 
-spec fn comes_before(plan: Plan, scan: Size, other: Size) -> Bool {
-  require scan < plan.steps.size, other < plan.steps.size
+spec fn comes_before(plan: Plan, totals: [Micros], scan: Size, other: Size) -> Bool {
+  require scan < plan.steps.size, other < plan.steps.size, totals.size == plan.steps.size
 
-  room(plan, scan) > room(plan, other) or (room(plan, scan) == room(plan, other) and scan < other)
+  room(plan, totals, scan) > room(plan, totals, other)
+    or (room(plan, totals, scan) == room(plan, totals, other) and scan < other)
 }
 
 // What's taken out of a step for one CTE: as its scan, or as the step that it's printed under.

@@ -4,7 +4,7 @@ import ./cases { chained_ctes, deleting_cte, one_scan, two_scans }
 import ./plan { Run, Step }
 import ./report { Report, read_report }
 
-fn of_report(text: Str) -> Analysis { analyze(read_report(text), 10.0) }
+fn of_report(text: Str) -> Analysis { analyze(read_report(text), 10.0, :work) }
 
 // These are in milliseconds, and a discrepancy is negative.
 fn own_times(text: Str) -> List<Int> {
@@ -89,7 +89,7 @@ fn shown_times(nodes: [Node], totals: [Int]) -> List<Int> {
   })
 
   report = Report { plan: Plan(steps), is_timed: true, planning_time: none, execution_time: none }
-  analyze(report, 10.0).findings.map(it => it.cost.own_time() - it.cost.excess())
+  analyze(report, 10.0, :work).findings.map(it => it.cost.own_time() - it.cost.excess())
 }
 
 // What a database would measure, if each node's time were its own work. A CTE works while a scan

@@ -1,6 +1,7 @@
-// Separates each step's own time from its children's, and ranks the steps by it.
+// Separates each step's own time from its children's, and ranks the steps by it. `totals` has each
+// step's total, by the clock or as work.
 import ./cte_time { Split, are_splits_of, left_over_under }
-import ./plan { Micros, Plan, Step, is_ascending }
+import ./plan { Micros, Plan, is_ascending }
 
 part proofs/timing
 
@@ -21,25 +22,25 @@ pub fn Cost.excess(self) -> Micros {
 }
 
 // The totals of a step's children, apart from its CTEs.
-pub spec fn time_under(steps: [Step], parent: Int) -> Int {
-  steps.sum(step => if step.parent == some(parent) and step.role is not :cte(_) {
-    step.work()
-  } else {
+pub spec fn time_under(plan: Plan, totals: [Micros], at: Size) -> Int {
+  require at < plan.steps.size, totals.size == plan.steps.size
+
+  plan.children[at].sum(child => if plan.steps[child].role is :cte(_) {
     0
+  } else {
+    Int(totals[child])
   })
 }
 
-// The time that's shown for a step's children is the time that was taken out of its own.
-pub fn children_time(plan: Plan, at: Size) -> Int {
-  require at < plan.steps.size
-  claim result == time_under(plan.steps, at)
+pub fn children_time(plan: Plan, totals: [Micros], at: Size) -> Micros {
+  proved require at < plan.steps.size, totals.size == plan.steps.size
+  claim result == time_under(plan, totals, at)
 
-  proof children_add_up(plan, at, plan.steps.size, plan.children[at].size)
-  plan.children[at].sum(child => time_as_child(plan.steps[child]))
-}
-
-fn time_as_child(step: Step) -> Int {
-  if step.role is :cte(_) { 0 } else { step.work() }
+  plan.children[at].sum(child => if plan.steps[child].role is :cte(_) {
+    0
+  } else {
+    Int(totals[child])
+  })
 }
 
 // All that's taken out of a step: what it waited for a CTE, and what its children passed up.
@@ -49,53 +50,47 @@ pub spec fn taken_out(plan: Plan, splits: [Split], at: Size) -> Int {
   splits[at].waited + plan.children[at].sum(child => Int(splits[child].passed_up))
 }
 
-pub spec fn is_cost_of(cost: Cost, plan: Plan, splits: [Split], at: Size) -> Bool {
-  require at < plan.steps.size, splits.size == plan.steps.size
-
-  (total, taken) = (plan.steps[at].work(), taken_out(plan, splits, at))
+pub spec fn is_cost_of(cost: Cost, total: Int, taken: Int) -> Bool {
   match cost {
     :own(time) => taken <= total and time == total - taken
     :discrepancy(time) => taken > total and time == taken - total
   }
 }
 
-pub fn costs(plan: Plan, splits: [Split]) -> List<Cost> {
-  proved require splits.size == plan.steps.size
+pub fn costs(plan: Plan, totals: [Micros], splits: [Split]) -> List<Cost> {
+  proved require splits.size == plan.steps.size, totals.size == plan.steps.size
   claim result.size == plan.steps.size
-  claim every at in 0..result.size { is_cost_of(result[at], plan, splits, at) }
-
-  // No time is lost or made up.
-  claim if are_splits_of(splits, plan) {
-    result.sum(cost => cost.own_time() - cost.excess()) == plan.steps[0].work()
+  claim every at in 0..result.size {
+    is_cost_of(result[at], totals[at], taken_out(plan, splits, at))
   }
 
-  balances(plan, splits)
+  // No time is lost or made up.
+  claim if are_splits_of(splits, plan, totals) {
+    result.sum(cost => cost.own_time() - cost.excess()) == totals[0]
+  }
+
+  balances(plan, totals, splits)
     .map(left => if left >= 0 { Cost.own(left) } else { Cost.discrepancy(-left) })
 }
 
 // What's left of each step's time, which may be negative.
-fn balances(plan: Plan, splits: [Split]) -> List<Int> {
-  proved require splits.size == plan.steps.size
+fn balances(plan: Plan, totals: [Micros], splits: [Split]) -> List<Int> {
+  proved require splits.size == plan.steps.size, totals.size == plan.steps.size
   claim result.size == plan.steps.size
   claim result.sum() + splits.sum(it => it.waited + it.passed_up)
-    == splits[0].passed_up + plan.steps.sum(it => it.work())
-  claim every at in 0..result.size {
-    result[at] == plan.steps[at].work() - taken_out(plan, splits, at)
-  }
+    == splits[0].passed_up + totals.sum(it => Int(it))
+  claim every at in 0..result.size { result[at] == totals[at] - taken_out(plan, splits, at) }
 
   var left = List<Int>()
   for done, step in plan.steps {
     invariant left.size == done
     invariant if done > 0 {
       left.sum() + splits[..done].sum(it => it.waited + it.passed_up)
-        == splits[0].passed_up + plan.steps[..done].sum(it => it.work())
+        == splits[0].passed_up + totals[..done].sum(it => Int(it))
     }
 
     invariant every at in 0..done {
-      left[at]
-        == plan.steps[at].work()
-          - splits[at].waited
-          - passed_up_before(done, plan.children[at], splits)
+      left[at] == totals[at] - splits[at].waited - passed_up_before(done, plan.children[at], splits)
     }
 
     prove every children in plan.children {
@@ -106,7 +101,7 @@ fn balances(plan: Plan, splits: [Split]) -> List<Int> {
       one_more_passes_up(done, children, splits)
     }
 
-    left.push(step.work() - splits[done].waited)
+    left.push(Int(totals[done]) - splits[done].waited)
     if step.parent is some(parent) { left[parent] -= splits[done].passed_up }
   }
 

@@ -1,7 +1,10 @@
 import ./cte_time { split_times }
-import ./plan { Loops, Run }
+import ./plan { Loops, Run, Step }
 
-fn costs_of(plan: Plan) -> List<Cost> { costs(plan, split_times(plan)) }
+fn costs_of(plan: Plan) -> List<Cost> {
+  totals = plan.steps.map(step => step.work())
+  costs(plan, totals, split_times(plan, totals))
+}
 
 fn timed(parent: Size?, time_per_loop: Micros, loops: Loops = 1) -> Step {
   run = Run { rows_per_loop: 1.0, time_per_loop, loops }

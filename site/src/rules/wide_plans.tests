@@ -13,5 +13,5 @@ test "a step's work doesn't grow with the number of its siblings" {
       + "\n    {scan}: 100000 {later}".repeat(width / 2)
   )
   report = Report { plan, is_timed: false, planning_time: none, execution_time: none }
-  expect analyze(report, 10.0).findings.count(it => it.estimate.excuse == :stopped(0)) == 2
+  expect analyze(report, 10.0, :work).findings.count(it => it.estimate.excuse == :stopped(0)) == 2
 }

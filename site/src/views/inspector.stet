@@ -1,7 +1,6 @@
 import icons { Icon }
 import ../rules/analysis { Finding }
 import ../rules/plan { Run }
-import ../rules/timing { children_time }
 import ../session
 import ../words/amounts { count, exact_time, loops, percent, rows }
 import ../words/explain { explain_estimate, explain_time }
@@ -103,7 +102,7 @@ view TimeWorking(finding: Finding, run: Run) {
         <Sum
           label="Children"
           working={if ctes.is_empty() { "" } else { "apart from CTEs" }}
-          total={exact_time(children_time(plan, finding.at))}
+          total={exact_time(finding.children_time)}
         />
       }
       for i, taken in finding.cte_times key i {

@@ -10,7 +10,7 @@ fn about_root(outline: Text) -> Text {
     execution_time: none,
   }
 
-  explain_estimate(analyze(report, 10.0).findings[0], 10.0)
+  explain_estimate(analyze(report, 10.0, :work).findings[0], 10.0)
 }
 
 test "an explanation splits a miss between a step and its inputs" {
@@ -46,7 +46,8 @@ test "a discrepancy is given its likely cause" {
     (scanned_cte + timed("  -> Scan", "19"), "report is whole"),
   )
   report = read_report(text)
-  expect explain_time(report.plan, analyze(report, 10.0).findings[0])?.contains(cause) == true
+  expect explain_time(report.plan, analyze(report, 10.0, :work).findings[0])?.contains(cause)
+    == true
 }
 
 test "an empty result is put down to an empty input, and not to a miss that no input had" {
