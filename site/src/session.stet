@@ -2,6 +2,7 @@
 import storage
 import ./rules/analysis { analyze }
 import ./rules/blame { Tolerance }
+import ./rules/processes { Basis }
 import ./rules/report { Report, find_problem, read_report }
 import ./samples/samples { Sample }
 
@@ -11,6 +12,7 @@ live saved = storage.slot("report", "", area: :session)
 var picked: Sample? = none
 var chosen: Size? = none
 pub var tolerance: Tolerance = 10.0
+pub var basis = Basis.clock
 
 pub live own_text: Text? = if find_problem(@saved.value) is none { @saved.value } else { none }
 
@@ -18,7 +20,7 @@ pub live own_text: Text? = if find_problem(@saved.value) is none { @saved.value 
 pub live sample: Sample? = if @own_text is none { @picked else :runaway_loop } else { @picked }
 pub live text: Text = if @sample is some(shown) { shown.report } else { @saved.value }
 live report = read_checked(@text)
-pub live analysis = analyze(@report, @tolerance, :work)
+pub live analysis = analyze(@report, @tolerance, @basis)
 
 // Until a step is chosen, the one that most needs a look is selected.
 pub live selected: Size =
@@ -45,3 +47,5 @@ pub fn move_selection(by: Int) {
 }
 
 pub fn set_tolerance(next: Tolerance) { @tolerance = next }
+
+pub fn set_basis(next: Basis) { @basis = next }

@@ -209,6 +209,16 @@ pub fn Analysis.culprits(self) -> List<Finding> {
     .sorted_by(it => (it.estimate.verdict == :worsens, -it.heirs.size, -it.estimate.own_factor()))
 }
 
+// Otherwise the clock and the work are the same, and there's nothing to choose.
+pub fn Analysis.has_parallel_time(self) -> Bool {
+  @report.is_timed and @findings.any(finding => finding.processes.are_several())
+}
+
+// Whether a step's total is its work divided among several processes.
+pub fn Analysis.is_divided(self, at: Size) -> Bool {
+  @basis == :clock and @findings[at].processes.are_several()
+}
+
 pub fn Analysis.slowest(self) -> Finding? {
   spec top = @findings[@ranking[0]]
   claim if top.cost.own_time() > 0 { identical(result, some(top)) } else { result is none }

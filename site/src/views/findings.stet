@@ -2,6 +2,7 @@ import icons { Icon }
 import widgets/toasts
 import ../rules/analysis { Finding }
 import ../rules/blame { Tolerance }
+import ../rules/processes { Basis }
 import ../session
 import ../words/amounts { brief_time, times }
 import ../words/summary
@@ -56,15 +57,33 @@ view Culprits() {
 
 view TimeSinks() {
   <div class="part time-sinks tone-time">
-    <h2>"Where the time goes"</h2>
+    <header>
+      <h2>"Where the time goes"</h2>
+      if session.analysis.has_parallel_time() {
+        <div class="segmented" role="group" aria-label="Which times are compared">
+          for basis in Basis.all {
+            <button
+              class="small"
+              aria-pressed={session.basis == basis}
+              on.click={session.set_basis(basis)}
+            >
+              {basis.label}
+            </button>
+          }
+        </div>
+      }
+    </header>
     <ul>
       match session.analysis.slowest() {
-        some(finding) => <Item finding={finding} line={summary.slowest_line(finding)}/>
+        some(finding) => <Item
+          finding={finding}
+          line={summary.slowest_line(session.analysis, finding)}
+        />
         none => <li>{summary.no_slowest_line(session.analysis)}</li>
       }
       if summary.outside_line(session.analysis) is some(line) { <li>{line}</li> }
       for finding in session.analysis.discrepancies() {
-        <Item finding={finding} line={summary.discrepancy_line(finding)}/>
+        <Item finding={finding} line={summary.discrepancy_line(session.analysis, finding)}/>
       }
     </ul>
   </div>

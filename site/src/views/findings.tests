@@ -32,12 +32,13 @@ test "time that no step accounts for is pointed out" {
 test "the findings can be copied, with any discrepancy" {
   tab = open_tab("/")
   tab.click("Parallel workers")
+  tab.click("Work")
   tab.click("Copy findings")
   expect tab.copied() == """
     Where estimates go wrong
     No step is to blame for an error of 10× or more.
 
-    Where the time goes
+    Where the time goes (Work)
     - Step 5: Parallel Seq Scan on trips t. 3.07 s in 3 loops, 78% of all own time.
     - Step 2: Gather Merge. Its children report 2.59 s more than it does.
     """

@@ -61,6 +61,10 @@ view Terms() {
     <dd>"Its estimate is bad because an input's was. Mend that one first."</dd>
     <dt class="tone-idle">"dashed card"</dt>
     <dd>"It never ran, or its count can't be compared. It isn't blamed."</dd>
+    <dt class="tone-time">"Clock, Work"</dt>
+    <dd>
+      "Work is a step's time over all its loops. Clock divides that by the processes that ran it at once, inside a Gather."
+    </dd>
     <dt class="tone-time">"own time"</dt>
     <dd>
       "Its time less its children's. A CTE's comes out of its scans first. The bar is its share of all own time."

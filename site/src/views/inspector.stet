@@ -2,7 +2,7 @@ import icons { Icon }
 import ../rules/analysis { Finding }
 import ../rules/plan { Run }
 import ../session
-import ../words/amounts { count, exact_time, loops, percent, rows }
+import ../words/amounts { count, exact_time, loops, percent, processes, rows }
 import ../words/explain { explain_estimate, explain_time }
 import ../words/labels { role_label, tone, verdict_label }
 import ./step_link { StepLink }
@@ -80,6 +80,7 @@ view RowWorking(finding: Finding) {
 view TimeWorking(finding: Finding, run: Run) {
   plan = session.analysis.report.plan
   (children, ctes) = (plan.children[finding.at], plan.ctes[finding.at])
+  is_divided = session.analysis.is_divided(finding.at)
 
   <div class="part time-working tone-time">
     <h3>
@@ -94,10 +95,17 @@ view TimeWorking(finding: Finding, run: Run) {
     </h3>
     <dl>
       <Sum
-        label="Total"
+        label={if is_divided { "Work" } else { "Total" }}
         working="{exact_time(run.time_per_loop)} × {loops(run.loops)}"
         total={exact_time(finding.step.work())}
       />
+      if is_divided {
+        <Sum
+          label="Total"
+          working="divided by {processes(finding.processes)}"
+          total={exact_time(finding.total)}
+        />
+      }
       if children.size > ctes.size {
         <Sum
           label="Children"
@@ -119,7 +127,7 @@ view TimeWorking(finding: Finding, run: Run) {
         }
       }
     </dl>
-    if explain_time(plan, finding) is some(warning) { <p>{warning}</p> }
+    if explain_time(session.analysis, finding) is some(warning) { <p>{warning}</p> }
     if session.analysis.loop_driver(finding.at) is some(driver) {
       <p>
         "It ran so often because step {driver.at + 1} gave {rows(driver.step.actual_rows())}, "

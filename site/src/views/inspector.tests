@@ -23,6 +23,7 @@ test "own time is the total less the children's" {
 test "a discrepancy is shown in place of a negative time" {
   tab = open_tab("/")
   tab.click("Parallel workers")
+  tab.click("Work")
   tab.click("Step 2: Gather Merge")
   expect tab.texts(css(".time-working dt")) == ["Total", "Children", "Discrepancy"]
   expect tab.texts(css(".time-working .total")) == ["1,340.109 ms", "3,931.380 ms", "2,591.271 ms"]
@@ -34,6 +35,7 @@ test "a time that's shared with workers or a CTE comes with a warning" {
   tab = open_tab("/")
   expect tab.count(css(".time-working p")) == 0
   tab.click("Parallel workers")
+  tab.click("Work")
   expect tab.has_text(css(".time-working"), "This adds up the time of workers")
   tab.click("Two bad guesses")
   tab.click("Step 7: CTE Scan on alerts d")

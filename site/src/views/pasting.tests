@@ -19,3 +19,10 @@ pub fn enter(tab: BrowserTab, report: Str) {
 }
 
 pub fn cards(tab: BrowserTab) -> List<Text> { tab.texts(css(".step-card strong")) }
+
+// Selects a step, and reads each row of the sums behind its time.
+pub fn time_working(tab: BrowserTab, step: Str) -> List<Text> {
+  tab.click(step)
+  columns = ["dt", ".working", ".total"].map(part => tab.texts(css(".time-working {part}")))
+  List.filled_by(columns[0].size, row => columns.map(column => column[row]).join(" | "))
+}

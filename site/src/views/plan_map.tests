@@ -32,6 +32,7 @@ test "cards show own times and verdicts" {
     == ["↑974× inherited", "↑848× starts here", "estimate OK"]
   expect tab.count(css(".pipe.tone-blamed")) == 1 and tab.count(css(".pipe.tone-inherited")) == 3
   tab.click("Parallel workers")
+  tab.click("Work")
   expect tab.texts(css(".step-card .time"))[..3] == ["0.009 ms", "2.59 s gap", "367 ms"]
   tab.click("Idle branch")
   expect tab.texts(css(".step-card .verdict"))[3..] == List.filled(5, "never ran")

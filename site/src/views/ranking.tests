@@ -14,6 +14,7 @@ test "steps are ranked by their own time, and not by their total" {
 test "a discrepancy ranks last, and is spelled out" {
   tab = open_tab("/")
   tab.click("Parallel workers")
+  tab.click("Work")
   expect tab.texts(css(".ranking .amount")).last() == "children exceed it by 2,591.271 ms"
 }
 

@@ -11,6 +11,8 @@ test "a verbose parallel report has the same answers in each of its forms" {
   expect tab.texts(css(".step-card .verdict"))
     == ["estimate OK", "estimate OK", "estimate OK", "↑1,500× starts here"]
   expect tab.texts(css(".culprits p")) == ["Expected 6,000 rows, got 9,000,000."]
+  expect tab.texts(css(".ranking .amount")) == ["700.000 ms", "180.000 ms", "19.000 ms", "1.000 ms"]
+  tab.click("Work")
   expect tab.texts(css(".ranking .ordinal")) == ["4", "3", "1", "2"]
   expect tab.texts(css(".ranking .amount"))
     == ["2,100.000 ms", "540.000 ms", "1.000 ms", "children exceed it by 1,741.000 ms"]

@@ -1,5 +1,6 @@
 // Writes numbers for people to read.
 import ../rules/plan { Micros }
+import ../rules/processes { Processes }
 
 // A time to about three figures, for comparing at a glance.
 pub fn brief_time(time: Micros) -> Text {
@@ -36,6 +37,14 @@ pub fn loops(number: Int) -> Text {
   if number == 1 { "1 loop" } else { "{number.with_commas()} loops" }
 }
 
+// A count that two decimals can't hold is written as a fraction, so that a sum can be checked by
+// hand.
+pub fn processes(number: Processes) -> Text {
+  (input, gather) = (number.input_loops, number.gather_loops)
+  if i128(input) * 100 % i128(gather) == 0 { return "{count(F64(input) / F64(gather))} processes" }
+  "{input.with_commas()}/{gather.with_commas()} processes"
+}
+
 // This rounds down, so that a miss just under the tolerance doesn't seem to have reached it.
 pub fn times(factor: F64) -> Text {
   "{count(if factor < 10.0 { (factor * 10.0).floor() / 10.0 } else { factor.floor() })}×"
@@ -56,5 +65,11 @@ expect [0.0, 1.0, 0.25, 183_200.0, 3.2e40].map(rows)
   == ["0 rows", "1 row", "0.25 rows", "183,200 rows", "3.2e40 rows"]
 
 expect loops(1) == "1 loop" and loops(5089) == "5,089 loops"
+
+expect [(3, 1), (10, 4), (7, 3)].map(it => processes(Processes {
+  input_loops: it.0,
+  gather_loops: it.1,
+})) == ["3 processes", "2.5 processes", "7/3 processes"]
+
 expect [1.0, 9.99, 1848.9].map(times) == ["1×", "9.9×", "1,848×"]
 expect [0.0, 0.004, 0.691, 0.999, 1.0].map(percent) == ["0%", "<1%", "69%", ">99%", "100%"]

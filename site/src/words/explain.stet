@@ -1,8 +1,8 @@
 // Says in sentences why a step got its verdict, and what to make of its time.
-import ../rules/analysis { Finding }
+import ../rules/analysis { Analysis, Finding }
 import ../rules/blame { Miss }
 import ../rules/excuses { Excuse }
-import ../rules/plan { Plan }
+import ../rules/titles { is_gather }
 import ./amounts { exact_time, times }
 
 pub fn explain_estimate(finding: Finding, tolerance: F64) -> Text {
@@ -58,61 +58,77 @@ fn explain_excuse(excuse: Excuse) -> Text {
 }
 
 // A warning to go with a step's time, if it needs one.
-pub fn explain_time(plan: Plan, finding: Finding) -> Text? {
+pub fn explain_time(analysis: Analysis, finding: Finding) -> Text? {
   if finding.cost is :discrepancy(excess) {
-    return "{describe_excess(finding, exact_time(excess))}, so its own time can't be known. {likely_cause(plan, finding, excess)}"
+    return "{describe_excess(analysis, finding, exact_time(excess))}, so its own time can't be known. {likely_cause(analysis, finding, excess)}"
   }
 
   if finding.cte_times.any(taken => not taken.is_left_over) {
     return "A CTE's time is taken out of its scans. If it has several, each one's part is a guess."
   }
 
-  if is_under_gather(plan, finding.at) {
-    return "This adds up the time of workers that ran at once, so it can be more than the clock showed."
+  if not finding.processes.are_several() { return none }
+  match analysis.basis {
+    :clock => "Its processes ran at once, and this guesses that they shared the work evenly."
+    :work =>
+      "This adds up the time of workers that ran at once, so it can be more than the clock showed."
   }
-
-  none
 }
 
-pub fn describe_excess(finding: Finding, excess: Str) -> Text {
-  if left_over(finding) > 0 {
-    return "Its children, with the CTE time that's counted here, report {excess} more than it does"
+pub fn describe_excess(analysis: Analysis, finding: Finding, excess: Str) -> Text {
+  aside = if left_over(finding) > 0 { ", with the CTE time that's counted here," } else { "" }
+  children = analysis.report.plan.children[finding.at]
+
+  // A time that's been divided isn't what the report says.
+  if analysis.is_divided(finding.at) or children.any(child => analysis.is_divided(child)) {
+    return "By the clock, its children{aside} take {excess} more than it does"
   }
 
-  "Its children report {excess} more than it does"
+  "Its children{aside} report {excess} more than it does"
 }
 
 fn left_over(finding: Finding) -> Int {
   finding.cte_times.sum(taken => if taken.is_left_over { Int(taken.time) } else { 0 })
 }
 
-fn is_under_gather(plan: Plan, at: Size) -> Bool {
-  var below = at
-  while plan.steps[below].parent is some(parent) {
-    if plan.steps[parent].title.starts_with("Gather") {
-      return plan.steps[below].loops() > plan.steps[parent].loops()
-    }
-
-    below = parent
-  }
-
-  false
-}
-
-fn likely_cause(plan: Plan, finding: Finding, excess: Int) -> Text {
-  (step, children) = (finding.step, plan.children[finding.at])
-
-  // Each loop's time may have been rounded by half a microsecond.
-  rounding = (F64(step.loops()) + children.sum(child => F64(plan.steps[child].loops()))) / 2.0
-  if F64(excess) <= rounding {
+fn likely_cause(analysis: Analysis, finding: Finding, excess: Int) -> Text {
+  plan = analysis.report.plan
+  if is_within_rounding(analysis, finding, excess) {
     "Times per loop are rounded to 0.001 ms, which is enough to explain it."
-  } else if step.title.starts_with("Gather") {
-    "Its workers ran at once, and their times are added up."
   } else if excess <= left_over(finding) {
     "The CTE took longer than its scans had room for, as when it goes on changing a table after they end."
-  } else if children.any(child => plan.steps[child].role is :init_plan(_) | :sub_plan(_)) {
+  } else if has_workers(analysis, finding.at) {
+    match analysis.basis {
+      :clock => "Its workers may have gone on running while it wasn't being asked for rows."
+      :work => "Its workers ran at once, and their times are added up."
+    }
+  } else if plan.children[finding.at].any(
+    child => plan.steps[child].role is :init_plan(_) | :sub_plan(_)
+  ) {
     "An InitPlan's or a SubPlan's time is also counted in the step that uses its result, so it may be here twice."
   } else {
     "Check that the report is whole, and that its indents are intact."
   }
+}
+
+fn has_workers(analysis: Analysis, at: Size) -> Bool {
+  plan = analysis.report.plan
+  is_gather(plan.steps[at].title)
+    and plan.inputs(at).any(input => analysis.findings[input].processes.are_several())
+}
+
+fn is_within_rounding(analysis: Analysis, finding: Finding, excess: Int) -> Bool {
+  children = analysis.report.plan.children[finding.at]
+  most = rounding(analysis, finding.at) + children.sum(child => rounding(analysis, child))
+
+  // Dividing the step's own work rounds it down once more.
+  F64(excess) <= if analysis.is_divided(finding.at) { most.ceil() } else { most }
+}
+
+// Each loop's time may have been rounded by half a microsecond, which is divided as the time is.
+fn rounding(analysis: Analysis, at: Size) -> F64 {
+  finding = analysis.findings[at]
+  in_work = F64(finding.step.loops()) / 2.0
+  if not analysis.is_divided(at) { return in_work }
+  in_work * F64(finding.processes.gather_loops) / F64(finding.processes.input_loops)
 }

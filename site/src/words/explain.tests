@@ -1,4 +1,5 @@
 import ../rules/analysis { analyze }
+import ../rules/processes { Basis }
 import ../rules/report { Report, read_report }
 import ../rules/sketch { sketch }
 
@@ -28,6 +29,11 @@ fn timed(title: Text, time: Text, loops: Int = 1) -> Text {
   "{title} (cost=0..1 rows=1 width=4) (actual time=0..{time} rows=1 loops={loops})\n"
 }
 
+fn about_time(text: Str, at: Size, basis: Basis) -> Text {
+  analysis = analyze(read_report(text), 10.0, basis)
+  explain_time(analysis, analysis.findings[at]) else ""
+}
+
 test "a discrepancy is given its likely cause" {
   outer = timed("  -> Scan", "0")
   scanned_cte = timed("Append", "10")
@@ -45,9 +51,37 @@ test "a discrepancy is given its likely cause" {
     (timed("Result", "10") + "  CTE c\n" + timed("    -> Scan", "19"), "its scans had room for"),
     (scanned_cte + timed("  -> Scan", "19"), "report is whole"),
   )
-  report = read_report(text)
-  expect explain_time(report.plan, analyze(report, 10.0, :work).findings[0])?.contains(cause)
-    == true
+  expect about_time(text, 0, :work).contains(cause)
+}
+
+test "a Gather's discrepancy is only put down to added times if they were added" {
+  (loops, basis, said) = each(
+    (
+      3,
+      Basis.work,
+      "Its children report 26.000 ms more than it does, so its own time can't be known. Its workers ran at once, and their times are added up.",
+    ),
+    (
+      3,
+      Basis.clock,
+      "By the clock, its children take 2.000 ms more than it does, so its own time can't be known. Its workers may have gone on running while it wasn't being asked for rows.",
+    ),
+    (
+      1,
+      Basis.work,
+      "Its children report 2.000 ms more than it does, so its own time can't be known. Check that the report is whole, and that its indents are intact.",
+    ),
+  )
+  expect about_time(timed("Gather", "10") + timed("  -> Scan", "12", loops: loops), 0, basis)
+    == said
+}
+
+test "what rounding can explain is divided by the processes too" {
+  (time, cause) = each(("9.5", "rounded"), ("9.498", "report is whole"))
+  text = timed("Gather", "20")
+    + timed("  -> Append", time, loops: 4)
+    + timed("    -> Scan", "0.010", loops: 4000)
+  expect about_time(text, 1, each(Basis.clock, :work)).contains(cause)
 }
 
 test "an empty result is put down to an empty input, and not to a miss that no input had" {

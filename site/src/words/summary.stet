@@ -1,6 +1,6 @@
 // The main findings in a line each, for the page and for a reply to whoever sent the report.
 import ../rules/analysis { Analysis, Finding }
-import ./amounts { brief_time, count, loops, percent, rows, times }
+import ./amounts { brief_time, count, loops, percent, processes, rows, times }
 import ./explain { describe_excess }
 import ./labels { step_label }
 
@@ -22,8 +22,14 @@ pub fn no_culprit_line(tolerance: F64) -> Text {
   "No step is to blame for an error of {times(tolerance)} or more."
 }
 
-pub fn slowest_line(finding: Finding) -> Text {
-  "{brief_time(finding.cost.own_time())} in {loops(finding.step.loops())}, {percent(finding.share)} of all own time."
+pub fn slowest_line(analysis: Analysis, finding: Finding) -> Text {
+  shared = if analysis.is_divided(finding.at) {
+    " shared by {processes(finding.processes)}"
+  } else {
+    ""
+  }
+
+  "{brief_time(finding.cost.own_time())} in {loops(finding.step.loops())}{shared}, {percent(finding.share)} of all own time."
 }
 
 pub fn no_slowest_line(analysis: Analysis) -> Str {
@@ -34,8 +40,8 @@ pub fn no_slowest_line(analysis: Analysis) -> Str {
   }
 }
 
-pub fn discrepancy_line(finding: Finding) -> Text {
-  "{describe_excess(finding, brief_time(finding.cost.excess()))}."
+pub fn discrepancy_line(analysis: Analysis, finding: Finding) -> Text {
+  "{describe_excess(analysis, finding, brief_time(finding.cost.excess()))}."
 }
 
 pub fn outside_line(analysis: Analysis) -> Text? {
@@ -47,12 +53,17 @@ pub fn summary_text(analysis: Analysis, tolerance: F64) -> Text {
   var lines: List<Text> = ["Where estimates go wrong"]
   for finding in analysis.culprits() { lines.push(item(finding, culprit_line(finding))) }
   if analysis.culprits().is_empty() { lines.push(no_culprit_line(tolerance)) }
-  lines.push("\nWhere the time goes")
+  basis = if analysis.has_parallel_time() { " ({analysis.basis.label})" } else { "" }
+  lines.push("\nWhere the time goes{basis}")
   lines.push(
-    analysis.slowest().map(it => item(it, slowest_line(it))) else no_slowest_line(analysis)
+    analysis.slowest().map(it => item(it, slowest_line(analysis, it)))
+      else no_slowest_line(analysis)
   )
   if outside_line(analysis) is some(line) { lines.push(line) }
-  for finding in analysis.discrepancies() { lines.push(item(finding, discrepancy_line(finding))) }
+  for finding in analysis.discrepancies() {
+    lines.push(item(finding, discrepancy_line(analysis, finding)))
+  }
+
   lines.join("\n")
 }
 
