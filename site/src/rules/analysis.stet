@@ -1,16 +1,18 @@
 // Puts together all that the page knows about a report.
 import ./blame { Tolerance }
-import ./cte_time { CteTime, cte_times, is_taken_out, left_over_under, split_times }
+import ./cte_time { cte_times, is_taken_out, left_over_under, split_times }
 import ./estimates {
   Assessment, assess, has_error, is_accounted_for, is_judged, is_origin, origins,
   sources_lead_to_origins,
 }
 import ./excuses { find_excuses }
+import ./init_plan_time { init_plan_times }
 import ./plan { Micros, Plan, Step, is_ascending }
 import ./processes { Basis, Processes, count_processes, is_total, processes_of, total_time }
 import ./report { Report }
 import ./timing {
-  Cost, children_time, costs, is_cost_of, parts_add_up, rank, taken_out, time_under,
+  Cost, SubqueryTime, children_time, costs, is_cost_of, parts_add_up, rank, taken_out, time_in,
+  time_under,
 }
 
 // One step, and what was found out about it.
@@ -22,7 +24,8 @@ pub data Finding {
   total: Micros,
   children_time: Micros,
   cost: Cost,
-  cte_times: List<CteTime>,
+  init_plan_times: List<SubqueryTime>,
+  cte_times: List<SubqueryTime>,
   // Its part of all the steps' own time, from 0 to 1. A share of the root's time could be more than
   // the whole, if there's a discrepancy.
   share: F64,
@@ -31,6 +34,8 @@ pub data Finding {
   origins: List<Size>,
   heirs: List<Size> = [],
 }
+
+pub fn Finding.subquery_times(self) -> List<SubqueryTime> { @init_plan_times + @cte_times }
 
 pub data Analysis { report: Report, basis: Basis, findings: List<Finding>, ranking: List<Int> }
 
@@ -91,30 +96,41 @@ pub fn analyze(report: Report, tolerance: Tolerance, basis: Basis) -> Analysis {
   }
 
   spec all_totals = result.findings.map(finding => finding.total)
-  spec all_splits = split_times(report.plan, all_totals)
+  spec all_init_times = init_plan_times(report.plan, all_totals)
+  claim every at, finding in result.findings { finding.init_plan_times == all_init_times[at] }
+
+  spec all_splits = split_times(report.plan, all_totals, all_init_times)
   claim every at, finding in result.findings {
     finding.children_time == time_under(report.plan, all_totals, at)
-      and is_cost_of(finding.cost, finding.total, taken_out(report.plan, all_splits, at))
+      and is_cost_of(
+        finding.cost,
+        finding.total,
+        time_in(finding.init_plan_times) + taken_out(report.plan, all_splits, at),
+      )
   }
 
   claim result.findings.sum(it => it.cost.own_time() - it.cost.excess()) == steps[0].work()
 
   // The sums that are shown for a step name each CTE that's taken out of it, and they add up.
   claim every at, finding in result.findings {
-    every taken: CteTime {
+    every taken: SubqueryTime {
       finding.cte_times.has(taken) == is_taken_out(taken, report.plan, all_splits, at)
     }
   }
 
   claim every at, finding in result.findings {
     finding.cost.own_time() - finding.cost.excess()
-      == finding.total - finding.children_time - finding.cte_times.sum(it => Int(it.time))
+      == finding.total
+        - finding.children_time
+        - time_in(finding.init_plan_times)
+        - time_in(finding.cte_times)
   }
 
   // Scanning a CTE never gives a step a discrepancy, or makes one larger.
   claim every at, finding in result.findings {
     if not finding.cte_times.any(it => it.is_left_over) {
-      finding.cost.excess() == max(0, finding.children_time - finding.total)
+      finding.cost.excess()
+        == max(0, finding.children_time + time_in(finding.init_plan_times) - finding.total)
     }
   }
 
@@ -127,8 +143,10 @@ pub fn analyze(report: Report, tolerance: Tolerance, basis: Basis) -> Analysis {
   processes = count_processes(report.plan)
   totals =
     List.filled_by(processes.size, at => total_time(report.plan.steps[at], processes[at], basis))
-  splits = split_times(report.plan, totals)
-  (step_costs, assessments) = (costs(report.plan, totals, splits), assess(report.plan, tolerance))
+  init_times = init_plan_times(report.plan, totals)
+  splits = split_times(report.plan, totals, init_times)
+  (step_costs, assessments) =
+    (costs(report.plan, totals, init_times, splits), assess(report.plan, tolerance))
   prove every at in 0..steps.size {
     taken_out(report.plan, splits, at)
       == time_under(report.plan, totals, at)
@@ -154,6 +172,7 @@ pub fn analyze(report: Report, tolerance: Tolerance, basis: Basis) -> Analysis {
     total: totals[at],
     children_time: children_time(report.plan, totals, at),
     cost: step_costs[at],
+    init_plan_times: init_times[at],
     cte_times: cte_times(report.plan, splits, at),
     share: F64(step_costs[at].own_time()) / F64(all_time),
     estimate: assessments[at],

@@ -63,3 +63,41 @@ pub const five_processes = """
           ->  Parallel Seq Scan on shops  (cost=0.00..9.00 rows=200 width=8) (actual time=0.001..4.000 rows=200 loops=5)
           ->  Index Scan using i on orders  (cost=0.00..9.00 rows=1 width=8) (actual time=0.001..0.152 rows=1 loops=1002)
   """
+
+pub const one_reader = """
+  Sort  (cost=0.00..9.00 rows=1000 width=8) (actual time=0.001..905.000 rows=1000 loops=1)
+    InitPlan 1 (returns $1)
+      ->  Aggregate  (cost=0.00..9.00 rows=1 width=8) (actual time=0.001..900.000 rows=1 loops=1)
+            ->  Seq Scan on orders  (cost=0.00..9.00 rows=1000 width=8) (actual time=0.001..600.000 rows=1000 loops=1)
+    ->  Index Scan using i on shops  (cost=0.00..9.00 rows=1000 width=8) (actual time=0.001..901.000 rows=1000 loops=1)
+          Index Cond: (id = $1)
+  """
+
+pub const gather_as_reader = """
+  Sort  (cost=0.00..9.00 rows=1000 width=8) (actual time=0.001..1410.000 rows=1000 loops=1)
+    InitPlan 1
+      ->  Seq Scan on limits  (cost=0.00..9.00 rows=1 width=8) (actual time=0.001..400.000 rows=1 loops=1)
+    ->  Gather  (cost=0.00..9.00 rows=900 width=8) (actual time=0.001..1405.000 rows=900 loops=1)
+          ->  Parallel Seq Scan on orders  (cost=0.00..9.00 rows=300 width=8) (actual time=0.001..1000.000 rows=300 loops=3)
+                Filter: (price > (InitPlan 1).col1)
+  """
+
+pub const init_plan_and_cte = """
+  CTE Scan on c  (cost=0.00..9.00 rows=1000 width=8) (actual time=0.001..1010.000 rows=1000 loops=1)
+    Filter: (price > $1)
+    CTE c
+      ->  Seq Scan on orders  (cost=0.00..9.00 rows=1000 width=8) (actual time=0.001..1000.000 rows=1000 loops=1)
+    InitPlan 2 (returns $1)
+      ->  Aggregate  (cost=0.00..9.00 rows=1 width=8) (actual time=0.001..1005.000 rows=1 loops=1)
+            ->  CTE Scan on c c_1  (cost=0.00..9.00 rows=1000 width=8) (actual time=0.001..1003.000 rows=1000 loops=1)
+  """
+
+pub const two_readers = """
+  Append  (cost=0.00..9.00 rows=2000 width=8) (actual time=0.001..700.000 rows=2000 loops=1)
+    InitPlan 1 (returns $0,$1)
+      ->  Seq Scan on limits  (cost=0.00..9.00 rows=1 width=8) (actual time=0.001..500.000 rows=1 loops=1)
+    ->  Seq Scan on p1  (cost=0.00..9.00 rows=1000 width=8) (actual time=0.001..300.000 rows=1000 loops=1)
+          Filter: (low > $0)
+    ->  Seq Scan on p2  (cost=0.00..9.00 rows=1000 width=8) (actual time=0.001..380.000 rows=1000 loops=1)
+          Filter: (high < $1)
+  """

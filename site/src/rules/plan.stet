@@ -17,6 +17,9 @@ pub data Run { rows_per_loop: Rows, time_per_loop: Micros, loops: Loops }
 // An input hands its rows to its parent. The others are subqueries that are printed under it.
 pub type Role = input | init_plan(name: Text) | sub_plan(name: Text) | cte(name: Text)
 
+// The time of these is spent in the steps that read them, which needn't be their parents.
+pub fn Role.is_counted_elsewhere(self) -> Bool { self is :init_plan(_) | :cte(_) }
+
 pub data Step {
   title: Text,
   expected_per_loop: Rows,

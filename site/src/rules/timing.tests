@@ -1,9 +1,11 @@
 import ./cte_time { split_times }
+import ./init_plan_time { init_plan_times }
 import ./plan { Loops, Run, Step }
 
 fn costs_of(plan: Plan) -> List<Cost> {
   totals = plan.steps.map(step => step.work())
-  costs(plan, totals, split_times(plan, totals))
+  init_times = init_plan_times(plan, totals)
+  costs(plan, totals, init_times, split_times(plan, totals, init_times))
 }
 
 fn timed(parent: Size?, time_per_loop: Micros, loops: Loops = 1) -> Step {

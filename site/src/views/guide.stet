@@ -67,11 +67,11 @@ view Terms() {
     </dd>
     <dt class="tone-time">"own time"</dt>
     <dd>
-      "Its time less its children's. A CTE's comes out of its scans first. The bar is its share of all own time."
+      "Its time less its children's. An InitPlan's comes out of the steps that read it first, and a CTE's out of its scans. The bar is its share of all own time."
     </dd>
     <dt class="tone-time">"gap"</dt>
     <dd>
-      "Its children, with any CTE time that's counted here, come to this much more than it does."
+      "Its inputs and SubPlans, with any InitPlan or CTE time that's counted here, come to this much more than it does."
     </dd>
     <dt>"Area, Width, Log"</dt>
     <dd>"Rows set a pipe's cross-section, or its width, or its width on a log scale."</dd>

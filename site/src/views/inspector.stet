@@ -4,7 +4,7 @@ import ../rules/plan { Run }
 import ../session
 import ../words/amounts { count, exact_time, loops, percent, processes, rows }
 import ../words/explain { explain_estimate, explain_time }
-import ../words/labels { role_label, tone, verdict_label }
+import ../words/labels { children_label, role_label, tone, verdict_label }
 import ./step_link { StepLink }
 
 // The selected step, with the working behind each of its figures.
@@ -79,7 +79,7 @@ view RowWorking(finding: Finding) {
 
 view TimeWorking(finding: Finding, run: Run) {
   plan = session.analysis.report.plan
-  (children, ctes) = (plan.children[finding.at], plan.ctes[finding.at])
+  (children, subquery_times) = (plan.children[finding.at], finding.subquery_times())
   is_divided = session.analysis.is_divided(finding.at)
 
   <div class="part time-working tone-time">
@@ -106,21 +106,21 @@ view TimeWorking(finding: Finding, run: Run) {
           total={exact_time(finding.total)}
         />
       }
-      if children.size > ctes.size {
+      if children.any(child => not plan.steps[child].role.is_counted_elsewhere()) {
         <Sum
           label="Children"
-          working={if ctes.is_empty() { "" } else { "apart from CTEs" }}
+          working={children_label(plan, finding.at) else ""}
           total={exact_time(finding.children_time)}
         />
       }
-      for i, taken in finding.cte_times key i {
+      for i, taken in subquery_times key i {
         <Sum
-          label={role_label(plan.steps[taken.cte].role) else panic("it's a CTE")}
-          working="{if taken.is_left_over { "left over from" } else { "waited for" }} step {taken.cte + 1}"
+          label={role_label(plan.steps[taken.subquery].role) else panic("it's a subquery")}
+          working="{if taken.is_left_over { "left over from" } else { "waited for" }} step {taken.subquery + 1}"
           total={exact_time(taken.time)}
         />
       }
-      if not children.is_empty() or not finding.cte_times.is_empty() {
+      if not children.is_empty() or not subquery_times.is_empty() {
         match finding.cost {
           :own(time) => <Sum label="Own" total={exact_time(time)}/>
           :discrepancy(time) => <Sum label="Discrepancy" total={exact_time(time)}/>

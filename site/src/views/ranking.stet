@@ -3,7 +3,7 @@ import extra/data_table
 import ../rules/analysis { Analysis, Finding }
 import ../session
 import ../words/amounts { count, exact_time, percent }
-import ../words/labels { tone, verdict_label }
+import ../words/labels { children_label, tone, verdict_label }
 import ./step_link { StepLink }
 
 const rows_on_a_page = data_table.Query {}.page_size
@@ -82,7 +82,8 @@ view OwnTime(finding: Finding) {
         if finding.step.run is none
           or not session.analysis.report.is_timed => <span class="amount muted">"–"</span>
       :discrepancy(time) => <span class="amount gap">
-        "children exceed it by {exact_time(time)}"
+        is_plain = children_label(session.analysis.report.plan, finding.at) is none
+        "{if is_plain { "children" } else { "times taken out" }} exceed it by {exact_time(time)}"
       </span>
       :own(time) => {
         <span class="amount">{exact_time(time)}</span>

@@ -2,8 +2,10 @@
 import ../rules/analysis { Analysis, Finding }
 import ../rules/blame { Miss }
 import ../rules/excuses { Excuse }
+import ../rules/timing { time_in }
 import ../rules/titles { is_gather }
 import ./amounts { exact_time, times }
+import ./labels { children_label, subquery_kinds }
 
 pub fn explain_estimate(finding: Finding, tolerance: F64) -> Text {
   estimate = finding.estimate
@@ -63,51 +65,87 @@ pub fn explain_time(analysis: Analysis, finding: Finding) -> Text? {
     return "{describe_excess(analysis, finding, exact_time(excess))}, so its own time can't be known. {likely_cause(analysis, finding, excess)}"
   }
 
-  if finding.cte_times.any(taken => not taken.is_left_over) {
-    return "A CTE's time is taken out of its scans. If it has several, each one's part is a guess."
+  var warnings = List<Text>()
+  if finding.processes.are_several() {
+    warnings.push(match analysis.basis {
+      :clock => "Its processes ran at once, and this guesses that they shared the work evenly."
+      :work => "This adds up the time of workers that ran at once, so it can be more than the clock showed."
+    })
   }
 
-  if not finding.processes.are_several() { return none }
-  match analysis.basis {
-    :clock => "Its processes ran at once, and this guesses that they shared the work evenly."
-    :work =>
-      "This adds up the time of workers that ran at once, so it can be more than the clock showed."
+  if finding.init_plan_times.any(taken => not taken.is_left_over) {
+    warnings.push(
+      "An InitPlan's time is taken out of the steps that read its result, or their Gather. If there are several, each one's part is a guess."
+    )
   }
+
+  if finding.cte_times.any(taken => not taken.is_left_over) {
+    warnings.push(
+      "A CTE's time is taken out of its scans. If it has several, each one's part is a guess."
+    )
+  }
+
+  if warnings.is_empty() { none } else { warnings.join(" ") }
 }
 
 pub fn describe_excess(analysis: Analysis, finding: Finding, excess: Str) -> Text {
-  aside = if left_over(finding) > 0 { ", with the CTE time that's counted here," } else { "" }
-  children = analysis.report.plan.children[finding.at]
+  (plan, counted) = (analysis.report.plan, counted_in(analysis, finding))
+  kinds = subquery_kinds(plan, counted)
+  aside: Text = if not kinds.is_empty() {
+    ", with the {kinds.join(" and ")} time that's counted here,"
+  } else {
+    children_label(plan, finding.at).map(label => ", {label},") else ""
+  }
 
   // A time that's been divided isn't what the report says.
-  if analysis.is_divided(finding.at) or children.any(child => analysis.is_divided(child)) {
+  if analysis.is_divided(finding.at) or counted.any(at => analysis.is_divided(at)) {
     return "By the clock, its children{aside} take {excess} more than it does"
   }
 
   "Its children{aside} report {excess} more than it does"
 }
 
-fn left_over(finding: Finding) -> Int {
-  finding.cte_times.sum(taken => if taken.is_left_over { Int(taken.time) } else { 0 })
+// The steps whose time, or a part of it, is taken out of this one's.
+fn counted_in(analysis: Analysis, finding: Finding) -> List<Size> {
+  plan = analysis.report.plan
+  plan.children[finding.at].filter(child => not plan.steps[child].role.is_counted_elsewhere())
+    + finding.subquery_times().filter(taken => taken.time > 0).map(taken => taken.subquery)
 }
 
 fn likely_cause(analysis: Analysis, finding: Finding, excess: Int) -> Text {
   plan = analysis.report.plan
+  left_over = finding.subquery_times().filter(taken => taken.is_left_over)
   if is_within_rounding(analysis, finding, excess) {
     "Times per loop are rounded to 0.001 ms, which is enough to explain it."
-  } else if excess <= left_over(finding) {
-    "The CTE took longer than its scans had room for, as when it goes on changing a table after they end."
+  } else if excess <= time_in(left_over) and left_over.max_by(it => it.time) is some(largest) {
+    explain_left_over(analysis, largest.subquery)
   } else if has_workers(analysis, finding.at) {
     match analysis.basis {
       :clock => "Its workers may have gone on running while it wasn't being asked for rows."
       :work => "Its workers ran at once, and their times are added up."
     }
-  } else if plan.children[finding.at].any(
-    child => plan.steps[child].role is :init_plan(_) | :sub_plan(_)
-  ) {
-    "An InitPlan's or a SubPlan's time is also counted in the step that uses its result, so it may be here twice."
+  } else if plan.children[finding.at].any(child => plan.steps[child].role is :sub_plan(_)) {
+    "A SubPlan's time is also counted in the step that uses its result, so it may be here twice."
   } else {
     "Check that the report is whole, and that its indents are intact."
+  }
+}
+
+fn explain_left_over(analysis: Analysis, subquery: Size) -> Text {
+  if analysis.findings[subquery].step.role is :cte(_) {
+    return "The CTE took longer than its scans had room for, as when it goes on changing a table after they end."
+  }
+
+  readers = analysis.findings.filter(finding => {
+    finding.init_plan_times.any(taken => taken.subquery == subquery and not taken.is_left_over)
+  })
+
+  if readers.is_empty() {
+    "An InitPlan's time is also counted in the step that reads its result. The report doesn't show which that is, so it may be here twice."
+  } else if analysis.basis == :work and readers.any(reader => has_workers(analysis, reader.at)) {
+    "The Gather that reads the InitPlan had too little room for it, since its workers' times are added up."
+  } else {
+    "The InitPlan took longer than the steps that read it had room for."
   }
 }
 
@@ -118,8 +156,8 @@ fn has_workers(analysis: Analysis, at: Size) -> Bool {
 }
 
 fn is_within_rounding(analysis: Analysis, finding: Finding, excess: Int) -> Bool {
-  children = analysis.report.plan.children[finding.at]
-  most = rounding(analysis, finding.at) + children.sum(child => rounding(analysis, child))
+  most =
+    rounding(analysis, finding.at) + counted_in(analysis, finding).sum(at => rounding(analysis, at))
 
   // Dividing the step's own work rounds it down once more.
   F64(excess) <= if analysis.is_divided(finding.at) { most.ceil() } else { most }

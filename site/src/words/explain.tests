@@ -1,4 +1,5 @@
 import ../rules/analysis { analyze }
+import ../rules/cases { gather_as_reader, one_reader, two_readers }
 import ../rules/processes { Basis }
 import ../rules/report { Report, read_report }
 import ../rules/sketch { sketch }
@@ -49,6 +50,7 @@ test "a discrepancy is given its likely cause" {
     (timed("Gather", "10") + timed("  -> Scan", "9", loops: 3), "workers"),
     (timed("Result", "10") + "  InitPlan 1\n" + timed("    -> Scan", "19"), "An InitPlan's"),
     (timed("Result", "10") + "  CTE c\n" + timed("    -> Scan", "19"), "its scans had room for"),
+    (timed("Result", "10") + "  SubPlan 1\n" + timed("    -> Scan", "19"), "A SubPlan's"),
     (scanned_cte + timed("  -> Scan", "19"), "report is whole"),
   )
   expect about_time(text, 0, :work).contains(cause)
@@ -74,6 +76,28 @@ test "a Gather's discrepancy is only put down to added times if they were added"
   )
   expect about_time(timed("Gather", "10") + timed("  -> Scan", "12", loops: loops), 0, basis)
     == said
+}
+
+test "an InitPlan's time that's left over is put down to what kept it from its readers" {
+  (text, cause) = each(
+    (one_reader.replace("id = $1", "id = 1"), "The report doesn't show which that is"),
+    (
+      two_readers.replace("..500.", "..750."),
+      "took longer than the steps that read it had room for",
+    ),
+    (gather_as_reader, "The Gather that reads the InitPlan had too little room"),
+  )
+  expect about_time(text, 0, :work).contains(cause)
+}
+
+test "an InitPlan that's counted elsewhere isn't a part or a cause of a discrepancy" {
+  text = timed("Result", "10")
+    + "  InitPlan 1 (returns $0)\n"
+    + timed("    -> Scan", "0.001", loops: 9000)
+    + timed("  -> Scan", "12")
+    + "    Filter: $0"
+  expect about_time(text, 0, :clock)
+    == "Its children, apart from InitPlans, report 2.000 ms more than it does, so its own time can't be known. Check that the report is whole, and that its indents are intact."
 }
 
 test "what rounding can explain is divided by the processes too" {

@@ -2,7 +2,7 @@
 import ../rules/analysis { Finding }
 import ../rules/blame { Verdict }
 import ../rules/estimates { Assessment }
-import ../rules/plan { Role }
+import ../rules/plan { Plan, Role }
 import ../rules/titles { short_title }
 import ./amounts { times }
 
@@ -16,6 +16,20 @@ pub fn role_label(role: Role) -> Text? {
     :init_plan(name) | :sub_plan(name) => name.cut_text(" (").0
     :cte(name) => "CTE {name}"
   }
+}
+
+// Which of "InitPlan" and "CTE" are among these steps.
+pub fn subquery_kinds(plan: Plan, steps: [Size]) -> List<Text> {
+  var kinds = List<Text>()
+  if steps.any(at => plan.steps[at].role is :init_plan(_)) { kinds.push("InitPlan") }
+  if steps.any(at => plan.steps[at].role is :cte(_)) { kinds.push("CTE") }
+  kinds
+}
+
+// Says which of a step's children aren't in the time that's shown for them, if any aren't.
+pub fn children_label(plan: Plan, at: Size) -> Text? {
+  kinds = subquery_kinds(plan, plan.children[at])
+  if kinds.is_empty() { none } else { "apart from {kinds.map(kind => "{kind}s").join(" and ")}" }
 }
 
 pub fn verdict_label(estimate: Assessment) -> Text {

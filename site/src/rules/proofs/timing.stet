@@ -18,9 +18,9 @@ proof fn one_more_passes_up(at: Size, children: [Size], splits: [Split]) {
   }
 }
 
-// Every child but a CTE passes up its whole total.
+// Every input and SubPlan passes up its whole total.
 pub proof fn parts_add_up(plan: Plan, totals: [Micros], splits: [Split], at: Size) {
-  require at < plan.steps.size, are_splits_of(splits, plan, totals)
+  require at < plan.steps.size, are_totals_kept(splits, plan, totals)
   claim taken_out(plan, splits, at)
     == time_under(plan, totals, at)
       + splits[at].waited
@@ -30,10 +30,14 @@ pub proof fn parts_add_up(plan: Plan, totals: [Micros], splits: [Split], at: Siz
 }
 
 proof fn children_split_up(plan: Plan, totals: [Micros], splits: [Split], children: [Size]) {
-  require are_splits_of(splits, plan, totals), every child in children { child < plan.steps.size }
+  require are_totals_kept(splits, plan, totals),
+    every child in children { 0 < child < plan.steps.size }
   claim children.sum(child => Int(splits[child].passed_up))
-    == children.sum(child => if plan.steps[child].role is :cte(_) { 0 } else { Int(totals[child]) })
-      + left_over_under(children, plan, splits)
+    == children.sum(child => if plan.steps[child].role is :input | :sub_plan(_) {
+      Int(totals[child])
+    } else {
+      0
+    }) + left_over_under(children, plan, splits)
 
   if children.size > 0 {
     children_split_up(plan, totals, splits, children[..children.size - 1])
