@@ -24,4 +24,7 @@ aside {
 @media (max-width: 60rem) {
   main { grid-template-columns: minmax(0, 1fr) }
   aside { display: contents }
+
+  /* The findings come before the drawing, which is hard to read at this size. */
+  aside > :global(:first-child) { order: -1 }
 }

@@ -44,3 +44,15 @@ test "the findings can be copied, with any discrepancy" {
     """
   expect tab.texts(css(".headline")) == ["5 Parallel Seq Scan on trips t", "2 Gather Merge"]
 }
+
+test "on a phone, both findings can be read without scrolling, above the drawing" {
+  set_time_limit(120s)
+  tab = open_tab("/")
+  tab.resize(390, 844)
+  tab.click(each("Parallel workers", "Runaway loop", "Two bad guesses"))
+  (findings, drawing) =
+    (tab.bounding_box(css("[aria-label=Findings]")), tab.bounding_box(css(".map")))
+  expect 0.0 < findings.y and findings.y + findings.height <= min(drawing.y, 844.0)
+  expect drawing.y < tab.bounding_box(css("#inspector")).y
+  expect not tab.overflows_horizontally(css("html"))
+}
