@@ -67,7 +67,7 @@ view Terms() {
     </dd>
     <dt class="tone-time">"own time"</dt>
     <dd>
-      "Its time less its children's. An InitPlan's comes out of the steps that read it first, and a CTE's out of its scans. The bar is its share of all own time."
+      "Its time less its children's. An InitPlan's comes first out of the steps that read its result, and a CTE's out of its scans. The bar is its share of all own time."
     </dd>
     <dt class="tone-time">"gap"</dt>
     <dd>

@@ -23,7 +23,7 @@ test "the editor's key isn't typed into it, and it keeps its own keys" {
 test "the guide opens and closes" {
   tab = open_tab("/")
   tab.click("How to read this")
-  expect tab.is_visible("adds up here")
+  expect tab.is_visible("adds up here") and tab.is_visible("Clock, Work")
   tab.click("Close")
   expect not tab.is_visible("adds up here")
 }
