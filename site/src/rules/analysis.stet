@@ -118,7 +118,7 @@ pub fn analyze(report: Report, tolerance: Tolerance, basis: Basis) -> Analysis {
     }
   }
 
-  claim every at, finding in result.findings {
+  claim every finding in result.findings {
     finding.cost.own_time() - finding.cost.excess()
       == finding.total
         - finding.children_time
@@ -127,7 +127,7 @@ pub fn analyze(report: Report, tolerance: Tolerance, basis: Basis) -> Analysis {
   }
 
   // Scanning a CTE never gives a step a discrepancy, or makes one larger.
-  claim every at, finding in result.findings {
+  claim every finding in result.findings {
     if not finding.cte_times.any(it => it.is_left_over) {
       finding.cost.excess()
         == max(0, finding.children_time + time_in(finding.init_plan_times) - finding.total)

@@ -15,3 +15,16 @@ test "a step's work doesn't grow with the number of its siblings" {
   report = Report { plan, is_timed: false, planning_time: none, execution_time: none }
   expect analyze(report, 10.0, :work).findings.count(it => it.estimate.excuse == :stopped(0)) == 2
 }
+
+test "a step doesn't search the InitPlans, nor an InitPlan the steps" {
+  (top, shares_one) = (each("Append", "Gather"), each(true, false))
+  names = List.filled_by(width / 4, at => "${if shares_one { 0 } else { at }}")
+  init_plans = names[..if shares_one { 1 } else { names.size }].map(
+    name => "\n  InitPlan 1 (returns {name})\n    Result: 1 1"
+  )
+  scans = names.map(name => "\n    Seq Scan: 1 1\n      Filter {name}")
+  plan = sketch("{top}: 1 1{init_plans.join("")}\n  Append: 1 1{scans.join("")}")
+  report = Report { plan, is_timed: false, planning_time: none, execution_time: none }
+  expect analyze(report, 10.0, :clock).findings.sum(it => Int(it.init_plan_times.size))
+    == if top == "Gather" { init_plans.size } else { names.size }
+}
