@@ -6,13 +6,13 @@ import ./estimates {
   sources_lead_to_origins,
 }
 import ./excuses { find_excuses }
-import ./init_plan_time { init_plan_times }
+import ./init_plan_time { fits, init_plan_times, time_for }
 import ./plan { Micros, Plan, Step, is_ascending }
 import ./processes { Basis, Processes, count_processes, is_total, processes_of, total_time }
 import ./report { Report }
 import ./timing {
-  Cost, SubqueryTime, children_time, costs, is_cost_of, parts_add_up, rank, taken_out, time_in,
-  time_under,
+  Cost, SubqueryTime, children_time, costs, find_rooms, is_cost_of, parts_add_up, rank, taken_out,
+  time_in, time_under,
 }
 
 // One step, and what was found out about it.
@@ -59,6 +59,7 @@ pub fn analyze(report: Report, tolerance: Tolerance, basis: Basis) -> Analysis {
 
   // A step's origins are the blamed steps whose errors reach it, and each has it as an heir.
   spec judged = result.findings.map(finding => finding.estimate)
+  claim identical(judged, assess(report.plan, tolerance))
   claim every at, finding in result.findings {
     every origin: Size { finding.origins.has(origin) == is_origin(judged, origin, at) }
   }
@@ -97,9 +98,17 @@ pub fn analyze(report: Report, tolerance: Tolerance, basis: Basis) -> Analysis {
 
   spec all_totals = result.findings.map(finding => finding.total)
   spec all_init_times = init_plan_times(report.plan, all_totals)
-  claim every at, finding in result.findings { finding.init_plan_times == all_init_times[at] }
+  claim identical(result.findings.map(finding => finding.init_plan_times), all_init_times)
 
-  spec all_splits = split_times(report.plan, all_totals, all_init_times)
+  // An InitPlan's whole total is taken out exactly once.
+  claim every at in 1..steps.size {
+    if steps[at].role is :init_plan(_) {
+      result.findings.sum(it => time_for(it.init_plan_times, at)) == result.findings[at].total
+    }
+  }
+
+  spec all_splits =
+    split_times(report.plan, all_totals, find_rooms(report.plan, all_totals, all_init_times))
   claim every at, finding in result.findings {
     finding.children_time == time_under(report.plan, all_totals, at)
       and is_cost_of(
@@ -134,6 +143,14 @@ pub fn analyze(report: Report, tolerance: Tolerance, basis: Basis) -> Analysis {
     }
   }
 
+  // Nor does reading an InitPlan.
+  claim every finding in result.findings {
+    if not finding.cte_times.any(it => it.is_left_over)
+        and not finding.init_plan_times.any(it => it.is_left_over) {
+      finding.cost.excess() == max(0, finding.children_time - finding.total)
+    }
+  }
+
   claim is_permutation(result.ranking, range_list(0, steps.size))
   claim every place in 1..steps.size {
     (earlier, later) = (result.ranking[place - 1], result.ranking[place])
@@ -144,7 +161,7 @@ pub fn analyze(report: Report, tolerance: Tolerance, basis: Basis) -> Analysis {
   totals =
     List.filled_by(processes.size, at => total_time(report.plan.steps[at], processes[at], basis))
   init_times = init_plan_times(report.plan, totals)
-  splits = split_times(report.plan, totals, init_times)
+  splits = split_times(report.plan, totals, find_rooms(report.plan, totals, init_times))
   (step_costs, assessments) =
     (costs(report.plan, totals, init_times, splits), assess(report.plan, tolerance))
   prove every at in 0..steps.size {
@@ -154,6 +171,11 @@ pub fn analyze(report: Report, tolerance: Tolerance, basis: Basis) -> Analysis {
         + left_over_under(report.plan.children[at], report.plan, splits)
   } by {
     parts_add_up(report.plan, totals, splits, at)
+  }
+
+  prove every at in 0..steps.size {
+    splits[at].waited
+      <= max(0, totals[at] - time_under(report.plan, totals, at) - time_in(init_times[at]))
   }
 
   all_time = max(1, step_costs.sum(cost => Int(cost.own_time())))
@@ -182,7 +204,35 @@ pub fn analyze(report: Report, tolerance: Tolerance, basis: Basis) -> Analysis {
 
   prove identical(findings.map(finding => finding.estimate), assessments)
   prove identical(findings.map(finding => finding.cost), step_costs)
+  prove identical(findings.map(finding => finding.total), totals)
+  prove identical(findings.map(finding => finding.init_plan_times), init_times)
+  prove every at in 0..steps.size {
+    findings.sum(it => time_for(it.init_plan_times, at)) == init_times.sum(it => time_for(it, at))
+  }
+
+  prove every at, finding in findings {
+    finding.cte_times.any(it => it.is_left_over) or time_in(finding.cte_times) == splits[at].waited
+  }
+
+  prove every finding in findings {
+    fits(finding.init_plan_times, finding.total - finding.children_time)
+  }
+
   Analysis { report, basis, findings, ranking: rank(step_costs) }
+}
+
+// The switch never changes a row count or a verdict, or the total of a step that has one process.
+pub proof fn basis_only_changes_parallel_times(report: Report, tolerance: Tolerance) {
+  claim if analyze(report, tolerance, :clock) returns clock
+      and analyze(report, tolerance, :work) returns work {
+    every at in 0..report.plan.steps.size {
+      (by_clock, as_work) = (clock.findings[at], work.findings[at])
+      identical(by_clock.step, as_work.step)
+        and identical(by_clock.estimate, as_work.estimate)
+        and by_clock.processes == as_work.processes
+        and (by_clock.processes.are_several() or by_clock.total == as_work.total)
+    }
+  }
 }
 
 fn invert(traced: [List<Size>]) -> List<List<Size>> {

@@ -2,19 +2,19 @@
 import ./ctes { cte_of, scanned_cte }
 import ./init_plan_time { init_plan_holder, init_plans_time }
 import ./plan { Micros, Plan }
-import ./timing { SubqueryTime, find_rooms, time_in }
+import ./timing { SubqueryTime, time_in }
 
 // A step's part in that. `waited` is what's taken out of it for the CTE that it scans. `passed_up`
 // is what's taken out of its parent, which is its total less what its own scans waited. An InitPlan
 // passes up nothing, since its time has already been taken out.
 pub data Split { cte: Size?, waited: Micros, passed_up: Micros }
 
-pub fn split_times(plan: Plan, totals: [Micros], init_times: [List<SubqueryTime>]) -> List<Split> {
-  proved require totals.size == init_times.size == plan.steps.size
-  spec left = find_rooms(plan, totals, init_times)
+// The rooms are those that the InitPlans left.
+pub fn split_times(plan: Plan, totals: [Micros], rooms: [Micros]) -> List<Split> {
+  proved require totals.size == rooms.size == plan.steps.size
   claim are_totals_kept(result, plan, totals)
   claim every at in 0..result.size {
-    result[at].waited <= left[at] and has_had_turn(result, left, at)
+    result[at].waited <= rooms[at] and has_had_turn(result, rooms, at)
   }
 
   var splits = List.filled_by(plan.steps.size, at => Split {
@@ -23,7 +23,6 @@ pub fn split_times(plan: Plan, totals: [Micros], init_times: [List<SubqueryTime>
     passed_up: if init_plan_holder(plan.steps[at]) is none { totals[at] } else { 0 },
   })
 
-  rooms = find_rooms(plan, totals, init_times)
   order = List.filled_by(splits.size, at => at).sorted_by(at => (-Int(rooms[at]), at))
   prove every at in 0..splits.size { order.has(at) }
 
@@ -77,7 +76,7 @@ spec fn has_had_turn(splits: [Split], rooms: [Micros], scan: Size) -> Bool {
   }
 }
 
-spec fn comes_before(rooms: [Micros], scan: Size, other: Size) -> Bool {
+pub spec fn comes_before(rooms: [Micros], scan: Size, other: Size) -> Bool {
   require scan < rooms.size, other < rooms.size
 
   rooms[scan] > rooms[other] or (rooms[scan] == rooms[other] and scan < other)

@@ -48,7 +48,13 @@ pub fn children_time(plan: Plan, totals: [Micros], at: Size) -> Micros {
 // that it's printed under.
 pub data SubqueryTime { subquery: Size, time: Micros, is_left_over: Bool }
 
-pub fn time_in(times: [SubqueryTime]) -> Int { times.sum(it => Int(it.time)) }
+pub spec fn time_in(times: [SubqueryTime]) -> Int { times.sum(it => Int(it.time)) }
+
+pub fn add_up(times: [SubqueryTime]) -> Int {
+  claim result == time_in(times)
+
+  times.sum(it => Int(it.time))
+}
 
 // What each step can still give, once these times have been taken out of it.
 pub fn find_rooms(plan: Plan, totals: [Micros], taken: [List<SubqueryTime>]) -> List<Micros> {
@@ -59,7 +65,7 @@ pub fn find_rooms(plan: Plan, totals: [Micros], taken: [List<SubqueryTime>]) -> 
   }
 
   List.filled_by(totals.size, at => {
-    Micros(max(0, Int(totals[at]) - children_time(plan, totals, at) - time_in(taken[at])))
+    Micros(max(0, Int(totals[at]) - children_time(plan, totals, at) - add_up(taken[at])))
   })
 }
 
@@ -142,7 +148,7 @@ fn balances(
       one_more_passes_up(done, children, splits)
     }
 
-    left.push(Int(totals[done]) - time_in(init_times[done]) - splits[done].waited)
+    left.push(Int(totals[done]) - add_up(init_times[done]) - splits[done].waited)
     if step.parent is some(parent) { left[parent] -= splits[done].passed_up }
   }
 

@@ -5,7 +5,7 @@ import ./plan { Loops, Run, Step }
 fn costs_of(plan: Plan) -> List<Cost> {
   totals = plan.steps.map(step => step.work())
   init_times = init_plan_times(plan, totals)
-  costs(plan, totals, init_times, split_times(plan, totals, init_times))
+  costs(plan, totals, init_times, split_times(plan, totals, find_rooms(plan, totals, init_times)))
 }
 
 fn timed(parent: Size?, time_per_loop: Micros, loops: Loops = 1) -> Step {

@@ -2,7 +2,7 @@
 import ../rules/analysis { Analysis, Finding }
 import ../rules/blame { Miss }
 import ../rules/excuses { Excuse }
-import ../rules/timing { time_in }
+import ../rules/timing { add_up }
 import ../rules/titles { is_gather }
 import ./amounts { exact_time, times }
 import ./labels { children_label, subquery_kinds }
@@ -117,7 +117,7 @@ fn likely_cause(analysis: Analysis, finding: Finding, excess: Int) -> Text {
   left_over = finding.subquery_times().filter(taken => taken.is_left_over)
   if is_within_rounding(analysis, finding, excess) {
     "Times per loop are rounded to 0.001 ms, which is enough to explain it."
-  } else if excess <= time_in(left_over) and left_over.max_by(it => it.time) is some(largest) {
+  } else if excess <= add_up(left_over) and left_over.max_by(it => it.time) is some(largest) {
     explain_left_over(analysis, largest.subquery)
   } else if has_workers(analysis, finding.at) {
     match analysis.basis {
