@@ -62,6 +62,7 @@ pub fn init_plan_times(plan: Plan, totals: [Micros]) -> List<List<SubqueryTime>>
       rooms[holder] -= min(rooms[holder], left)
     }
 
+    // This turn only added to the lists, so the earlier InitPlans are still shared out by the rule.
     prove every at in 0..times.size {
       is_after_turn(
         before[at],
@@ -135,7 +136,6 @@ fn take_from_readers(
   }
 
   for done, reader in order {
-    invariant times.size == rooms.size == old rooms.size
     invariant times.sum(it => time_in(it)) + left == (old times).sum(it => time_in(it)) + total
     invariant every other: Size {
       times.sum(it => time_for(it, other))

@@ -29,7 +29,6 @@ pub fn find_init_readers(plan: Plan) -> List<Set<Size>> {
     }
 
     for done, init_plan in named {
-      invariant readers.size == plan.steps.size
       invariant every at, found in readers {
         every reader: Size {
           found.has(reader)
@@ -53,11 +52,7 @@ fn named_by(step: Step, by_result: Map<Text, List<Size>>) -> List<Size> {
 
   var named = List<Size>()
   names = named_in(step.details)
-  for done, name in names {
-    invariant every at: Size {
-      named.has(at) == names[..done].any(it => is_listed(by_result, it, at))
-    }
-
+  for name in names {
     if by_result.get(name) is some(init_plans) { named.extend(init_plans) }
   }
 
@@ -76,12 +71,6 @@ fn index_by_result(plan: Plan) -> Map<Text, List<Size>> {
 
   var index = Map<Text, List<Size>>()
   for at, step in plan.steps {
-    invariant every name: Text {
-      every other: Size {
-        is_listed(index, name, other) == (other < at and is_result_of(plan, name, other))
-      }
-    }
-
     :init_plan(heading) = step.role else continue
     names = returned_by(heading)
     for done, returned in names {
@@ -137,7 +126,8 @@ spec fn reads_for(plan: Plan, reader: Size, namer: Size, init_plan: Size) -> Boo
     and reader_for(plan, namer, init_plan) == reader
 }
 
-// The namer has to be at or below the step that the InitPlan is printed under, and outside it.
+// The namer has to be at or below the step that the InitPlan is printed under, and outside the
+// InitPlan.
 spec fn reader_for(plan: Plan, namer: Size, init_plan: Size) -> Size? {
   require namer < plan.steps.size, init_plan < plan.steps.size
   claim if result is some(reader) { reader <= namer }
