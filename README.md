@@ -35,7 +35,7 @@ It's written in Stet, whose pages are experimental. It has only been tried in Ch
 
 **An InitPlan's time** is spent inside a step that reads its result, and its whole total is taken out exactly once.
 
-- A *reader* is the step that the InitPlan is printed under, or any below that step and outside the InitPlan, whose details name its result. That's `$0` or `$1` for `InitPlan 1 (returns $0,$1)`, and `(InitPlan 1).col1`, with any column, for a plain `InitPlan 1`. `$10` isn't `$1`, and text in single or double quotes names nothing.
+- A *reader* is the step that the InitPlan is printed under, or any below that step and outside the InitPlan, whose details name its result. That's `$0` or `$1` for `InitPlan 1 (returns $0,$1)`, and `(InitPlan 1).col1`, with any column, for a plain `InitPlan 1`. `$10` isn't `$1`, and neither a `Worker` line nor text in single or double quotes names anything.
 - A Gather works out such results before its workers start. So if a reader is inside a Gather's input, and the InitPlan isn't, that Gather is the reader instead. Of several such Gathers, it's the outermost.
 - A step's *room* starts as its total less its inputs' and SubPlans', and shrinks by whatever is taken out for an InitPlan. Negative room counts as none.
 - The InitPlans are taken in the report's order. Each one's total comes out of its readers: the one with most room first, or the first in the report on a tie, and none gives more than its room. What's left over comes out of the step that it's printed under, where it can show as a discrepancy.
@@ -78,10 +78,14 @@ The proofs say what an answer is, if one comes. That the code never panics or ha
 **Times.** These and the rest hold for every plan, once it has been read.
 
 - A step's children are just the steps that have it as their parent, each once and in order. Each finding is about the step at its position.
-- A step's totals are its figures per loop times its loops.
-- A CTE's whole total is taken out exactly once: from its scans, in the order and up to the room that the rule gives, and the rest from the step that it's printed under.
-- A step's own time is exactly its total, less those of its children that aren't CTEs, and less the CTE times that are listed for it. It's never negative. The step has a discrepancy just when more is taken out than its total, and of just that much.
-- Unless a CTE that's printed under it has time left over, a step's discrepancy is just what its other children exceed it by. So scanning a CTE never gives it one by itself.
+- A step's rows and its work are its figures per loop times its loops.
+- Each step has the processes that the rule gives, and its clock total is its work divided by them, rounded down. Knowing a Gather by its title is only tested.
+- The switch never changes a row count or a verdict, or the total of a step that has one process. The rest of this list holds under both Clock and Work.
+- An InitPlan's readers are just those that the rule gives, with a Gather in place of those inside it. Finding the names in its heading and in a step's details is only tested.
+- An InitPlan's whole total is taken out exactly once: from its readers, in the order and up to the room that the rule gives, and the rest from the step that it's printed under.
+- A CTE's whole total is taken out exactly once: from its scans, in the rule's order and up to the room that the InitPlans left, and the rest from the step that it's printed under.
+- A step's own time is exactly its total, less its inputs' and SubPlans', and less the InitPlan and CTE times that are listed for it. It's never negative. The step has a discrepancy just when more is taken out than its total, and of just that much.
+- Unless an InitPlan's or a CTE's time is listed for it as left over, a step's discrepancy is just what its inputs and SubPlans exceed it by. So reading an InitPlan or scanning a CTE never gives it one by itself.
 - All own times, less all discrepancies, come to the root's time.
 - The ranking has each step once, from the most own time to the least. The first is named as the slowest, if it took any time.
 
@@ -101,11 +105,12 @@ The proofs say what an answer is, if one comes. That the code never panics or ha
 - **Reading a line:** splitting the text and removing frames, recognizing a step that has no arrow, finding where the root's line begins, putting broken lines together, and reading a title and its figures. So is telling a heading, a detail, a worker's line and the footer apart, and with that whether a step is a subquery.
 - **Finding the operation in a title,** which the excuses depend on, telling from it how many inputs a step needs, and that the excuses fit what a database really does.
 - **That a scan's title is matched to the CTE that PostgreSQL meant.** The proofs take that to be the one of its name that's printed under the scan, or else before it, under the nearest step above it that has one.
+- **Which results an InitPlan's heading gives, and which a step's details name,** and that a reader which gave no time is still listed.
 - **That an error of exactly the tolerance survives rounding.**
 - **The lesser figures:** shares of the time, the own error that's shown, the order of the blamed steps, the time outside the steps, and why a step ran so often.
-- **All that the page draws and says.**
+- **All that the page draws and says,** with a discrepancy's likely cause, and when the switch is shown.
 
-Generated plans are printed with workers, margins and broken lines, and are read back whole, damaged and two at a time, or are cut after each line. Others have CTEs at any depth, whose excuses and times are compared with their scans', or are run by small models of a database, to see which steps were really stopped and how much work each did. A script opens plans of 2,001 steps, with and without workers, of 500 levels, and of 1,000 CTEs that each scan the last, in the built site. It also times plans that are 5,000 steps wide until they're painted, against one in which nothing is wrong. The samples and the tests' reports were written by hand, and none came from a running database.
+Generated plans are printed with workers, margins and broken lines, and are read back whole, damaged and two at a time, or are cut after each line. Others have CTEs at any depth, whose excuses and times are compared with their scans', or are run by small models of a database, to see which steps were really stopped and how much work each did. Reports with Gathers, InitPlans and CTEs nested in any way are compared with a slow model of the rules for time. A script opens plans of 2,001 steps, with and without workers, of 500 levels, and of 1,000 CTEs that each scan the last, in the built site. It also times plans that are 5,000 steps wide until they're painted, against one in which nothing is wrong. Another times 5,000 scans that read one InitPlan, with and without a Gather. The samples and the tests' reports were written by hand, and none came from a running database.
 
     stet prove --thorough && stet test --thorough --scripts
 
@@ -119,7 +124,7 @@ Each of these can give a misleading answer.
 - **If two CTEs under one step have the same name,** the first is taken for every scan of that name, both for its rows and for its time.
 - **Which of a CTE's scans waited for it is a guess,** so one may be given another's time. A scan's room also leaves nothing for what's left over of another CTE that's printed under it, which can then show as a discrepancy.
 - **Clock is a guess that processes share their work evenly.** When they don't, the steps inside show the average, and the wait for the slowest shows as the Gather's own time.
-- **Which step waited for an InitPlan is a guess.** Of several readers, one may be given another's time. A report may not show the reader at all: a step's output is only printed with `VERBOSE`, a Limit's count never is, and mail may break the name off its line. The reader then keeps the time, and it also comes out of the step that the InitPlan is printed under.
+- **Which step waited for an InitPlan is a guess.** Of several readers, one may be given another's time. A report may not show the reader at all: a step's output is only printed with `VERBOSE`, a Limit's count never is, and mail may break the name off a detail or off the InitPlan's heading. The step that really waited then keeps the time, which comes out of another reader or of the step that the InitPlan is printed under.
 - **A prepared statement's `$1` can look like an InitPlan's,** so a step that only uses the parameter may be taken for a reader.
 - **Some cuts aren't noticed.** A report is taken if every step still has the inputs that it needs, as when it's cut between an Append's inputs, before a SubPlan, or under an Incremental Sort or a WindowAgg. The step above then gets the lost steps' time and blame.
 
