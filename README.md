@@ -13,6 +13,7 @@ It's written in Stet, whose pages are experimental. It has only been tried in Ch
 - If something new replaces your plan, or what you had typed in the editor, Undo is offered for ten seconds. A reload keeps your plan, but not the editor's text.
 - Red steps introduce a bad estimate, and amber ones inherit one. You choose whether bad means 2, 10 or 100 times off.
 - If a timed report has a step that ran in more than one process, a switch beside "Where the time goes" chooses between Clock and Work. The cards, the ranking and the findings all follow it, and the copied findings then say which was chosen. It starts at Clock, and lasts from plan to plan until a reload. A step that you've selected stays selected.
+- "Where the time goes" also names the wasteful step that discarded the most rows, right after the slowest step or the sentence that says there's none. A selected step that discarded any rows shows them after "Actual".
 - On a phone, the findings come above the drawing.
 - Select a step to see the sums behind its figures, and where its error came from or spreads to. J and K move between steps, and ? opens a guide.
 - A pipe's cross-section follows its rows, down to a hairline. You can have its width follow them instead, or use a log scale. An empty pipe is dashed, and ripples follow the selected step's error, except in a pipe that's more than about 37 cards long, where they'd be too slow to paint.
@@ -25,7 +26,7 @@ It's written in Stet, whose pages are experimental. It has only been tried in Ch
 
 **Workers.** A worker's lines, with its `JIT:` block, are details of the step that they stand under. They're shown when that step is selected, and never change any step's figures, verdict or rank. The `JIT:` block at a report's end belongs to no step. If mail broke a worker's line, the rest is known by its words, and is joined to it. Of any other broken detail, the step shows only what's indented under it.
 
-**Loops.** Times, actual rows and estimated rows are multiplied by a step's loops before they're compared.
+**Loops.** Times, and actual, estimated and discarded rows, are multiplied by a step's loops before they're compared.
 
 **Processes.** A Gather or Gather Merge runs its input in several processes: the input's loops divided by its own, and at least one. That may be a fraction, and is one if either never ran. Every step inside that input, subqueries included, shares the count, and the nearest Gather decides. A step that's inside no Gather's input has one process, even a subquery that's printed under the Gather itself. Workers' lines play no part.
 
@@ -41,6 +42,10 @@ It's written in Stet, whose pages are experimental. It has only been tried in Ch
 - The InitPlans are taken in the report's order. Each one's total comes out of its readers: the one with most room first, or the first in the report on a tie, and none gives more than its room. What's left over comes out of the step that it's printed under, where it can show as a discrepancy.
 
 **A CTE's time** is spent inside its scans, so it's taken out of theirs, as a child's is. CTEs come after all InitPlans, with the room that those left. The scan with most room goes first, or the first in the report on a tie, and none gives more than its room. Only what's left over comes out of the step that the CTE is printed under, where it can show as a discrepancy. With several scans this rule is a guess, since a report doesn't say which of them waited.
+
+**Discarded rows** are the sum of a step's `Rows Removed by Filter`, `Rows Removed by Join Filter` and `Rows Removed by Index Recheck`, times its loops, since PostgreSQL prints those per loop too. Such a detail is just those words, a colon and a whole number, which like any row count is at most 10^101. Any other detail counts for nothing, as does one that's indented under a `Worker` line, and neither is a reason to refuse a report.
+
+A step is *wasteful* if it discarded at least 1,000 rows, and at least nine for each row that it gave. A step is named just when some step is wasteful: the wasteful one that discarded the most, or the first in the report on a tie. Discarded rows never change a verdict or a time.
 
 **Blame.** A step that never ran is never blamed. For any other, the miss is the ratio of its actual and expected rows, where less than a row a loop counts as one. Its inputs account for the product of their own misses in the same direction, up to the whole miss, and an unexpectedly empty input accounts for an empty result. What's left is its own error. A step whose miss is bad gets one of these verdicts.
 
