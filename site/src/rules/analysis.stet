@@ -29,6 +29,8 @@ pub data Finding {
   // Its part of all the steps' own time, from 0 to 1. A share of the root's time could be more than
   // the whole, if there's a discrepancy.
   share: F64,
+  // Over all its loops.
+  discarded_rows: F64,
   estimate: Assessment,
   // The blamed steps whose errors reach this one, and the steps that this one's error reaches.
   origins: List<Size>,
@@ -197,6 +199,7 @@ pub fn analyze(report: Report, tolerance: Tolerance, basis: Basis) -> Analysis {
     init_plan_times: init_times[at],
     cte_times: cte_times(report.plan, splits, at),
     share: F64(step_costs[at].own_time()) / F64(all_time),
+    discarded_rows: report.discarded_per_loop(at) * F64(report.plan.steps[at].loops()),
     estimate: assessments[at],
     origins: traced[at],
     heirs: heirs[at],

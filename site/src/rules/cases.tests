@@ -101,3 +101,22 @@ pub const two_readers = """
     ->  Seq Scan on p2  (cost=0.00..9.00 rows=1000 width=8) (actual time=0.001..380.000 rows=1000 loops=1)
           Filter: (high < $1)
   """
+
+pub const lost_orders = """
+  Sort  (cost=0.00..9.00 rows=3 width=8) (actual time=0.001..901.000 rows=3 loops=1)
+    ->  Seq Scan on orders  (cost=0.00..9.00 rows=3 width=8) (actual time=0.001..900.000 rows=3 loops=1)
+          Filter: (state = 'lost'::text)
+          Rows Removed by Filter: 9000000
+  """
+
+pub const filtered_join = """
+  Hash Left Join  (cost=0.00..9.00 rows=100 width=8) (actual time=0.001..100.000 rows=100 loops=1)
+    Rows Removed by Join Filter: 4000
+    Rows Removed by Filter: 1000
+    ->  Bitmap Heap Scan on orders  (cost=0.00..9.00 rows=200 width=8) (actual time=0.001..20.000 rows=200 loops=1)
+          Rows Removed by Index Recheck: 3000
+          Rows Removed by Filter: 1500
+          ->  Bitmap Index Scan on i  (cost=0.00..9.00 rows=1700 width=0) (actual time=0.001..2.000 rows=1700 loops=1)
+    ->  Hash  (cost=0.00..9.00 rows=900 width=8) (actual time=0.001..71.000 rows=900 loops=1)
+          ->  Seq Scan on shops  (cost=0.00..9.00 rows=900 width=8) (actual time=0.001..70.000 rows=900 loops=1)
+  """

@@ -1,4 +1,5 @@
 // Reads the text that PostgreSQL prints for EXPLAIN ANALYZE.
+import ./discards { rows_removed }
 import ./figures { Fault, Figures, is_step, read_figures, read_milliseconds }
 import ./lines { Line, are_in_order, begins_with_capital, split_lines }
 import ./plan { Micros, Plan, Role, Step, is_tree }
@@ -7,7 +8,16 @@ import ./workers { begins_worker, continues_worker, is_only_label }
 
 part proofs/report
 
-pub data Report { plan: Plan, is_timed: Bool, planning_time: Micros?, execution_time: Micros? }
+pub data Report {
+  plan: Plan,
+  is_timed: Bool,
+  planning_time: Micros?,
+  execution_time: Micros?,
+  // By each step's position. It's kept out of the plan, from which verdicts and times are found.
+  discards: Map<Size, F64> = Map(),
+}
+
+pub fn Report.discarded_per_loop(self, at: Size) -> F64 { @discards.get(at) else 0.0 }
 
 pub type Reason =
   | no_plan
@@ -87,6 +97,7 @@ pub fn read_report(text: Str) -> Report {
     is_timed: tree.is_timed == true,
     planning_time: footer_time(rest, ["planning time"]),
     execution_time: footer_time(rest, ["execution time", "total runtime"]),
+    discards: tree.discards,
   }
 }
 
@@ -231,6 +242,7 @@ type Ancestor { position: Size, indent: Int }
 // The steps that have been read so far.
 type Tree {
   steps: List<Step> = [],
+  discards: Map<Size, F64> = Map(),
   // The path from the root to the latest step.
   path: List<Ancestor> = [],
   next_role: Role = :input,
@@ -427,11 +439,15 @@ fn Tree.add_step(edit self, figures: Figures, line: Line, last_line: Int) {
 
 fn Tree.add_detail(edit self, line: Line) {
   owner = @path.last() else return
+  is_workers = @belongs_to_worker(line)
   edit step = @steps[owner.position]
   follows_worker = @worker_indent is not none and line.number == step.last_line + 1
   if line.indent >= owner.indent + 2 {
     if begins_worker(line.text) { @worker_indent = line.indent }
     step.details.push(line.text)
+    if not is_workers and rows_removed(line.text) is some(rows) {
+      @discards.get_or_insert(owner.position, 0.0) += rows
+    }
   } else if follows_worker and continues_worker(line.text) {
     step.details[step.details.size - 1].add(" {line.text}")
   } else {

@@ -67,6 +67,14 @@ view RowWorking(finding: Finding) {
           working="{count(run.rows_per_loop)} × {loops(run.loops)}"
           total={count(step.actual_rows())}
         />
+        if finding.discarded_rows > 0.0 {
+          per_loop = session.analysis.report.discarded_per_loop(finding.at)
+          <Sum
+            label="Discarded"
+            working="{count(per_loop)} × {loops(run.loops)}"
+            total={count(finding.discarded_rows)}
+          />
+        }
       } else {
         <Sum label="Expected" working="per loop" total={count(step.expected_per_loop)}/>
       }

@@ -21,8 +21,12 @@ pub fn enter(tab: BrowserTab, report: Str) {
 pub fn cards(tab: BrowserTab) -> List<Text> { tab.texts(css(".step-card strong")) }
 
 // Selects a step, and reads each row of the sums behind its time.
-pub fn time_working(tab: BrowserTab, step: Str) -> List<Text> {
+pub fn time_working(tab: BrowserTab, step: Str) -> List<Text> { sums(tab, step, ".time-working") }
+
+pub fn row_working(tab: BrowserTab, step: Str) -> List<Text> { sums(tab, step, ".row-working") }
+
+fn sums(tab: BrowserTab, step: Str, section: Str) -> List<Text> {
   tab.click(step)
-  columns = ["dt", ".working", ".total"].map(part => tab.texts(css(".time-working {part}")))
+  columns = ["dt", ".working", ".total"].map(part => tab.texts(css("{section} {part}")))
   List.filled_by(columns[0].size, row => columns.map(column => column[row]).join(" | "))
 }
