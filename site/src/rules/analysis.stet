@@ -1,6 +1,7 @@
 // Puts together all that the page knows about a report.
 import ./blame { Tolerance }
 import ./cte_time { cte_times, is_taken_out, left_over_under, split_times }
+import ./discards { is_wasteful }
 import ./estimates {
   Assessment, assess, has_error, is_accounted_for, is_judged, is_origin, origins,
   sources_lead_to_origins,
@@ -38,6 +39,8 @@ pub data Finding {
 }
 
 pub fn Finding.subquery_times(self) -> List<SubqueryTime> { @init_plan_times + @cte_times }
+
+fn Finding.is_wasteful(self) -> Bool { is_wasteful(@discarded_rows, @step.actual_rows()) }
 
 pub data Analysis { report: Report, basis: Basis, findings: List<Finding>, ranking: List<Int> }
 
@@ -297,6 +300,21 @@ pub fn Analysis.slowest(self) -> Finding? {
 
   first = @findings[@ranking[0]]
   if first.cost.own_time() > 0 { first } else { none }
+}
+
+// The wasteful step that discarded the most, or the first of them on a tie.
+pub fn Analysis.most_wasteful(self) -> Finding? {
+  var most: Size? = none
+  for at, finding in @findings {
+    if not finding.is_wasteful() { continue }
+    if most is some(earlier) and @findings[earlier].discarded_rows >= finding.discarded_rows {
+      continue
+    }
+
+    most = at
+  }
+
+  @findings[try most]
 }
 
 // The time that no step accounts for, if that's more than a tenth of the whole.

@@ -120,3 +120,11 @@ pub const filtered_join = """
     ->  Hash  (cost=0.00..9.00 rows=900 width=8) (actual time=0.001..71.000 rows=900 loops=1)
           ->  Seq Scan on shops  (cost=0.00..9.00 rows=900 width=8) (actual time=0.001..70.000 rows=900 loops=1)
   """
+
+pub const filtered_partitions = """
+  Append  (cost=0.00..9.00 rows=100001 width=8) (actual time=0.001..70.000 rows=100001 loops=1)
+    ->  Seq Scan on p1  (cost=0.00..9.00 rows=100000 width=8) (actual time=0.001..60.000 rows=100000 loops=1)
+          Rows Removed by Filter: 500000
+    ->  Seq Scan on p2  (cost=0.00..9.00 rows=1 width=8) (actual time=0.001..1.000 rows=1 loops=1)
+          Rows Removed by Filter: 2000
+  """

@@ -14,3 +14,8 @@ pub fn rows_removed(detail: Str) -> Rows? {
   if not labels.has(label) or not digits.bytes.all(byte => byte.is_digit()) { return none }
   Rows.of(try digits.to_float())
 }
+
+// Both counts are over all of a step's loops.
+pub fn is_wasteful(discarded: F64, kept: F64) -> Bool {
+  discarded >= 1000.0 and discarded >= 9.0 * kept
+}

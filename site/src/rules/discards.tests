@@ -46,3 +46,16 @@ test "a worker's lines don't count, though the step's own count after them does"
   expect discarded(scan("actual rows=1 loops=3", "{details}\n  Rows Removed by Filter: 5"))
     == [15.0]
 }
+
+test "both limits are on the rows of all the loops" {
+  (removed, kept, loops, is_named) = each(
+    (10, "1", 100, true),
+    (9, "1", 111, false),
+    (9, "1", 112, true),
+    (5000, "1000", 10, false),
+    (3, "0.33", 1000, true),
+    (3, "0.34", 1000, false),
+  )
+  text = scan("actual rows={kept} loops={loops}", "Rows Removed by Filter: {removed}")
+  expect (of_text(text).most_wasteful() is not none) == is_named
+}

@@ -62,7 +62,8 @@ test "switching keeps the selected step, and the choice lasts from plan to plan"
   expect tab.is_visible("Step 3 of 7") and tab.texts(css(".ranking .amount"))[0] == "3,065.232 ms"
   tab.click("Runaway loop")
   expect not tab.is_visible("Work")
-  expect tab.texts(css(".time-sinks p")) == ["1.97 s in 45,801 loops, 69% of all own time."]
+  expect tab.texts(css(".time-sinks p"))
+    == ["1.97 s in 45,801 loops, 69% of all own time.", "Discards 294,911 rows to keep 5,089."]
   tab.click("Parallel workers")
   expect tab.texts(css(".time-sinks [aria-pressed=true]")) == ["Work"]
 }

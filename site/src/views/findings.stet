@@ -81,6 +81,9 @@ view TimeSinks() {
         />
         none => <li>{summary.no_slowest_line(session.analysis)}</li>
       }
+      if session.analysis.most_wasteful() is some(finding) {
+        <Item finding={finding} line={summary.wasteful_line(finding)}/>
+      }
       if summary.outside_line(session.analysis) is some(line) { <li>{line}</li> }
       for finding in session.analysis.discrepancies() {
         <Item finding={finding} line={summary.discrepancy_line(session.analysis, finding)}/>

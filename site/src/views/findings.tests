@@ -3,12 +3,13 @@ import ./pasting { small_report }
 
 with test_tabs
 
-test "the first screen names the bad estimate and the slow step" {
+test "the first screen names the bad estimate, the slow step and the wasteful one" {
   tab = open_tab("/")
   expect tab.texts(css(".headline"))
-    == ["6 Seq Scan on customers c", "8 Index Scan on order_items i"]
+    == ["6 Seq Scan on customers c", "8 Index Scan on order_items i", "6 Seq Scan on customers c"]
   expect tab.texts(css(".culprits p")) == ["Expected 6 rows, got 5,089. Spreads to 3 steps."]
-  expect tab.texts(css(".time-sinks p")) == ["1.97 s in 45,801 loops, 69% of all own time."]
+  expect tab.texts(css(".time-sinks p"))
+    == ["1.97 s in 45,801 loops, 69% of all own time.", "Discards 294,911 rows to keep 5,089."]
   expect tab.is_visible("Ran in 2.85 s") and tab.is_visible("Planned in 1.28 ms")
 }
 
@@ -45,14 +46,22 @@ test "the findings can be copied, with any discrepancy" {
   expect tab.texts(css(".headline")) == ["5 Parallel Seq Scan on trips t", "2 Gather Merge"]
 }
 
-test "on a phone, both findings can be read without scrolling, above the drawing" {
+test "on a phone, all the findings can be read without scrolling, above the drawing" {
   set_time_limit(120s)
   tab = open_tab("/")
   tab.resize(390, 844)
-  tab.click(each("Parallel workers", "Runaway loop", "Two bad guesses"))
+  tab.click(each("Idle branch", "Parallel workers", "Runaway loop", "Two bad guesses"))
   (findings, drawing) =
     (tab.bounding_box(css("[aria-label=Findings]")), tab.bounding_box(css(".map")))
   expect 0.0 < findings.y and findings.y + findings.height <= min(drawing.y, 844.0)
+
+  // Each list of findings can scroll by itself too.
+  for part in [".culprits", ".time-sinks"] {
+    (list, last) =
+      (tab.bounding_box(css("{part} ul")), tab.bounding_box(css("{part} li:last-child")))
+    expect last.y + last.height <= list.y + list.height
+  }
+
   expect drawing.y < tab.bounding_box(css("#inspector")).y
   expect not tab.overflows_horizontally(css("html"))
 }

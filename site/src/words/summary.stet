@@ -40,6 +40,10 @@ pub fn no_slowest_line(analysis: Analysis) -> Str {
   }
 }
 
+pub fn wasteful_line(finding: Finding) -> Text {
+  "Discards {rows(finding.discarded_rows)} to keep {count(finding.step.actual_rows())}."
+}
+
 pub fn discrepancy_line(analysis: Analysis, finding: Finding) -> Text {
   "{describe_excess(analysis, finding, brief_time(finding.cost.excess()))}."
 }
@@ -59,6 +63,7 @@ pub fn summary_text(analysis: Analysis, tolerance: F64) -> Text {
     analysis.slowest().map(it => item(it, slowest_line(analysis, it)))
       else no_slowest_line(analysis)
   )
+  if analysis.most_wasteful() is some(finding) { lines.push(item(finding, wasteful_line(finding))) }
   if outside_line(analysis) is some(line) { lines.push(line) }
   for finding in analysis.discrepancies() {
     lines.push(item(finding, discrepancy_line(analysis, finding)))
