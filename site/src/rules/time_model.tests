@@ -9,8 +9,8 @@ type Small = Int where 0 <= it <= 5
 type Time = Int where 0 <= it <= 40
 
 // A step that has no loops never ran. `named` has a bit for each InitPlan that its details name.
-data Drawn { climb: u8, kind: Kind, title: Title, loops: Small, time: Time, named: u8 }
-type Drawing = List<Drawn> where 1 <= it.size <= 14
+pub data Drawn { climb: u8, kind: Kind, title: Title, loops: Small, time: Time, named: u8 }
+pub type Drawing = List<Drawn> where 1 <= it.size <= 14
 
 data Node { drawn: Drawn, parent: Size?, ancestors: List<Size> }
 
@@ -94,6 +94,9 @@ fn printed(nodes: [Node]) -> Text {
 
   text
 }
+
+// Each step has one detail, its `Output`, and gives `named` rows a loop.
+pub fn report_of(drawing: Drawing) -> Text { printed(nodes_of(drawing)) }
 
 // The inputs of Gathers that a step is inside, from the outermost.
 fn gathered_inputs(nodes: [Node], at: Size) -> List<Size> {
