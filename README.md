@@ -104,6 +104,13 @@ The proofs say what an answer is, if one comes. That the code never panics or ha
 - Every bad miss that has no excuse is blamed, or is inherited and has an origin. So if there's such a miss, some step is blamed.
 - The list of findings has each blamed step and each discrepancy once, and no others.
 
+**Discarded rows.** These are floating-point numbers too, and reading them from a step's details is only tested.
+
+- A step's discarded rows are the count that was read for it, times its loops.
+- A step is named just when some step is wasteful. The one that's named is wasteful, no wasteful step discarded more, and no earlier wasteful one discarded as many.
+- A wasteful step ran, and discarded more rows than it gave.
+- Whatever counts were read, each step has the same verdict, total, own time and discrepancy. That the lines which tell of them change none of those either is only tested.
+
 ## What's only tested
 
 - **That a good report is taken.** The proofs leave room to refuse one as badly indented, partly timed, cut off or a second plan, and don't say that a broken step is ever joined.
@@ -111,11 +118,12 @@ The proofs say what an answer is, if one comes. That the code never panics or ha
 - **Finding the operation in a title,** which the excuses depend on, telling from it how many inputs a step needs, and that the excuses fit what a database really does.
 - **That a scan's title is matched to the CTE that PostgreSQL meant.** The proofs take that to be the one of its name that's printed under the scan, or else before it, under the nearest step above it that has one.
 - **Which results an InitPlan's heading gives, and which a step's details name,** and that a reader which gave no time is still listed.
+- **Which details tell of discarded rows,** and adding up their counts for the step that they stand under, without a worker's.
 - **That an error of exactly the tolerance survives rounding.**
 - **The lesser figures:** shares of the time, the own error that's shown, the order of the blamed steps, the time outside the steps, and why a step ran so often.
 - **All that the page draws and says,** with a discrepancy's likely cause, and when the switch is shown.
 
-Generated plans are printed with workers, margins and broken lines, and are read back whole, damaged and two at a time, or are cut after each line. Others have CTEs at any depth, whose excuses and times are compared with their scans', or are run by small models of a database, to see which steps were really stopped and how much work each did. Reports with Gathers, InitPlans and CTEs nested in any way are compared with a slow model of the rules for time. A script opens plans of 2,001 steps, with and without workers, of 500 levels, and of 1,000 CTEs that each scan the last, in the built site. It also times plans that are 5,000 steps wide until they're painted, against one in which nothing is wrong. Another times 5,000 scans that read one InitPlan, with and without a Gather. The samples and the tests' reports were written by hand, and none came from a running database.
+Generated plans are printed with workers, margins and broken lines, and are read back whole, damaged and two at a time, or are cut after each line. Others have CTEs at any depth, whose excuses and times are compared with their scans', or are run by small models of a database, to see which steps were really stopped and how much work each did. Reports with Gathers, InitPlans and CTEs nested in any way are compared with a slow model of the rules for time, and of those for discarded rows. A script opens plans of 2,001 steps, with and without workers, of 500 levels, and of 1,000 CTEs that each scan the last, in the built site. It also times plans that are 5,000 steps wide until they're painted, against one in which nothing is wrong. Another times 5,000 scans that read one InitPlan, with and without a Gather, and a third times 5,000 wasteful scans. The samples and the tests' reports were written by hand, and none came from a running database.
 
     stet prove --thorough && stet test --thorough --scripts
 
@@ -131,6 +139,7 @@ Each of these can give a misleading answer.
 - **Clock is a guess that processes share their work evenly.** When they don't, the steps inside show the average, and the wait for the slowest shows as the Gather's own time.
 - **Which step waited for an InitPlan is a guess.** Of several readers, one may be given another's time. A report may not show the reader at all: a step's output is only printed with `VERBOSE`, a Limit's count never is, and mail may break the name off a detail or off the InitPlan's heading. The step that really waited then keeps the time, which comes out of another reader or of the step that the InitPlan is printed under.
 - **A prepared statement's `$1` can look like an InitPlan's,** so a step that only uses the parameter may be taken for a reader.
+- **Some discarded rows are missed.** If mail breaks a `Rows Removed` line, its count is lost, so another step or none may be named. PostgreSQL also prints that count as a whole number per loop, so under half a row a loop shows as none, however many loops there were.
 - **Some cuts aren't noticed.** A report is taken if every step still has the inputs that it needs, as when it's cut between an Append's inputs, before a SubPlan, or under an Incremental Sort or a WindowAgg. The step above then gets the lost steps' time and blame.
 
 ## What a report can't tell

@@ -40,7 +40,11 @@ pub data Finding {
 
 pub fn Finding.subquery_times(self) -> List<SubqueryTime> { @init_plan_times + @cte_times }
 
-fn Finding.is_wasteful(self) -> Bool { is_wasteful(@discarded_rows, @step.actual_rows()) }
+fn Finding.is_wasteful(self) -> Bool {
+  claim result == (@discarded_rows >= 1000.0 and @discarded_rows >= 9.0 * @step.actual_rows())
+
+  is_wasteful(@discarded_rows, @step.actual_rows())
+}
 
 pub data Analysis { report: Report, basis: Basis, findings: List<Finding>, ranking: List<Int> }
 
@@ -156,6 +160,11 @@ pub fn analyze(report: Report, tolerance: Tolerance, basis: Basis) -> Analysis {
     }
   }
 
+  // A step's discarded rows are its count per loop times its loops.
+  claim every at, finding in result.findings {
+    identical(finding.discarded_rows, report.discarded_per_loop(at) * F64(steps[at].loops()))
+  }
+
   claim is_permutation(result.ranking, range_list(0, steps.size))
   claim every place in 1..steps.size {
     (earlier, later) = (result.ranking[place - 1], result.ranking[place])
@@ -241,6 +250,25 @@ pub proof fn basis_only_changes_parallel_times(report: Report, tolerance: Tolera
   }
 }
 
+// Discarded rows never change a verdict or a time, since those are found from the plan alone.
+pub proof fn discards_change_nothing_else(
+  report: Report,
+  discards: Map<Size, F64>,
+  tolerance: Tolerance,
+  basis: Basis,
+) {
+  claim if analyze(report, tolerance, basis) returns one
+      and analyze(Report { ..report, discards }, tolerance, basis) returns other {
+    every at in 0..report.plan.steps.size {
+      (was, now) = (one.findings[at], other.findings[at])
+      identical(was.estimate, now.estimate)
+        and was.total == now.total
+        and was.cost.own_time() == now.cost.own_time()
+        and was.cost.excess() == now.cost.excess()
+    }
+  }
+}
+
 fn invert(traced: [List<Size>]) -> List<List<Size>> {
   proved require every found in traced { is_ascending(found) }
   claim result.size == traced.size
@@ -304,6 +332,13 @@ pub fn Analysis.slowest(self) -> Finding? {
 
 // The wasteful step that discarded the most, or the first of them on a tie.
 pub fn Analysis.most_wasteful(self) -> Finding? {
+  claim (result is none) == every finding in @findings { not finding.is_wasteful() }
+  claim if result is some(named) {
+    named.is_wasteful() and any at in 0..@findings.size {
+      identical(named, @findings[at]) and is_most_wasteful(@findings, at)
+    }
+  }
+
   var most: Size? = none
   for at, finding in @findings {
     if not finding.is_wasteful() { continue }
@@ -315,6 +350,15 @@ pub fn Analysis.most_wasteful(self) -> Finding? {
   }
 
   @findings[try most]
+}
+
+spec fn is_most_wasteful(findings: [Finding], named: Int) -> Bool {
+  0 <= named < findings.size and every at, other in findings {
+    most = findings[named].discarded_rows
+    if other.is_wasteful() {
+      if at < named { other.discarded_rows < most } else { other.discarded_rows <= most }
+    }
+  }
 }
 
 // The time that no step accounts for, if that's more than a tenth of the whole.

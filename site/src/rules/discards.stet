@@ -1,5 +1,5 @@
 // The rows that a step read and then threw away.
-import ./plan { Rows }
+import ./plan { Rows, Step }
 
 const labels: List<Text> = [
   "Rows Removed by Filter",
@@ -18,4 +18,18 @@ pub fn rows_removed(detail: Str) -> Rows? {
 // Both counts are over all of a step's loops.
 pub fn is_wasteful(discarded: F64, kept: F64) -> Bool {
   discarded >= 1000.0 and discarded >= 9.0 * kept
+}
+
+// Nobody is sent to mend a step that never ran, or that kept as many rows as it discarded.
+pub proof fn wasteful_step_threw_most_away(step: Step, per_loop: F64) {
+  spec discarded = per_loop * F64(step.loops())
+
+  require is_wasteful(discarded, step.actual_rows())
+
+  claim step.run is not none
+  claim discarded > step.actual_rows()
+
+  kept = step.actual_rows()
+  prove if step.run is none { F64(step.loops()) == 0.0 }
+  prove if kept >= 1.0 { 9.0 * kept > kept }
 }
