@@ -30,6 +30,7 @@ pub proof fn wasteful_step_threw_most_away(step: Step, per_loop: F64) {
   claim discarded > step.actual_rows()
 
   kept = step.actual_rows()
-  prove if step.run is none { F64(step.loops()) == 0.0 }
+
+  // Rounding never brings the product back down to what was kept.
   prove if kept >= 1.0 { 9.0 * kept > kept }
 }
