@@ -72,50 +72,59 @@ A CTE feeds the scans that read it, even if they put its name in quotes, and oth
 
 The proofs say what an answer is, if one comes. That the code never panics or hangs is only tested. No rule above is left to a check at run time.
 
+What a line's words mean is only tested: its figures, the kind of step in its title, and the names and counts in a step's details. So is all that the page draws and says.
+
 **Reading.** These hold for any text, once it has been split into lines.
 
-- If it's taken, each step was read from a line of its own, in the report's order, and that line has an arrow unless it's the root's. A step keeps the title and figures that were read there. No later line, a worker's included, changes those or its parent.
-- Every line that's recognized as a step begins one, unless it has no arrow and is the rest of a broken step. A line that begins with an arrow and two spaces is always recognized. A step's lines are only joined if the first can't be read alone, and never more than four.
-- A step is indented under its parent, and so is every step between them. The branch of each of those was ended by a line that isn't indented under it, and that has an arrow or begins as a subquery's heading does.
-- If it's taken, every join has two inputs or more, and every other step that needs an input has one. Which steps those are is only tested.
-- It says that there's no plan just when no line has an arrow or figures. Any other refusal names a line that seems to begin a step, and only faults its figures if they can't be read.
+- No step is made up. Each comes from a line of its own, in the report's order, and all but the root have an arrow.
+- No step is lost. In a report that's taken, every line that begins with an arrow and two spaces is a step. So is any other line that's recognized as one, unless it's the rest of a broken step.
+- A step keeps the title and figures that were read for it. No later line, not even a worker's, changes those or its parent.
+- A step's lines are only joined if the first can't be read alone, and never more than four.
+- A step is indented under its parent, and no step between them could be its parent instead. Each of those is in a branch of the parent that had already been ended, by a line with an arrow or by what looks like a subquery's heading.
+- In a report that's taken, every join has two inputs or more, and every other step that needs an input has one.
+- The page says that there's no plan just when no line has an arrow or figures. Any other refusal names a line that seems to begin a step. It only faults figures that can't be read from that line alone.
 
 **Times.** These and the rest hold for every plan, once it has been read.
 
-- A step's children are just the steps that have it as their parent, each once and in order. Each finding is about the step at its position.
+- A step's children are just the steps that have it as their parent, each once and in order. No step is given another's results.
 - A step's rows and its work are its figures per loop times its loops.
-- Each step has the processes that the rule gives, and its clock total is its work divided by them, rounded down. Knowing a Gather by its title is only tested.
+- Each step has the processes that the rule gives, and its clock total is its work divided by them, rounded down.
 - The switch never changes a row count or a verdict, or the total of a step that has one process. The rest of this list holds under both Clock and Work.
-- An InitPlan's readers are just those that the rule gives, with a Gather in place of those inside it. Finding the names in its heading and in a step's details is only tested.
+- An InitPlan's readers are just those that the rule gives, with a Gather in place of those inside it.
 - An InitPlan's whole total is taken out exactly once: from its readers, in the order and up to the room that the rule gives, and the rest from the step that it's printed under.
 - A CTE's whole total is taken out exactly once: from its scans, in the rule's order and up to the room that the InitPlans left, and the rest from the step that it's printed under.
 - A step's own time is exactly its total, less its inputs' and SubPlans', and less the InitPlan and CTE times that are listed for it. It's never negative. The step has a discrepancy just when more is taken out than its total, and of just that much.
-- Unless an InitPlan's or a CTE's time is listed for it as left over, a step's discrepancy is just what its inputs and SubPlans exceed it by. So reading an InitPlan or scanning a CTE never gives it one by itself.
-- All own times, less all discrepancies, come to the root's time.
+- Reading an InitPlan or scanning a CTE never gives a step a discrepancy by itself. One comes only from its inputs and SubPlans, or from time that's left over from an InitPlan or a CTE that's printed under it.
+- All own times, less all discrepancies, come to the root's time. That may be less than the report's `Execution Time`, and nothing is proved about the difference.
 - The ranking has each step once, from the most own time to the least. The first is named as the slowest, if it took any time.
 
 **Blame.** Rows are floating-point numbers, so these are about rounded products and ratios.
 
 - A miss compares a step's actual and expected rows over its own loops. An estimate that's right for each loop has no error. If both figures are from 1 to 10^18, the miss is their ratio to within one part in 10^12, however many loops there were.
-- Which steps feed which, how much of a miss they account for, which steps are excused, and each step's verdict are all as the rules above say, given each step's operation.
-- A CTE is never called stopped early if it changes a table, if none of its scans ran, or if one ran and wasn't stopped. One that changes no table isn't blamed for too few rows if it gave some, and its scans that ran, of which there's at least one, are all called stopped early.
-- A step that never ran is never blamed, nor named as a source or an origin of another's error. Nor is a step blamed if its miss is within the tolerance, or is no larger than that of an unexcused step that feeds it and missed the same way.
-- A step's origins are just the blamed steps whose errors reach it, and each of those lists it among the steps that it spreads to.
-- Every bad miss that has no excuse is blamed, or is inherited and has an origin. So if there's such a miss, some step is blamed.
-- The list of findings has each blamed step and each discrepancy once, and no others.
+- Which steps feed which, how much of a miss they account for, and each step's verdict are as the rules above say.
+- Steps are excused as the rules above say, but only with these two meanings, and either can let off a bad estimate.
+  - A Limit is *full* if it gave at least its estimate, even if the query's limit was higher.
+  - The steps that *read all their input first* are just Sort, Hash, Aggregate, HashAggregate, HashSetOp and Bitmap Heap Scan, with their parallel forms. Others can too, such as a WindowAgg or a MixedAggregate, and a stop still passes through those.
+- A CTE is never called stopped early if it changes a table, if none of its scans ran, or if one ran and wasn't stopped.
+- If a CTE was scanned, and every scan that ran is called stopped early, the CTE isn't blamed for too few rows. That leaves out one that changes a table or gave no rows.
+- A step that never ran is never blamed, and no other step's error is traced to it.
+- A step isn't blamed if its miss is under the tolerance. Nor is it if a step that feeds it missed as far or further in the same direction, and has no excuse.
+- A step's error is said to come from just the blamed steps whose errors reach it, and each of those is said to spread to it.
+- Every bad miss that has no excuse is blamed, or is inherited from a step that's blamed. So if there's such a miss, some step is blamed.
+- The findings list just the blamed steps and just the discrepancies, each once.
 
-**Discarded rows.** These are floating-point numbers too, and reading them from a step's details is only tested.
+**Discarded rows.** These are floating-point numbers too.
 
 - A step's discarded rows are the count that was read for it, times its loops.
 - A step is named just when some step is wasteful. The one that's named is wasteful, no wasteful step discarded more, and no earlier wasteful one discarded as many.
 - A wasteful step ran, and discarded more rows than it gave.
-- Whatever counts were read, each step has the same verdict, total, own time and discrepancy. That the lines which tell of them change none of those either is only tested.
+- Whatever counts were read, each step has the same verdict, total, own time and discrepancy. It's only tested that adding a `Rows Removed` line to a report changes none of those.
 
 ## What's only tested
 
 - **That a good report is taken.** The proofs leave room to refuse one as badly indented, partly timed, cut off or a second plan, and don't say that a broken step is ever joined.
-- **Reading a line:** splitting the text and removing frames, recognizing a step that has no arrow, finding where the root's line begins, putting broken lines together, and reading a title and its figures. So is telling a heading, a detail, a worker's line and the footer apart, and with that whether a step is a subquery.
-- **Finding the operation in a title,** which the excuses depend on, telling from it how many inputs a step needs, and that the excuses fit what a database really does.
+- **Reading a line:** splitting the text and removing frames, recognizing a step that has no arrow, finding where the root's line begins, putting broken lines together, and reading a title and its figures. So is telling a heading, a detail, a worker's line and the footer apart, and with that whether a step is a subquery and which step a detail belongs to.
+- **Finding the operation in a title,** which the excuses depend on, telling from it whether a step is a Gather and how many inputs it needs, and that the excuses fit what a database really does.
 - **That a scan's title is matched to the CTE that PostgreSQL meant.** The proofs take that to be the one of its name that's printed under the scan, or else before it, under the nearest step above it that has one.
 - **Which results an InitPlan's heading gives, and which a step's details name,** and that a reader which gave no time is still listed.
 - **Which details tell of discarded rows,** and adding up their counts for the step that they stand under, without a worker's.
