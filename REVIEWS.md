@@ -59,3 +59,48 @@ It does have these, and they're as it says:
 9. **Time goes to the wrong step.** If one process of three does an 899 ms scan, Clock names the Gather as the slowest, with 600 ms. A step also keeps or loses another's time if an InitPlan's reader isn't shown, a parameter looks like its result, or a CTE has two scans or a namesake.
 10. **A report that's cut between an Append's inputs is taken without a warning,** and the Append is named as the slowest.
 11. **Discarded rows can be lost or overstated.** If mail breaks the `Rows Removed` line, no step is named. A step that's printed with `rows=0 loops=100000` "Discards 100,000 rows to keep 0", though it may have kept 40,000.
+
+## 2027-01-08, second review, of 3bd9429
+
+The code hasn't changed since the review above, so I looked where it didn't, with the built site in Chromium. No report came from a running database, and what I say PostgreSQL prints is from my own knowledge. These showed no bug:
+
+- An `auto_explain` log entry, CSV, a trigger's line, and PostgreSQL 18's fractions of a row, with their discarded rows and copied findings. psql's `wrapped` format was either refused or read right, at each width from 60 to 140.
+- Dropped files with a byte order mark and CRLF, which are read, and in UTF-16 or Latin-1, which get a message.
+- Sorting the ranking by its other columns, paging it, and then changing plans. Keys while the editor is open, and Undo of an edited plan followed by a reload.
+- That the drawing shows the selected card, for wide, deep and bushy plans of about 30 steps, in five sizes of window.
+
+### Bugs, worst first
+
+**1. A line that's broken inside its estimate is taken, and the estimate loses its last digits.** This is a plan as it's copied from a terminal that breaks lines at 80 columns:
+
+     Index Scan using orders_created_at_idx on orders  (cost=0.43..8620.00 rows=2500
+    00 width=16) (actual time=0.031..400.000 rows=250000 loops=1)
+     Execution Time: 410.000 ms
+
+- *The right answer:* "estimate OK", as the page says of the unbroken line, since 250,000 rows were expected and given. A refusal that names line 1 would do too. README.md says that a broken step is joined again, or the report is refused.
+- *What it did:* it takes the report with no warning, calls the scan "↑100× starts here", and says "Expected 2,500 rows, got 250,000."
+- *How often:* I broke five reports at each width from 60 to 140. It refused 374, read 28 right, and misread 3. One is the sample "Idle branch", with psql's margin of one space, at 62 columns: step 3 has "Expected 410 rows" for 41,000.
+
+**2. In a wide plan, the drawing misses the selected step, and can be blank.** This is a scan of 1,000 partitions, of which the last has a bad estimate. Paste what it prints, in a window of 1400 by 900:
+
+    figures = "(cost=0.00..9.00 rows={} width=8) (actual time=0.001..{}.000 rows={} loops=1)".format
+    print("Append ", figures(5000, 2000, 5495))
+    for n in range(1, 1000): print(f"  ->  Seq Scan on p{n} ", figures(5, 1, 5))
+    print("  ->  Seq Scan on latest ", figures(5, 1, 500))
+
+- *The right answer:* the drawing opens on step 1001, which is blamed and selected, as it opens on the last step of 200 or 400 partitions. SPEC.md says that the tree is redrawn, and README.md that plans of 5,000 steps' width are opened and painted.
+- *What it did:* the findings are right, but the frame is empty, with no card or pipe. It stays so after a reload, and for 13 presses of K. Selecting step 501 shows steps 507 to 511, and selecting 751 shows 761 to 765.
+- *How wide:* it depends on the window. At 1400 by 900 no card is in view with 600 or 1,095 partitions either, though 730 is fine. At 390 by 844 none is in view with 365, which is a year of daily partitions, or with any of the six larger counts that I tried.
+
+### For the owner to decide
+
+I saw each of these, and neither README.md's known limits nor the review above has them. Rows are per loop, as expected → actual.
+
+1. **A step is blamed for inputs of 1 → 0, and the page says "Nothing that feeds it accounts for that".** A lookup of one row in 12 partitions makes the Append "↓12× starts here", though its estimate is only their sum. A Nested Loop of 500 → 0 is "↓500× starts here" when its outer lookup found nothing and its inner input never ran. Both follow from counting less than a row as one.
+2. **A tiny input of a BitmapOr can take the blame for the scan above it.** With index scans of 1 → 100 and 10,000 → 10,000, a Bitmap Heap Scan of 10 → 5,000 only "inherited" its error from the first. That one added 1% to the rows, so the error is really in the heap scan's filter.
+3. **A Limit whose count the planner didn't know gets its input blamed.** For `LIMIT $1` in a generic plan, PostgreSQL expects a tenth of the rows. Under a Limit of 100,000 → 20, an Index Scan of 1,000,000 → 20 is "↓50,000× starts here", though it was only stopped.
+4. **A SubPlan that several partitions share is printed once, and its time is counted again in the others.** With three scans of 301 ms and a SubPlan of 900 ms under the first, that one has a discrepancy of 599 ms. The other two keep 301 ms each as their own, with no warning, where they spent about 1 ms.
+5. **A branch that's copied out of a plan can be misread.** If the copy begins at an arrow, and so loses that line's indent, the next sibling becomes its child: a Seq Scan of 100 ms gets a Hash as its input, and 40 ms of its own. If the copy has the footer, the rest of the plan's time "went outside the steps".
+6. **One huge estimate flattens the pipes.** With a join of 10^12 → 1,000,000, pipes of 5 rows and of 1,000,000 are the same hairline on the default scale, since the expected size sets it.
+7. **"Paste or drop a report anywhere on the page" has exceptions.** A file that's dropped in the side margin of a window 1,920 wide, or on the guide, opens in a new tab of the browser. Dropped text, and a paste while the guide is open, do nothing. Of two dropped files, one is read without a word.
+8. **The editor can lose or swap a draft.** Undo of a replaced draft discards what was typed since, with no Undo of its own. If you paste a faulty report, put another in its place and press Escape, pasting the first again shows the second.
