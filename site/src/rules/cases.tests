@@ -128,3 +128,10 @@ pub const filtered_partitions = """
     ->  Seq Scan on p2  (cost=0.00..9.00 rows=1 width=8) (actual time=0.001..1.000 rows=1 loops=1)
           Rows Removed by Filter: 2000
   """
+
+pub const page_with_total = """
+  Limit  (cost=0.00..9.00 rows=20 width=8) (actual time=90.100..90.200 rows=20 loops=1)
+    ->  WindowAgg  (cost=0.00..9.00 rows=500000 width=8) (actual time=90.100..90.200 rows=20 loops=1)
+          Window: w1 AS ()
+          ->  Seq Scan on orders  (cost=0.00..9.00 rows=500000 width=8) (actual time=0.100..89.000 rows=300 loops=1)
+  """
