@@ -127,6 +127,15 @@ spec fn is_out_of_reach(plan: Plan, parent: Size, child: Size) -> Bool {
   (above, below) = (plan.steps[parent], plan.steps[child])
   reads_all_first = plain_operation(above.title) is "Sort" | "Hash" | "Aggregate" | "HashAggregate"
     | "HashSetOp" | "Bitmap Heap Scan"
+  window_read_ahead = plain_operation(above.title) is "WindowAgg"
+    and below.rows_per_loop() > above.rows_per_loop()
+    and any detail in above.details { detail.starts_with("Window: ") and detail.ends_with(" AS ()") }
+  groups_all_first = plain_operation(above.title) is "MixedAggregate"
+    and any at, detail in above.details {
+      detail == "Group Key: ()"
+        and every earlier in 0..at { not above.details[earlier].starts_with("Group Key:") }
+    }
+
   went_on = above.title == "Append"
     and not appears_at(below.title, "Async ", 0)
     and any later in child + 1..plan.steps.size {
@@ -138,7 +147,7 @@ spec fn is_out_of_reach(plan: Plan, parent: Size, child: Size) -> Bool {
   seldom_matched = above.title == "Nested Loop"
     and plan.inputs(parent).last() == child
     and F64(below.loops()) >= 2.0 * max(above.actual_rows(), F64(above.loops()))
-  below.role != :input or reads_all_first or went_on or seldom_matched
+  below.role != :input or reads_all_first or window_read_ahead or groups_all_first or went_on or seldom_matched
 }
 
 spec fn reads_first(plan: Plan, scan: Size, cte: Size) -> Bool {

@@ -2,7 +2,7 @@ import ./plan { Plan, Step }
 import ./report { read_report }
 
 // Builds a plan from lines such as "Seq Scan: 10 500 3", which give the expected rows, the actual
-// rows or "never", and perhaps the loops. A line with no colon is kept as it is.
+// rows or "never", and perhaps the loops. Any other line is kept as it is.
 pub fn sketch(outline: Text) -> Plan {
   steps = read_report(outline.lines().map(report_line).join("\n")).plan.steps
   Plan(steps.map(step => Step {
@@ -18,6 +18,7 @@ const disguise = "~"
 fn report_line(line: Str) -> Text {
   (title, some(rest)) = line.cut(':') else return line
   figures = rest.words().list()
+  if figures[0].to_float() is none { return line }
   margin = " ".repeat(title.size - title.trim_start().size)
   measured = if figures[1] == "never" {
     "never executed"

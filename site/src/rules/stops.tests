@@ -18,6 +18,18 @@ table Kind     | title: Str         | before: Str  | after: Str {
   left_join    | "Merge Left Join"  | ""           | "Index Scan"
   right_join   | "Merge Right Join" | "Index Scan" | ""
   full_join    | "Merge Full Join"  | "Index Scan" | ""
+  count_over   | "WindowAgg"        | ""           | ""
+  number_over  | "WindowAgg"        | ""           | ""
+  rollup       | "MixedAggregate"   | ""           | ""
+  sorted_sets  | "MixedAggregate"   | ""           | ""
+}
+
+// `count(*) OVER ()` and `row_number() OVER ()` print the same, but only the first reads ahead.
+table details(kind: Kind) -> Str {
+  :count_over or :number_over => "Window: w1 AS ()"
+  :rollup                     => "Hash Key: shop\nGroup Key: ()"
+  :sorted_sets                => "Hash Key: shop\nGroup Key: day\nGroup Key: ()"
+  else                        => ""
 }
 
 type Chain = List<Kind> where it.size <= 5
@@ -35,8 +47,9 @@ fn ask(chain: [Kind], edit tallies: List<Tally>, depth: Int, wanted: Int) -> Int
   match chain.get(depth) {
     none => rows = 5
     some(:limit) => rows = ask(chain, edit tallies, below, min(wanted, limit))
-    some(:sort | :set_op | :filter) => rows = ask(chain, edit tallies, below, all)
-    some(:unique | :left_join | :right_join | :full_join) =>
+    some(:sort | :set_op | :filter | :count_over | :rollup) =>
+      rows = ask(chain, edit tallies, below, all)
+    some(:unique | :left_join | :right_join | :full_join | :number_over | :sorted_sets) =>
       rows = ask(chain, edit tallies, below, wanted)
     some(:append_first) => {
       rows = ask(chain, edit tallies, below, wanted)
@@ -77,6 +90,7 @@ fn outline(chain: [Kind], tallies: [Tally], depth: Int) -> List<Text> {
   actual = if tally.loops == 0 { "never" } else { "{rows} {tally.loops}" }
   var lines: List<Text> = ["{margin}{kind?.title else "Seq Scan"}: {expected} {actual}"]
   step = kind else return lines
+  for detail in details(step).lines() { lines.push("{margin}  {detail}") }
   other = if tally.other_loops == 0 { "1 never" } else { "1 1 {tally.other_loops}" }
   if step == :filter {
     lines.push("{margin}  {step.before}")
@@ -103,6 +117,8 @@ test "a step is called stopped only if most of its loops were, and always if its
   excuses = find_excuses(plan)
   var at: Size = 0
   for depth, kind in chain {
+    // A count that gave every row it read can't be told from a numbering that was stopped.
+    if kind == :count_over and tallies[depth].rows == tallies[depth + 1].rows { return }
     children = plan.children[at]
     at = if kind.after == "" { children[children.size - 1] } else { children[0] }
     (step, tally) = (plan.steps[at], tallies[depth + 1])
