@@ -62,7 +62,13 @@ A CTE feeds the scans that read it, even if they put its name in quotes, and oth
 
 - It was *stopped early*, and gave too few rows. A full Limit stops its input, and so does one that ran more than once and gave over half its estimate, which is a guess that most of its loops were full. So does a merge join that gave over half its estimate, unless it gives that input's unmatched rows, as a left join does. These count as stopped too, if they gave at most a row a loop: a SubPlan or an InitPlan, the inner input of a semi or anti nested loop, and the outer input of an inner, semi or right hash join whose hash was empty. A step whose only loop gave nothing wasn't stopped.
 
-  A stop passes down from a step to its inputs, and not to its subqueries. It doesn't reach the input of a step that reads it all first, such as a Sort, or one that an Append had gone on from. Nor does it reach the inner input of a plain Nested Loop, if that ran at least twice for each row that the join gave.
+  A stop passes down from a step to its inputs, and not to its subqueries. It doesn't reach the input of a step that reads it all first, or one that an Append had gone on from. Nor does it reach the inner input of a plain Nested Loop, if that ran at least twice for each row that the join gave.
+
+  These steps *read all their input first*, as do their parallel forms:
+
+  - A Sort, Hash, Aggregate, HashAggregate, HashSetOp or Bitmap Heap Scan.
+  - A WindowAgg that has the detail `Window: w1 AS ()`, with any name for the window, if its input gave more rows a loop than it did.
+  - A MixedAggregate whose first `Group Key` detail is `Group Key: ()`.
 
   A CTE whose top step is an Insert, Update, Delete or Merge is never stopped, though a stop that begins inside it still counts. Any other CTE goes by its scans, and not by the step that it's printed under. It was stopped just when at least one scan of it ran, and every scan of it that ran was stopped, even one that's inside another CTE or needs no excuse itself. The step named as stopping it is the one that stopped the first of those scans in the report. The stop then passes down inside the CTE as any other does. This rule is a guess, since a report never says that a step was stopped.
 - It was *read again*: it's a Sort or a Materialize under a merge join, and gave more rows a loop than its input did.
@@ -104,7 +110,7 @@ What a line's words mean is only tested: its figures, the kind of step in its ti
 - Which steps feed which, how much of a miss they account for, and each step's verdict are as the rules above say.
 - Steps are excused as the rules above say, but only with these two meanings, and either can let off a bad estimate.
   - A Limit is *full* if it gave at least its estimate, even if the query's limit was higher.
-  - The steps that *read all their input first* are just Sort, Hash, Aggregate, HashAggregate, HashSetOp and Bitmap Heap Scan, with their parallel forms. Others can too, such as a WindowAgg or a MixedAggregate, and a stop still passes through those.
+  - The steps that *read all their input first* are just those that the rule lists. Other windows and mixed aggregates can too, and a stop still passes through those.
 - A CTE is never called stopped early if it changes a table, if none of its scans ran, or if one ran and wasn't stopped.
 - If a CTE was scanned, and every scan that ran is called stopped early, the CTE isn't blamed for too few rows. That leaves out one that changes a table or gave no rows.
 - A step that never ran is never blamed, and no other step's error is traced to it.
@@ -142,6 +148,7 @@ Each of these can give a misleading answer.
 
 - **Some steps are blamed for rows that nobody asked for:** the input of a Limit that ran many times and gave half its estimate or less, the input of a WindowAgg that has a `Run Condition`, and an inner input or a SubPlan that gave several rows a loop before its first match.
 - **Some are let off though they ran to their end:** the input of a Limit that ran many times and was over half full but seldom full, a subquery that had just one row, whichever input of a merge join ended first, and the inner input of a stopped nested loop that's a left, semi or anti join, or that found a match in most loops.
+- **A stop passes through any other window or mixed aggregate,** even one that read all its input, so a bad estimate under it is let off. Reports before PostgreSQL 18 have no `Window` detail, so there that goes for every window.
 - **Some errors aren't traced.** An Append is blamed for the rows of partitions that never ran, and a WorkTable Scan for an error in the first part of its recursive CTE. A join that's 100 times over only inherits, even if one input was 100 times over and the other as far under.
 - **If two CTEs under one step have the same name,** the first is taken for every scan of that name, both for its rows and for its time.
 - **Which of a CTE's scans waited for it is a guess,** so one may be given another's time. A scan's room also leaves nothing for what's left over of another CTE that's printed under it, which can then show as a discrepancy.

@@ -129,7 +129,10 @@ spec fn is_out_of_reach(plan: Plan, parent: Size, child: Size) -> Bool {
     | "HashSetOp" | "Bitmap Heap Scan"
   window_read_ahead = plain_operation(above.title) is "WindowAgg"
     and below.rows_per_loop() > above.rows_per_loop()
-    and any detail in above.details { detail.starts_with("Window: ") and detail.ends_with(" AS ()") }
+    and any detail in above.details {
+      detail.starts_with("Window: ") and detail.ends_with(" AS ()")
+    }
+
   groups_all_first = plain_operation(above.title) is "MixedAggregate"
     and any at, detail in above.details {
       detail == "Group Key: ()"
@@ -147,7 +150,12 @@ spec fn is_out_of_reach(plan: Plan, parent: Size, child: Size) -> Bool {
   seldom_matched = above.title == "Nested Loop"
     and plan.inputs(parent).last() == child
     and F64(below.loops()) >= 2.0 * max(above.actual_rows(), F64(above.loops()))
-  below.role != :input or reads_all_first or window_read_ahead or groups_all_first or went_on or seldom_matched
+  below.role != :input
+    or reads_all_first
+    or window_read_ahead
+    or groups_all_first
+    or went_on
+    or seldom_matched
 }
 
 spec fn reads_first(plan: Plan, scan: Size, cte: Size) -> Bool {
@@ -320,13 +328,21 @@ fn has_finished(plan: Plan, parent: Size, child: Size, latest_input: Size?) -> B
     // A loop is only cut short after a match. If half had none, that can't explain a bad miss.
     "Nested Loop" => plan.inputs(parent).last() == child
       and F64(below.loops()) >= 2.0 * max(above.actual_rows(), F64(above.loops()))
-    else => reads_everything_first(above)
+    else => reads_everything_first(above, below)
   }
 }
 
-fn reads_everything_first(step: Step) -> Bool {
-  plain_operation(step.title) is "Sort" | "Hash" | "Aggregate" | "HashAggregate" | "HashSetOp"
-    | "Bitmap Heap Scan"
+fn reads_everything_first(step: Step, input: Step) -> Bool {
+  match plain_operation(step.title) {
+    "Sort" | "Hash" | "Aggregate" | "HashAggregate" | "HashSetOp" | "Bitmap Heap Scan" => true
+    // `row_number() OVER ()` has the same window as a count, but only reads the rows that it gives.
+    "WindowAgg" => input.rows_per_loop() > step.rows_per_loop()
+      and step.details.any(detail => detail.starts_with("Window: ") and detail.ends_with(" AS ()"))
+    // Its first sorted group comes out before any hashed one, and `()` is a group of every row.
+    "MixedAggregate" =>
+      step.details.first_where(detail => detail.starts_with("Group Key:")) == "Group Key: ()"
+    else => false
+  }
 }
 
 // A report never says this outright, so it's judged by the operation and by what it got.

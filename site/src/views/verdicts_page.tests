@@ -1,5 +1,5 @@
 // The claims end at a step's finding. These read back what the page makes of each kind.
-import test_tabs { css, open_tab }
+import test_tabs { BrowserTab, css, open_tab }
 import ../rules/cases { page_with_total }
 import ./pasting { enter }
 
@@ -49,14 +49,14 @@ test "each verdict is explained" {
   }
 }
 
-fn verdicts(report: Str) -> List<Text> {
-  tab = open_tab("/")
+fn verdicts(tab: BrowserTab, report: Str) -> List<Text> {
   enter(tab, report)
   tab.texts(css(".step-card .verdict"))
 }
 
 test "a stop doesn't pass a window over all rows, once it has read more than it gave" {
-  (detail, rows, verdict) = each(
+  tab = open_tab("/")
+  for (detail, rows, verdict) in [
     ("Window: w1 AS ()", 300, "↓1,666× starts here"),
     ("Window: totals AS ()", 21, "↓23,809× starts here"),
     (`Window: "All rows: AS (x)" AS ()`, 300, "↓1,666× starts here"),
@@ -64,20 +64,23 @@ test "a stop doesn't pass a window over all rows, once it has read more than it 
     ("Window: w1 AS (PARTITION BY shop)", 300, "stopped early"),
     ("Window: w1 AS (ORDER BY random())", 300, "stopped early"),
     ("", 300, "stopped early"),
-  )
-  report = page_with_total.replace("Window: w1 AS ()", detail).replace("rows=300", "rows={rows}")
-  expect verdicts(report) == ["estimate OK", "stopped early", verdict]
+  ] {
+    report = page_with_total.replace("Window: w1 AS ()", detail).replace("rows=300", "rows={rows}")
+    expect verdicts(tab, report) == ["estimate OK", "stopped early", verdict]
+  }
 }
 
 test "a stop doesn't pass a MixedAggregate whose first group is of all rows" {
-  (details, verdict) = each(
+  tab = open_tab("/")
+  for (details, verdict) in [
     ("Hash Key: shop;Group Key: ()", "↓1,666× starts here"),
     ("Hash Key: shop;Group Key: ();Sort Key: day;  Group Key: day", "↓1,666× starts here"),
     ("Hash Key: shop;Group Key: day;Group Key: ()", "stopped early"),
     ("Hash Key: shop", "stopped early"),
-  )
-  report = page_with_total
-    .replace("WindowAgg", "MixedAggregate")
-    .replace("Window: w1 AS ()", details.replace(";", "\n        "))
-  expect verdicts(report) == ["estimate OK", "stopped early", verdict]
+  ] {
+    report = page_with_total
+      .replace("WindowAgg", "MixedAggregate")
+      .replace("Window: w1 AS ()", details.replace(";", "\n        "))
+    expect verdicts(tab, report) == ["estimate OK", "stopped early", verdict]
+  }
 }
