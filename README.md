@@ -20,7 +20,7 @@ It's written in Stet, whose pages are experimental. It has only been tried in Ch
 
 ## The rules
 
-**Reading.** If the page takes a report, every step in it is drawn once, under its own parent. Otherwise the page refuses it, and names the line. A step that mail has broken into as many as four lines is joined again. A second plan is refused even if it's broken, cut off or short of figures, and so is a step that has run into the line before it.
+**Reading.** If the page takes a report, every step in it is drawn once, under its own parent. Otherwise the page refuses it, and names the line. A step that mail has broken into as many as four lines is joined again. Wherever a step's figures are broken, even inside a word or a number as a terminal does it, they're either read as the unbroken line gives them, or the report is refused at one of that step's lines. A second plan is refused even if it's broken, cut off or short of figures, and so is a step that has run into the line before it.
 
 **Missing inputs.** A report that has no other fault is refused as perhaps cut off, at the first step that lacks an input. A Nested Loop, hash join or merge join of any kind needs two. A Hash, Sort, Limit, Materialize, Memoize, Unique, Gather, Gather Merge, Bitmap Heap Scan or any kind of Aggregate needs one. That includes their parallel forms, and steps that never ran. A subquery isn't an input.
 
@@ -88,7 +88,7 @@ What a line's words mean is only tested: its figures, the kind of step in its ti
 - A step's lines are only joined if the first can't be read alone, and never more than four.
 - A step is indented under its parent, and no step between them could be its parent instead. Each of those is in a branch of the parent that had already been ended, by a line with an arrow or by what looks like a subquery's heading.
 - In a report that's taken, every join has two inputs or more, and every other step that needs an input has one.
-- The page says that there's no plan just when no line has an arrow or figures. Any other refusal names a line that seems to begin a step. It only faults figures that can't be read from that line alone.
+- The page says that there's no plan just when no line has an arrow or figures, or ends partway through the `(cost=` that opens them. Any other refusal names a line that seems to begin a step. It only faults figures that can't be read from that line alone.
 
 **Times.** These and the rest hold for every plan, once it has been read.
 
@@ -138,7 +138,7 @@ What a line's words mean is only tested: its figures, the kind of step in its ti
 - **The lesser figures:** shares of the time, the own error that's shown, the order of the blamed steps, the time outside the steps, and why a step ran so often.
 - **All that the page draws and says,** with a discrepancy's likely cause, and when the switch is shown.
 
-Generated plans are printed with workers, margins and broken lines, and are read back whole, damaged and two at a time, or are cut after each line. Others have CTEs at any depth, whose excuses and times are compared with their scans', or are run by small models of a database, to see which steps were really stopped and how much work each did. Reports with Gathers, InitPlans and CTEs nested in any way are compared with a slow model of the rules for time, and of those for discarded rows. A script opens plans of 2,001 steps, with and without workers, of 500 levels, and of 1,000 CTEs that each scan the last, in the built site. It also times plans that are 5,000 steps wide until they're painted, against one in which nothing is wrong. Another times 5,000 scans that read one InitPlan, with and without a Gather, and a third times 5,000 wasteful scans. The samples and the tests' reports were written by hand, and none came from a running database.
+Generated plans are printed with workers, margins and broken lines, and are read back whole, damaged and two at a time, or are cut after each line. A step's figures are broken at every place and pair of places, and at any number of generated ones. Others have CTEs at any depth, whose excuses and times are compared with their scans', or are run by small models of a database, to see which steps were really stopped and how much work each did. Reports with Gathers, InitPlans and CTEs nested in any way are compared with a slow model of the rules for time, and of those for discarded rows. A script opens plans of 2,001 steps, with and without workers, of 500 levels, and of 1,000 CTEs that each scan the last, in the built site. It also times plans that are 5,000 steps wide until they're painted, against one in which nothing is wrong. Another times 5,000 scans that read one InitPlan, with and without a Gather, and a third times 5,000 wasteful scans. The samples and the tests' reports were written by hand, and none came from a running database.
 
     stet prove --thorough && stet test --thorough --scripts
 

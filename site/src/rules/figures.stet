@@ -24,7 +24,7 @@ pub fn read_figures(line: Str) -> Figures {
     }
   }
 
-  expected_per_loop = read_rows(estimate) else fail Fault.bad_figure
+  expected_per_loop = read_estimate(estimate) else fail Fault.bad_figure
   var figures = Figures { title: title.trim(), expected_per_loop, run: none, is_timed: false }
   if measured is some(group) {
     run = read_run(group) else fail Fault.bad_figure
@@ -56,10 +56,24 @@ pub fn is_step(line: Str) -> Bool {
   false
 }
 
+// Whether a line was broken in the middle of a number in its estimate. None of that group's words
+// begins with a digit or a point.
+pub fn breaks_estimate(line: Str, next: Str) -> Bool {
+  next.bytes.first() is some('0'..='9' | '.')
+    and line.cut_last_text("(cost=").1 is some(group)
+    and not group.has(')')
+}
+
+// Any other word is the rest of a broken figure, or comes from a line that isn't the step's own.
+fn has_only_fields(group: Str) -> Bool { group.words().list().all(word => word.has('=')) }
+
+fn read_estimate(group: Str) -> Rows? {
+  if has_only_fields("cost={group}") { read_rows(group) } else { none }
+}
+
 // A report that was made with TIMING OFF has no times, and they're then read as zero.
 fn read_run(group: Str) -> Run? {
-  // Other words mean that it was cut off, and has been joined to a line that isn't its own.
-  if not group.words().list().all(word => word.has('=')) { return none }
+  if not has_only_fields(group) { return none }
   var time_per_loop: Micros = 0
   if group.contains("time") {
     // The first of the two times is until the first row, and is part of the second.

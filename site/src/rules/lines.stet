@@ -20,6 +20,23 @@ pub fn Line.has_figures(self) -> Bool {
   @text.contains("(cost=") or @text.contains("(actual time=") or @text.contains("(actual rows=")
 }
 
+// A terminal can break a line even inside the `(cost=` that its figures are known by. If it did
+// that to the first line, this is that line with the rest of its estimate.
+pub fn mend_opening(lines: [Line]) -> Text? {
+  (front, some(start)) = lines[0].text.cut_last('(') else return none
+  if not "cost".starts_with(start) { return none }
+  rest = lines[1..]
+  last = try rest.find_where(line => line.text.has(')'))
+  estimate = "{start}{rest[..=last].map(line => line.text).join("")}"
+  if estimate.starts_with("cost=") and estimate.contains("..") { "{front}({estimate}" } else { none }
+}
+
+// Whether the first line has an arrow or figures.
+pub fn may_begin_step(lines: [Line]) -> Bool {
+  lines.first() is some(line)
+    and (line.has_arrow() or line.has_figures() or mend_opening(lines) is not none)
+}
+
 pub fn split_lines(report: Str) -> List<Line> {
   claim are_in_order(result)
 

@@ -1,7 +1,9 @@
 // Reads the text that PostgreSQL prints for EXPLAIN ANALYZE.
 import ./discards { rows_removed }
-import ./figures { Fault, Figures, is_step, read_figures, read_milliseconds }
-import ./lines { Line, are_in_order, begins_with_capital, split_lines }
+import ./figures { Fault, Figures, breaks_estimate, is_step, read_figures, read_milliseconds }
+import ./lines {
+  Line, are_in_order, begins_with_capital, may_begin_step, mend_opening, split_lines,
+}
 import ./plan { Micros, Plan, Role, Step, is_tree }
 import ./titles { is_join, least_inputs }
 import ./workers { begins_worker, continues_worker, is_only_label }
@@ -56,7 +58,7 @@ pub fn read_report(text: Str) -> Report {
 
   // It says that there's no plan just when no line could begin one.
   claim (fails Problem { reason: :no_plan, .. })
-    == every line in all_lines { not line.has_arrow() and not line.has_figures() }
+    == every at in 0..all_lines.size { not may_begin_step(all_lines[at..]) }
 
   // Any other refusal names a line that begins a step.
   claim if fails problem and problem.reason != :no_plan {
@@ -120,14 +122,14 @@ spec fn lacks_input(plan: Plan, at: Size) -> Bool {
 
 // If mail broke the root's line before its figures, its title began on an earlier line.
 fn find_root(lines: [Line]) -> Size? {
-  claim (result is none) == every line in lines { not line.has_arrow() and not line.has_figures() }
+  claim (result is none) == every at in 0..lines.size { not may_begin_step(lines[at..]) }
   claim if result is some(root) {
     root < lines.size
       and may_be_root(lines[root..])
       and every at in 0..root { not lines[at].has_arrow() and not lines[at].has_figures() }
   }
 
-  first = try lines.find_where(line => line.has_arrow() or line.has_figures())
+  first = try find_figures(lines)
   if lines[first].has_arrow() { return first }
   var quotes = 0
   for at in reverse max(0, first - 3)..=first {
@@ -139,6 +141,14 @@ fn find_root(lines: [Line]) -> Size? {
   }
 
   first
+}
+
+fn find_figures(lines: [Line]) -> Size? {
+  for at in 0..lines.size {
+    if may_begin_step(lines[at..]) { return at }
+  }
+
+  none
 }
 
 spec fn are_read_in_order(steps: [Step], lines: [Line]) -> Bool {
@@ -215,8 +225,8 @@ spec fn is_at_fault(lines: [Line], problem: Problem) -> Bool {
   line = lines.first() else return false
   problem.line == line.number and match problem.reason {
     :no_plan => false
-    :figures(fault) => (line.has_arrow() or line.has_figures())
-      and read_figures(line.text.trim_prefix("->")) fails fault
+    :figures(fault) =>
+      may_begin_step(lines) and read_figures(line.text.trim_prefix("->")) fails fault
     :not_indented | :partly_timed => line.has_arrow() or line.has_figures()
     :second_root => begins_step(lines)
     :missing_input => read_wrapped(lines) returns (figures, _) and least_inputs(figures.title) > 0
@@ -293,8 +303,7 @@ fn Tree.read_from(edit self, lines: [Line]) -> Int {
 }
 
 spec fn may_be_root(lines: [Line]) -> Bool {
-  lines.first() is some(root)
-    and (root.has_arrow() or root.has_figures() or read_wrapped(lines) returns _)
+  may_begin_step(lines) or (lines.size > 0 and read_wrapped(lines) returns _)
 }
 
 // What reading `count` lines may do to the steps.
@@ -354,7 +363,8 @@ fn read_wrapped(lines: [Line]) -> (Figures, Int) {
     var joined: Text = first
     for at in 1..min(lines.size, 4) {
       if lines[at].has_arrow() { break }
-      joined.add(" {lines[at].text}")
+      if not breaks_estimate(joined, lines[at].text) { joined.add(" ") }
+      joined.add(lines[at].text)
       if joined.count("(cost=") > 1 { break }
       whole = read_figures(joined) catch _ { continue }
       return (whole, at + 1)
@@ -370,7 +380,9 @@ fn read_wrapped(lines: [Line]) -> (Figures, Int) {
 fn begins_step(lines: [Line]) -> Bool {
   (first, next) = (lines[0].text, lines.get(1)?.text else "")
   is_broken = next.starts_with("(cost=") or first.ends_with("(actual")
-  is_step(first) or (is_broken and is_step("{first} {next}"))
+  is_step(first)
+    or (is_broken and is_step("{first} {next}"))
+    or (mend_opening(lines) is some(mended) and is_step(mended))
 }
 
 fn is_footer(text: Str) -> Bool {
