@@ -135,3 +135,17 @@ pub const page_with_total = """
           Window: w1 AS ()
           ->  Seq Scan on orders  (cost=0.00..9.00 rows=500000 width=8) (actual time=0.100..89.000 rows=300 loops=1)
   """
+
+pub const unread_cte = """
+  Result  (cost=35.50..35.51 rows=1 width=4) (actual time=0.001..0.002 rows=1 loops=1)
+    CTE gone
+      ->  Delete on t  (cost=0.00..35.50 rows=0 width=0) (actual time=900.000..900.000 rows=0 loops=1)
+            ->  Seq Scan on t  (cost=0.00..35.50 rows=5000 width=6) (actual time=0.010..100.000 rows=5000 loops=1)
+  Execution Time: 900.200 ms
+  """
+
+pub const gathered_scan = """
+  Gather  (cost=0.00..9.00 rows=30 width=8) (actual time=0.001..300.000 rows=30 loops=1)
+    ->  Parallel Seq Scan on t  (cost=0.00..9.00 rows=10 width=8) (actual time=0.001..290.000 rows=10 loops=3)
+  Execution Time: 400.000 ms
+  """

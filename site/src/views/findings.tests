@@ -1,5 +1,6 @@
-import test_tabs { css, open_tab }
-import ./pasting { small_report }
+import test_tabs { BrowserTab, css, open_tab }
+import ../rules/cases { gathered_scan, unread_cte }
+import ./pasting { enter, small_report }
 
 with test_tabs
 
@@ -28,6 +29,37 @@ test "time that no step accounts for is pointed out" {
   expect not tab.has_text(css(".time-sinks"), "outside the steps")
   tab.paste("Edit", "{small_report}\nTrigger audit: time=79.9 calls=900\nExecution Time: 84.200 ms")
   expect tab.has_text(css(".time-sinks"), "Another 80.0 ms went outside the steps")
+}
+
+// What the page says of time outside the steps, which the copied findings have to say too.
+fn times_outside(tab: BrowserTab) -> List<Text> {
+  shown = tab.texts(css(".time-sinks li")).filter(line => line.contains("outside the steps"))
+  tab.click("Copy findings")
+  copied = tab.copied() else panic("the findings were copied")
+  expect copied.lines().filter(line => line.contains("outside the steps")).join("")
+    == shown.join("")
+  shown.map(line => "{line.cut_text(" went").0}")
+}
+
+test "a CTE's time isn't counted again as outside the steps" {
+  tab = open_tab("/")
+  enter(tab, unread_cte)
+  expect tab.texts(css(".step-card .time")) == ["900 ms gap", "800 ms", "100 ms"]
+  expect times_outside(tab) == []
+  enter(tab, unread_cte.replace("900.200", "1000.000"))
+  expect times_outside(tab) == []
+  enter(tab, unread_cte.replace("900.200", "1001.000"))
+  expect times_outside(tab) == ["Another 101 ms"]
+  enter(tab, unread_cte.replace("900.200", "1200.000"))
+  expect times_outside(tab) == ["Another 300 ms"]
+}
+
+test "the time outside the steps is by the clock, whichever way the switch is set" {
+  tab = open_tab("/")
+  enter(tab, gathered_scan)
+  expect times_outside(tab) == ["Another 100 ms"]
+  tab.click("Work")
+  expect times_outside(tab) == ["Another 100 ms"]
 }
 
 test "the findings can be copied, with any discrepancy" {
