@@ -368,6 +368,22 @@ pub fn Analysis.time_outside_steps(self) -> Micros? {
   if @report.is_timed and outside > whole / 10 { outside } else { none }
 }
 
+// No time is counted twice, whichever way the switch is set: what's told of as outside the steps,
+// and all own times by the clock, come to the `Execution Time`.
+pub proof fn time_outside_steps_adds_up(report: Report, tolerance: Tolerance, basis: Basis) {
+  claim if analyze(report, tolerance, basis) returns shown
+      and analyze(report, tolerance, :clock) returns clock
+      and shown.time_outside_steps() returns told {
+    inside = clock.findings.sum(it => Int(it.cost.own_time()))
+    match (report.execution_time, told) {
+      (some(whole), some(outside)) =>
+        report.is_timed and inside + outside == whole and outside * 10 > whole
+      (some(whole), none) => not report.is_timed or (whole - inside) * 10 <= whole
+      (none, _) => told is none
+    }
+  }
+}
+
 pub fn Analysis.discrepancies(self) -> List<Finding> {
   claim identical(result, @findings.filter(finding => finding.cost is not :own(_)))
 

@@ -195,3 +195,16 @@ test "the switch changes no estimate" (drawing: Drawing) {
   expect clock.findings.map(it => (it.estimate, it.origins, it.heirs))
     == work.findings.map(it => (it.estimate, it.origins, it.heirs))
 }
+
+test "the time outside the steps is what their own times by the clock leave, if that's over a tenth" (
+  drawing: Drawing,
+  basis: Basis,
+  extra: Time,
+) {
+  nodes = nodes_of(drawing)
+  if nodes.all(node => node.drawn.loops == 0) { return }
+  whole = modeled_times(nodes, :clock).sum(time => max(0, time)) + extra
+  footer = "Execution Time: {whole / 1000}.{(whole % 1000).zero_pad(3)} ms"
+  told = analyze(read_report(printed(nodes) + footer), 10.0, basis).time_outside_steps()
+  expect told == if extra * 10 > whole { some(extra) } else { none }
+}
