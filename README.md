@@ -43,6 +43,8 @@ It's written in Stet, whose pages are experimental. It has only been tried in Ch
 
 **A CTE's time** is spent inside its scans, so it's taken out of theirs, as a child's is. CTEs come after all InitPlans, with the room that those left. The scan with most room goes first, or the first in the report on a tie, and none gives more than its room. Only what's left over comes out of the step that the CTE is printed under, where it can show as a discrepancy. With several scans this rule is a guess, since a report doesn't say which of them waited.
 
+**The time outside the steps** is the `Execution Time` less all own times by the clock, whichever way the switch is set. The findings only tell of it in a timed report, and if it's over a tenth of the `Execution Time`.
+
 **Discarded rows** are the sum of a step's `Rows Removed by Filter`, `Rows Removed by Join Filter` and `Rows Removed by Index Recheck`, times its loops, since PostgreSQL prints those per loop too. Such a detail is just those words, a colon and a whole number, which like any row count is at most 10^101. Any other detail counts for nothing, as does one that's indented under a `Worker` line, and neither is a reason to refuse a report.
 
 A step is *wasteful* if it discarded at least 1,000 rows, and at least nine for each row that it gave. A step is named just when some step is wasteful: the wasteful one that discarded the most, or the first in the report on a tie. Discarded rows never change a verdict or a time.
@@ -101,7 +103,8 @@ What a line's words mean is only tested: its figures, the kind of step in its ti
 - A CTE's whole total is taken out exactly once: from its scans, in the rule's order and up to the room that the InitPlans left, and the rest from the step that it's printed under.
 - A step's own time is exactly its total, less its inputs' and SubPlans', and less the InitPlan and CTE times that are listed for it. It's never negative. The step has a discrepancy just when more is taken out than its total, and of just that much.
 - Reading an InitPlan or scanning a CTE never gives a step a discrepancy by itself. One comes only from its inputs and SubPlans, or from time that's left over from an InitPlan or a CTE that's printed under it.
-- All own times, less all discrepancies, come to the root's time. That may be less than the report's `Execution Time`, and nothing is proved about the difference.
+- All own times, less all discrepancies, come to the root's time.
+- If time outside the steps is told of, it and all own times by the clock come to the `Execution Time`. It's told of just when the report is timed, and those own times leave over a tenth.
 - The ranking has each step once, from the most own time to the least. The first is named as the slowest, if it took any time.
 
 **Blame.** Rows are floating-point numbers, so these are about rounded products and ratios.
@@ -135,7 +138,7 @@ What a line's words mean is only tested: its figures, the kind of step in its ti
 - **Which results an InitPlan's heading gives, and which a step's details name,** and that a reader which gave no time is still listed.
 - **Which details tell of discarded rows,** and adding up their counts for the step that they stand under, without a worker's.
 - **That an error of exactly the tolerance survives rounding.**
-- **The lesser figures:** shares of the time, the own error that's shown, the order of the blamed steps, the time outside the steps, and why a step ran so often.
+- **The lesser figures:** shares of the time, the own error that's shown, the order of the blamed steps, and why a step ran so often.
 - **All that the page draws and says,** with a discrepancy's likely cause, and when the switch is shown.
 
 Generated plans are printed with workers, margins and broken lines, and are read back whole, damaged and two at a time, or are cut after each line. A step's figures are broken at every place and pair of places, and at any number of generated ones. Others have CTEs at any depth, whose excuses and times are compared with their scans', or are run by small models of a database, to see which steps were really stopped and how much work each did. Reports with Gathers, InitPlans and CTEs nested in any way are compared with a slow model of the rules for time, and of those for discarded rows. A script opens plans of 2,001 steps, with and without workers, of 500 levels, and of 1,000 CTEs that each scan the last, in the built site. It also times plans that are 5,000 steps wide until they're painted, against one in which nothing is wrong. Another times 5,000 scans that read one InitPlan, with and without a Gather, and a third times 5,000 wasteful scans. The samples and the tests' reports were written by hand, and none came from a running database.

@@ -46,11 +46,19 @@ fn Finding.is_wasteful(self) -> Bool {
   is_wasteful(@discarded_rows, @step.actual_rows())
 }
 
-pub data Analysis { report: Report, basis: Basis, findings: List<Finding>, ranking: List<Int> }
+pub data Analysis {
+  report: Report,
+  tolerance: Tolerance,
+  basis: Basis,
+  findings: List<Finding>,
+  ranking: List<Int>,
+}
 
 pub fn analyze(report: Report, tolerance: Tolerance, basis: Basis) -> Analysis {
   spec steps = report.plan.steps
-  claim identical(result.report, report) and result.basis == basis
+  claim identical(result.report, report)
+    and identical(result.tolerance, tolerance)
+    and result.basis == basis
   claim result.findings.size == steps.size
   claim every at in 0..steps.size { identical(result.findings[at].step, steps[at]) }
   claim every at in 0..steps.size {
@@ -233,7 +241,7 @@ pub fn analyze(report: Report, tolerance: Tolerance, basis: Basis) -> Analysis {
     fits(finding.init_plan_times, finding.total - finding.children_time)
   }
 
-  Analysis { report, basis, findings, ranking: rank(step_costs) }
+  Analysis { report, tolerance, basis, findings, ranking: rank(step_costs) }
 }
 
 // The switch never changes a row count or a verdict, or the total of a step that has one process.
@@ -364,9 +372,19 @@ spec fn is_most_wasteful(findings: [Finding], named: Int) -> Bool {
 // The time that no step accounts for, if that's more than a tenth of the whole.
 pub fn Analysis.time_outside_steps(self) -> Micros? {
   whole = try @report.execution_time
-  outside = whole - @report.plan.steps[0].work()
+
+  // Work can come to more than the clock showed.
+  inside = if @basis == :clock {
+    @all_own_time()
+  } else {
+    analyze(@report, @tolerance, :clock).all_own_time()
+  }
+
+  outside = whole - inside
   if @report.is_timed and outside > whole / 10 { outside } else { none }
 }
+
+fn Analysis.all_own_time(self) -> Int { @findings.sum(it => Int(it.cost.own_time())) }
 
 // No time is counted twice, whichever way the switch is set: what's told of as outside the steps,
 // and all own times by the clock, come to the `Execution Time`.

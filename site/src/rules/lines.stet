@@ -28,7 +28,11 @@ pub fn mend_opening(lines: [Line]) -> Text? {
   rest = lines[1..]
   last = try rest.find_where(line => line.text.has(')'))
   estimate = "{start}{rest[..=last].map(line => line.text).join("")}"
-  if estimate.starts_with("cost=") and estimate.contains("..") { "{front}({estimate}" } else { none }
+  if estimate.starts_with("cost=") and estimate.contains("..") {
+    "{front}({estimate}"
+  } else {
+    none
+  }
 }
 
 // Whether the first line has an arrow or figures.

@@ -70,7 +70,7 @@ test "a report with no times has the finding after the sentence that says so" {
 
 test "the finding comes before the time outside the steps, and before a discrepancy" {
   tab = open_tab("/")
-  enter(tab, "{lost_orders.replace("901.000", "800.000")}\nExecution Time: 1000.000 ms")
+  enter(tab, "{lost_orders.replace("901.000", "800.000")}\nExecution Time: 1100.000 ms")
   sentences: List<Text> = [
     "900 ms in 1 loop, 100% of all own time.",
     "Discards 9,000,000 rows to keep 3.",

@@ -1,4 +1,4 @@
-import test_tabs { BrowserTab, css, open_tab }
+import test_tabs { BrowserTab, css, open_tab, wait }
 import ../rules/cases { gathered_scan, unread_cte }
 import ./pasting { enter, small_report }
 
@@ -38,6 +38,9 @@ fn times_outside(tab: BrowserTab) -> List<Text> {
   copied = tab.copied() else panic("the findings were copied")
   expect copied.lines().filter(line => line.contains("outside the steps")).join("")
     == shown.join("")
+
+  // Toasts would pile up over the controls.
+  wait(11s)
   shown.map(line => "{line.cut_text(" went").0}")
 }
 
