@@ -250,3 +250,63 @@ test "a title comes through any frame, whatever its names and whatever is before
   expect report.plan.steps.map(step => step.title) == [root, scan]
   expect report.plan.steps[1].details == [detail] and report.planning_time == 1000
 }
+
+table Quoted | text: Str {
+  estimate   | "(cost=0.00..9.00 rows=3 width=8)"
+  timed      | "(actual time=0.001..900.000 rows=3 loops=1)"
+  untimed    | "(actual rows=3 loops=1)"
+  whole      | "(cost=0.00..9.00 rows=3 width=8) (actual time=0.001..900.000 rows=3 loops=1)"
+  never_ran  | "(cost=0.00..9.00 rows=3 width=8) (never executed)"
+}
+
+table Opening | text: Str {
+  nothing     | ""
+  plain       | "The scan says "
+  title       | "Seq Scan on t  "
+  in_quotes   | `It says "`
+  reply       | "> here's why: it's "
+}
+
+table Ending | text: Str {
+  clause     | ", which looks wrong."
+  note       | " <-- slow"
+  aside      | " (isn't that odd?)"
+  quoted     | `" for body->>'a'`
+  russian    | " почему?"
+  two_lines  | " for\nthe scan:\n"
+}
+
+data Sentence { opening: Opening, quoted: Quoted, ending: Ending }
+type Sentences = List<Sentence> where it.size <= 3
+
+fn lines_of(sentences: [Sentence]) -> Text {
+  sentences.map(it => "{it.opening.text}{it.quoted.text}{it.ending.text}\n").join("")
+}
+
+test "sentences that quote figures above a plan change nothing in it" (
+  sentences: Sentences,
+  preamble: Preamble,
+  paste: Paste,
+) {
+  (report, alone) = (
+    read_report("{lines_of(sentences)}{preamble.lines}\n{paste.text()}"),
+    read_report(paste.text()),
+  )
+  expect report.plan.steps.map(without_lines) == print_plan(paste.nodes).1.map(without_lines)
+  expect report.plan.steps.map(step => step.details) == alone.plan.steps.map(step => step.details)
+  expect report.execution_time == alone.execution_time
+}
+
+test "a root that has words after it is refused at its own line, and never passed over" (
+  sentences: Sentences,
+  ending: Ending,
+  nodes: Nodes,
+  footer: Footer,
+  later: Paste?,
+) {
+  // With nothing under it and no footer, it's just a sentence above the later plan.
+  if nodes.size == 1 and footer == :absent and later is not none { return }
+  (root, rest) = print_plan(nodes).0.cut('\n')
+  plans = "{root}{ending.text}\n{rest else ""}{footer.lines}\n{later?.text() else ""}"
+  expect find_problem(lines_of(sentences) + plans)?.line == lines_of(sentences).lines().size + 1
+}

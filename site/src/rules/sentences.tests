@@ -24,3 +24,19 @@ test "a root with a note after it, or a line that ends with its figures, is stil
   )
   expect find_problem(text)?.line == 1
 }
+
+const ran = "(cost=0.00..1.00 rows=5 width=4) (actual rows=3 loops=2)"
+
+test "a line isn't passed over if it has an arrow, or if what comes after it has" {
+  text = each(
+    "Limit  {ran} ->  Seq Scan on\nt  {ran}",
+    "Limit  {ran} <-- slow\n  Output: a ->  Result  {ran}",
+    "The scan says {ran}, which looks wrong.\n  ->  Result  {ran}",
+  )
+  expect find_problem(text)?.line == 1
+}
+
+test "figures that no word follows aren't passed over" {
+  ending = each(".", " but (actual rows=3 loops=1)", " (never executed)", " (actual", " (nev")
+  expect find_problem("It says (cost=0.00..9.00 rows=3){ending}\nOK?\n{gathered_scan}") is not none
+}
