@@ -22,6 +22,8 @@ It's written in Stet, whose pages are experimental. It has only been tried in Ch
 
 **Reading.** If the page takes a report, every step in it is drawn once, under its own parent. Otherwise the page refuses it, and names the line. A step that mail has broken into as many as four lines is joined again. Wherever a step's figures are broken, even inside a word or a number as a terminal does it, they're either read as the unbroken line gives them, or the report is refused at one of that step's lines. A second plan is refused even if it's broken, cut off or short of figures, and so is a step that has run into the line before it.
 
+**Sentences.** A line that quotes figures and goes on with more words is passed over, if it has no arrow and the plan's root, with no arrow either, comes after it. A line that ends with its figures, or with only punctuation after them, is taken for a step. So is one that has both groups of figures, if a footer's line such as `Execution Time` comes before the next root: that's a first plan with a note on it, and the report is refused there.
+
 **Missing inputs.** A report that has no other fault is refused as perhaps cut off, at the first step that lacks an input. A Nested Loop, hash join or merge join of any kind needs two. A Hash, Sort, Limit, Materialize, Memoize, Unique, Gather, Gather Merge, Bitmap Heap Scan or any kind of Aggregate needs one. That includes their parallel forms, and steps that never ran. A subquery isn't an input.
 
 **Workers.** A worker's lines, with its `JIT:` block, are details of the step that they stand under. They're shown when that step is selected, and never change any step's figures, verdict or rank. The `JIT:` block at a report's end belongs to no step. If mail broke a worker's line, the rest is known by its words, and is joined to it. Of any other broken detail, the step shows only what's indented under it.
@@ -85,7 +87,8 @@ What a line's words mean is only tested: its figures, the kind of step in its ti
 **Reading.** These hold for any text, once it has been split into lines.
 
 - No step is made up. Each comes from a line of its own, in the report's order, and all but the root have an arrow.
-- No step is lost. In a report that's taken, every line that begins with an arrow and two spaces is a step. So is any other line that's recognized as one, unless it's the rest of a broken step.
+- No step is lost. In a report that's taken, every line that begins with an arrow and two spaces is a step. So is any other line that's recognized as one, unless it's the rest of a broken step or a sentence above the root.
+- No line above the root has an arrow. If one has figures, it's recognized as a sentence, and the root has no arrow either. So the input of a step that was passed over is never made the root, if it begins with its arrow.
 - A step keeps the title and figures that were read for it. No later line, not even a worker's, changes those or its parent.
 - A step's lines are only joined if the first can't be read alone, and never more than four.
 - A step is indented under its parent, and no step between them could be its parent instead. Each of those is in a branch of the parent that had already been ended, by a line with an arrow or by what looks like a subquery's heading.
@@ -132,7 +135,7 @@ What a line's words mean is only tested: its figures, the kind of step in its ti
 ## What's only tested
 
 - **That a good report is taken.** The proofs leave room to refuse one as badly indented, partly timed, cut off or a second plan, and don't say that a broken step is ever joined.
-- **Reading a line:** splitting the text and removing frames, recognizing a step that has no arrow, finding where the root's line begins, putting broken lines together, and reading a title and its figures. So is telling a heading, a detail, a worker's line and the footer apart, and with that whether a step is a subquery and which step a detail belongs to.
+- **Reading a line:** splitting the text and removing frames, recognizing a step that has no arrow, telling a sentence from a step, finding where the root's line begins, putting broken lines together, and reading a title and its figures. So is telling a heading, a detail, a worker's line and the footer apart, and with that whether a step is a subquery and which step a detail belongs to.
 - **Finding the operation in a title,** which the excuses depend on, telling from it whether a step is a Gather and how many inputs it needs, and that the excuses fit what a database really does.
 - **That a scan's title is matched to the CTE that PostgreSQL meant.** The proofs take that to be the one of its name that's printed under the scan, or else before it, under the nearest step above it that has one.
 - **Which results an InitPlan's heading gives, and which a step's details name,** and that a reader which gave no time is still listed.
@@ -164,7 +167,7 @@ Each of these can give a misleading answer.
 ## What a report can't tell
 
 - It never says that a step was stopped early, so that's a guess from the operations and their counts. The known limits say where it goes wrong.
-- Two plans can look like one, if the first is cut off before a step's figures, or if it has no footer and the second is an indented branch.
+- Two plans can look like one, if the first is cut off before a step's figures, or if it has no footer and the second is an indented branch. A first plan that has words after its root's figures, and no arrow or footer, looks like a sentence above the second.
 - It rounds its figures per loop, and multiplying magnifies the rounding. Before PostgreSQL 18, 0.4 rows a loop is printed as 0.
 - It doesn't say when each process ran, or which step waited for an InitPlan. The known limits say where those guesses go wrong.
 

@@ -10,6 +10,7 @@ pub data Figures { title: Text, expected_per_loop: Rows, run: Run?, is_timed: Bo
 const longest_time = 1000 * 24 * 60 * 60 * 1_000_000
 
 const never_ran = "(never executed)"
+const openings: List<Text> = ["(cost=", "(actual time=", "(actual rows=", never_ran]
 
 pub fn read_figures(line: Str) -> Figures {
   (front, measured) = line.trim_suffix(never_ran).cut_last_text("(actual ")
@@ -18,7 +19,7 @@ pub fn read_figures(line: Str) -> Figures {
   estimate = planned else fail if is_measured { Fault.no_estimate } else { Fault.no_figures }
   if not is_measured { fail Fault.no_measurement }
   if title.is_blank() { fail Fault.no_figures }
-  for opening in ["(cost=", "(actual time=", "(actual rows=", never_ran] {
+  for opening in openings {
     if title.cut_text(opening) is (name, some(_)) and name.count("\"") % 2 == 0 {
       fail Fault.run_together
     }
@@ -54,6 +55,25 @@ pub fn is_step(line: Str) -> Bool {
   }
 
   false
+}
+
+// Whether a line quotes figures, and goes on with more words after the last of them.
+pub fn is_sentence(line: Str) -> Bool {
+  var group: Str? = none
+  for opening in openings {
+    if (group else line).cut_last_text(opening.trim_suffix(")")).1 is some(later) { group = later }
+  }
+
+  after = (group?.cut(')').1 else "").trim()
+
+  // A step's line may have been broken as its second group opens.
+  if openings.any(opening => opening.starts_with(after)) { return false }
+  after.bytes.any(byte => byte is 'a'..='z' | 'A'..='Z' | 128..=255)
+}
+
+// Whether a line has both an estimate and what became of it, as a step's does.
+pub fn has_both_groups(line: Str) -> Bool {
+  line.contains("(cost=") and (line.contains("(actual ") or line.contains(never_ran))
 }
 
 // Whether a line was broken in the middle of a number in its estimate. None of that group's words

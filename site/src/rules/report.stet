@@ -1,6 +1,9 @@
 // Reads the text that PostgreSQL prints for EXPLAIN ANALYZE.
 import ./discards { rows_removed }
-import ./figures { Fault, Figures, breaks_estimate, is_step, read_figures, read_milliseconds }
+import ./figures {
+  Fault, Figures, breaks_estimate, has_both_groups, is_sentence, is_step, read_figures,
+  read_milliseconds,
+}
 import ./lines {
   Line, are_in_order, begins_with_capital, may_begin_step, mend_opening, split_lines,
 }
@@ -42,6 +45,14 @@ pub fn read_report(text: Str) -> Report {
     every at in 0..all_lines.size { is_kept(all_lines, at, result.plan.steps) }
   }
 
+  // Nothing above the root has an arrow. If any of it has figures, that's in a sentence, and the
+  // root has no arrow either, so it can't be the input of a step that was passed over.
+  claim if succeeds {
+    any root in 0..all_lines.size {
+      all_lines[root].number == result.plan.steps[0].first_line and may_pass_over(all_lines, root)
+    }
+  }
+
   // Each step stands under its parent, and under no later step.
   claim if succeeds { are_nested(result.plan.steps, all_lines) }
 
@@ -70,12 +81,13 @@ pub fn read_report(text: Str) -> Report {
   // Whatever comes before the root, such as a prompt or the query, is passed over.
   start = find_root(lines) else lines.size
   var tree = Tree {}, at: Int = start
-  prove every skipped in 0..start { not is_step(lines[skipped].text) }
+  prove every skipped in 0..start { is_kept(lines, skipped, tree.steps) }
   while at < lines.size {
     invariant start <= at <= lines.size, (tree.steps.size == 0) == (at == start)
 
     // What's claimed of all the lines holds of those that have been read.
     invariant are_read_in_order(tree.steps, lines)
+    invariant if tree.steps.size > 0 { tree.steps[0].first_line == lines[start].number }
     invariant every step in tree.steps { step.first_line <= lines[at - 1].number }
     invariant every done in 0..at { is_kept(lines, done, tree.steps) }
     invariant are_nested(tree.steps, lines), is_path(tree.path, tree.steps, lines, at)
@@ -124,9 +136,7 @@ spec fn lacks_input(plan: Plan, at: Size) -> Bool {
 fn find_root(lines: [Line]) -> Size? {
   claim (result is none) == every at in 0..lines.size { not may_begin_step(lines[at..]) }
   claim if result is some(root) {
-    root < lines.size
-      and may_be_root(lines[root..])
-      and every at in 0..root { not lines[at].has_arrow() and not lines[at].has_figures() }
+    root < lines.size and may_be_root(lines[root..]) and may_pass_over(lines, root)
   }
 
   first = try find_figures(lines)
@@ -143,12 +153,38 @@ fn find_root(lines: [Line]) -> Size? {
   first
 }
 
+// The first line that has an arrow or figures, apart from any sentences above the plan. A root with
+// a note after it looks like one of those, but an arrow or its footer comes before the next root.
 fn find_figures(lines: [Line]) -> Size? {
-  for at in 0..lines.size {
-    if may_begin_step(lines[at..]) { return at }
+  claim (result is none) == every at in 0..lines.size { not may_begin_step(lines[at..]) }
+  claim if result is some(first) {
+    first < lines.size and may_begin_step(lines[first..]) and may_pass_over(lines, first)
   }
 
-  none
+  // The line to refuse if no root follows.
+  var suspect: Size? = none, may_be_noted_root = false
+  for at, line in lines {
+    if may_be_noted_root and is_footer(line.text) { break }
+    if not may_begin_step(lines[at..]) { continue }
+    if line.has_arrow() or line.text.contains("->  ") { return suspect else at }
+    if not is_sentence(line.text) { return at }
+    if has_both_groups(line.text) {
+      (suspect, may_be_noted_root) = (at, true)
+    } else if suspect is none {
+      suspect = at
+    }
+  }
+
+  suspect
+}
+
+spec fn may_pass_over(lines: [Line], root: Int) -> Bool {
+  require 0 <= root < lines.size
+
+  every at in 0..root {
+    not lines[at].has_arrow()
+      and if lines[at].has_figures() { is_sentence(lines[at].text) and not lines[root].has_arrow() }
+  }
 }
 
 spec fn are_read_in_order(steps: [Step], lines: [Line]) -> Bool {
@@ -170,12 +206,14 @@ spec fn is_read_from(step: Step, lines: [Line]) -> Bool {
 }
 
 // A line that has a step in it begins one of the plan's steps. Or else it has no arrow, and was
-// joined to the broken line of one.
+// joined to the broken line of one, or is a sentence above them all.
 spec fn is_kept(lines: [Line], at: Int, steps: [Step]) -> Bool {
   require 0 <= at < lines.size
 
   if not is_step(lines[at].text) or begins_one_of(steps, lines[at]) { return true }
-  not lines[at].has_arrow() and any first in 0..at {
+  if lines[at].has_arrow() { return false }
+  is_above = every step in steps { lines[at].number < step.first_line }
+  (is_above and is_sentence(lines[at].text)) or any first in 0..at {
     begins_one_of(steps, lines[first])
       and read_wrapped(lines[first..]) returns (_, count)
       and at < first + count
