@@ -94,6 +94,39 @@ test "in a wide plan, the view follows the selected step" {
   expect not tab.overflows_horizontally(css("html"))
 }
 
+// Each scan gives the 5 rows that it expects, but for the last.
+fn last_is_blamed(count: Int) -> Text {
+  line = "\n  ->  Seq Scan on p (cost=0..1 rows=5 width=4) (actual time=0..1 rows=5 loops=1)"
+  "Append (cost=0..1 rows={count * 5} width=4) (actual time=0..{count} rows={count * 5 + 495} loops=1)"
+    + line.repeat(count - 1)
+    + line.replace("rows=5 loops", "rows=500 loops")
+}
+
+test "a plan of 1,000 partitions opens on its blamed step, and does so again after a reload" {
+  set_time_limit(120s)
+  tab = open_tab("/")
+  (width, height) = each((1400, 900), (390, 844))
+  tab.resize(width, height)
+  tab.paste("Edit", last_is_blamed(1000))
+  expect tab.texts(css(".step-card[aria-current=true] .ordinal")) == ["1001"]
+  expect can_read_selected_card(tab)
+  tab.reload()
+  expect can_read_selected_card(tab)
+}
+
+test "selecting a step brings its card back, after the drawing was moved or enlarged by hand" {
+  set_time_limit(120s)
+  tab = open_tab("/")
+  tab.resize(1400, 900)
+  tab.paste("Edit", last_is_blamed(40))
+  for key in ["arrowleft", "+", "0"] {
+    for _ in 0..6 { tab.press_in("Plan drawing", key) }
+    expect not can_read_selected_card(tab)
+    tab.click(css(".culprits .headline"))
+    expect can_read_selected_card(tab)
+  }
+}
+
 test "only the longest pipes of a wide plan go without dashes and ripples" {
   figures = "(cost=0..1 rows=50 width=4) (actual rows=0 loops=1)"
   tab = open_tab("/")
