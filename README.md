@@ -16,6 +16,7 @@ It's written in Stet, whose pages are experimental. It has only been tried in Ch
 - "Where the time goes" also names the wasteful step that discarded the most rows, right after the slowest step or the sentence that says there's none. A selected step that discarded any rows shows them after "Actual".
 - On a phone, the findings come above the drawing.
 - Select a step to see the sums behind its figures, and where its error came from or spreads to. J and K move between steps, and ? opens a guide.
+- When a plan opens or a step is selected, that step's whole card is brought into the drawing's frame, at a size that can be read. You can then move the drawing away by hand, and selecting the step again brings it back.
 - A pipe's cross-section follows its rows, down to a hairline. You can have its width follow them instead, or use a log scale. An empty pipe is dashed, and ripples follow the selected step's error, except in a pipe that's more than about 37 cards long, where they'd be too slow to paint.
 
 ## The rules
@@ -144,7 +145,7 @@ What a line's words mean is only tested: its figures, the kind of step in its ti
 - **The lesser figures:** shares of the time, the own error that's shown, the order of the blamed steps, and why a step ran so often.
 - **All that the page draws and says,** with a discrepancy's likely cause, and when the switch is shown.
 
-Generated plans are printed with workers, margins and broken lines, and are read back whole, damaged and two at a time, or are cut after each line. A step's figures are broken at every place and pair of places, and at any number of generated ones. Others have CTEs at any depth, whose excuses and times are compared with their scans', or are run by small models of a database, to see which steps were really stopped and how much work each did. Reports with Gathers, InitPlans and CTEs nested in any way are compared with a slow model of the rules for time, and of those for discarded rows. A script opens plans of 2,001 steps, with and without workers, of 500 levels, and of 1,000 CTEs that each scan the last, in the built site. It also times plans that are 5,000 steps wide until they're painted, against one in which nothing is wrong. Another times 5,000 scans that read one InitPlan, with and without a Gather, and a third times 5,000 wasteful scans. The samples and the tests' reports were written by hand, and none came from a running database.
+Generated plans are printed with workers, margins and broken lines, and are read back whole, damaged and two at a time, or are cut after each line. A step's figures are broken at every place and pair of places, and at any number of generated ones. Others have CTEs at any depth, whose excuses and times are compared with their scans', or are run by small models of a database, to see which steps were really stopped and how much work each did. Reports with Gathers, InitPlans and CTEs nested in any way are compared with a slow model of the rules for time, and of those for discarded rows. A script opens plans of 2,001 steps, with and without workers, of 500 levels, and of 1,000 CTEs that each scan the last, in the built site. It also times plans that are 5,000 steps wide until they're painted, against one in which nothing is wrong. Another times 5,000 scans that read one InitPlan, with and without a Gather, and a third times 5,000 wasteful scans. Each checks that the selected card is in the frame, and a fourth selects steps all over wide and deep plans, in five sizes of window. The samples and the tests' reports were written by hand, and none came from a running database.
 
     stet prove --thorough && stet test --thorough --scripts
 

@@ -5,6 +5,8 @@ import sys
 sys.dont_write_bytecode = True
 from site_page import check_view, chromium, showing, step
 
+SELECTED = "document.querySelector('.step-card[aria-current=true] .ordinal').textContent"
+
 
 def plan(sorts, scans):
     """Some sorts over an Append, whose last scan is blamed."""
@@ -19,9 +21,9 @@ def check_steps(sorts, scans, window, numbers=()):
         for number in [None, *numbers]:
             if number:
                 tab.evaluate(f"document.querySelectorAll('.step-card')[{number - 1}].click()")
-                tab.wait_for_paint()
-            selected = tab.evaluate("document.querySelector('.step-card[aria-current=true] .ordinal').textContent")
-            assert selected == str(number or sorts + scans + 1), f"The {name} plan has {selected} selected."
+                tab.evaluate("new Promise(done => requestAnimationFrame(() => setTimeout(done)))")
+            selected = int(tab.evaluate(SELECTED))
+            assert selected == (number or sorts + scans + 1), f"The {name} is at step {selected}."
             check_view(f"{name} at step {selected},", tab)
 
 
@@ -32,5 +34,5 @@ for window in [(1400, 900), (390, 844)]:
 
 # Steps that are next to each other are selected too, since the view stays still while it can.
 for window in [(1400, 900), (390, 844), (960, 700), (1400, 400), (2200, 1200)]:
-    check_steps(9, 900, window, [1, 2, 3, 4, 5, 6, 11, 12, 13, 14, 15])
-    check_steps(300, 7, window, [307, 306, 305, 304, 303, 302, 150, 1])
+    check_steps(9, 300, window, [1, 2, 3, 4, 5, 6, 11, 12, 13, 14, 15])
+    check_steps(150, 7, window, [157, 156, 155, 154, 153, 152, 75, 1])

@@ -29,7 +29,8 @@ class Tab:
                 return answer.get("result", {})
 
     def evaluate(self, expression):
-        answer = self.call("Runtime.evaluate", expression=expression, returnByValue=True)
+        answer = self.call("Runtime.evaluate", expression=expression, returnByValue=True,
+                           awaitPromise=True)
         return answer.get("result", {}).get("value")
 
     def wait_for_paint(self):
@@ -74,6 +75,7 @@ MEASURE = """[".step-card[aria-current=true]", ".map .frame"]
 
 def check_view(name, tab):
     """The selected step's whole card has to be in the frame, at a size that can be read."""
+    tab.evaluate("document.querySelector('.zoomable-picture').getAnimations().map(a => a.finish())")
     card, frame = tab.evaluate(MEASURE)
     is_inside = (frame["left"] <= card["left"] and card["right"] <= frame["right"]
                  and frame["top"] <= card["top"] and card["bottom"] <= frame["bottom"])

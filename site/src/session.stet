@@ -11,6 +11,9 @@ import ./samples/samples { Sample }
 live saved = storage.slot("report", "", area: :session)
 var picked: Sample? = none
 var chosen: Size? = none
+
+// Counts each plan that's opened and each step that's selected, even if it's the same one again.
+pub var choices = 0
 pub var tolerance: Tolerance = 10.0
 pub var basis = Basis.clock
 
@@ -33,6 +36,7 @@ fn read_checked(checked: Str) -> Report {
 pub fn open(next: Sample?) {
   @picked = next
   @chosen = none
+  @choices += 1
 }
 
 pub fn open_own(own: Str) {
@@ -40,7 +44,10 @@ pub fn open_own(own: Str) {
   open(none)
 }
 
-pub fn select(at: Size) { @chosen = at }
+pub fn select(at: Size) {
+  @chosen = at
+  @choices += 1
+}
 
 pub fn move_selection(by: Int) {
   select((@selected + by).clamp(0, @analysis.findings.size - 1))

@@ -1,8 +1,10 @@
 .map { overflow: hidden }
 .frame { height: max(26rem, 100svh - 9rem); background: var(--paper) }
 
-/* A zoom is measured against this box, so it has to keep the drawing's shape. */
-svg { width: auto; height: auto; overflow: visible }
+svg { overflow: visible }
+
+/* The largest plans are bigger than their frame even before a zoom enlarges them. */
+.frame :global(.zoomable-fit) { max-width: none }
 
 footer {
   display: flex;

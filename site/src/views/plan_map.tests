@@ -94,6 +94,20 @@ test "in a wide plan, the view follows the selected step" {
   expect not tab.overflows_horizontally(css("html"))
 }
 
+test "a plan that can be read whole stays in the middle of its frame" {
+  set_time_limit(120s)
+  tab = open_tab("/")
+  tab.resize(1400, 900)
+  for step in ["Step 6: Seq Scan on customers c", "Step 10: Seq Scan on products p"] {
+    tab.click(step)
+    expect can_read_selected_card(tab)
+    (drawing, frame) =
+      (tab.bounding_box(css(".map svg:has(.pipe)")), tab.bounding_box(css(".map .frame")))
+    expect (drawing.x + drawing.width / 2.0).is_near(frame.x + frame.width / 2.0, 1.0)
+    expect (drawing.y + drawing.height / 2.0).is_near(frame.y + frame.height / 2.0, 1.0)
+  }
+}
+
 // Each scan gives the 5 rows that it expects, but for the last.
 fn last_is_blamed(count: Int) -> Text {
   line = "\n  ->  Seq Scan on p (cost=0..1 rows=5 width=4) (actual time=0..1 rows=5 loops=1)"
