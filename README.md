@@ -9,8 +9,8 @@ It's written in Stet, whose pages are experimental. It has only been tried in Ch
 
 ## Using it
 
-- Open a sample, or paste or drop a report anywhere on the page. If it can't be read, an editor opens and says which line is at fault. An email's reply marks can stay, and so can psql's frame or pgAdmin's quotes if mail hasn't broken the lines. `TIMING OFF` is fine, but JSON, `COSTS OFF` and a plain `EXPLAIN` are refused.
-- If something new replaces your plan, or what you had typed in the editor, Undo is offered for ten seconds. A reload keeps your plan, but not the editor's text.
+- Open a sample, paste a report while the guide is closed, or drop one file on the page's panels. If it can't be read, an editor opens and says which line is at fault. An email's reply marks can stay, and so can psql's frame or pgAdmin's quotes if mail hasn't broken the lines. `TIMING OFF` is fine, but JSON, `COSTS OFF` and a plain `EXPLAIN` are refused.
+- If something new replaces your plan, or what you had typed in the editor, Undo is offered for ten seconds. The known limits say where these fall short. A reload keeps your plan, but not the editor's text.
 - Red steps introduce a bad estimate, and amber ones inherit one. You choose whether bad means 2, 10 or 100 times off.
 - If a timed report has a step that ran in more than one process, a switch beside "Where the time goes" chooses between Clock and Work. The cards, the ranking and the findings all follow it, and the copied findings then say which was chosen. It starts at Clock, and lasts from plan to plan until a reload. A step that you've selected stays selected.
 - "Where the time goes" also names the wasteful step that discarded the most rows, right after the slowest step or the sentence that says there's none. A selected step that discarded any rows shows them after "Actual".
@@ -153,17 +153,27 @@ Generated plans are printed with workers, margins and broken lines, and are read
 
 Each of these can give a misleading answer.
 
-- **Some steps are blamed for rows that nobody asked for:** the input of a Limit that ran many times and gave half its estimate or less, the input of a WindowAgg that has a `Run Condition`, and an inner input or a SubPlan that gave several rows a loop before its first match.
-- **Some are let off though they ran to their end:** the input of a Limit that ran many times and was over half full but seldom full, a subquery that had just one row, whichever input of a merge join ended first, and the inner input of a stopped nested loop that's a left, semi or anti join, or that found a match in most loops.
+- **Some steps are blamed for rows that nobody asked for:** the input of a Limit that ran many times and gave half its estimate or less, the input of a WindowAgg that has a `Run Condition`, an inner input or a SubPlan that gave several rows a loop before its first match, the input of a Limit whose count the planner didn't know, as with `LIMIT $1` in a generic plan, and the other input of a merge join that fell short because one input did.
+- **Some are blamed for a good estimate:** an Index Scan that a merge join reads again, an Append or a join whose inputs each expected one row and gave none, and at 2×, a parallel scan that fewer processes ran than were planned.
+- **Some are let off though they ran to their end:** the input of a Limit that gave its estimate but less than the query's limit, or that ran many times and was over half full but seldom full, a Hash under a stopped join, a subquery that had just one row, whichever input of a merge join ended first, and the inner input of a stopped nested loop that's a left, semi or anti join, or that found a match in most loops.
 - **A stop passes through any other window or mixed aggregate,** even one that read all its input, so a bad estimate under it is let off. Reports before PostgreSQL 18 have no `Window` detail, so there that goes for every window.
-- **Some errors aren't traced.** An Append is blamed for the rows of partitions that never ran, and a WorkTable Scan for an error in the first part of its recursive CTE. A join that's 100 times over only inherits, even if one input was 100 times over and the other as far under.
+- **Some errors aren't traced.** An Append is blamed for the rows of partitions that never ran, and a WorkTable Scan for an error in the first part of its recursive CTE. A join that's 100 times over only inherits, even if one input was 100 times over and the other as far under. A tiny input of a BitmapOr can take the blame for an error in the heap scan above it.
 - **If two CTEs under one step have the same name,** the first is taken for every scan of that name, both for its rows and for its time.
 - **Which of a CTE's scans waited for it is a guess,** so one may be given another's time. A scan's room also leaves nothing for what's left over of another CTE that's printed under it, which can then show as a discrepancy.
 - **Clock is a guess that processes share their work evenly.** When they don't, the steps inside show the average, and the wait for the slowest shows as the Gather's own time.
 - **Which step waited for an InitPlan is a guess.** Of several readers, one may be given another's time. A report may not show the reader at all: a step's output is only printed with `VERBOSE`, a Limit's count never is, and mail may break the name off a detail or off the InitPlan's heading. The step that really waited then keeps the time, which comes out of another reader or of the step that the InitPlan is printed under.
+- **A SubPlan that several partitions share is printed once,** so its time shows as a discrepancy in that one, and as own time in the others.
 - **A prepared statement's `$1` can look like an InitPlan's,** so a step that only uses the parameter may be taken for a reader.
-- **Some discarded rows are missed.** If mail breaks a `Rows Removed` line, its count is lost, so another step or none may be named. PostgreSQL also prints that count as a whole number per loop, so under half a row a loop shows as none, however many loops there were.
+- **Some discarded rows are missed.** If mail breaks a `Rows Removed` line, its count is lost, so another step or none may be named. If a terminal breaks it inside the count, the last digits are lost. PostgreSQL also prints that count as a whole number per loop, so under half a row a loop shows as none, however many loops there were. The same goes for the rows that a step is said to keep.
 - **Some cuts aren't noticed.** A report is taken if every step still has the inputs that it needs, as when it's cut between an Append's inputs, before a SubPlan, or under an Incremental Sort or a WindowAgg. The step above then gets the lost steps' time and blame.
+- **Words before the root, on its line, become part of its title,** so a Limit there isn't known and its input can be blamed. A plan of one step in psql's `\x` layout loses its discarded rows and its footer. A terminal that breaks a word of any step's title can hide its kind too.
+- **A branch that's copied out of a plan can be misread.** If its first line loses its indent, the next sibling becomes its child. If it has the footer, the rest of the plan's time is told of as outside the steps.
+- **One huge estimate can flatten the pipes** to hairlines, since the expected sizes set the scale too. The log scale still tells them apart.
+
+These can lose what you give the page.
+
+- **Pasting and dropping.** Dropped text does nothing, and nor does a paste while the guide is open. A file that's dropped on the guide, or in the side margin of a wide window, opens in a new tab of the browser. Of several dropped files, only one is read, without a word.
+- **The editor's draft.** Undo of a replaced draft discards what was typed since, for good. If you paste a faulty report, type over it and press Escape, pasting it again brings back what you typed.
 
 ## What a report can't tell
 
