@@ -175,6 +175,11 @@ These can lose what you give the page.
 - **Pasting and dropping.** Dropped text does nothing, and nor does a paste while the guide is open. A file that's dropped on the guide, or in the side margin of a wide window, opens in a new tab of the browser. Of several dropped files, only one is read, without a word.
 - **The editor's draft.** Undo of a replaced draft discards what was typed since, for good. If you paste a faulty report, type over it and press Escape, pasting it again brings back what you typed.
 
+These can make the page harder to follow.
+
+- **On a phone** the findings are drawn above the drawing, but Tab and a screen reader reach them after it.
+- **A refusal's advice can be wrong.** A report that's refused for a break inside its figures may be told to "Run EXPLAIN with ANALYZE", which isn't the cause.
+
 ## What a report can't tell
 
 - It never says that a step was stopped early, so that's a guess from the operations and their counts. The known limits say where it goes wrong.
