@@ -1,4 +1,5 @@
-import test_tabs { css, open_tab }
+import test_tabs { css, open_tab, wait }
+import ./rules/cases { gathered_scan, lone_scan }
 import ./views/pasting { cards, small_report, untimed_report }
 
 with test_tabs
@@ -16,6 +17,26 @@ test "the latest paste can be undone" {
   expect cards(tab) == ["Result"]
   tab.click("Undo")
   expect cards(tab) == ["Sort", "Seq Scan"]
+}
+
+test "Undo is offered for ten seconds, and the new plan then stays" {
+  tab = open_tab("/")
+  for report in [small_report, lone_scan] { tab.paste("Edit", report) }
+  wait(9s)
+  expect tab.is_visible("Undo")
+  wait(3s)
+  expect not tab.is_visible("Undo") and cards(tab) == ["Seq Scan"]
+}
+
+test "a reload keeps the plan, and sets every switch back" {
+  tab = open_tab("/")
+  tab.paste("Edit", gathered_scan)
+  pressed = css("main [aria-pressed=true]")
+  for choice in ["Work", "100×", "Log"] { tab.click(choice) }
+  expect tab.texts(pressed) == ["Log", "100×", "Work"]
+  tab.reload()
+  expect tab.texts(pressed) == ["Area", "10×", "Clock"]
+  expect tab.texts(css(".step-card .time")) == ["10.0 ms", "290 ms"]
 }
 
 test "pasting twice doesn't take the Undo away" {

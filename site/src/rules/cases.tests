@@ -149,3 +149,16 @@ pub const gathered_scan = """
     ->  Parallel Seq Scan on t  (cost=0.00..9.00 rows=10 width=8) (actual time=0.001..290.000 rows=10 loops=3)
   Execution Time: 400.000 ms
   """
+
+pub const lone_scan =
+  "Seq Scan on t  (cost=0.00..9.00 rows=5 width=8) (actual time=0.000..12.000 rows=5 loops=1)"
+
+pub const scan_that_waits_twice = """
+  Sort  (cost=0.00..9.00 rows=1000 width=8) (actual time=0.000..100.000 rows=1000 loops=1)
+    CTE c
+      ->  Seq Scan on orders  (cost=0.00..9.00 rows=1000 width=8) (actual time=0.000..40.000 rows=1000 loops=1)
+    InitPlan 2 (returns $1)
+      ->  Seq Scan on limits  (cost=0.00..9.00 rows=1 width=8) (actual time=0.000..30.000 rows=1 loops=1)
+    ->  CTE Scan on c  (cost=0.00..9.00 rows=1000 width=8) (actual time=0.000..60.000 rows=1000 loops=1)
+          Filter: (price > $1)
+  """

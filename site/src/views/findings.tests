@@ -1,5 +1,5 @@
 import test_tabs { BrowserTab, css, open_tab, wait }
-import ../rules/cases { gathered_scan, unread_cte }
+import ../rules/cases { gathered_scan, lone_scan, unread_cte }
 import ./pasting { enter, small_report }
 
 with test_tabs
@@ -22,6 +22,40 @@ test "the tolerance decides what's blamed" {
   tab.click("100×")
   expect tab.texts(css(".culprits .headline")) == ["4 Hash Join"]
   expect tab.texts(css(".step-card.tone-blamed .verdict")) == ["↑1,472× adds up here"]
+}
+
+test "the copied findings list each blamed step" {
+  tab = open_tab("/")
+  tab.click("Two bad guesses")
+  tab.click("Copy findings")
+  expect tab.copied() == """
+    Where estimates go wrong
+    - Step 2: Index Scan on events. Expected 400 rows, got 18,400. Spreads to 4 steps.
+    - Step 4: Hash Join. Expected 2,000 rows, got 2,944,000. Makes an inherited error 32× worse. Spreads to 1 step.
+
+    Where the time goes
+    - Step 3: Sort. 4.61 s in 1 loop, 71% of all own time.
+    """
+}
+
+test "the findings, their copy and the selected step all name the tolerance that's set" {
+  tolerance = each("2×", "100×")
+  tab = open_tab("/")
+  enter(tab, lone_scan)
+  tab.click(tolerance)
+  nobody = "No step is to blame for an error of {tolerance} or more."
+  expect tab.texts(css(".culprits li")) == [nobody]
+  expect tab.texts(css(".row-working p")) == ["Its estimate is off by less than {tolerance}."]
+  tab.click("Copy findings")
+  expect (tab.copied() else "").lines()[1] == nobody
+}
+
+test "if no step took any time, none is named as the slowest" {
+  tab = open_tab("/")
+  enter(tab, lone_scan.replace("12.000", "0.000"))
+  expect tab.texts(css(".time-sinks li")) == ["No step took any measurable time."]
+  expect tab.texts(css(".ranking .amount")) == ["0.000 ms"]
+  expect tab.texts(css(".ranking .share")) == ["0%"]
 }
 
 test "time that no step accounts for is pointed out" {
@@ -63,6 +97,27 @@ test "the time outside the steps is by the clock, whichever way the switch is se
   expect times_outside(tab) == ["Another 100 ms"]
   tab.click("Work")
   expect times_outside(tab) == ["Another 100 ms"]
+}
+
+fn footer_times(tab: BrowserTab) -> List<Text> {
+  tab.texts(css("[aria-label=Findings] footer > span"))
+}
+
+test "an old report's Total runtime is its Execution Time" {
+  tab = open_tab("/")
+  enter(tab, "{lone_scan}\nTotal runtime: 12.500 ms")
+  expect footer_times(tab) == ["Ran in 12.5 ms"] and times_outside(tab) == []
+}
+
+test "the footer's times are read in lower case too, and with a byte order mark and CRLF" {
+  (mark, line_end) = each(("", "\n"), ("\u{feff}", "\r\n"))
+  report = "{mark}{lone_scan}\nPlanning time: 0.250 ms\nExecution time: 20.000 ms\n"
+  tab = open_tab("/")
+  tab.paste("Edit", report.replace("\n", line_end))
+  expect footer_times(tab) == ["Ran in 20.0 ms", "Planned in 0.250 ms"]
+  expect times_outside(tab) == ["Another 8.00 ms"]
+  expect tab.texts(css("#inspector h2")) == ["Seq Scan on t"]
+  expect tab.attribute(css(".step-card"), "data-tip") == "Seq Scan on t"
 }
 
 test "the findings can be copied, with any discrepancy" {

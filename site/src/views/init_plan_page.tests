@@ -1,6 +1,8 @@
 // Reads back what the page makes of a plan that has an InitPlan.
 import test_tabs { css, open_tab }
-import ../rules/cases { gather_as_reader, init_plan_and_cte, one_reader, two_readers }
+import ../rules/cases {
+  gather_as_reader, init_plan_and_cte, one_reader, scan_that_waits_twice, two_readers,
+}
 import ./pasting { enter, time_working }
 
 with test_tabs
@@ -57,5 +59,22 @@ test "a Gather has room for an InitPlan by the clock, and none as work" {
     "400.000 ms",
     "times taken out exceed it by 395.000 ms",
     "children exceed it by 1,595.000 ms",
+  ]
+}
+
+test "a scan waits for its InitPlan first, and what's left of its CTE comes out of the step above" {
+  tab = open_tab("/")
+  enter(tab, scan_that_waits_twice)
+  expect tab.texts(css(".step-card .time")) == ["30.0 ms", "40.0 ms", "30.0 ms", "0.000 ms"]
+  expect tab.count(css(".gap")) == 0
+  expect time_working(tab, "Step 4: CTE Scan on c")[1..] == [
+    "InitPlan 2 | waited for step 3 | 30.000 ms",
+    "CTE c | waited for step 2 | 30.000 ms",
+    "Own |  | 0.000 ms",
+  ]
+  expect time_working(tab, "Step 1: Sort")[1..] == [
+    "Children | apart from InitPlans and CTEs | 60.000 ms",
+    "CTE c | left over from step 2 | 10.000 ms",
+    "Own |  | 30.000 ms",
   ]
 }

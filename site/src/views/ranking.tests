@@ -48,3 +48,13 @@ test "another order lasts only until another plan is opened" {
   tab.click("Idle branch")
   expect tab.texts(css(".ranking .amount"))[..4] == ["941.350 ms", "0.026 ms", "0.004 ms", "–"]
 }
+
+test "a long ranking goes on from page to page" {
+  step = "(cost=0..1 rows=1 width=4) (actual time=0..TIME rows=1 loops=1)"
+  scans = List.filled_by(60, at => "\n  ->  Seq Scan on p {step.replace("TIME", "{at + 1}")}")
+  tab = open_tab("/")
+  tab.paste("Edit", "Append {step.replace("TIME", "1830")}{scans.join("")}")
+  expect tab.texts(css(".ranking .ordinal")) == List.filled_by(25, place => "{61 - place}")
+  for _ in 0..2 { tab.click("Next page") }
+  expect tab.texts(css(".ranking .ordinal")) == List.filled_by(11, place => "{11 - place}")
+}
