@@ -1,9 +1,9 @@
 // Which report is open, and which of its steps is selected.
 import storage
 import ./rules/analysis { analyze }
-import ./rules/blame { Tolerance }
-import ./rules/processes { Basis }
-import ./rules/report { Report, find_problem, read_report }
+import ./rules/blame/blame { Tolerance }
+import ./rules/reading/report { Report, find_problem, read_report }
+import ./rules/timing/processes { Basis }
 import ./samples/samples { Sample }
 
 // A report can quote private data, so it's kept only as long as its tab. That also lets two tabs

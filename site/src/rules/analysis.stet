@@ -1,17 +1,17 @@
 // Puts together all that the page knows about a report.
-import ./blame { Tolerance }
-import ./cte_time { cte_times, is_taken_out, left_over_under, split_times }
-import ./discards { is_wasteful }
-import ./estimates {
+import ./blame/blame { Tolerance }
+import ./blame/estimates {
   Assessment, assess, has_error, is_accounted_for, is_judged, is_origin, origins,
   sources_lead_to_origins,
 }
-import ./excuses { find_excuses }
-import ./init_plan_time { fits, init_plan_times, time_for }
+import ./blame/excuses { find_excuses }
+import ./discards { is_wasteful }
 import ./plan { Micros, Plan, Step, is_ascending }
-import ./processes { Basis, Processes, count_processes, is_total, processes_of, total_time }
-import ./report { Report }
-import ./timing {
+import ./reading/report { Report }
+import ./timing/cte_time { cte_times, is_taken_out, left_over_under, split_times }
+import ./timing/init_plan_time { fits, init_plan_times, time_for }
+import ./timing/processes { Basis, Processes, count_processes, is_total, processes_of, total_time }
+import ./timing/timing {
   Cost, SubqueryTime, children_time, costs, find_rooms, is_cost_of, parts_add_up, rank, taken_out,
   time_in, time_under,
 }

@@ -1,5 +1,5 @@
 import ../samples/samples { Sample }
-import ./report { read_report }
+import ./reading/report { read_report }
 import ./sketch { sketch }
 
 fn of_sample(sample: Sample) -> Analysis { analyze(read_report(sample.report), 10.0, :work) }

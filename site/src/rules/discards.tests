@@ -1,6 +1,6 @@
 import ./analysis { Analysis, analyze }
 import ./cases { filtered_join }
-import ./report { read_report }
+import ./reading/report { read_report }
 
 expect rows_removed("Rows Removed by Filter: 9000000") == 9_000_000.0
 expect rows_removed("Rows Removed by Join Filter: 4") == 4.0

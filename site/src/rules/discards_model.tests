@@ -1,9 +1,9 @@
 // Adds counts of removed rows to generated reports, and compares them with a slow model.
 import ./analysis { Finding, analyze }
 import ./plan { Step }
-import ./processes { Basis }
-import ./report { read_report }
-import ./time_model { Drawing, report_of }
+import ./reading/report { read_report }
+import ./timing/processes { Basis }
+import ./timing/time_model { Drawing, report_of }
 
 table Label | words: Str                                  | counts: Bool {
   filter    | "Rows Removed by Filter"                    | true

@@ -1,4 +1,4 @@
-import ./report { Problem, find_problem, read_report }
+import ./reading/report { Problem, find_problem, read_report }
 
 // What EXPLAIN (ANALYZE, VERBOSE) prints for a parallel query, with a JIT block under each worker.
 pub const verbose_report: Str = embed "verbose-report.txt"

@@ -1,6 +1,6 @@
 // These plans are so wide that they run out of time if each step searches through its siblings.
 import ./analysis { analyze }
-import ./report { Report }
+import ./reading/report { Report }
 import ./sketch { sketch }
 
 const width = 200_000

@@ -3,7 +3,7 @@ import uploads
 import extra/code_view
 import widgets/dialog
 import widgets/toasts
-import ../rules/report { find_problem }
+import ../rules/reading/report { find_problem }
 import ../session
 import ../words/problems { describe_problem }
 

@@ -1,8 +1,8 @@
 import icons { Icon }
 import widgets/toasts
 import ../rules/analysis { Finding }
-import ../rules/blame { Tolerance }
-import ../rules/processes { Basis }
+import ../rules/blame/blame { Tolerance }
+import ../rules/timing/processes { Basis }
 import ../session
 import ../words/amounts { brief_time, times }
 import ../words/summary

@@ -1,6 +1,6 @@
 // Writes numbers for people to read.
 import ../rules/plan { Micros }
-import ../rules/processes { Processes }
+import ../rules/timing/processes { Processes }
 
 // A time to about three figures, for comparing at a glance.
 pub fn brief_time(time: Micros) -> Text {

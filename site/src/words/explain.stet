@@ -1,8 +1,8 @@
 // Says in sentences why a step got its verdict, and what to make of its time.
 import ../rules/analysis { Analysis, Finding }
-import ../rules/blame { Miss }
-import ../rules/excuses { Excuse }
-import ../rules/timing { add_up }
+import ../rules/blame/blame { Miss }
+import ../rules/blame/excuses { Excuse }
+import ../rules/timing/timing { add_up }
 import ../rules/titles { is_gather }
 import ./amounts { exact_time, times }
 import ./labels { children_label, subquery_kinds }

@@ -1,8 +1,8 @@
 import ../rules/analysis { analyze }
 import ../rules/cases { gather_as_reader, one_reader, two_readers }
-import ../rules/processes { Basis }
-import ../rules/report { Report, read_report }
+import ../rules/reading/report { Report, read_report }
 import ../rules/sketch { sketch }
+import ../rules/timing/processes { Basis }
 
 fn about_root(outline: Text) -> Text {
   report = Report {

@@ -1,7 +1,7 @@
 // The short names that the page gives to steps and verdicts.
 import ../rules/analysis { Finding }
-import ../rules/blame { Verdict }
-import ../rules/estimates { Assessment }
+import ../rules/blame/blame { Verdict }
+import ../rules/blame/estimates { Assessment }
 import ../rules/plan { Plan, Role }
 import ../rules/titles { short_title }
 import ./amounts { times }

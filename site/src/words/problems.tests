@@ -1,4 +1,4 @@
-import ../rules/report { find_problem }
+import ../rules/reading/report { find_problem }
 
 const planned = "(cost=0..1 rows=5 width=4)"
 const measured = "(actual time=0..1 rows=3 loops=2)"

@@ -1,0 +1,258 @@
+// An InitPlan runs when its result is first needed, so its time is counted in a reader's.
+import ../plan { Micros, Plan, Step }
+import ./cte_time { comes_before }
+import ./init_plans { find_init_readers, is_reader }
+import ./timing { SubqueryTime, find_rooms, time_in, time_under }
+
+part proofs/init_plan_time
+
+// For each step, what's taken out of it for InitPlans. A reader is listed even if it gave nothing.
+pub fn init_plan_times(plan: Plan, totals: [Micros]) -> List<List<SubqueryTime>> {
+  proved require totals.size == plan.steps.size
+  claim result.size == plan.steps.size
+
+  // Each InitPlan's whole total is taken out exactly once, and nothing else is.
+  claim every at in 0..totals.size {
+    result.sum(it => time_for(it, at)) == init_plan_total(plan, totals, at)
+  }
+
+  claim result.sum(it => time_in(it)) == init_plans_time(plan, totals, totals.size)
+  claim every at in 0..totals.size { is_shared_by_rule(plan, totals, result, at) }
+
+  // However many InitPlans a step reads, it never waits for longer than it ran.
+  claim every at, listed in result { fits(listed, totals[at] - time_under(plan, totals, at)) }
+
+  readers = find_init_readers(plan)
+  var times = List.filled(totals.size, List<SubqueryTime>())
+  var rooms = find_rooms(plan, totals, times)
+  for subquery, step in plan.steps {
+    invariant times.size == rooms.size == totals.size
+    invariant times.sum(it => time_in(it)) == init_plans_time(plan, totals, subquery)
+    invariant every at in 0..totals.size {
+      times.sum(it => time_for(it, at))
+        == if at < subquery { init_plan_total(plan, totals, at) } else { 0 }
+    }
+
+    invariant every listed in times {
+      every taken in listed { taken.subquery < subquery }
+    }
+
+    invariant every at, room in rooms {
+      room == max(0, totals[at] - time_under(plan, totals, at) - time_in(times[at]))
+    }
+
+    invariant every at, listed in times { fits(listed, totals[at] - time_under(plan, totals, at)) }
+    invariant every done in 0..subquery { is_shared_by_rule(plan, totals, times, done) }
+
+    spec (before, rooms_before) = (times, rooms)
+    holder = init_plan_holder(step) else {
+      prove every listed in times {
+        waited(listed, subquery) == 0 and time_for(listed, subquery) == 0
+      }
+
+      prove every at in 0..times.size { not is_reader(plan, at, subquery) }
+      prove is_shared_by_rule(plan, totals, times, subquery)
+      continue
+    }
+
+    left = take_from_readers(subquery, totals[subquery], readers[subquery], edit rooms, edit times)
+    spec (middle, rooms_after) = (times, rooms)
+    if left > 0 {
+      times[holder].push(SubqueryTime { subquery, time: left, is_left_over: true })
+      rooms[holder] -= min(rooms[holder], left)
+    }
+
+    // This turn only added to the lists, so the earlier InitPlans are still shared out by the rule.
+    prove every at in 0..times.size {
+      is_after_turn(
+        before[at],
+        times[at],
+        subquery,
+        rooms_before[at] - rooms_after[at],
+        if at == holder { left } else { 0 },
+      )
+    } by {
+      turn_is_listed(
+        before[at],
+        middle[at],
+        times[at],
+        subquery,
+        rooms_before[at] - rooms_after[at],
+        if at == holder { left } else { 0 },
+      )
+    }
+
+    prove every done in 0..subquery { is_shared_by_rule(plan, totals, times, done) } by {
+      stays_shared(plan, totals, before, times, done)
+    }
+
+    prove every at in 0..times.size {
+      room_for(plan, totals, times[at], at, subquery) == rooms_before[at]
+    }
+
+    prove is_shared_by_rule(plan, totals, times, subquery)
+  }
+
+  times
+}
+
+// Returns what they had no room for.
+fn take_from_readers(
+  subquery: Size,
+  total: Micros,
+  readers: Set<Size>,
+  edit rooms: List<Micros>,
+  edit times: List<List<SubqueryTime>>,
+) -> Micros {
+  proved require times.size == rooms.size, every reader in readers { reader < rooms.size }
+  claim times.size == rooms.size == old rooms.size
+  claim times.sum(it => time_in(it)) + result == (old times).sum(it => time_in(it)) + total
+  claim every other: Size {
+    times.sum(it => time_for(it, other))
+      == (old times).sum(it => time_for(it, other))
+        + if other == subquery { total - result } else { 0 }
+  }
+
+  claim every at in 0..rooms.size {
+    if readers.has(at) {
+      has_given(subquery, (old rooms)[at] - rooms[at], (old times)[at], times[at])
+    } else {
+      rooms[at] == (old rooms)[at] and times[at] == (old times)[at]
+    }
+  }
+
+  claim every reader in readers {
+    rooms[reader] == 0
+      or (result == 0 and every other in readers {
+        if comes_before(old rooms, reader, other) { rooms[other] == (old rooms)[other] }
+      })
+  }
+
+  var left = total
+  order = readers.keys().sorted_by(at => (-Int(rooms[at]), at))
+  prove every at: Size { order.has(at) == readers.has(at) }
+  prove every later in 0..order.size {
+    every earlier in 0..later { comes_before(old rooms, order[earlier], order[later]) }
+  }
+
+  for done, reader in order {
+    invariant times.sum(it => time_in(it)) + left == (old times).sum(it => time_in(it)) + total
+    invariant every other: Size {
+      times.sum(it => time_for(it, other))
+        == (old times).sum(it => time_for(it, other))
+          + if other == subquery { total - left } else { 0 }
+    }
+
+    invariant every at in 0..rooms.size {
+      if order[..done].has(at) {
+        has_given(subquery, (old rooms)[at] - rooms[at], (old times)[at], times[at])
+      } else {
+        rooms[at] == (old rooms)[at] and times[at] == (old times)[at]
+      }
+    }
+
+    invariant every earlier in 0..done {
+      rooms[order[earlier]] == 0
+        or (left == 0 and every later in earlier + 1..order.size {
+          rooms[order[later]] == (old rooms)[order[later]]
+        })
+    }
+
+    prove not order[..done].has(reader)
+    time = min(rooms[reader], left)
+    times[reader].push(SubqueryTime { subquery, time, is_left_over: false })
+    rooms[reader] -= time
+    left -= time
+  }
+
+  left
+}
+
+spec fn has_given(
+  subquery: Size,
+  time: Int,
+  before: [SubqueryTime],
+  after: [SubqueryTime],
+) -> Bool {
+  taken = after.last() else return false
+  after == before + [taken]
+    and taken.subquery == subquery
+    and taken.time == time
+    and not taken.is_left_over
+}
+
+// If the step is an InitPlan, this is the one that it's printed under.
+pub fn init_plan_holder(step: Step) -> Size? {
+  if step.role is :init_plan(_) { step.parent } else { none }
+}
+
+pub spec fn init_plan_total(plan: Plan, totals: [Micros], at: Int) -> Int {
+  require 0 <= at < totals.size, totals.size == plan.steps.size
+
+  if at > 0 and plan.steps[at].role is :init_plan(_) { Int(totals[at]) } else { 0 }
+}
+
+// The totals of the InitPlans that come before `end`.
+pub spec fn init_plans_time(plan: Plan, totals: [Micros], end: Size) -> Int {
+  require end <= totals.size, totals.size == plan.steps.size
+
+  range_list(0, end).sum(at => init_plan_total(plan, totals, at))
+}
+
+pub spec fn time_for(times: [SubqueryTime], subquery: Int) -> Int {
+  times.sum(it => if it.subquery == subquery { Int(it.time) } else { 0 })
+}
+
+// Only a reader waits for an InitPlan, and no longer than its room. If one has room to spare, none
+// of the time is left over or went to a later turn. Only the InitPlan's parent gets what's left
+// over.
+pub spec fn is_shared_by_rule(
+  plan: Plan,
+  totals: [Micros],
+  times: [List<SubqueryTime>],
+  init_plan: Size,
+) -> Bool {
+  require init_plan < totals.size, times.size == totals.size == plan.steps.size
+
+  every at in 0..times.size {
+    (given, room) = (waited(times[at], init_plan), room_for(plan, totals, times[at], at, init_plan))
+    (plan.steps[init_plan].parent == at or time_for(times[at], init_plan) == given)
+      and if not is_reader(plan, at, init_plan) {
+        given == 0
+      } else {
+        given == room
+          or (given < room and every other in 0..times.size {
+            other_room = room_for(plan, totals, times[other], other, init_plan)
+            time_for(times[other], init_plan) == waited(times[other], init_plan)
+              and if other_room < room or (other_room == room and at < other) {
+                waited(times[other], init_plan) == 0
+              }
+          })
+      }
+  }
+}
+
+pub spec fn fits(times: [SubqueryTime], room: Int) -> Bool {
+  times.any(it => it.is_left_over) or time_in(times) <= max(0, room)
+}
+
+spec fn waited(times: [SubqueryTime], init_plan: Size) -> Int {
+  times.sum(it => if it.subquery == init_plan and not it.is_left_over { Int(it.time) } else { 0 })
+}
+
+// A step's room once the InitPlans that come earlier in the report have been taken out.
+spec fn room_for(
+  plan: Plan,
+  totals: [Micros],
+  times: [SubqueryTime],
+  at: Size,
+  init_plan: Size,
+) -> Int {
+  require at < totals.size, totals.size == plan.steps.size
+
+  max(0, totals[at] - time_under(plan, totals, at) - time_before(times, init_plan))
+}
+
+spec fn time_before(times: [SubqueryTime], init_plan: Size) -> Int {
+  times.sum(it => if it.subquery < init_plan { Int(it.time) } else { 0 })
+}
