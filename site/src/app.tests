@@ -1,6 +1,6 @@
 import test_tabs { css, open_tab, wait }
-import ./rules/cases { gathered_scan, lone_scan }
-import ./views/pasting { cards, small_report, untimed_report }
+import ./testing/page { cards }
+import ./testing/reports { gathered_scan, lone_scan, small_report, untimed_report }
 
 with test_tabs
 

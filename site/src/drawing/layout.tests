@@ -1,4 +1,4 @@
-import ../rules/sketch { sketch }
+import ../testing/sketch { sketch }
 
 test "a parent is centered over its children, whose pipes enter it side by side" {
   layout = lay_out(sketch("Join: 1 1\n  A: 1 1\n  B: 1 1"))

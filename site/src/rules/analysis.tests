@@ -1,13 +1,8 @@
 import ../samples/samples { Sample }
-import ./reading/report { read_report }
-import ./sketch { sketch }
+import ../testing/analyses { analyze_plan, analyze_text }
+import ../testing/sketch { sketch }
 
-fn of_sample(sample: Sample) -> Analysis { analyze(read_report(sample.report), 10.0, :work) }
-
-fn of_sketch(outline: Text) -> Analysis {
-  plan = sketch(outline)
-  analyze(Report { plan, is_timed: false, planning_time: none, execution_time: none }, 10.0, :work)
-}
+fn of_sample(sample: Sample) -> Analysis { analyze_text(sample.report, :work) }
 
 test "a scan's bad estimate is why another scan is slow" {
   analysis = of_sample(:runaway_loop)
@@ -24,19 +19,21 @@ test "the first bad estimate is listed before the one that worsens it" {
 }
 
 test "an error that spreads is listed before a larger one that doesn't" {
-  analysis = of_sketch("Append: 9000 9000\n  A: 1 50\n  B: 1 900\n  Sort: 1 20\n    C: 1 20")
+  plan = sketch("Append: 9000 9000\n  A: 1 50\n  B: 1 900\n  Sort: 1 20\n    C: 1 20")
+  analysis = analyze_plan(plan, :work)
   expect analysis.culprits().map(it => it.step.title) == ["C", "B", "A"]
   expect analysis.slowest() is none
 }
 
 test "a step that's stored isn't run again for each outer row" {
-  analysis = of_sketch("Nested Loop: 5 500\n  A: 1 100\n  Materialize: 5 5 100\n    B: 5 5")
+  plan = sketch("Nested Loop: 5 500\n  A: 1 100\n  Materialize: 5 5 100\n    B: 5 5")
+  analysis = analyze_plan(plan, :work)
   expect analysis.loop_driver(2)?.at == 1 and analysis.loop_driver(3) is none
 }
 
 test "shares add up to the whole, even with parallel workers" {
-  report = read_report(Sample.all[each(0..Sample.all.size)].report)
-  analysis = analyze(report, 10.0, each(Basis.clock, :work))
+  report = Sample.all[each(0..Sample.all.size)].report
+  analysis = analyze_text(report, each(Basis.clock, :work))
   expect analysis.findings.sum(finding => finding.share).is_near(1.0, 1.0e-9)
 }
 

@@ -1,4 +1,4 @@
-import ./sketch { identifier, sketch }
+import ../testing/sketch { identifier, sketch }
 
 const letters: List<Text> = ["a", "_", "1", "B", " ", `"`, "é"]
 

@@ -1,6 +1,5 @@
-import ./analysis { Analysis, analyze }
-import ./cases { filtered_join }
-import ./reading/report { read_report }
+import ../testing/analyses { analyze_text }
+import ../testing/reports { filtered_join }
 
 expect rows_removed("Rows Removed by Filter: 9000000") == 9_000_000.0
 expect rows_removed("Rows Removed by Join Filter: 4") == 4.0
@@ -22,9 +21,9 @@ test "only a whole number is a count" {
   expect rows_removed("Rows Removed by Filter: {figure}") is none
 }
 
-fn of_text(text: Str) -> Analysis { analyze(read_report(text), 10.0, :clock) }
-
-fn discarded(text: Str) -> List<F64> { of_text(text).findings.map(it => it.discarded_rows) }
+fn discarded(text: Str) -> List<F64> {
+  analyze_text(text, :clock).findings.map(it => it.discarded_rows)
+}
 
 fn scan(measured: Str, details: Str) -> Text {
   "Seq Scan on t  (cost=0..1 rows=1 width=4) ({measured})\n  {details}"
@@ -57,5 +56,5 @@ test "both limits are on the rows of all the loops" {
     (3, "0.34", 1000, false),
   )
   text = scan("actual rows={kept} loops={loops}", "Rows Removed by Filter: {removed}")
-  expect (of_text(text).most_wasteful() is not none) == is_named
+  expect (analyze_text(text, :clock).most_wasteful() is not none) == is_named
 }

@@ -1,9 +1,9 @@
 // Adds counts of removed rows to generated reports, and compares them with a slow model.
-import ./analysis { Finding, analyze }
+import ../testing/analyses { analyze_text }
+import ../testing/drawn_reports { Drawing, report_of }
+import ./analysis { Finding }
 import ./plan { Step }
-import ./reading/report { read_report }
 import ./timing/processes { Basis }
-import ./timing/time_model { Drawing, report_of }
 
 table Label | words: Str                                  | counts: Bool {
   filter    | "Rows Removed by Filter"                    | true
@@ -52,7 +52,7 @@ test "any report's discarded rows are counted, and a step is named, by the rules
     discarded[at] >= 1000 and discarded[at] >= 9 * Int(drawing[at].named) * drawing[at].loops
   })
 
-  analysis = analyze(read_report(with_removals(drawing, removals)), 10.0, :clock)
+  analysis = analyze_text(with_removals(drawing, removals), :clock)
   expect analysis.findings.map(it => it.discarded_rows) == discarded.map(rows => F64(rows))
   expect analysis.most_wasteful()?.at
     == wasteful.first_where(at => wasteful.all(other => discarded[other] <= discarded[at]))
@@ -68,8 +68,8 @@ test "the lines that tell of removed rows change no verdict, time or rank" (
   removals: List<Removal>,
   basis: Basis,
 ) {
-  plain = analyze(read_report(report_of(drawing)), 10.0, basis)
-  told = analyze(read_report(with_removals(drawing, removals)), 10.0, basis)
+  plain = analyze_text(report_of(drawing), basis)
+  told = analyze_text(with_removals(drawing, removals), basis)
   expect told.findings.map(without_discards) == plain.findings.map(without_discards)
   expect told.ranking == plain.ranking
 }

@@ -1,7 +1,6 @@
 // These plans are so wide that they run out of time if each step searches through its siblings.
-import ./analysis { analyze }
-import ./reading/report { Report }
-import ./sketch { sketch }
+import ../testing/analyses { analyze_plan }
+import ../testing/sketch { sketch }
 
 const width = 200_000
 
@@ -12,8 +11,7 @@ test "a step's work doesn't grow with the number of its siblings" {
       + "\n    {scan}: 100000 10".repeat(width / 2)
       + "\n    {scan}: 100000 {later}".repeat(width / 2)
   )
-  report = Report { plan, is_timed: false, planning_time: none, execution_time: none }
-  expect analyze(report, 10.0, :work).findings.count(it => it.estimate.excuse == :stopped(0)) == 2
+  expect analyze_plan(plan, :work).findings.count(it => it.estimate.excuse == :stopped(0)) == 2
 }
 
 test "a step doesn't search the InitPlans, nor an InitPlan the steps" {
@@ -24,7 +22,6 @@ test "a step doesn't search the InitPlans, nor an InitPlan the steps" {
   )
   scans = names.map(name => "\n    Seq Scan: 1 1\n      Filter {name}")
   plan = sketch("{top}: 1 1{init_plans.join("")}\n  Append: 1 1{scans.join("")}")
-  report = Report { plan, is_timed: false, planning_time: none, execution_time: none }
-  expect analyze(report, 10.0, :clock).findings.sum(it => Int(it.init_plan_times.size))
+  expect analyze_plan(plan, :clock).findings.sum(it => Int(it.init_plan_times.size))
     == if top == "Gather" { init_plans.size } else { names.size }
 }

@@ -1,7 +1,7 @@
 // Reads back what the page shows under Clock and under Work.
 import test_tabs { css, open_tab }
-import ../rules/cases { five_processes, serial_and_parallel }
-import ./pasting { enter, time_working }
+import ../testing/page { enter, time_working }
+import ../testing/reports { five_processes, serial_and_parallel }
 
 with test_tabs
 

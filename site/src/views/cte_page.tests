@@ -1,7 +1,7 @@
 // Reads back what the page makes of a plan that has a CTE.
-import test_tabs { BrowserTab, css, open_tab }
-import ../rules/cases { chained_ctes, deleting_cte, one_scan, two_scans }
-import ./pasting { enter }
+import test_tabs { css, open_tab }
+import ../testing/page { enter, time_working }
+import ../testing/reports { chained_ctes, deleting_cte, one_scan, two_scans }
 
 with test_tabs
 
@@ -65,12 +65,6 @@ test "an error in a CTE that changes a table is found, even under a Limit" {
     == ["estimate OK", "↓2,000× inherited", "↓2,000× starts here", "stopped early"]
 }
 
-fn time_sums(tab: BrowserTab, step: Str) -> List<Text> {
-  tab.click(step)
-  (labels, totals) = (tab.texts(css(".time-working dt")), tab.texts(css(".time-working .total")))
-  List.filled_by(labels.size, at => "{labels[at]} {totals[at]}")
-}
-
 test "the cards, the ranking and the findings all leave a CTE's time out of its scan's" {
   tab = open_tab("/")
   enter(tab, one_scan)
@@ -90,28 +84,44 @@ test "the cards, the ranking and the findings all leave a CTE's time out of its 
 test "a step's sums show how much was taken out for which CTE" {
   tab = open_tab("/")
   enter(tab, one_scan)
-  expect time_sums(tab, "Step 3: CTE Scan on c")
-    == ["Total 1,010.000 ms", "CTE c 1,000.000 ms", "Own 10.000 ms"]
-  expect tab.is_visible("waited for step 2")
-  expect time_sums(tab, "Step 1: Aggregate")
-    == ["Total 1,020.000 ms", "Children 1,010.000 ms", "Own 10.000 ms"]
-  expect tab.is_visible("apart from CTEs")
+  expect time_working(tab, "Step 3: CTE Scan on c") == [
+    "Total | 1,010.000 ms × 1 loop | 1,010.000 ms",
+    "CTE c | waited for step 2 | 1,000.000 ms",
+    "Own |  | 10.000 ms",
+  ]
+  expect time_working(tab, "Step 1: Aggregate") == [
+    "Total | 1,020.000 ms × 1 loop | 1,020.000 ms",
+    "Children | apart from CTEs | 1,010.000 ms",
+    "Own |  | 10.000 ms",
+  ]
   enter(tab, two_scans)
-  expect time_sums(tab, "Step 4: Hash")
-    == ["Total 1,030.000 ms", "Children 1,010.000 ms", "Own 20.000 ms"]
-  expect time_sums(tab, "Step 3: CTE Scan on c a")
-    == ["Total 50.000 ms", "CTE c 0.000 ms", "Own 50.000 ms"]
+  expect time_working(tab, "Step 4: Hash") == [
+    "Total | 1,030.000 ms × 1 loop | 1,030.000 ms",
+    "Children |  | 1,010.000 ms",
+    "Own |  | 20.000 ms",
+  ]
+  expect time_working(tab, "Step 3: CTE Scan on c a") == [
+    "Total | 50.000 ms × 1 loop | 50.000 ms",
+    "CTE c | waited for step 2 | 0.000 ms",
+    "Own |  | 50.000 ms",
+  ]
   enter(tab, chained_ctes)
-  expect time_sums(tab, "Step 1: CTE Scan on b")
-    == ["Total 950.000 ms", "CTE b 900.000 ms", "Own 50.000 ms"]
+  expect time_working(tab, "Step 1: CTE Scan on b") == [
+    "Total | 950.000 ms × 1 loop | 950.000 ms",
+    "CTE b | waited for step 3 | 900.000 ms",
+    "Own |  | 50.000 ms",
+  ]
 }
 
 test "what's left of a CTE's time is shown under its name, and explains a discrepancy" {
   tab = open_tab("/")
   enter(tab, deleting_cte)
-  expect time_sums(tab, "Step 1: Limit")
-    == ["Total 1.000 ms", "Children 0.900 ms", "CTE gone 4.100 ms", "Discrepancy 4.000 ms"]
-  expect tab.is_visible("left over from step 2")
+  expect time_working(tab, "Step 1: Limit") == [
+    "Total | 1.000 ms × 1 loop | 1.000 ms",
+    "Children | apart from CTEs | 0.900 ms",
+    "CTE gone | left over from step 2 | 4.100 ms",
+    "Discrepancy |  | 4.000 ms",
+  ]
   expect tab.has_text(css(".time-working"), "The CTE took longer than its scans had room for")
   expect tab.texts(css(".time-sinks p")).last()
     == "Its children, with the CTE time that's counted here, report 4.00 ms more than it does."

@@ -1,7 +1,7 @@
 // Reads back what the page says of discarded rows.
 import test_tabs { BrowserTab, css, open_tab }
-import ../rules/cases { filtered_join, filtered_partitions, lost_orders }
-import ./pasting { enter, row_working }
+import ../testing/page { enter, row_working }
+import ../testing/reports { filtered_join, filtered_partitions, lost_orders }
 
 with test_tabs
 

@@ -1,5 +1,6 @@
 import test_tabs { BrowserTab, css, open_tab }
-import ./pasting { cards, enter, fill, small_report, untimed_report }
+import ../testing/page { cards, enter, fill }
+import ../testing/reports { small_report, untimed_report }
 
 with test_tabs
 

@@ -1,6 +1,6 @@
 import test_tabs { BrowserTab, css, open_tab, wait }
-import ../rules/cases { gathered_scan, lone_scan, unread_cte }
-import ./pasting { enter, small_report }
+import ../testing/page { enter, footer_times }
+import ../testing/reports { gathered_scan, lone_scan, small_report, unread_cte }
 
 with test_tabs
 
@@ -97,10 +97,6 @@ test "the time outside the steps is by the clock, whichever way the switch is se
   expect times_outside(tab) == ["Another 100 ms"]
   tab.click("Work")
   expect times_outside(tab) == ["Another 100 ms"]
-}
-
-fn footer_times(tab: BrowserTab) -> List<Text> {
-  tab.texts(css("[aria-label=Findings] footer > span"))
 }
 
 test "an old report's Total runtime is its Execution Time" {

@@ -1,9 +1,9 @@
 // Reads back what the page makes of a plan that has an InitPlan.
 import test_tabs { css, open_tab }
-import ../rules/cases {
+import ../testing/page { enter, time_working }
+import ../testing/reports {
   gather_as_reader, init_plan_and_cte, one_reader, scan_that_waits_twice, two_readers,
 }
-import ./pasting { enter, time_working }
 
 with test_tabs
 

@@ -1,5 +1,5 @@
 import test_tabs { BrowserTab, css, open_tab, wait }
-import ./pasting { enter }
+import ../testing/page { enter }
 
 with test_tabs
 
@@ -66,10 +66,15 @@ test "a card's bar is its share of the time, and its arrow is the way that it mi
   expect tab.texts(css(".step-card.tone-blamed .verdict")) == ["↓41,000× starts here"]
 }
 
-fn partitions(count: Int) -> Text {
-  figures = "(cost=0..1 rows=5 width=4) (actual time=0..1 rows=5 loops=1)"
-  scans = List.filled_by(count, number => "\n  ->  Seq Scan on part_{number} {figures}")
-  "Append {figures}{scans.join("")}"
+// Each scan expects 5 rows, and all but the last give just that.
+fn partitions(count: Int, last_rows: Int = 5) -> Text {
+  scans = List.filled_by(count, at => {
+    rows = if at == count - 1 { last_rows } else { 5 }
+    "\n  ->  Seq Scan on part_{at} (cost=0..1 rows=5 width=4) (actual time=0..1 rows={rows} loops=1)"
+  })
+
+  measured = "time=0..{count} rows={count * 5 - 5 + last_rows} loops=1"
+  "Append (cost=0..1 rows={count * 5} width=4) (actual {measured}){scans.join("")}"
 }
 
 fn can_read_selected_card(tab: BrowserTab) -> Bool {
@@ -108,20 +113,12 @@ test "a plan that can be read whole stays in the middle of its frame" {
   }
 }
 
-// Each scan gives the 5 rows that it expects, but for the last.
-fn last_is_blamed(count: Int) -> Text {
-  line = "\n  ->  Seq Scan on p (cost=0..1 rows=5 width=4) (actual time=0..1 rows=5 loops=1)"
-  "Append (cost=0..1 rows={count * 5} width=4) (actual time=0..{count} rows={count * 5 + 495} loops=1)"
-    + line.repeat(count - 1)
-    + line.replace("rows=5 loops", "rows=500 loops")
-}
-
 test "a plan of 1,000 partitions opens on its blamed step, and does so again after a reload" {
   set_time_limit(120s)
   tab = open_tab("/")
   (width, height) = each((1400, 900), (390, 844))
   tab.resize(width, height)
-  tab.paste("Edit", last_is_blamed(1000))
+  tab.paste("Edit", partitions(1000, last_rows: 500))
   expect tab.texts(css(".step-card[aria-current=true] .ordinal")) == ["1001"]
   expect can_read_selected_card(tab)
   tab.reload()
@@ -132,7 +129,7 @@ test "selecting a step brings its card back, after the drawing was moved or enla
   set_time_limit(120s)
   tab = open_tab("/")
   tab.resize(1400, 900)
-  tab.paste("Edit", last_is_blamed(40))
+  tab.paste("Edit", partitions(40, last_rows: 500))
   for key in ["arrowleft", "+", "0"] {
     for _ in 0..6 { tab.press_in("Plan drawing", key) }
     expect not can_read_selected_card(tab)

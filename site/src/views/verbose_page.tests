@@ -1,6 +1,6 @@
 import test_tabs { css, open_tab }
 import ../rules/verbose { Form, verbose, verbose_lines }
-import ./pasting { fill }
+import ../testing/page { fill, footer_times }
 
 with test_tabs
 
@@ -16,7 +16,7 @@ test "a verbose parallel report has the same answers in each of its forms" {
   expect tab.texts(css(".ranking .ordinal")) == ["4", "3", "1", "2"]
   expect tab.texts(css(".ranking .amount"))
     == ["2,100.000 ms", "540.000 ms", "1.000 ms", "children exceed it by 1,741.000 ms"]
-  expect tab.texts(css("[aria-label=Findings] footer > span")).join(", ")
+  expect footer_times(tab).join(", ")
     == if form == :logged { "" } else { "Ran in 901 ms, Planned in 0.100 ms" }
 }
 

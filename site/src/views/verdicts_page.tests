@@ -1,7 +1,7 @@
 // The claims end at a step's finding. These read back what the page makes of each kind.
 import test_tabs { BrowserTab, css, open_tab }
-import ../rules/cases { page_with_total }
-import ./pasting { enter }
+import ../testing/page { enter }
+import ../testing/reports { page_with_total }
 
 with test_tabs
 

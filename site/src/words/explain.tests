@@ -1,18 +1,10 @@
-import ../rules/analysis { analyze }
-import ../rules/cases { gather_as_reader, one_reader, two_readers }
-import ../rules/reading/report { Report, read_report }
-import ../rules/sketch { sketch }
 import ../rules/timing/processes { Basis }
+import ../testing/analyses { analyze_plan, analyze_text }
+import ../testing/reports { gather_as_reader, one_reader, two_readers }
+import ../testing/sketch { sketch }
 
 fn about_root(outline: Text) -> Text {
-  report = Report {
-    plan: sketch(outline),
-    is_timed: false,
-    planning_time: none,
-    execution_time: none,
-  }
-
-  explain_estimate(analyze(report, 10.0, :work).findings[0], 10.0)
+  explain_estimate(analyze_plan(sketch(outline), :work).findings[0], 10.0)
 }
 
 test "an explanation splits a miss between a step and its inputs" {
@@ -31,7 +23,7 @@ fn timed(title: Text, time: Text, loops: Int = 1) -> Text {
 }
 
 fn about_time(text: Str, at: Size, basis: Basis) -> Text {
-  analysis = analyze(read_report(text), 10.0, basis)
+  analysis = analyze_text(text, basis)
   explain_time(analysis, analysis.findings[at]) else ""
 }
 

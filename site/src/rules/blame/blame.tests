@@ -1,4 +1,4 @@
-import ../sketch { sketch }
+import ../../testing/sketch { sketch }
 
 type Factor = F64 where 1.0 <= it <= most_rows
 

@@ -1,4 +1,4 @@
-import ../sketch { sketch }
+import ../../testing/sketch { sketch }
 
 fn verdicts(outline: Text) -> List<Verdict> {
   assess(sketch(outline), 10.0).map(assessment => assessment.verdict)

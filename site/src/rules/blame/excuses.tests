@@ -1,4 +1,4 @@
-import ../sketch { sketch }
+import ../../testing/sketch { sketch }
 
 fn excuses(outline: Text) -> List<Excuse?> { find_excuses(sketch(outline)) }
 

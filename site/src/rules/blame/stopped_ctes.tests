@@ -1,5 +1,5 @@
 // When a CTE counts as stopped early, and what that does to the blame.
-import ../sketch { sketch }
+import ../../testing/sketch { sketch }
 import ./estimates { assess }
 
 // Steps are numbered from 1 here, as they are on the page.

@@ -1,7 +1,7 @@
 // Runs small plans as a database would, so that it's known which steps were cut short. The page
 // sees only their reports.
+import ../../testing/sketch { sketch }
 import ../plan { Step }
-import ../sketch { sketch }
 import ./excuses { find_excuses }
 
 // Each kind of step has the rest of the plan as one of its children. Any other child is a scan

@@ -1,7 +1,7 @@
 // A Limit that runs once for each group, as in a query for each shop's five latest orders.
-import ../cases { top_rows }
+import ../../testing/reports { top_rows }
+import ../../testing/sketch { sketch }
 import ../reading/report { read_report }
-import ../sketch { sketch }
 import ./estimates { assess }
 
 test "a Limit that isn't full in every loop still stops its scan" {

@@ -1,14 +1,14 @@
 // Reports that end between two steps.
-import ../analysis { analyze }
-import ../cases { hash_join, one_scan }
-import ./report { find_problem, read_report }
+import ../../testing/analyses { analyze_text }
+import ../../testing/reports { hash_join, one_scan }
+import ./report { find_problem }
 
 const ran = "(cost=0.00..1.00 rows=5 width=4) (actual time=0.010..0.020 rows=3 loops=2)"
 
 fn first_lines(text: Str, count: Size) -> Text { text.lines()[..count].join("\n") }
 
 test "a whole join is taken, and one that's cut off is refused at the step that lacks an input" {
-  expect analyze(read_report(hash_join), 10.0, :work).culprits().map(it => it.at) == [3]
+  expect analyze_text(hash_join, :work).culprits().map(it => it.at) == [3]
   (count, line) = each((1, 1), (2, 1), (3, 3))
   expect find_problem(first_lines(hash_join, count))?.line == line
 }

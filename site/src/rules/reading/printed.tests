@@ -1,6 +1,6 @@
 // Prints generated plans as PostgreSQL would, and passes them on as psql, a log or mail would.
+import ../../testing/sketch { identifier }
 import ../plan { Role, Run, Step }
-import ../sketch { identifier }
 import ./report { find_problem, read_report }
 
 table Worker | lines: Str {

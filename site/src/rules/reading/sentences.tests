@@ -1,10 +1,10 @@
 // A mail may quote a step's figures in a sentence above its plan.
+import ../../testing/analyses { analyze_text }
+import ../../testing/reports { gathered_scan }
 import ../../words/summary { summary_text }
-import ../analysis { analyze }
-import ../cases { gathered_scan }
 import ./report { find_problem, read_report }
 
-fn findings(text: Str) -> Text { summary_text(analyze(read_report(text), 10.0, :clock), 10.0) }
+fn findings(text: Str) -> Text { summary_text(analyze_text(text, :clock), 10.0) }
 
 test "a sentence that quotes figures above the plan is passed over" {
   sentence = each(

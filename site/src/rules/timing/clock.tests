@@ -1,15 +1,7 @@
 // Own times by the clock, and as work.
 import ../../samples/samples { Sample }
-import ../analysis { analyze }
-import ../cases { five_processes, serial_and_parallel }
-import ../reading/report { read_report }
-import ./processes { Basis }
-
-// These are in milliseconds, and a discrepancy is negative.
-pub fn own_times(text: Str, basis: Basis) -> List<F64> {
-  analyze(read_report(text), 10.0, basis).findings
-    .map(it => F64(it.cost.own_time() - it.cost.excess()) / 1000.0)
-}
+import ../../testing/analyses { own_times }
+import ../../testing/reports { five_processes, serial_and_parallel }
 
 test "by the clock, a parallel scan doesn't outrank a serial one that took longer" {
   expect own_times(serial_and_parallel, :clock) == [99.0, 1500.0, 1.0, 10.0, 990.0]

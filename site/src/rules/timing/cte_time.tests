@@ -1,23 +1,15 @@
 // Which steps a CTE's time is taken out of.
-import ../analysis { Analysis, analyze }
-import ../cases { chained_ctes, deleting_cte, one_scan, two_scans }
+import ../../testing/analyses { analyze_plan, analyze_text, balances, own_times }
+import ../../testing/reports { chained_ctes, deleting_cte, one_scan, two_scans }
 import ../plan { Run, Step }
-import ../reading/report { Report, read_report }
-
-fn of_report(text: Str) -> Analysis { analyze(read_report(text), 10.0, :work) }
-
-// These are in milliseconds, and a discrepancy is negative.
-fn own_times(text: Str) -> List<Int> {
-  of_report(text).findings.map(it => (it.cost.own_time() - it.cost.excess()) / 1000)
-}
 
 test "a scan that only waited for its CTE isn't the slowest step" {
-  expect own_times(one_scan) == [10, 1000, 10]
-  expect of_report(one_scan).slowest()?.at == 1
+  expect own_times(one_scan, :work) == [10.0, 1000.0, 10.0]
+  expect analyze_text(one_scan, :work).slowest()?.at == 1
 }
 
 test "a CTE's time comes out of the scan that has most room" {
-  expect own_times(two_scans) == [20, 1000, 50, 20, 10]
+  expect own_times(two_scans, :work) == [20.0, 1000.0, 50.0, 20.0, 10.0]
 }
 
 test "of two scans with as much room, the first is emptied first" {
@@ -26,16 +18,16 @@ test "of two scans with as much room, the first is emptied first" {
     .replace("..1010.", "..600.")
     .replace("..1030.", "..620.")
     .replace("..1100.", "..1240.")
-  expect own_times(tied) == [20, 1000, 0, 20, 200]
+  expect own_times(tied, :work) == [20.0, 1000.0, 0.0, 20.0, 200.0]
 }
 
 test "a scan's room is over all its loops, and includes the CTEs that are printed under it" {
-  expect own_times(chained_ctes) == [50, 300, 90, 10, 500]
-  expect of_report(chained_ctes).slowest()?.at == 4
+  expect own_times(chained_ctes, :work) == [50.0, 300.0, 90.0, 10.0, 500.0]
+  expect analyze_text(chained_ctes, :work).slowest()?.at == 4
 }
 
 test "what a CTE's scans have no room for comes out of the step that it's printed under" {
-  expect own_times(deleting_cte) == [-4, 1, 4, 0]
+  expect own_times(deleting_cte, :work) == [-4.0, 1.0, 4.0, 0.0]
 }
 
 type Kind = input | sub_plan | cte
@@ -88,8 +80,7 @@ fn shown_times(nodes: [Node], totals: [Int]) -> List<Int> {
     },
   })
 
-  report = Report { plan: Plan(steps), is_timed: true, planning_time: none, execution_time: none }
-  analyze(report, 10.0, :work).findings.map(it => it.cost.own_time() - it.cost.excess())
+  balances(analyze_plan(Plan(steps), :work))
 }
 
 // What a database would measure, if each node's time were its own work. A CTE works while a scan

@@ -1,6 +1,6 @@
 // Which steps an InitPlan's time is taken out of.
-import ../cases { gather_as_reader, init_plan_and_cte, one_reader, two_readers }
-import ./clock { own_times }
+import ../../testing/analyses { own_times }
+import ../../testing/reports { gather_as_reader, init_plan_and_cte, one_reader, two_readers }
 import ./processes { Basis }
 
 test "an InitPlan's time comes out of the step that reads it" {

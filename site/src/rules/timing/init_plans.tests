@@ -1,4 +1,4 @@
-import ../sketch { sketch }
+import ../../testing/sketch { sketch }
 
 // In an outline, a line that has no colon is a heading or a detail.
 fn readers_of(outline: Text, init_plan: Size) -> List<Size> {

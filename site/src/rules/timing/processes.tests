@@ -1,5 +1,5 @@
+import ../../testing/sketch { sketch }
 import ../plan { Run }
-import ../sketch { sketch }
 
 fn counts(outline: Text) -> List<F64> {
   count_processes(sketch(outline)).map(it => F64(it.input_loops) / F64(it.gather_loops))

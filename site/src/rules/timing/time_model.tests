@@ -1,102 +1,11 @@
 // Compares the times of generated reports with a slow model that's written from the rules alone.
-import ../analysis { Analysis, analyze }
-import ../reading/report { read_report }
+import ../../testing/analyses { analyze_text, balances }
+import ../../testing/drawn_reports {
+  Drawing, Node, Time, is_gather, is_init_plan, is_inside, names, nodes_of, printed, scanned,
+  where_is,
+}
+import ../analysis { Analysis }
 import ./processes { Basis }
-
-type Kind = input | init_plan | plain_init_plan | sub_plan | cte
-type Title = gather | gather_merge | cte_scan | other
-type Small = Int where 0 <= it <= 5
-type Time = Int where 0 <= it <= 40
-
-// A step that has no loops never ran. `named` has a bit for each InitPlan that its details name.
-pub data Drawn { climb: u8, kind: Kind, title: Title, loops: Small, time: Time, named: u8 }
-pub type Drawing = List<Drawn> where 1 <= it.size <= 14
-
-data Node { drawn: Drawn, parent: Size?, ancestors: List<Size> }
-
-// Half the steps stand under the one before them.
-fn climb(drawn: Drawn) -> Int { max(0, Int(drawn.climb % 4) - 1) }
-
-fn nodes_of(drawing: [Drawn]) -> List<Node> {
-  var nodes = List<Node>(), path = List<Size>()
-  for at, drawn in drawing {
-    path.truncate(max(1, path.size - climb(drawn)))
-
-    // A Gather has to have an input, so the next step is that. One that's left childless is
-    // renamed.
-    is_input = at == 0 or (path.last() == at - 1 and is_gather(nodes, at - 1))
-    is_childless = at == drawing.size - 1 or (at > 0 and climb(drawing[at + 1]) > 0)
-    kind: Kind = if is_input { :input } else { drawn.kind }
-    title: Title = if is_childless and drawn.title != :cte_scan { :other } else { drawn.title }
-    nodes.push(Node { drawn: Drawn { ..drawn, kind, title }, parent: path.last(), ancestors: path })
-    path.push(at)
-  }
-
-  nodes
-}
-
-fn is_gather(nodes: [Node], at: Size) -> Bool { nodes[at].drawn.title is :gather | :gather_merge }
-fn is_init_plan(node: Node) -> Bool { node.drawn.kind is :init_plan | :plain_init_plan }
-fn names(node: Node, init_plan: Size) -> Bool { (node.drawn.named >> (init_plan % 8)) & 1 == 1 }
-
-fn where_is(nodes: [Node], is_wanted: fn(Size) -> Bool) -> List<Size> {
-  List.filled_by(nodes.size, at => Size(at)).filter(at => is_wanted(at))
-}
-
-fn is_inside(nodes: [Node], at: Size, top: Size) -> Bool {
-  at == top or nodes[at].ancestors.has(top)
-}
-
-// The first CTE under the root that has ended before the scan, so that finding it takes no rule.
-fn scanned(nodes: [Node], scan: Size) -> Size? {
-  if nodes[scan].drawn.title != :cte_scan { return none }
-  where_is(nodes, at => nodes[at].drawn.kind == :cte and nodes[at].parent == 0)
-    .first_where(cte => scan == 0 or (cte < scan and not is_inside(nodes, scan, cte)))
-}
-
-fn printed(nodes: [Node]) -> Text {
-  var text = ""
-  for at, node in nodes {
-    (drawn, margin) = (node.drawn, "    ".repeat(node.ancestors.size))
-    text.add(match drawn.kind {
-      :input => ""
-      :init_plan => "{margin}InitPlan {at} (returns ${at + 100},${at})\n"
-      :plain_init_plan => "{margin}InitPlan {at}\n"
-      :sub_plan => "{margin}SubPlan {at}\n"
-      :cte => "{margin}CTE c{at}\n"
-    })
-
-    title: Text = match drawn.title {
-      :gather => "Gather"
-      :gather_merge => "Gather Merge"
-      else => scanned(nodes, at).map(cte => "CTE Scan on c{cte}") else "Result"
-    }
-
-    measured: Text = if drawn.loops == 0 {
-      "never executed"
-    } else {
-      "actual time=0..0.{drawn.time.zero_pad(3)} rows={drawn.named} loops={drawn.loops}"
-    }
-
-    text.add("{margin}->  {title}  (cost=0..1 rows=9 width=4) ({measured})\n{margin}  Output: 1")
-    for other in 0..nodes.size {
-      name = if nodes[other].drawn.kind == :plain_init_plan {
-        "(InitPlan {other}).col1"
-      } else {
-        "${other}"
-      }
-
-      text.add(if names(node, other) { ", {name}" } else { ", '{name}'" })
-    }
-
-    text.add("\n")
-  }
-
-  text
-}
-
-// Each step has one detail, its `Output`, and gives `named` rows a loop.
-pub fn report_of(drawing: Drawing) -> Text { printed(nodes_of(drawing)) }
 
 // The inputs of Gathers that a step is inside, from the outermost.
 fn gathered_inputs(nodes: [Node], at: Size) -> List<Size> {
@@ -165,14 +74,11 @@ fn modeled_times(nodes: [Node], basis: Basis) -> List<Int> {
   own
 }
 
-fn of_nodes(nodes: [Node], basis: Basis) -> Analysis {
-  analyze(read_report(printed(nodes)), 10.0, basis)
-}
+fn of_nodes(nodes: [Node], basis: Basis) -> Analysis { analyze_text(printed(nodes), basis) }
 
 test "any report's times are shared out by the rules" (drawing: Drawing, basis: Basis) {
   nodes = nodes_of(drawing)
-  expect of_nodes(nodes, basis).findings.map(it => it.cost.own_time() - it.cost.excess())
-    == modeled_times(nodes, basis)
+  expect balances(of_nodes(nodes, basis)) == modeled_times(nodes, basis)
 }
 
 test "an InitPlan's readers are those that the rule gives, and have its processes" (
@@ -205,6 +111,6 @@ test "the time outside the steps is what their own times by the clock leave, if 
   if nodes.all(node => node.drawn.loops == 0) { return }
   whole = modeled_times(nodes, :clock).sum(time => max(0, time)) + extra
   footer = "Execution Time: {whole / 1000}.{(whole % 1000).zero_pad(3)} ms"
-  told = analyze(read_report(printed(nodes) + footer), 10.0, basis).time_outside_steps()
+  told = analyze_text(printed(nodes) + footer, basis).time_outside_steps()
   expect told == if extra * 10 > whole { some(extra) } else { none }
 }

@@ -1,4 +1,11 @@
-// The owner's reports, which the tests of the rules and of the page share.
+// Hand-written reports, which the tests of the rules and of the page share.
+
+pub const small_report = """
+  Sort  (cost=9.1..9.2 rows=12 width=8) (actual time=4.100..4.200 rows=900 loops=1)
+    ->  Seq Scan on t  (cost=0.0..8.0 rows=12 width=8) (actual time=0.010..3.500 rows=900 loops=1)
+  """
+
+pub const untimed_report = "Result  (cost=0.00..0.01 rows=1 width=4) (actual rows=1 loops=1)"
 
 pub const one_scan = """
   Aggregate  (cost=0.00..9.00 rows=1 width=8) (actual time=0.001..1020.000 rows=1 loops=1)

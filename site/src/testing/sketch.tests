@@ -1,5 +1,6 @@
-import ./plan { Plan, Step }
-import ./reading/report { read_report }
+// Plans in shorthand, for tests that need no times.
+import ../rules/plan { Plan, Step }
+import ../rules/reading/report { read_report }
 
 // Builds a plan from lines such as "Seq Scan: 10 500 3", which give the expected rows, the actual
 // rows or "never", and perhaps the loops. Any other line is kept as it is.

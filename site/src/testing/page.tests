@@ -1,11 +1,5 @@
+// Steps and readings that the tests of the page share.
 import test_tabs { BrowserTab, css }
-
-pub const small_report = """
-  Sort  (cost=9.1..9.2 rows=12 width=8) (actual time=4.100..4.200 rows=900 loops=1)
-    ->  Seq Scan on t  (cost=0.0..8.0 rows=12 width=8) (actual time=0.010..3.500 rows=900 loops=1)
-  """
-
-pub const untimed_report = "Result  (cost=0.00..0.01 rows=1 width=4) (actual rows=1 loops=1)"
 
 pub fn fill(tab: BrowserTab, report: Str) {
   tab.type("Report text", "")
@@ -29,4 +23,8 @@ fn sums(tab: BrowserTab, step: Str, section: Str) -> List<Text> {
   tab.click(step)
   columns = ["dt", ".working", ".total"].map(part => tab.texts(css("{section} {part}")))
   List.filled_by(columns[0].size, row => columns.map(column => column[row]).join(" | "))
+}
+
+pub fn footer_times(tab: BrowserTab) -> List<Text> {
+  tab.texts(css("[aria-label=Findings] footer > span"))
 }
