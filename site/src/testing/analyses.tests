@@ -1,8 +1,10 @@
 // What the page would find in a report or a plan, where an estimate is bad from 10 times off.
 import ../rules/analysis { Analysis, analyze }
+import ../rules/blame/excuses { Excuse, find_excuses }
 import ../rules/plan { Plan }
 import ../rules/reading/report { Report, read_report }
 import ../rules/timing/processes { Basis }
+import ./sketch { sketch }
 
 pub fn analyze_text(text: Str, basis: Basis) -> Analysis { analyze(read_report(text), 10.0, basis) }
 
@@ -20,3 +22,5 @@ pub fn balances(analysis: Analysis) -> List<Int> {
 pub fn own_times(text: Str, basis: Basis) -> List<F64> {
   balances(analyze_text(text, basis)).map(time => F64(time) / 1000.0)
 }
+
+pub fn excuses_in(outline: Text) -> List<Excuse?> { find_excuses(sketch(outline)) }

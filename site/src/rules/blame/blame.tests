@@ -1,3 +1,5 @@
+import test_tabs { css, open_tab }
+import ../../testing/page { enter }
 import ../../testing/sketch { sketch }
 
 type Factor = F64 where 1.0 <= it <= most_rows
@@ -56,4 +58,51 @@ test "an empty input accounts for an empty result" {
   input = fewer(80.0, is_empty: true)
   expect judge(fewer(70_000.0, is_empty: true), [input], 10.0) == :inherits
   expect judge(fewer(70_000.0), [input], 10.0) == :worsens
+}
+
+// The claims end at a step's finding. These read back what the page makes of each verdict.
+
+const every_verdict = """
+  Append  (cost=0..1 rows=5000 width=4) (actual rows=5000 loops=1)
+    ->  ProjectSet  (cost=0..1 rows=3 width=4) (actual rows=1000 loops=1)
+      ->  Bitmap Heap Scan on a  (cost=0..1 rows=3 width=4) (actual rows=100 loops=1)
+        ->  BitmapOr  (cost=0..1 rows=30 width=4) (actual rows=0 loops=1)
+          ->  Bitmap Index Scan on i  (cost=0..1 rows=3 width=4) (actual rows=100 loops=1)
+    ->  Merge Join  (cost=0..1 rows=40 width=4) (actual rows=800 loops=1)
+      ->  Index Scan on b  (cost=0..1 rows=9000 width=4) (actual rows=40 loops=1)
+      ->  Sort  (cost=0..1 rows=5 width=4) (actual rows=800 loops=1)
+        ->  Seq Scan on c  (cost=0..1 rows=5 width=4) (actual rows=20 loops=1)
+    ->  Seq Scan on d  (cost=0..1 rows=9000 width=4) (never executed)
+  """
+
+test "each verdict has its own words and color, and only the blamed steps are listed"
+    with test_tabs {
+  tab = open_tab("/")
+  enter(tab, every_verdict)
+  expect tab.texts(css(".step-card.tone-blamed .verdict"))
+    == ["↑333× grows here", "↑33× starts here", "↑20× adds up here"]
+  expect tab.texts(css(".step-card.tone-inherited .verdict")) == ["↑33× inherited"]
+  expect tab.texts(css(".step-card.tone-sound .ordinal")) == ["1", "9"]
+  expect tab.texts(css(".step-card.tone-idle .verdict"))
+    == ["not counted", "stopped early", "read again", "never ran"]
+  expect tab.texts(css(".culprits .ordinal")) == ["5", "6", "2"]
+}
+
+test "each verdict is explained" with test_tabs {
+  tab = open_tab("/")
+  enter(tab, every_verdict)
+  for (step, reason) in [
+    ("Step 1: Append", "Its estimate is off by less than 10×."),
+    ("Step 2: ProjectSet", "It inherited 33× of that, and adds 10× of its own."),
+    ("Step 3: Bitmap Heap Scan on a", "so it only passes the error on."),
+    ("Step 4: BitmapOr", "This kind of step reports no rows"),
+    ("Step 5: Bitmap Index Scan on i", "so the error starts here."),
+    ("Step 6: Merge Join", "4× from its inputs and 5× of its own multiply."),
+    ("Step 7: Index Scan on b", "Step 6 seems to have stopped asking for rows."),
+    ("Step 8: Sort", "The merge join above reads some of its rows again"),
+    ("Step 10: Seq Scan on d", "This step never ran"),
+  ] {
+    tab.click(step)
+    expect tab.has_text(css(".row-working"), reason)
+  }
 }
