@@ -3,7 +3,7 @@
 import sys
 
 sys.dont_write_bytecode = True
-from site_page import check, chromium, step
+from site_page import check, check_speed, step
 
 
 def scans(label):
@@ -13,7 +13,6 @@ def scans(label):
     return lines
 
 
-plain = check("plain", scans("Heap Fetches"), {"sound": 5001}, chromium)
+plain = check("plain", scans("Heap Fetches"), {"sound": 5001})
 says = "Discards 17,997 rows to keep 15."
-times = check("wasteful", scans("Rows Removed by Filter"), {"sound": 5001}, chromium, says) / plain
-assert times < 3, f"The wasteful plan took {times:.0f} times as long as a plain one."
+check_speed("wasteful", scans("Rows Removed by Filter"), {"sound": 5001}, plain, says)

@@ -3,7 +3,7 @@
 import sys
 
 sys.dont_write_bytecode = True
-from site_page import check_view, chromium, showing, step
+from site_page import check_view, showing, step
 
 SELECTED = "document.querySelector('.step-card[aria-current=true] .ordinal').textContent"
 
@@ -17,7 +17,7 @@ def plan(sorts, scans):
 
 def check_steps(sorts, scans, window, numbers=()):
     name = f"{sorts} by {scans}, in {window},"
-    with showing(plan(sorts, scans), chromium, window) as tab:
+    with showing(plan(sorts, scans), window) as tab:
         for number in [None, *numbers]:
             if number:
                 tab.evaluate(f"document.querySelectorAll('.step-card')[{number - 1}].click()")

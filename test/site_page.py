@@ -1,6 +1,12 @@
 """Opens a plan in the built site, and reads back what it draws. The scripts here share this."""
 import contextlib, functools, http.server, json, os, re, shutil, subprocess, sys, tempfile, threading, time
 
+CHROMIUM = os.environ.get("CHROME_PATH") or shutil.which("chromium")
+if not CHROMIUM:
+    with open(os.environ["SKIP_FILE"], "w") as skip:
+        skip.write("Chromium isn't installed.")
+    sys.exit()
+
 
 def step(depth, title, rows, milliseconds, expected=5, loops=1):
     return (f"{'  ' * depth}->  {title}  (cost=0.00..1.00 rows={expected} width=4)"
@@ -40,7 +46,7 @@ class Tab:
 
 
 @contextlib.contextmanager
-def showing(lines, chromium, window=(1400, 900)):
+def showing(lines, window=(1400, 900)):
     """Gives a tab in which a plan has been painted, which --dump-dom doesn't wait for."""
     with tempfile.TemporaryDirectory(ignore_cleanup_errors=True) as folder:
         site = shutil.copytree(os.environ["SITE"], f"{folder}/site")
@@ -51,7 +57,7 @@ def showing(lines, chromium, window=(1400, 900)):
 
         handler = functools.partial(http.server.SimpleHTTPRequestHandler, directory=site)
         command = ["sh", "-c", 'exec timeout -s KILL 120 "$@" 3<&0 4>&1 >/dev/null 2>&1', "sh",
-                   chromium, "--headless", "--no-sandbox", f"--user-data-dir={folder}/profile",
+                   CHROMIUM, "--headless", "--no-sandbox", f"--user-data-dir={folder}/profile",
                    "--remote-debugging-pipe"]
         with (http.server.ThreadingHTTPServer(("127.0.0.1", 0), handler) as server,
               subprocess.Popen(command, stdin=subprocess.PIPE, stdout=subprocess.PIPE) as browser):
@@ -82,9 +88,9 @@ def check_view(name, tab):
     assert is_inside and card["width"] > 130, f"The {name} plan's card is at {card}, in {frame}."
 
 
-def check(name, lines, verdicts, chromium, says=""):
+def check(name, lines, verdicts, says=""):
     started = time.monotonic()
-    with showing(lines, chromium) as tab:
+    with showing(lines) as tab:
         page = tab.evaluate("document.body.outerHTML")
         check_view(name, tab)
     for tone, expected in verdicts.items():
@@ -96,8 +102,7 @@ def check(name, lines, verdicts, chromium, says=""):
     return seconds
 
 
-chromium = os.environ.get("CHROME_PATH") or shutil.which("chromium")
-if not chromium:
-    with open(os.environ["SKIP_FILE"], "w") as skip:
-        skip.write("Chromium isn't installed.")
-    sys.exit()
+def check_speed(name, lines, verdicts, plain, says=""):
+    """`plain` is the time of a plan of the same size, so that a slow machine passes too."""
+    times = check(name, lines, verdicts, says) / plain
+    assert times < 3, f"The {name} plan took {times:.0f} times as long as a plain one."
