@@ -8,13 +8,13 @@ import ./blame/excuses { find_excuses }
 import ./discards { is_wasteful }
 import ./plan { Micros, Plan, Step, is_ascending }
 import ./reading/report { Report }
-import ./timing/cte_time { cte_times, is_taken_out, left_over_under, split_times }
-import ./timing/init_plan_time { fits, init_plan_times, time_for }
+import ./timing/cte_time { cte_times }
+import ./timing/init_plan_time { init_plan_times }
 import ./timing/processes { Basis, Processes, count_processes, is_total, processes_of, total_time }
-import ./timing/timing {
-  Cost, SubqueryTime, children_time, costs, find_rooms, is_cost_of, parts_add_up, rank, taken_out,
-  time_in, time_under,
+import ./timing/subquery_time {
+  SubqueryTime, children_time, find_rooms, fits, time_for, time_in, time_under,
 }
+import ./timing/timing { Cost, costs, is_cost_of, rank }
 
 // One step, and what was found out about it.
 pub data Finding {
@@ -124,26 +124,21 @@ pub fn analyze(report: Report, tolerance: Tolerance, basis: Basis) -> Analysis {
     }
   }
 
-  spec all_splits =
-    split_times(report.plan, all_totals, find_rooms(report.plan, all_totals, all_init_times))
+  spec all_cte_times =
+    cte_times(report.plan, all_totals, find_rooms(report.plan, all_totals, all_init_times))
+  claim identical(result.findings.map(finding => finding.cte_times), all_cte_times)
   claim every at, finding in result.findings {
     finding.children_time == time_under(report.plan, all_totals, at)
       and is_cost_of(
         finding.cost,
         finding.total,
-        time_in(finding.init_plan_times) + taken_out(report.plan, all_splits, at),
+        finding.children_time + time_in(finding.init_plan_times) + time_in(finding.cte_times),
       )
   }
 
   claim result.findings.sum(it => it.cost.own_time() - it.cost.excess()) == steps[0].work()
 
-  // The sums that are shown for a step name each CTE that's taken out of it, and they add up.
-  claim every at, finding in result.findings {
-    every taken: SubqueryTime {
-      finding.cte_times.has(taken) == is_taken_out(taken, report.plan, all_splits, at)
-    }
-  }
-
+  // The sums that are shown for a step add up.
   claim every finding in result.findings {
     finding.cost.own_time() - finding.cost.excess()
       == finding.total
@@ -183,23 +178,9 @@ pub fn analyze(report: Report, tolerance: Tolerance, basis: Basis) -> Analysis {
   totals =
     List.filled_by(processes.size, at => total_time(report.plan.steps[at], processes[at], basis))
   init_times = init_plan_times(report.plan, totals)
-  splits = split_times(report.plan, totals, find_rooms(report.plan, totals, init_times))
-  (step_costs, assessments) =
-    (costs(report.plan, totals, init_times, splits), assess(report.plan, tolerance))
-  prove every at in 0..steps.size {
-    taken_out(report.plan, splits, at)
-      == time_under(report.plan, totals, at)
-        + splits[at].waited
-        + left_over_under(report.plan.children[at], report.plan, splits)
-  } by {
-    parts_add_up(report.plan, totals, splits, at)
-  }
-
-  prove every at in 0..steps.size {
-    splits[at].waited
-      <= max(0, totals[at] - time_under(report.plan, totals, at) - time_in(init_times[at]))
-  }
-
+  scan_times = cte_times(report.plan, totals, find_rooms(report.plan, totals, init_times))
+  taken = List.filled_by(totals.size, at => init_times[at] + scan_times[at])
+  (step_costs, assessments) = (costs(report.plan, totals, taken), assess(report.plan, tolerance))
   all_time = max(1, step_costs.sum(cost => Int(cost.own_time())))
   traced = List.filled_by(assessments.size, at => origins(assessments, at))
   proof sources_lead_to_origins(assessments, report.plan, all_excuses, tolerance)
@@ -217,7 +198,7 @@ pub fn analyze(report: Report, tolerance: Tolerance, basis: Basis) -> Analysis {
     children_time: children_time(report.plan, totals, at),
     cost: step_costs[at],
     init_plan_times: init_times[at],
-    cte_times: cte_times(report.plan, splits, at),
+    cte_times: scan_times[at],
     share: F64(step_costs[at].own_time()) / F64(all_time),
     discarded_rows: report.discarded_per_loop(at) * F64(report.plan.steps[at].loops()),
     estimate: assessments[at],
@@ -233,9 +214,7 @@ pub fn analyze(report: Report, tolerance: Tolerance, basis: Basis) -> Analysis {
     findings.sum(it => time_for(it.init_plan_times, at)) == init_times.sum(it => time_for(it, at))
   }
 
-  prove every at, finding in findings {
-    finding.cte_times.any(it => it.is_left_over) or time_in(finding.cte_times) == splits[at].waited
-  }
+  prove identical(findings.map(finding => finding.cte_times), scan_times)
 
   prove every finding in findings {
     fits(finding.init_plan_times, finding.total - finding.children_time)

@@ -3,24 +3,26 @@ import ./plan { Plan, is_ascending }
 
 part proofs/ctes
 
-// For each step, the scans that read it as their CTE. One that never ran read nothing.
-pub fn find_readers(plan: Plan) -> List<List<Size>> {
+// For each step, the scans that have it as their CTE, whether or not they ran.
+pub fn find_scans(plan: Plan) -> List<List<Size>> {
   claim result.size == plan.steps.size
   claim every cte, scans in result {
-    is_ascending(scans) and every scan: Size { scans.has(scan) == reads(plan, scan, cte) }
+    is_ascending(scans) and every scan: Size {
+      scans.has(scan) == (scan < plan.steps.size and cte_of(plan, scan) == cte)
+    }
   }
 
-  var readers = List.filled(plan.steps.size, List<Size>())
-  for at, step in plan.steps {
-    invariant every cte, scans in readers {
+  var found = List.filled(plan.steps.size, List<Size>())
+  for at in 0..plan.steps.size {
+    invariant every cte, scans in found {
       is_ascending(scans)
-        and every scan: Size { scans.has(scan) == (scan < at and reads(plan, scan, cte)) }
+        and every scan: Size { scans.has(scan) == (scan < at and cte_of(plan, scan) == cte) }
     }
 
-    if step.run is not none and scanned_cte(plan, at) is some(cte) { readers[cte].push(at) }
+    if scanned_cte(plan, at) is some(cte) { found[cte].push(at) }
   }
 
-  readers
+  found
 }
 
 // Puts each step after those that may ask it for rows. A CTE is printed before the branches that

@@ -2,7 +2,7 @@
 import ../rules/analysis { Analysis, Finding }
 import ../rules/blame/blame { Miss }
 import ../rules/blame/excuses { Excuse }
-import ../rules/timing/timing { add_up }
+import ../rules/timing/subquery_time { add_up }
 import ../rules/titles { is_gather }
 import ./amounts { exact_time, times }
 import ./labels { children_label, subquery_kinds }

@@ -1,6 +1,6 @@
 // Finds the steps whose row counts can differ from a perfectly good estimate. An estimate is of all
 // the rows that a step has to give, but the count is of those that it was asked for.
-import ../ctes { askers_are_higher, askers_first, depth, find_readers, reads }
+import ../ctes { askers_are_higher, askers_first, depth, find_scans, reads }
 import ../plan { Plan, Step, is_ascending }
 import ../titles { plain_operation }
 
@@ -234,7 +234,7 @@ fn find_stoppers(plan: Plan) -> List<Size?> {
   claim result.size == plan.steps.size
   claim every at, stopper in result { is_stopper(stopper, plan, at) }
 
-  (readers, order, latest) = (find_readers(plan), askers_first(plan), latest_inputs(plan))
+  (scans, order, latest) = (find_scans(plan), askers_first(plan), latest_inputs(plan))
   var stoppers = List<Size?>.filled(plan.steps.size, none)
   for done, at in order {
     invariant every other in order[..done] { is_stopper(stoppers[other], plan, other) }
@@ -242,7 +242,8 @@ fn find_stoppers(plan: Plan) -> List<Size?> {
     step = plan.steps[at]
     stopper: Size? = match step.parent {
       _ if found_nothing(step) => none
-      _ if step.role is :cte(_) => stopper_of_cte(plan, at, readers[at], stoppers)
+      _ if step.role is :cte(_) =>
+        stopper_of_cte(plan, at, those_that_ran(plan, scans[at]), stoppers)
       some(parent) if stops_child(plan, parent, at) => parent
       some(parent)
         if stoppers[parent] is some(by) and not has_finished(plan, parent, at, latest[parent]) => by
@@ -254,6 +255,16 @@ fn find_stoppers(plan: Plan) -> List<Size?> {
   }
 
   stoppers
+}
+
+fn those_that_ran(plan: Plan, steps: [Size]) -> List<Size> {
+  proved require is_ascending(steps), every at in steps { at < plan.steps.size }
+  claim is_ascending(result)
+  claim every at: Size {
+    result.has(at) == (steps.has(at) and plan.steps[at].run is not none)
+  }
+
+  steps.filter(at => plan.steps[at].run is not none)
 }
 
 // A CTE makes as many rows as the scan that reads furthest asks for, so one that wasn't stopped

@@ -1,136 +1,189 @@
 // A CTE makes its rows while its scans wait for them, so its time is counted in theirs.
-import ../ctes { cte_of, scanned_cte }
+import ../ctes { cte_of, find_scans }
 import ../plan { Micros, Plan }
-import ./init_plan_time { init_plan_holder, init_plans_time }
-import ./timing { SubqueryTime, time_in }
+import ./subquery_time { SubqueryTime, comes_before, fits, take_from_waiters, time_for, time_in }
 
-// A step's part in that. `waited` is what's taken out of it for the CTE that it scans. `passed_up`
-// is what's taken out of its parent, which is its total less what its own scans waited. An InitPlan
-// passes up nothing, since its time has already been taken out.
-pub data Split { cte: Size?, waited: Micros, passed_up: Micros }
-
-// The rooms are those that the InitPlans left.
-pub fn split_times(plan: Plan, totals: [Micros], rooms: [Micros]) -> List<Split> {
+// For each step, what's taken out of it for CTEs. The rooms are those that the InitPlans left.
+pub fn cte_times(plan: Plan, totals: [Micros], rooms: [Micros]) -> List<List<SubqueryTime>> {
   proved require totals.size == rooms.size == plan.steps.size
-  claim are_totals_kept(result, plan, totals)
-  claim every at in 0..result.size {
-    result[at].waited <= rooms[at] and has_had_turn(result, rooms, at)
+  claim result.size == plan.steps.size
+
+  // Each CTE's whole total is taken out exactly once, and nothing else is.
+  claim every at in 0..totals.size {
+    result.sum(it => time_for(it, at)) == cte_total(plan, totals, at)
   }
 
-  var splits = List.filled_by(plan.steps.size, at => Split {
-    cte: scanned_cte(plan, at),
-    waited: 0,
-    passed_up: if init_plan_holder(plan.steps[at]) is none { totals[at] } else { 0 },
-  })
+  claim result.sum(it => time_in(it)) == ctes_time(plan, totals, totals.size)
+  claim every at, listed in result { is_listed_by_rule(plan, listed, at) }
+  claim every at in 0..totals.size { has_had_turn(plan, rooms, result, at) }
 
-  order = List.filled_by(splits.size, at => at).sorted_by(at => (-Int(rooms[at]), at))
-  prove every at in 0..splits.size { order.has(at) }
+  // A scan never waits for longer than it has room for.
+  claim every at, listed in result { wait_in(listed) <= rooms[at] and fits(listed, rooms[at]) }
 
-  // The scans of all the CTEs take turns together, since no scan reads two.
-  prove every later in 0..order.size {
-    every earlier in 0..later { comes_before(rooms, order[earlier], order[later]) }
-  }
+  var times = List.filled(totals.size, List<SubqueryTime>())
+  left_over = take_from_scans(plan, totals, rooms, edit times)
 
-  for done, scan in order {
-    invariant are_totals_kept(splits, plan, totals)
-    invariant every other, split in splits { split.waited <= rooms[other] }
-    invariant every other in order[done..] { splits[other].waited == 0 }
-    invariant every other in order[..done] { has_had_turn(splits, rooms, other) }
-
-    cte = splits[scan].cte else continue
-    time = min(rooms[scan], splits[cte].passed_up)
-    splits[scan].waited = time
-    splits[cte].passed_up -= time
-  }
-
-  splits
-}
-
-// Each step's whole total is taken out exactly once, unless it's an InitPlan.
-pub spec fn are_totals_kept(splits: [Split], plan: Plan, totals: [Micros]) -> Bool {
-  splits.size == plan.steps.size
-    and totals.size == plan.steps.size
-    and splits.sum(it => it.waited + it.passed_up) + init_plans_time(plan, totals, totals.size)
-      == totals.sum(it => Int(it))
-    and every at, split in splits {
-      total = if init_plan_holder(plan.steps[at]) is none { totals[at] } else { 0 }
-      split.cte == cte_of(plan, at)
-        and (split.cte is not none or split.waited == 0)
-        and split.passed_up + waited_for(splits, at) == total
-        and ((at > 0 and plan.steps[at].role is :cte(_)) or split.passed_up == total)
-    }
-}
-
-spec fn waited_for(splits: [Split], cte: Size) -> Int {
-  splits.sum(split => if split.cte == cte { split.waited } else { 0 })
-}
-
-// If a scan has room to spare, none of its CTE's time is left over or went to a later turn.
-spec fn has_had_turn(splits: [Split], rooms: [Micros], scan: Size) -> Bool {
-  require scan < splits.size, splits.size == rooms.size
-
-  cte = splits[scan].cte else return true
-  if splits[scan].waited == rooms[scan] { return true }
-  cte < splits.size and splits[cte].passed_up == 0 and every other, split in splits {
-    if split.cte == cte and comes_before(rooms, scan, other) { split.waited == 0 }
-  }
-}
-
-pub spec fn comes_before(rooms: [Micros], scan: Size, other: Size) -> Bool {
-  require scan < rooms.size, other < rooms.size
-
-  rooms[scan] > rooms[other] or (rooms[scan] == rooms[other] and scan < other)
-}
-
-pub fn cte_times(plan: Plan, splits: [Split], at: Size) -> List<SubqueryTime> {
-  proved require splits.size == plan.steps.size, at < plan.steps.size
-  spec waited = if splits[at].cte is none { 0 } else { Int(splits[at].waited) }
-  claim every taken: SubqueryTime { result.has(taken) == is_taken_out(taken, plan, splits, at) }
-  claim time_in(result) == waited + left_over_under(plan.children[at], plan, splits)
-  claim result.any(it => it.is_left_over) or time_in(result) == waited
-
-  var times = List<SubqueryTime>()
-  if splits[at].cte is some(cte) {
-    times.push(SubqueryTime { subquery: cte, time: splits[at].waited, is_left_over: false })
-  }
-
-  children = plan.children[at]
-  for done, cte in children {
-    invariant time_in(times) == waited + left_over_under(children[..done], plan, splits)
-    invariant every taken: SubqueryTime {
-      times.has(taken)
-        == (is_taken_out(taken, plan, splits, at)
-          and (not taken.is_left_over or children[..done].has(taken.subquery)))
+  // Unlike an InitPlan's, what's left over takes no room from a later CTE, so it's listed last.
+  spec waits = times
+  for cte, time in left_over {
+    invariant times.size == totals.size
+    invariant times.sum(it => time_in(it)) == waits.sum(it => time_in(it)) + left_over[..cte].sum()
+    invariant every at in 0..totals.size {
+      times.sum(it => time_for(it, at))
+        == waits.sum(it => time_for(it, at)) + if at < cte { Int(left_over[at]) } else { 0 }
     }
 
-    if plan.steps[cte].role is :cte(_) and splits[cte].passed_up > 0 {
-      times.push(SubqueryTime { subquery: cte, time: splits[cte].passed_up, is_left_over: true })
+    invariant every at, listed in times {
+      is_listed_by_rule(plan, listed, at)
+        and wait_in(listed) == wait_in(waits[at])
+        and fits(listed, rooms[at])
+    }
+
+    invariant every listed in times {
+      every taken in listed {
+        if taken.is_left_over {
+          taken.subquery < cte and taken.time == left_over[taken.subquery]
+        }
+      }
+    }
+
+    if time > 0 and plan.steps[cte].parent is some(holder) {
+      times[holder].push(SubqueryTime { subquery: cte, time, is_left_over: true })
     }
   }
 
   times
 }
 
-pub spec fn left_over_under(children: [Size], plan: Plan, splits: [Split]) -> Int {
-  require splits.size == plan.steps.size, every child in children { child < splits.size }
-
-  children.sum(child => if plan.steps[child].role is :cte(_) {
-    Int(splits[child].passed_up)
-  } else {
-    0
-  })
-}
-
-pub spec fn is_taken_out(taken: SubqueryTime, plan: Plan, splits: [Split], at: Size) -> Bool {
-  require at < plan.steps.size, splits.size == plan.steps.size
-
-  if not taken.is_left_over {
-    return taken.subquery == splits[at].cte and taken.time == splits[at].waited
+// Lists what each scan waited, and returns what's left over of each CTE.
+fn take_from_scans(
+  plan: Plan,
+  totals: [Micros],
+  rooms: [Micros],
+  edit times: List<List<SubqueryTime>>,
+) -> List<Micros> {
+  proved require totals.size == rooms.size == times.size == plan.steps.size
+  proved require every listed in times { listed.size == 0 }
+  claim result.size == times.size == totals.size
+  claim times.sum(it => time_in(it)) + result.sum() == ctes_time(plan, totals, totals.size)
+  claim every at in 0..totals.size {
+    times.sum(it => time_for(it, at)) + result[at] == cte_total(plan, totals, at)
   }
 
-  plan.steps.get(taken.subquery) is some(cte)
-    and cte.role is :cte(_)
-    and cte.parent == at
-    and taken.time == splits[taken.subquery].passed_up
-    and taken.time > 0
+  claim every at, left in result { left <= cte_total(plan, totals, at) }
+  claim every at in 0..totals.size { has_waited(plan, rooms, times, result, at) }
+
+  scans = find_scans(plan)
+  var rooms_left: List<Micros> = rooms, left_over = List<Micros>()
+  for cte, step in plan.steps {
+    invariant times.size == rooms_left.size == totals.size and left_over.size == cte
+    invariant times.sum(it => time_in(it)) + left_over.sum() == ctes_time(plan, totals, cte)
+    invariant every at in 0..totals.size {
+      times.sum(it => time_for(it, at))
+        == if at < cte { cte_total(plan, totals, at) - left_over[at] } else { 0 }
+    }
+
+    invariant every at, left in left_over { left <= cte_total(plan, totals, at) }
+    invariant every at in 0..totals.size { has_waited(plan, rooms, times, left_over, at) }
+    invariant every at in 0..totals.size { times[at].size > 0 or rooms_left[at] == rooms[at] }
+
+    left_over.push(
+      if cte > 0 and step.role is :cte(_) {
+        take_from_waiters(cte, totals[cte], Set.of(scans[cte]), edit rooms_left, edit times)
+      } else {
+        0
+      }
+    )
+  }
+
+  left_over
+}
+
+pub spec fn cte_total(plan: Plan, totals: [Micros], at: Int) -> Int {
+  require 0 <= at < totals.size, totals.size == plan.steps.size
+
+  if at > 0 and plan.steps[at].role is :cte(_) { Int(totals[at]) } else { 0 }
+}
+
+// The totals of the CTEs that come before `end`.
+pub spec fn ctes_time(plan: Plan, totals: [Micros], end: Size) -> Int {
+  require end <= totals.size, totals.size == plan.steps.size
+
+  range_list(0, end).sum(at => cte_total(plan, totals, at))
+}
+
+// A scan's list begins with its CTE, even if it gave nothing. The rest is what's left over of the
+// CTEs that are printed under the step, each once and in the report's order.
+pub spec fn is_listed_by_rule(plan: Plan, listed: [SubqueryTime], at: Size) -> Bool {
+  require at < plan.steps.size
+
+  waits = if cte_of(plan, at) is none { 0 } else { 1 }
+  listed.size >= waits and every place, taken in listed {
+    if place < waits {
+      not taken.is_left_over and taken.subquery == cte_of(plan, at)
+    } else {
+      taken.is_left_over
+        and taken.time > 0
+        and plan.steps.get(taken.subquery) is some(cte)
+        and cte.role is :cte(_)
+        and cte.parent == at
+        and (place == waits or listed[place - 1].subquery < taken.subquery)
+    }
+  }
+}
+
+// What a step with this list waited for its CTE.
+pub spec fn wait_in(listed: [SubqueryTime]) -> Int {
+  if listed.size > 0 and not listed[0].is_left_over { Int(listed[0].time) } else { 0 }
+}
+
+// If a scan has room to spare, none of its CTE's time is left over or went to a later turn.
+pub spec fn has_had_turn(
+  plan: Plan,
+  rooms: [Micros],
+  times: [List<SubqueryTime>],
+  scan: Size,
+) -> Bool {
+  require scan < plan.steps.size, rooms.size == times.size == plan.steps.size
+
+  cte = cte_of(plan, scan) else return true
+  wait_in(times[scan]) == rooms[scan]
+    or (later_scans_gave_nothing(plan, rooms, times, scan) and every listed in times {
+      every taken in listed { not taken.is_left_over or taken.subquery != cte }
+    })
+}
+
+spec fn later_scans_gave_nothing(
+  plan: Plan,
+  rooms: [Micros],
+  times: [List<SubqueryTime>],
+  scan: Size,
+) -> Bool {
+  require scan < plan.steps.size, rooms.size == times.size == plan.steps.size
+
+  every other in 0..times.size {
+    if cte_of(plan, other) == cte_of(plan, scan) and comes_before(rooms, scan, other) {
+      wait_in(times[other]) == 0
+    }
+  }
+}
+
+// A step's list once the CTEs that are in `left_over` have been taken out of their scans.
+spec fn has_waited(
+  plan: Plan,
+  rooms: [Micros],
+  times: [List<SubqueryTime>],
+  left_over: [Micros],
+  at: Size,
+) -> Bool {
+  require at < plan.steps.size, rooms.size == times.size == plan.steps.size
+
+  cte = cte_of(plan, at) else return times[at].size == 0
+  if cte >= left_over.size { return times[at].size == 0 }
+  times[at] is [taken]
+    and taken.subquery == cte
+    and not taken.is_left_over
+    and taken.time <= rooms[at]
+    and (taken.time == rooms[at]
+      or (left_over[cte] == 0 and later_scans_gave_nothing(plan, rooms, times, at)))
 }

@@ -1,8 +1,10 @@
 // An InitPlan runs when its result is first needed, so its time is counted in a reader's.
 import ../plan { Micros, Plan, Step }
-import ./cte_time { comes_before }
 import ./init_plans { find_init_readers, is_reader }
-import ./timing { SubqueryTime, find_rooms, time_in, time_under }
+import ./subquery_time {
+  SubqueryTime, find_rooms, fits, has_given, take_from_waiters, time_for, time_in, time_under,
+  waited,
+}
 
 part proofs/init_plan_time
 
@@ -55,7 +57,7 @@ pub fn init_plan_times(plan: Plan, totals: [Micros]) -> List<List<SubqueryTime>>
       continue
     }
 
-    left = take_from_readers(subquery, totals[subquery], readers[subquery], edit rooms, edit times)
+    left = take_from_waiters(subquery, totals[subquery], readers[subquery], edit rooms, edit times)
     spec (middle, rooms_after) = (times, rooms)
     if left > 0 {
       times[holder].push(SubqueryTime { subquery, time: left, is_left_over: true })
@@ -96,93 +98,8 @@ pub fn init_plan_times(plan: Plan, totals: [Micros]) -> List<List<SubqueryTime>>
   times
 }
 
-// Returns what they had no room for.
-fn take_from_readers(
-  subquery: Size,
-  total: Micros,
-  readers: Set<Size>,
-  edit rooms: List<Micros>,
-  edit times: List<List<SubqueryTime>>,
-) -> Micros {
-  proved require times.size == rooms.size, every reader in readers { reader < rooms.size }
-  claim times.size == rooms.size == old rooms.size
-  claim times.sum(it => time_in(it)) + result == (old times).sum(it => time_in(it)) + total
-  claim every other: Size {
-    times.sum(it => time_for(it, other))
-      == (old times).sum(it => time_for(it, other))
-        + if other == subquery { total - result } else { 0 }
-  }
-
-  claim every at in 0..rooms.size {
-    if readers.has(at) {
-      has_given(subquery, (old rooms)[at] - rooms[at], (old times)[at], times[at])
-    } else {
-      rooms[at] == (old rooms)[at] and times[at] == (old times)[at]
-    }
-  }
-
-  claim every reader in readers {
-    rooms[reader] == 0
-      or (result == 0 and every other in readers {
-        if comes_before(old rooms, reader, other) { rooms[other] == (old rooms)[other] }
-      })
-  }
-
-  var left = total
-  order = readers.keys().sorted_by(at => (-Int(rooms[at]), at))
-  prove every at: Size { order.has(at) == readers.has(at) }
-  prove every later in 0..order.size {
-    every earlier in 0..later { comes_before(old rooms, order[earlier], order[later]) }
-  }
-
-  for done, reader in order {
-    invariant times.sum(it => time_in(it)) + left == (old times).sum(it => time_in(it)) + total
-    invariant every other: Size {
-      times.sum(it => time_for(it, other))
-        == (old times).sum(it => time_for(it, other))
-          + if other == subquery { total - left } else { 0 }
-    }
-
-    invariant every at in 0..rooms.size {
-      if order[..done].has(at) {
-        has_given(subquery, (old rooms)[at] - rooms[at], (old times)[at], times[at])
-      } else {
-        rooms[at] == (old rooms)[at] and times[at] == (old times)[at]
-      }
-    }
-
-    invariant every earlier in 0..done {
-      rooms[order[earlier]] == 0
-        or (left == 0 and every later in earlier + 1..order.size {
-          rooms[order[later]] == (old rooms)[order[later]]
-        })
-    }
-
-    prove not order[..done].has(reader)
-    time = min(rooms[reader], left)
-    times[reader].push(SubqueryTime { subquery, time, is_left_over: false })
-    rooms[reader] -= time
-    left -= time
-  }
-
-  left
-}
-
-spec fn has_given(
-  subquery: Size,
-  time: Int,
-  before: [SubqueryTime],
-  after: [SubqueryTime],
-) -> Bool {
-  taken = after.last() else return false
-  after == before + [taken]
-    and taken.subquery == subquery
-    and taken.time == time
-    and not taken.is_left_over
-}
-
 // If the step is an InitPlan, this is the one that it's printed under.
-pub fn init_plan_holder(step: Step) -> Size? {
+fn init_plan_holder(step: Step) -> Size? {
   if step.role is :init_plan(_) { step.parent } else { none }
 }
 
@@ -197,10 +114,6 @@ pub spec fn init_plans_time(plan: Plan, totals: [Micros], end: Size) -> Int {
   require end <= totals.size, totals.size == plan.steps.size
 
   range_list(0, end).sum(at => init_plan_total(plan, totals, at))
-}
-
-pub spec fn time_for(times: [SubqueryTime], subquery: Int) -> Int {
-  times.sum(it => if it.subquery == subquery { Int(it.time) } else { 0 })
 }
 
 // Only a reader waits for an InitPlan, and no longer than its room. If one has room to spare, none
@@ -230,14 +143,6 @@ pub spec fn is_shared_by_rule(
           })
       }
   }
-}
-
-pub spec fn fits(times: [SubqueryTime], room: Int) -> Bool {
-  times.any(it => it.is_left_over) or time_in(times) <= max(0, room)
-}
-
-spec fn waited(times: [SubqueryTime], init_plan: Size) -> Int {
-  times.sum(it => if it.subquery == init_plan and not it.is_left_over { Int(it.time) } else { 0 })
 }
 
 // A step's room once the InitPlans that come earlier in the report have been taken out.

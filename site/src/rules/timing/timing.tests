@@ -1,11 +1,7 @@
 import ../plan { Loops, Run, Step }
-import ./cte_time { split_times }
-import ./init_plan_time { init_plan_times }
 
 fn costs_of(plan: Plan) -> List<Cost> {
-  totals = plan.steps.map(step => step.work())
-  init_times = init_plan_times(plan, totals)
-  costs(plan, totals, init_times, split_times(plan, totals, find_rooms(plan, totals, init_times)))
+  costs(plan, plan.steps.map(step => step.work()), plan.steps.map(_ => List<SubqueryTime>()))
 }
 
 fn timed(parent: Size?, time_per_loop: Micros, loops: Loops = 1) -> Step {

@@ -1,45 +1,65 @@
 // Lemmas for the claims in timing.stet.
 part of timing
 
-spec fn passed_up_before(end: Int, children: [Size], splits: [Split]) -> Int {
-  require end <= splits.size
+// The totals of those inputs and SubPlans among the children that come before `end`.
+spec fn time_of_children(plan: Plan, totals: [Micros], children: [Size], end: Int) -> Int {
+  require end <= totals.size, totals.size == plan.steps.size
 
-  children.sum(child => if child < end { Int(splits[child].passed_up) } else { 0 })
+  children.sum(child => if child < end and plan.steps[child].role is :input | :sub_plan(_) {
+    Int(totals[child])
+  } else {
+    0
+  })
 }
 
-proof fn one_more_passes_up(at: Size, children: [Size], splits: [Split]) {
-  require at < splits.size, is_ascending(children)
-  claim passed_up_before(at + 1, children, splits)
-    == passed_up_before(at, children, splits)
-      + if children.has(at) { Int(splits[at].passed_up) } else { 0 }
+spec fn child_total(plan: Plan, totals: [Micros], at: Size) -> Int {
+  require at < totals.size, totals.size == plan.steps.size
 
-  if children.size > 0 {
-    one_more_passes_up(at, children[..children.size - 1], splits)
+  if plan.steps[at].role is :input | :sub_plan(_) { Int(totals[at]) } else { 0 }
+}
+
+// Each step but the root is counted once: in its parent, or as an InitPlan or a CTE.
+proof fn each_total_counts_once(plan: Plan, totals: [Micros], end: Size) {
+  require end <= totals.size, totals.size == plan.steps.size
+  claim totals[..end].sum(it => Int(it))
+    == plan.children.sum(children => time_of_children(plan, totals, children, end))
+      + init_plans_time(plan, totals, end)
+      + ctes_time(plan, totals, end)
+      + if end > 0 { Int(totals[0]) } else { 0 }
+  decreases end
+
+  if end > 0 {
+    each_total_counts_once(plan, totals, end - 1)
+    only_parent_counts_it(plan, totals, end - 1, plan.steps.size)
   }
 }
 
-// Every input and SubPlan passes up its whole total.
-pub proof fn parts_add_up(plan: Plan, totals: [Micros], splits: [Split], at: Size) {
-  require at < plan.steps.size, are_totals_kept(splits, plan, totals)
-  claim taken_out(plan, splits, at)
-    == time_under(plan, totals, at)
-      + splits[at].waited
-      + left_over_under(plan.children[at], plan, splits)
+// Of the steps before `parents`, only its parent counts the step at `at`.
+proof fn only_parent_counts_it(plan: Plan, totals: [Micros], at: Size, parents: Size) {
+  require at < totals.size, parents <= totals.size, totals.size == plan.steps.size
+  claim plan.children[..parents].sum(children => time_of_children(plan, totals, children, at + 1))
+    == plan.children[..parents].sum(children => time_of_children(plan, totals, children, at))
+      + if plan.steps[at].parent is some(parent) and parent < parents {
+        child_total(plan, totals, at)
+      } else {
+        0
+      }
 
-  children_split_up(plan, totals, splits, plan.children[at])
+  decreases parents
+
+  if parents > 0 {
+    only_parent_counts_it(plan, totals, at, parents - 1)
+    one_more_child(plan, totals, plan.children[parents - 1], at)
+  }
 }
 
-proof fn children_split_up(plan: Plan, totals: [Micros], splits: [Split], children: [Size]) {
-  require are_totals_kept(splits, plan, totals),
-    every child in children { 0 < child < plan.steps.size }
-  claim children.sum(child => Int(splits[child].passed_up))
-    == children.sum(child => if plan.steps[child].role is :input | :sub_plan(_) {
-      Int(totals[child])
-    } else {
-      0
-    }) + left_over_under(children, plan, splits)
+proof fn one_more_child(plan: Plan, totals: [Micros], children: [Size], at: Size) {
+  require at < totals.size, totals.size == plan.steps.size, is_ascending(children)
+  claim time_of_children(plan, totals, children, at + 1)
+    == time_of_children(plan, totals, children, at)
+      + if children.has(at) { child_total(plan, totals, at) } else { 0 }
 
   if children.size > 0 {
-    children_split_up(plan, totals, splits, children[..children.size - 1])
+    one_more_child(plan, totals, children[..children.size - 1], at)
   }
 }
