@@ -6,8 +6,8 @@ fn of_sample(sample: Sample) -> Analysis { analyze_text(sample.report, :work) }
 
 test "a scan's bad estimate is why another scan is slow" {
   analysis = of_sample(:runaway_loop)
-  expect analysis.culprits().map(it => (it.at, it.heirs)) == [(5, [2, 3, 4])]
-  expect analysis.slowest()?.cost == :own(43 * 45_801)
+  expect analysis.culprits().map(it => (it.at, it.trail.heirs)) == [(5, [2, 3, 4])]
+  expect analysis.slowest()?.time.cost == :own(43 * 45_801)
   expect analysis.ranking == [7, 6, 5, 1, 2, 3, 4, 8, 9, 0]
   expect analysis.loop_driver(7)?.at == 4 and analysis.loop_driver(6)?.at == 5
   expect analysis.loop_driver(5) is none and analysis.loop_driver(9) is none
@@ -34,8 +34,8 @@ test "a step that's stored isn't run again for each outer row" {
 test "shares add up to the whole, even with parallel workers" {
   report = Sample.all[each(0..Sample.all.size)].report
   analysis = analyze_text(report, each(Basis.clock, :work))
-  expect analysis.findings.sum(finding => finding.share).is_near(1.0, 1.0e-9)
+  expect analysis.findings.sum(finding => finding.time.share).is_near(1.0, 1.0e-9)
 }
 
-expect of_sample(:parallel_workers).discrepancies().map(it => it.cost.excess()) == [2_591_271]
+expect of_sample(:parallel_workers).discrepancies().map(it => it.time.cost.excess()) == [2_591_271]
 expect of_sample(:idle_branch).culprits().map(it => it.at) == [2]

@@ -22,6 +22,6 @@ test "a step doesn't search the InitPlans, nor an InitPlan the steps" {
   )
   scans = names.map(name => "\n    Seq Scan: 1 1\n      Filter {name}")
   plan = sketch("{top}: 1 1{init_plans.join("")}\n  Append: 1 1{scans.join("")}")
-  expect analyze_plan(plan, :clock).findings.sum(it => Int(it.init_plan_times.size))
+  expect analyze_plan(plan, :clock).findings.sum(it => Int(it.time.init_plan_times.size))
     == if top == "Gather" { init_plans.size } else { names.size }
 }

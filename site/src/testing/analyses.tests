@@ -15,7 +15,7 @@ pub fn analyze_plan(take plan: Plan, basis: Basis) -> Analysis {
 
 // Each step's own time in microseconds, where a discrepancy is negative.
 pub fn balances(analysis: Analysis) -> List<Int> {
-  analysis.findings.map(it => it.cost.own_time() - it.cost.excess())
+  analysis.findings.map(it => it.time.cost.own_time() - it.time.cost.excess())
 }
 
 // The same in milliseconds, as a report prints them.

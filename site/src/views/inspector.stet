@@ -80,22 +80,22 @@ view RowWorking(finding: Finding) {
       }
     </dl>
     <p>{explain_estimate(finding, session.tolerance)}</p>
-    <Related label="Comes from" steps={finding.origins}/>
-    <Related label="Spreads to" steps={finding.heirs.reversed()}/>
+    <Related label="Comes from" steps={finding.trail.origins}/>
+    <Related label="Spreads to" steps={finding.trail.heirs.reversed()}/>
   </div>
 }
 
 view TimeWorking(finding: Finding, run: Run) {
   plan = session.analysis.report.plan
-  (children, subquery_times) = (plan.children[finding.at], finding.subquery_times())
+  (children, subquery_times) = (plan.children[finding.at], finding.time.subquery_times())
   is_divided = session.analysis.is_divided(finding.at)
 
   <div class="part time-working tone-time">
     <h3>
       "Time "
       <span class="verdict">
-        if finding.cost is :own(_) {
-          "{percent(finding.share)} of all own time"
+        if finding.time.cost is :own(_) {
+          "{percent(finding.time.share)} of all own time"
         } else {
           "doesn't add up"
         }
@@ -110,15 +110,15 @@ view TimeWorking(finding: Finding, run: Run) {
       if is_divided {
         <Sum
           label="Total"
-          working="divided by {processes(finding.processes)}"
-          total={exact_time(finding.total)}
+          working="divided by {processes(finding.time.processes)}"
+          total={exact_time(finding.time.total)}
         />
       }
       if children.any(child => not plan.steps[child].role.is_counted_elsewhere()) {
         <Sum
           label="Children"
           working={children_label(plan, finding.at) else ""}
-          total={exact_time(finding.children_time)}
+          total={exact_time(finding.time.children_time)}
         />
       }
       for i, taken in subquery_times key i {
@@ -129,7 +129,7 @@ view TimeWorking(finding: Finding, run: Run) {
         />
       }
       if not children.is_empty() or not subquery_times.is_empty() {
-        match finding.cost {
+        match finding.time.cost {
           :own(time) => <Sum label="Own" total={exact_time(time)}/>
           :discrepancy(time) => <Sum label="Discrepancy" total={exact_time(time)}/>
         }

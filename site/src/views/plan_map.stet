@@ -38,7 +38,7 @@ view Drawing() {
   live findings = session.analysis.findings
   live layout = lay_out(session.analysis.report.plan)
   live gauge = Gauge(session.analysis, @scale)
-  live trail = Set.of(@findings[session.selected].heirs + [session.selected])
+  live trail = Set.of(@findings[session.selected].trail.heirs + [session.selected])
   live width = F64(@layout.width)
   live height = F64(@layout.height)
 

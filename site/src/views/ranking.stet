@@ -18,7 +18,7 @@ fn ranked_rows(analysis: Analysis) -> List<Row> {
     Row {
       at,
       step: at.zero_pad(9),
-      own_time: finding.cost.own_time(),
+      own_time: finding.time.cost.own_time(),
       loops: finding.step.loops(),
       rows: finding.step.actual_rows(),
       miss: finding.estimate.miss?.factor else 0.0,
@@ -77,7 +77,7 @@ view Cell(row: Row, field: Text) {
 
 view OwnTime(finding: Finding) {
   <span class="own-time">
-    match finding.cost {
+    match finding.time.cost {
       _
         if finding.step.run is none
           or not session.analysis.report.is_timed => <span class="amount muted">"–"</span>
@@ -87,8 +87,8 @@ view OwnTime(finding: Finding) {
       </span>
       :own(time) => {
         <span class="amount">{exact_time(time)}</span>
-        <span class="bar" style.--share="{(finding.share * 100.0).round_to(1)}%"></span>
-        <span class="share muted">{percent(finding.share)}</span>
+        <span class="bar" style.--share="{(finding.time.share * 100.0).round_to(1)}%"></span>
+        <span class="share muted">{percent(finding.time.share)}</span>
       }
     }
   </span>

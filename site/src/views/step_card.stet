@@ -14,7 +14,7 @@ pub view StepCard(finding: Finding, place: Place) {
   >
     <button
       class="plain step-card tone-{tone(finding.estimate.verdict).name}"
-      style.--share="{(finding.share * 100.0).round_to(1)}%"
+      style.--share="{(finding.time.share * 100.0).round_to(1)}%"
       aria-label={step_label(finding)}
       data-tip={finding.step.title}
       aria-current={session.selected == finding.at}
@@ -24,7 +24,7 @@ pub view StepCard(finding: Finding, place: Place) {
         <span class="ordinal">"{finding.at + 1}"</span>
         <strong>{operation(finding.step.title).replace("Parallel ", "Par. ")}</strong>
         if session.analysis.report.is_timed and finding.step.run is not none {
-          match finding.cost {
+          match finding.time.cost {
             :own(time) => <span class="time">{brief_time(time)}</span>
             :discrepancy(time) => <span class="time gap">"{brief_time(time)} gap"</span>
           }

@@ -61,25 +61,25 @@ fn explain_excuse(excuse: Excuse) -> Text {
 
 // A warning to go with a step's time, if it needs one.
 pub fn explain_time(analysis: Analysis, finding: Finding) -> Text? {
-  if finding.cost is :discrepancy(excess) {
+  if finding.time.cost is :discrepancy(excess) {
     return "{describe_excess(analysis, finding, exact_time(excess))}, so its own time can't be known. {likely_cause(analysis, finding, excess)}"
   }
 
   var warnings = List<Text>()
-  if finding.processes.are_several() {
+  if finding.time.processes.are_several() {
     warnings.push(match analysis.basis {
       :clock => "Its processes ran at once, and this guesses that they shared the work evenly."
       :work => "This adds up the time of workers that ran at once, so it can be more than the clock showed."
     })
   }
 
-  if finding.init_plan_times.any(taken => not taken.is_left_over) {
+  if finding.time.init_plan_times.any(taken => not taken.is_left_over) {
     warnings.push(
       "An InitPlan's time is taken out of the steps that read its result, or their Gather. If there are several, each one's part is a guess."
     )
   }
 
-  if finding.cte_times.any(taken => not taken.is_left_over) {
+  if finding.time.cte_times.any(taken => not taken.is_left_over) {
     warnings.push(
       "A CTE's time is taken out of its scans. If it has several, each one's part is a guess."
     )
@@ -109,12 +109,12 @@ pub fn describe_excess(analysis: Analysis, finding: Finding, excess: Str) -> Tex
 fn counted_in(analysis: Analysis, finding: Finding) -> List<Size> {
   plan = analysis.report.plan
   plan.children[finding.at].filter(child => not plan.steps[child].role.is_counted_elsewhere())
-    + finding.subquery_times().filter(taken => taken.time > 0).map(taken => taken.subquery)
+    + finding.time.subquery_times().filter(taken => taken.time > 0).map(taken => taken.subquery)
 }
 
 fn likely_cause(analysis: Analysis, finding: Finding, excess: Int) -> Text {
   plan = analysis.report.plan
-  left_over = finding.subquery_times().filter(taken => taken.is_left_over)
+  left_over = finding.time.subquery_times().filter(taken => taken.is_left_over)
   if is_within_rounding(analysis, finding, excess) {
     "Times per loop are rounded to 0.001 ms, which is enough to explain it."
   } else if excess <= add_up(left_over) and left_over.max_by(it => it.time) is some(largest) {
@@ -137,7 +137,7 @@ fn explain_left_over(analysis: Analysis, subquery: Size) -> Text {
   }
 
   readers = analysis.findings.filter(finding => {
-    finding.init_plan_times.any(taken => taken.subquery == subquery and not taken.is_left_over)
+    finding.time.init_plan_times.any(taken => taken.subquery == subquery and not taken.is_left_over)
   })
 
   if readers.is_empty() {
@@ -152,7 +152,7 @@ fn explain_left_over(analysis: Analysis, subquery: Size) -> Text {
 fn has_workers(analysis: Analysis, at: Size) -> Bool {
   plan = analysis.report.plan
   is_gather(plan.steps[at].title)
-    and plan.inputs(at).any(input => analysis.findings[input].processes.are_several())
+    and plan.inputs(at).any(input => analysis.findings[input].time.processes.are_several())
 }
 
 fn is_within_rounding(analysis: Analysis, finding: Finding, excess: Int) -> Bool {
@@ -168,5 +168,5 @@ fn rounding(analysis: Analysis, at: Size) -> F64 {
   finding = analysis.findings[at]
   in_work = F64(finding.step.loops()) / 2.0
   if not analysis.is_divided(at) { return in_work }
-  in_work * F64(finding.processes.gather_loops) / F64(finding.processes.input_loops)
+  in_work * F64(finding.time.processes.gather_loops) / F64(finding.time.processes.input_loops)
 }

@@ -11,8 +11,8 @@ pub fn culprit_line(finding: Finding) -> Text {
     line.add(" Makes an inherited error {times(finding.estimate.own_factor())} worse.")
   }
 
-  if not finding.heirs.is_empty() {
-    line.add(" Spreads to {finding.heirs.size.with_noun("step", "steps")}.")
+  if not finding.trail.heirs.is_empty() {
+    line.add(" Spreads to {finding.trail.heirs.size.with_noun("step", "steps")}.")
   }
 
   line
@@ -24,12 +24,12 @@ pub fn no_culprit_line(tolerance: F64) -> Text {
 
 pub fn slowest_line(analysis: Analysis, finding: Finding) -> Text {
   shared = if analysis.is_divided(finding.at) {
-    " shared by {processes(finding.processes)}"
+    " shared by {processes(finding.time.processes)}"
   } else {
     ""
   }
 
-  "{brief_time(finding.cost.own_time())} in {loops(finding.step.loops())}{shared}, {percent(finding.share)} of all own time."
+  "{brief_time(finding.time.cost.own_time())} in {loops(finding.step.loops())}{shared}, {percent(finding.time.share)} of all own time."
 }
 
 pub fn no_slowest_line(analysis: Analysis) -> Str {
@@ -45,11 +45,11 @@ pub fn wasteful_line(finding: Finding) -> Text {
 }
 
 pub fn discrepancy_line(analysis: Analysis, finding: Finding) -> Text {
-  "{describe_excess(analysis, finding, brief_time(finding.cost.excess()))}."
+  "{describe_excess(analysis, finding, brief_time(finding.time.cost.excess()))}."
 }
 
 pub fn outside_line(analysis: Analysis) -> Text? {
-  time = brief_time(try analysis.time_outside_steps())
+  time = brief_time(try analysis.time_outside_steps)
   "Another {time} went outside the steps, as on starting up or on triggers."
 }
 

@@ -88,18 +88,20 @@ test "an InitPlan's readers are those that the rule gives, and have its processe
   findings = of_nodes(nodes, :clock).findings
   for init_plan in where_is(nodes, at => is_init_plan(nodes[at])) {
     listed = where_is(nodes, at => {
-      findings[at].init_plan_times.any(it => it.subquery == init_plan and not it.is_left_over)
+      findings[at].time.init_plan_times.any(it => it.subquery == init_plan and not it.is_left_over)
     })
 
     expect listed == readers(nodes, init_plan)
-    expect listed.all(reader => findings[reader].processes == findings[init_plan].processes)
+    expect listed.all(
+      reader => findings[reader].time.processes == findings[init_plan].time.processes
+    )
   }
 }
 
 test "the switch changes no estimate" (drawing: Drawing) {
   (clock, work) = (of_nodes(nodes_of(drawing), :clock), of_nodes(nodes_of(drawing), :work))
-  expect clock.findings.map(it => (it.estimate, it.origins, it.heirs))
-    == work.findings.map(it => (it.estimate, it.origins, it.heirs))
+  expect clock.findings.map(it => (it.estimate, it.trail.origins, it.trail.heirs))
+    == work.findings.map(it => (it.estimate, it.trail.origins, it.trail.heirs))
 }
 
 test "the time outside the steps is what their own times by the clock leave, if that's over a tenth" (
@@ -111,6 +113,6 @@ test "the time outside the steps is what their own times by the clock leave, if 
   if nodes.all(node => node.drawn.loops == 0) { return }
   whole = modeled_times(nodes, :clock).sum(time => max(0, time)) + extra
   footer = "Execution Time: {whole / 1000}.{(whole % 1000).zero_pad(3)} ms"
-  told = analyze_text(printed(nodes) + footer, basis).time_outside_steps()
+  told = analyze_text(printed(nodes) + footer, basis).time_outside_steps
   expect told == if extra * 10 > whole { some(extra) } else { none }
 }

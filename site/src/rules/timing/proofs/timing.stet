@@ -63,3 +63,22 @@ proof fn one_more_child(plan: Plan, totals: [Micros], children: [Size], at: Size
     one_more_child(plan, totals, children[..children.size - 1], at)
   }
 }
+
+proof fn joined_times_add_up(
+  first: [List<SubqueryTime>],
+  second: [List<SubqueryTime>],
+  joined: [List<SubqueryTime>],
+) {
+  require first.size == second.size == joined.size
+  require every at in 0..joined.size {
+    time_in(joined[at]) == time_in(first[at]) + time_in(second[at])
+  }
+
+  claim joined.sum(it => time_in(it))
+    == first.sum(it => time_in(it)) + second.sum(it => time_in(it))
+
+  last = joined.size - 1
+  if last >= 0 {
+    joined_times_add_up(first[..last], second[..last], joined[..last])
+  }
+}
