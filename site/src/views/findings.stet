@@ -50,7 +50,7 @@ view Culprits() {
       for finding in culprits {
         <Item finding={finding} line={summary.culprit_line(finding)}/>
       }
-      if culprits.is_empty() { <li>{summary.no_culprit_line(session.tolerance)}</li> }
+      if culprits.is_empty() { <li>{summary.no_culprit_line(session.analysis)}</li> }
     </ul>
   </div>
 }
@@ -99,7 +99,7 @@ view Item(finding: Finding, line: Str) {
 action copy_findings() {
   skip if running
 
-  if await Clipboard.write(summary.summary_text(session.analysis, session.tolerance)) {
+  if await Clipboard.write(summary.summary_text(session.analysis)) {
     toasts.show("Findings copied.", kind: :success)
   } else {
     toasts.show("This browser wouldn't copy them.", kind: :error)

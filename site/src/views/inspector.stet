@@ -79,7 +79,7 @@ view RowWorking(finding: Finding) {
         <Sum label="Expected" working="per loop" total={count(step.expected_per_loop)}/>
       }
     </dl>
-    <p>{explain_estimate(finding, session.tolerance)}</p>
+    <p>{explain_estimate(session.analysis, finding)}</p>
     <Related label="Comes from" steps={finding.trail.origins}/>
     <Related label="Spreads to" steps={finding.trail.heirs.reversed()}/>
   </div>

@@ -7,14 +7,14 @@ import ../rules/titles { is_gather }
 import ./amounts { exact_time, times }
 import ./labels { children_label, subquery_kinds }
 
-pub fn explain_estimate(finding: Finding, tolerance: F64) -> Text {
+pub fn explain_estimate(analysis: Analysis, finding: Finding) -> Text {
   estimate = finding.estimate
   if estimate.excuse is some(excuse) { return explain_excuse(excuse) }
   miss =
     estimate.miss else return "This step never ran, so its estimate wasn't tested and isn't blamed."
   (carried, own) = (times(estimate.carried), times(estimate.own_factor()))
   cause = match estimate.verdict {
-    :never_ran | :excused | :sound => return explain_sound(finding, tolerance)
+    :never_ran | :excused | :sound => return explain_sound(finding, analysis.tolerance)
     :starts if estimate.carried < 1.1 =>
       "Nothing that feeds it accounts for that, so the error starts here."
     :starts => "Its inputs account for only {carried}, so an error of {own} starts here."

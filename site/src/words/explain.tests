@@ -4,7 +4,8 @@ import ../testing/reports { gather_as_reader, one_reader, two_readers }
 import ../testing/sketch { sketch }
 
 fn about_root(outline: Text) -> Text {
-  explain_estimate(analyze_plan(sketch(outline), :work).findings[0], 10.0)
+  analysis = analyze_plan(sketch(outline), :work)
+  explain_estimate(analysis, analysis.findings[0])
 }
 
 test "an explanation splits a miss between a step and its inputs" {

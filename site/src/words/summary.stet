@@ -18,8 +18,8 @@ pub fn culprit_line(finding: Finding) -> Text {
   line
 }
 
-pub fn no_culprit_line(tolerance: F64) -> Text {
-  "No step is to blame for an error of {times(tolerance)} or more."
+pub fn no_culprit_line(analysis: Analysis) -> Text {
+  "No step is to blame for an error of {times(analysis.tolerance)} or more."
 }
 
 pub fn slowest_line(analysis: Analysis, finding: Finding) -> Text {
@@ -53,10 +53,10 @@ pub fn outside_line(analysis: Analysis) -> Text? {
   "Another {time} went outside the steps, as on starting up or on triggers."
 }
 
-pub fn summary_text(analysis: Analysis, tolerance: F64) -> Text {
+pub fn summary_text(analysis: Analysis) -> Text {
   var lines: List<Text> = ["Where estimates go wrong"]
   for finding in analysis.culprits() { lines.push(item(finding, culprit_line(finding))) }
-  if analysis.culprits().is_empty() { lines.push(no_culprit_line(tolerance)) }
+  if analysis.culprits().is_empty() { lines.push(no_culprit_line(analysis)) }
   basis = if analysis.has_parallel_time() { " ({analysis.basis.label})" } else { "" }
   lines.push("\nWhere the time goes{basis}")
   lines.push(

@@ -4,7 +4,7 @@ import ../../testing/reports { gathered_scan }
 import ../../words/summary { summary_text }
 import ./report { find_problem, read_report }
 
-fn findings(text: Str) -> Text { summary_text(analyze_text(text, :clock), 10.0) }
+fn findings(text: Str) -> Text { summary_text(analyze_text(text, :clock)) }
 
 test "a sentence that quotes figures above the plan is passed over" {
   sentence = each(
