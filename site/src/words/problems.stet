@@ -1,5 +1,5 @@
 // Says why a report can't be read, and what to do about it.
-import ../rules/reading/report { Problem }
+import ../rules/reading/problem { Problem }
 
 pub fn describe_problem(problem: Problem) -> Text {
   advice = match problem.reason {

@@ -1,4 +1,5 @@
 // Splits a report into lines, without the frame that psql, pgAdmin or an email put around them.
+import ./figures { is_step }
 
 // `number` counts from 1, and `text` has no space at either end.
 pub data Line { number: Int, indent: Int, text: Text }
@@ -39,6 +40,15 @@ pub fn mend_opening(lines: [Line]) -> Text? {
 pub fn may_begin_step(lines: [Line]) -> Bool {
   lines.first() is some(line)
     and (line.has_arrow() or line.has_figures() or mend_opening(lines) is not none)
+}
+
+// A line may have been broken just where its figures begin.
+pub fn begins_step(lines: [Line]) -> Bool {
+  (first, next) = (lines[0].text, lines.get(1)?.text else "")
+  is_broken = next.starts_with("(cost=") or first.ends_with("(actual")
+  is_step(first)
+    or (is_broken and is_step("{first} {next}"))
+    or (mend_opening(lines) is some(mended) and is_step(mended))
 }
 
 pub fn split_lines(report: Str) -> List<Line> {

@@ -1,3 +1,5 @@
+import ./problem { Reason }
+
 const planned = "(cost=0.00..1.00 rows=5 width=4)"
 const ran = "{planned} (actual time=0.010..0.020 rows=3 loops=2)"
 

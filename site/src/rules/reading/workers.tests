@@ -1,6 +1,7 @@
 import test_tabs { css, open_tab }
 import ../../testing/page { fill, footer_times }
-import ./report { Problem, find_problem, read_report }
+import ./problem { Problem }
+import ./report { find_problem, read_report }
 
 // What EXPLAIN (ANALYZE, VERBOSE) prints for a parallel query, with a JIT block under each worker.
 const verbose_report: Str = embed "verbose-report.txt"

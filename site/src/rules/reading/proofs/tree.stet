@@ -1,5 +1,45 @@
-// Lemmas for the claims in report.stet.
-part of report
+// Lemmas for the claims in tree.stet.
+part of tree
+
+// What reading `count` lines may do to the steps.
+spec fn is_next(before: [Step], after: [Step], lines: [Line], count: Int) -> Bool {
+  if not (1 <= count <= lines.size and after.size >= before.size) { return false }
+  are_unchanged = every at, was in before {
+    identical(after[at], Step { ..was, details: after[at].details, last_line: after[at].last_line })
+  }
+
+  if after.size == before.size {
+    return are_unchanged and before.size > 0 and count == 1 and not is_step(lines[0].text)
+  }
+
+  are_unchanged
+    and after.size == before.size + 1
+    and is_read_from(after[before.size], lines)
+    and (before.size == 0 or lines[0].has_arrow())
+    and read_wrapped(lines) returns (_, joined)
+    and joined == count
+    and every at in 1..count { not lines[at].has_arrow() }
+}
+
+// What reading a line may do to the path.
+spec fn is_next_path(
+  path: [Ancestor],
+  next: [Ancestor],
+  before: [Step],
+  after: [Step],
+  line: Line,
+) -> Bool {
+  above = path.filter(ancestor => ancestor.indent + 2 <= line.indent)
+  if after.size <= before.size {
+    return next == path or (may_be_heading(line.text) and next == above)
+  }
+
+  next.size == above.size + 1
+    and next[..above.size] == above
+    and next[above.size].position == before.size
+    and next[above.size].indent == line.indent
+    and after[before.size].parent == above.last()?.position
+}
 
 // What held of the lines before `from` still holds once those up to `to` have been read.
 proof fn reading_goes_on(lines: [Line], from: Int, to: Int, before: [Step], after: [Step]) {
