@@ -9,12 +9,18 @@ pub data Figures { title: Text, expected_per_loop: Rows, run: Run?, is_timed: Bo
 // No query runs for 1,000 days, and stopping there keeps every sum of times within an Int.
 const longest_time = 1000 * 24 * 60 * 60 * 1_000_000
 
-const never_ran = "(never executed)"
-const openings: List<Text> = ["(cost=", "(actual time=", "(actual rows=", never_ran]
+// A step's line has two groups: its estimate, and then what was measured or that it never ran.
+pub const estimate_opening = "(cost="
+pub const measured_opening = "(actual "
+pub const never_ran = "(never executed)"
+
+// The ways in which a measured group opens, and then in which any group does, in the line's order.
+pub const measured_openings: List<Text> = ["{measured_opening}time=", "{measured_opening}rows="]
+pub const openings: List<Text> = [estimate_opening] + measured_openings + [never_ran]
 
 pub fn read_figures(line: Str) -> Figures {
-  (front, measured) = line.trim_suffix(never_ran).cut_last_text("(actual ")
-  (title, planned) = front.cut_last_text("(cost=")
+  (front, measured) = line.trim_suffix(never_ran).cut_last_text(measured_opening)
+  (title, planned) = front.cut_last_text(estimate_opening)
   is_measured = measured is not none or line.ends_with(never_ran)
   estimate = planned else fail if is_measured { Fault.no_estimate } else { Fault.no_figures }
   if not is_measured { fail Fault.no_measurement }
@@ -37,50 +43,11 @@ pub fn read_figures(line: Str) -> Figures {
   figures
 }
 
-// Whether a line has a step in it, even one that can't be read. A condition or a sentence may quote
-// a step's figures too, but in a string, or with more words after them.
-pub fn is_step(line: Str) -> Bool {
-  claim if line.starts_with("->  ") { result }
-  claim if result and not line.starts_with("->") {
-    line.contains("(cost=") or line.contains("(actual time=") or line.contains("(actual rows=")
-  }
-
-  if line.starts_with("->  ") { return true }
-  for opening in ["(actual time=", "(actual rows=", "(cost="] {
-    (front, some(group)) = line.cut_last_text(opening) else continue
-    condition = front.cut(':').1 else ""
-    if condition.count("'") % 2 == 1 or group.contains("'") { return false }
-    after = (group.cut(')').1 else "").trim()
-    return after.is_empty() or after.starts_with("(") or front.contains("->  ")
-  }
-
-  false
-}
-
-// Whether a line quotes figures, and goes on with more words after the last of them.
-pub fn is_sentence(line: Str) -> Bool {
-  var group: Str? = none
-  for opening in openings {
-    if (group else line).cut_last_text(opening.trim_suffix(")")).1 is some(later) { group = later }
-  }
-
-  after = (group?.cut(')').1 else "").trim()
-
-  // A step's line may have been broken as its second group opens.
-  if openings.any(opening => opening.starts_with(after)) { return false }
-  after.bytes.any(byte => byte is 'a'..='z' | 'A'..='Z' | 128..=255)
-}
-
-// Whether a line has both an estimate and what became of it, as a step's does.
-pub fn has_both_groups(line: Str) -> Bool {
-  line.contains("(cost=") and (line.contains("(actual ") or line.contains(never_ran))
-}
-
 // Whether a line was broken in the middle of a number in its estimate. None of that group's words
 // begins with a digit or a point.
 pub fn breaks_estimate(line: Str, next: Str) -> Bool {
   next.bytes.first() is some('0'..='9' | '.')
-    and line.cut_last_text("(cost=").1 is some(group)
+    and line.cut_last_text(estimate_opening).1 is some(group)
     and not group.has(')')
 }
 

@@ -1,55 +1,10 @@
 // Splits a report into lines, without the frame that psql, pgAdmin or an email put around them.
-import ./figures { is_step }
 
 // `number` counts from 1, and `text` has no space at either end.
 pub data Line { number: Int, indent: Int, text: Text }
 
-// JSON's operators are arrows too, but what follows those isn't a step.
-pub fn Line.has_arrow(self) -> Bool {
-  rest = @text.strip_prefix("->") else return false
-  if rest.starts_with(">") { return false }
-  rest.is_empty()
-    or rest.starts_with("  ")
-    or begins_with_capital(rest.trim_start())
-    or @has_figures()
-}
-
 // Every step's title does.
 pub fn begins_with_capital(text: Str) -> Bool { text.bytes.first() is some('A'..='Z') }
-
-pub fn Line.has_figures(self) -> Bool {
-  @text.contains("(cost=") or @text.contains("(actual time=") or @text.contains("(actual rows=")
-}
-
-// A terminal can break a line even inside the `(cost=` that its figures are known by. If it did
-// that to the first line, this is that line with the rest of its estimate.
-pub fn mend_opening(lines: [Line]) -> Text? {
-  (front, some(start)) = lines[0].text.cut_last('(') else return none
-  if not "cost".starts_with(start) { return none }
-  rest = lines[1..]
-  last = try rest.find_where(line => line.text.has(')'))
-  estimate = "{start}{rest[..=last].map(line => line.text).join("")}"
-  if estimate.starts_with("cost=") and estimate.contains("..") {
-    "{front}({estimate}"
-  } else {
-    none
-  }
-}
-
-// Whether the first line has an arrow or figures.
-pub fn may_begin_step(lines: [Line]) -> Bool {
-  lines.first() is some(line)
-    and (line.has_arrow() or line.has_figures() or mend_opening(lines) is not none)
-}
-
-// A line may have been broken just where its figures begin.
-pub fn begins_step(lines: [Line]) -> Bool {
-  (first, next) = (lines[0].text, lines.get(1)?.text else "")
-  is_broken = next.starts_with("(cost=") or first.ends_with("(actual")
-  is_step(first)
-    or (is_broken and is_step("{first} {next}"))
-    or (mend_opening(lines) is some(mended) and is_step(mended))
-}
 
 pub fn split_lines(report: Str) -> List<Line> {
   claim are_in_order(result)

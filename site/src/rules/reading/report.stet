@@ -2,10 +2,11 @@
 import ../plan { Micros, Plan }
 import ../titles { is_join, least_inputs }
 import ./footer { footer_time }
-import ./lines { may_begin_step, split_lines }
+import ./lines { split_lines }
 import ./problem { Problem }
 import ./report_spec { are_nested, are_read_in_order, is_at_fault, is_kept, may_pass_over }
 import ./root { find_root }
+import ./step_lines { has_arrow_or_figures }
 import ./tree { read_tree }
 
 pub data Report {
@@ -54,7 +55,7 @@ pub fn read_report(text: Str) -> Report {
 
   // It says that there's no plan just when no line could begin one.
   claim (fails Problem { reason: :no_plan, .. })
-    == every at in 0..all_lines.size { not may_begin_step(all_lines[at..]) }
+    == every at in 0..all_lines.size { not has_arrow_or_figures(all_lines[at..]) }
 
   // Any other refusal names a line that begins a step.
   claim if fails problem and problem.reason != :no_plan {

@@ -1,17 +1,20 @@
 // The terms in which the claims about reading are stated. None of this is ever run.
 import ../plan { Step }
 import ../titles { least_inputs }
-import ./figures { is_sentence, is_step, read_figures }
-import ./lines { Line, begins_step, may_begin_step }
+import ./figures { read_figures }
+import ./lines { Line }
 import ./problem { Problem }
+import ./step_lines {
+  has_arrow, has_arrow_or_figures, has_figures, is_sentence, is_step_by_itself, is_step_once_mended,
+}
 import ./wrapped { read_wrapped }
 
 pub spec fn may_pass_over(lines: [Line], root: Int) -> Bool {
   require 0 <= root < lines.size
 
   every at in 0..root {
-    not lines[at].has_arrow()
-      and if lines[at].has_figures() { is_sentence(lines[at].text) and not lines[root].has_arrow() }
+    not has_arrow(lines[at])
+      and if has_figures(lines[at]) { is_sentence(lines[at].text) and not has_arrow(lines[root]) }
   }
 }
 
@@ -19,7 +22,7 @@ pub spec fn are_read_in_order(steps: [Step], lines: [Line]) -> Bool {
   (every later in 1..steps.size { steps[later - 1].first_line < steps[later].first_line })
     and every position, step in steps {
       any at in 0..lines.size {
-        is_read_from(step, lines[at..]) and (position == 0 or lines[at].has_arrow())
+        is_read_from(step, lines[at..]) and (position == 0 or has_arrow(lines[at]))
       }
     }
 }
@@ -38,8 +41,8 @@ pub spec fn is_read_from(step: Step, lines: [Line]) -> Bool {
 pub spec fn is_kept(lines: [Line], at: Int, steps: [Step]) -> Bool {
   require 0 <= at < lines.size
 
-  if not is_step(lines[at].text) or begins_one_of(steps, lines[at]) { return true }
-  if lines[at].has_arrow() { return false }
+  if not is_step_by_itself(lines[at].text) or begins_one_of(steps, lines[at]) { return true }
+  if has_arrow(lines[at]) { return false }
   is_above = every step in steps { lines[at].number < step.first_line }
   (is_above and is_sentence(lines[at].text)) or any first in 0..at {
     begins_one_of(steps, lines[first])
@@ -75,7 +78,7 @@ pub spec fn has_ended(top: Int, by_line: Int, lines: [Line]) -> Bool {
   any line in lines {
     top < line.number <= by_line
       and line.indent < indent_of(top, lines) + 2
-      and (line.has_arrow() or may_be_heading(line.text))
+      and (has_arrow(line) or may_be_heading(line.text))
   }
 }
 
@@ -92,9 +95,9 @@ pub spec fn is_at_fault(lines: [Line], problem: Problem) -> Bool {
   problem.line == line.number and match problem.reason {
     :no_plan => false
     :figures(fault) =>
-      may_begin_step(lines) and read_figures(line.text.trim_prefix("->")) fails fault
-    :not_indented | :partly_timed => line.has_arrow() or line.has_figures()
-    :second_root => begins_step(lines)
+      has_arrow_or_figures(lines) and read_figures(line.text.trim_prefix("->")) fails fault
+    :not_indented | :partly_timed => has_arrow(line) or has_figures(line)
+    :second_root => is_step_once_mended(lines)
     :missing_input => read_wrapped(lines) returns (figures, _) and least_inputs(figures.title) > 0
   }
 }

@@ -1,10 +1,10 @@
 // Finds where the plan begins. Whatever comes before it, such as a prompt, the query or a sentence
 // of a mail, is passed over.
-import ./figures { has_both_groups, is_sentence }
 import ./footer { is_footer }
-import ./lines { Line, begins_with_capital, may_begin_step }
+import ./lines { Line, begins_with_capital }
 import ./problem { Problem }
 import ./report_spec { is_at_fault, may_pass_over }
+import ./step_lines { has_arrow, has_arrow_or_figures, has_both_groups, is_sentence }
 import ./wrapped { most_lines, read_wrapped }
 
 // The position of the root's first line. The report is refused if it has no root that can be read.
@@ -14,7 +14,7 @@ pub fn find_root(lines: [Line]) -> Size {
   }
 
   claim (fails Problem { reason: :no_plan, .. })
-    == every at in 0..lines.size { not may_begin_step(lines[at..]) }
+    == every at in 0..lines.size { not has_arrow_or_figures(lines[at..]) }
   claim if fails problem and problem.reason != :no_plan {
     any at in 0..lines.size { is_at_fault(lines[at..], problem) }
   }
@@ -22,7 +22,7 @@ pub fn find_root(lines: [Line]) -> Size {
   first = find_figures(lines) else fail Problem { line: none, reason: :no_plan }
 
   // If mail broke the root's line before its figures, its title began on an earlier line.
-  if not lines[first].has_arrow() {
+  if not has_arrow(lines[first]) {
     var quotes = 0
     for at in reverse max(0, first + 1 - most_lines)..=first {
       quotes += lines[at].text.count(`"`)
@@ -40,17 +40,17 @@ pub fn find_root(lines: [Line]) -> Size {
 // The first line that has an arrow or figures, apart from any sentences above the plan. A root with
 // a note after it looks like one of those, but an arrow or its footer comes before the next root.
 fn find_figures(lines: [Line]) -> Size? {
-  claim (result is none) == every at in 0..lines.size { not may_begin_step(lines[at..]) }
+  claim (result is none) == every at in 0..lines.size { not has_arrow_or_figures(lines[at..]) }
   claim if result is some(first) {
-    first < lines.size and may_begin_step(lines[first..]) and may_pass_over(lines, first)
+    first < lines.size and has_arrow_or_figures(lines[first..]) and may_pass_over(lines, first)
   }
 
   // The line to refuse if no root follows.
   var suspect: Size? = none, may_be_noted_root = false
   for at, line in lines {
     if may_be_noted_root and is_footer(line.text) { break }
-    if not may_begin_step(lines[at..]) { continue }
-    if line.has_arrow() or line.text.contains("->  ") { return suspect else at }
+    if not has_arrow_or_figures(lines[at..]) { continue }
+    if has_arrow(line) or line.text.contains("->  ") { return suspect else at }
     if not is_sentence(line.text) { return at }
     if has_both_groups(line.text) {
       (suspect, may_be_noted_root) = (at, true)

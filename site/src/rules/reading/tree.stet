@@ -1,14 +1,15 @@
 // Builds the tree of steps a line at a time, and gives each step its details.
 import ../discards { rows_removed }
 import ../plan { Role, Step, is_tree }
-import ./figures { Figures, is_step }
+import ./figures { Figures }
 import ./footer { is_footer }
-import ./lines { Line, are_in_order, begins_step }
+import ./lines { Line, are_in_order }
 import ./problem { Problem }
 import ./report_spec {
   are_nested, are_read_in_order, has_ended, indent_of, is_at_fault, is_kept, is_read_from,
   may_be_heading, may_pass_over,
 }
+import ./step_lines { has_arrow, is_step_by_itself, is_step_once_mended }
 import ./workers { begins_worker, continues_worker, is_only_label }
 import ./wrapped { read_wrapped }
 
@@ -78,7 +79,7 @@ fn Tree.read_from(edit self, lines: [Line]) -> Int {
   proved require if @steps.size == 0 { lines.size > 0 and read_wrapped(lines) returns _ }
 
   // A step is never passed over.
-  claim if succeeds and is_step(lines[0].text) { @steps.size == old @steps.size + 1 }
+  claim if succeeds and is_step_by_itself(lines[0].text) { @steps.size == old @steps.size + 1 }
 
   // No line, whether a worker's or another, changes the figures or the place of an earlier step.
   claim every at in 0..old @steps.size {
@@ -91,13 +92,13 @@ fn Tree.read_from(edit self, lines: [Line]) -> Int {
   claim if fails problem { is_at_fault(lines, problem) }
 
   line = lines[0]
-  if @steps.is_empty() or (line.has_arrow() and not @is_in_footer) {
+  if @steps.is_empty() or (has_arrow(line) and not @is_in_footer) {
     (figures, count) = read_wrapped(lines)
     @add_step(figures, line, lines[count - 1].number)
     return count
   }
 
-  if begins_step(lines) { fail Problem { line: line.number, reason: :second_root } }
+  if is_step_once_mended(lines) { fail Problem { line: line.number, reason: :second_root } }
   if is_footer(line.text) and not @belongs_to_worker(line) { @is_in_footer = true }
   if @is_in_footer { return 1 }
   if subquery_role(whole_heading(lines)) is some(role) {

@@ -1,7 +1,8 @@
 // Joins a step's line again. Mail breaks a long one at a space, and a terminal at any column.
-import ./figures { Figures, breaks_estimate, read_figures }
+import ./figures { Figures, breaks_estimate, estimate_opening, read_figures }
 import ./lines { Line }
 import ./problem { Problem }
+import ./step_lines { has_arrow }
 
 // A step that's broken into more lines than this is refused.
 pub const most_lines = 4
@@ -13,7 +14,7 @@ pub const most_lines = 4
 pub fn read_wrapped(lines: [Line]) -> (Figures, Int) {
   // It joins up to four lines, and stops before the next arrow.
   claim if succeeds {
-    1 <= result.1 <= min(lines.size, 4) and every at in 1..result.1 { not lines[at].has_arrow() }
+    1 <= result.1 <= min(lines.size, 4) and every at in 1..result.1 { not has_arrow(lines[at]) }
   }
 
   // A line that can be read by itself is joined to nothing.
@@ -25,10 +26,10 @@ pub fn read_wrapped(lines: [Line]) -> (Figures, Int) {
   figures = read_figures(first) catch fault {
     var joined: Text = first
     for at in 1..min(lines.size, most_lines) {
-      if lines[at].has_arrow() { break }
+      if has_arrow(lines[at]) { break }
       if not breaks_estimate(joined, lines[at].text) { joined.add(" ") }
       joined.add(lines[at].text)
-      if joined.count("(cost=") > 1 { break }
+      if joined.count(estimate_opening) > 1 { break }
       whole = read_figures(joined) catch _ { continue }
       return (whole, at + 1)
     }

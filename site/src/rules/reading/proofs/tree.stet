@@ -9,16 +9,16 @@ spec fn is_next(before: [Step], after: [Step], lines: [Line], count: Int) -> Boo
   }
 
   if after.size == before.size {
-    return are_unchanged and before.size > 0 and count == 1 and not is_step(lines[0].text)
+    return are_unchanged and before.size > 0 and count == 1 and not is_step_by_itself(lines[0].text)
   }
 
   are_unchanged
     and after.size == before.size + 1
     and is_read_from(after[before.size], lines)
-    and (before.size == 0 or lines[0].has_arrow())
+    and (before.size == 0 or has_arrow(lines[0]))
     and read_wrapped(lines) returns (_, joined)
     and joined == count
-    and every at in 1..count { not lines[at].has_arrow() }
+    and every at in 1..count { not has_arrow(lines[at]) }
 }
 
 // What reading a line may do to the path.
@@ -103,7 +103,7 @@ proof fn nesting_goes_on(
   prove is_in_order(above)
 
   // A step or a heading ends the branch of each step that it takes off the path.
-  prove if line.has_arrow() or may_be_heading(line.text) {
+  prove if has_arrow(line) or may_be_heading(line.text) {
     every at, step in before {
       (any ancestor in above { ancestor.position == at })
         or has_ended(step.first_line, line.number, lines)
