@@ -1,3 +1,6 @@
+/* `rough_frame` in views/viewport.stet has copies of the page's width and padding, the side column's
+   width and gap, and the 60rem at which there's one column. Change them with these, or the selected
+   card may be left out of view. */
 .page { max-width: 110rem; margin: 0 auto; padding: 0 clamp(0.75rem, 2vw, 1.5rem) 2rem }
 
 main { display: grid; grid-template-columns: minmax(0, 1fr) 26rem; align-items: start; gap: 1rem }

@@ -9,34 +9,42 @@ import ./samples/samples { Sample }
 // A report can quote private data, so it's kept only as long as its tab. That also lets two tabs
 // show different ones.
 live saved = storage.slot("report", "", area: :session)
-var picked: Sample? = none
-var chosen: Size? = none
 
-// Counts each plan that's opened and each step that's selected, even if it's the same one again.
-pub var choices = 0
+// What the person asked for, if anything. `sample` and `selected` are what the page shows.
+var sample_asked_for: Sample? = none
+var step_asked_for: Size? = none
+
+// Opening a plan or selecting a step asks for its card to be shown, even if it's the same one
+// again.
+pub var requests_to_show_card = 0
 pub var tolerance: Tolerance = 10.0
 pub var basis = Basis.clock
 
 pub live own_text: Text? = if find_problem(@saved.value) is none { @saved.value } else { none }
 
 // This is none while the person's own report is open.
-pub live sample: Sample? = if @own_text is none { @picked else :runaway_loop } else { @picked }
+pub live sample: Sample? = if @own_text is none {
+  @sample_asked_for else :runaway_loop
+} else {
+  @sample_asked_for
+}
+
 pub live text: Text = if @sample is some(shown) { shown.report } else { @saved.value }
 live report = read_checked(@text)
 pub live analysis = analyze(@report, @tolerance, @basis)
 
-// Until a step is chosen, the one that most needs a look is selected.
+// Until a step is asked for, the one that most needs a look is selected.
 pub live selected: Size =
-  @chosen else @analysis.culprits().first()?.at else @analysis.slowest()?.at else 0
+  @step_asked_for else @analysis.culprits().first()?.at else @analysis.slowest()?.at else 0
 
 fn read_checked(checked: Str) -> Report {
   read_report(checked) catch _ { panic("only a sample or a report with no problem is opened") }
 }
 
 pub fn open(next: Sample?) {
-  @picked = next
-  @chosen = none
-  @choices += 1
+  @sample_asked_for = next
+  @step_asked_for = none
+  @requests_to_show_card += 1
 }
 
 pub fn open_own(own: Str) {
@@ -45,8 +53,8 @@ pub fn open_own(own: Str) {
 }
 
 pub fn select(at: Size) {
-  @chosen = at
-  @choices += 1
+  @step_asked_for = at
+  @requests_to_show_card += 1
 }
 
 pub fn move_selection(by: Int) {

@@ -1,10 +1,4 @@
 .map { overflow: hidden }
-.frame { height: max(26rem, 100svh - 9rem); background: var(--paper) }
-
-svg { overflow: visible }
-
-/* The largest plans are bigger than their frame even before a zoom enlarges them. */
-.frame :global(.zoomable-fit) { max-width: none }
 
 footer {
   display: flex;
@@ -22,7 +16,3 @@ footer {
 .legend li { display: flex; align-items: center; gap: 0.375rem; margin: 0 }
 .legend li::before { content: ""; width: 1rem; height: 0.5rem; border-radius: 2px; background: var(--ink) }
 .shadow { --ink: color-mix(in srgb, var(--foreground) 20%, transparent) }
-
-@media (max-width: 60rem) {
-  .frame { height: 55svh }
-}
