@@ -105,6 +105,14 @@ pub spec fn is_ascending(positions: [Size]) -> Bool {
   every later in 1..positions.size { positions[later - 1] < positions[later] }
 }
 
+pub proof fn ascending_has_no_repeats(positions: [Size]) {
+  require is_ascending(positions)
+  claim every at: Size { positions.count_of(at) <= 1 }
+  claim every at in positions { at <= positions[positions.size - 1] }
+
+  if positions.size > 0 { ascending_has_no_repeats(positions[..positions.size - 1]) }
+}
+
 pub fn Plan.new(take steps: List<Step>) -> Plan {
   proved require steps.size > 0 and is_tree(steps)
   claim identical(result.steps, steps)

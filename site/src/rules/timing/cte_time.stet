@@ -1,6 +1,6 @@
 // A CTE makes its rows while its scans wait for them, so its time is counted in theirs.
 import ../ctes { cte_of, find_scans }
-import ../plan { Micros, Plan }
+import ../plan { Micros, Plan, ascending_has_no_repeats }
 import ./subquery_time { SubqueryTime, comes_before, fits, take_from_waiters, time_for, time_in }
 
 // For each step, what's taken out of it for CTEs. The rooms are those that the InitPlans left.
@@ -87,9 +87,10 @@ fn take_from_scans(
     invariant every at in 0..totals.size { has_waited(plan, rooms, times, left_over, at) }
     invariant every at in 0..totals.size { times[at].size > 0 or rooms_left[at] == rooms[at] }
 
+    proof ascending_has_no_repeats(scans[cte])
     left_over.push(
       if cte > 0 and step.role is :cte(_) {
-        take_from_waiters(cte, totals[cte], Set.of(scans[cte]), edit rooms_left, edit times)
+        take_from_waiters(cte, totals[cte], scans[cte], edit rooms_left, edit times)
       } else {
         0
       }

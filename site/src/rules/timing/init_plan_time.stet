@@ -57,11 +57,30 @@ pub fn init_plan_times(plan: Plan, totals: [Micros]) -> List<List<SubqueryTime>>
       continue
     }
 
-    left = take_from_waiters(subquery, totals[subquery], readers[subquery], edit rooms, edit times)
+    waiters = readers[subquery].keys()
+    prove every at: Size { waiters.has(at) == readers[subquery].has(at) }
+    left = take_from_waiters(subquery, totals[subquery], waiters, edit rooms, edit times)
     spec (middle, rooms_after) = (times, rooms)
+    prove every at in 0..times.size {
+      time_in(times[at]) == time_in(before[at]) + rooms_before[at] - rooms[at]
+        and rooms[at] <= rooms_before[at]
+    }
+
     if left > 0 {
       times[holder].push(SubqueryTime { subquery, time: left, is_left_over: true })
       rooms[holder] -= min(rooms[holder], left)
+    }
+
+    prove every at in 0..totals.size {
+      times.sum(it => time_for(it, at))
+        == middle.sum(it => time_for(it, at)) + if at == subquery { Int(left) } else { 0 }
+    }
+
+    prove init_plan_total(plan, totals, subquery) == totals[subquery]
+    prove every at in 0..totals.size {
+      times.sum(it => time_for(it, at))
+        == before.sum(it => time_for(it, at))
+          + if at == subquery { Int(totals[subquery]) } else { 0 }
     }
 
     // This turn only added to the lists, so the earlier InitPlans are still shared out by the rule.

@@ -56,11 +56,12 @@ pub fn find_rooms(plan: Plan, totals: [Micros], taken: [List<SubqueryTime>]) -> 
 pub fn take_from_waiters(
   subquery: Size,
   total: Micros,
-  waiters: Set<Size>,
+  waiters: [Size],
   edit rooms: List<Micros>,
   edit times: List<List<SubqueryTime>>,
 ) -> Micros {
   proved require times.size == rooms.size, every waiter in waiters { waiter < rooms.size }
+  proved require every at: Size { waiters.count_of(at) <= 1 }
   claim times.size == rooms.size == old rooms.size
   claim times.sum(it => time_in(it)) + result == (old times).sum(it => time_in(it)) + total
   claim every other: Size {
@@ -85,7 +86,7 @@ pub fn take_from_waiters(
   }
 
   var left = total
-  order = waiters.keys().sorted_by(at => (-Int(rooms[at]), at))
+  order = waiters.sorted_by(at => (-Int(rooms[at]), at))
   prove every at: Size { order.has(at) == waiters.has(at) }
   prove every later in 0..order.size {
     every earlier in 0..later { comes_before(old rooms, order[earlier], order[later]) }

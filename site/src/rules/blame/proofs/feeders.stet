@@ -81,14 +81,6 @@ proof fn all_are_met(plan: Plan, excuses: [Excuse?], replaced: [Size], from: Siz
   }
 }
 
-proof fn ascending_has_no_repeats(positions: [Size]) {
-  require is_ascending(positions)
-  claim every at: Size { positions.count_of(at) <= 1 }
-  claim every at in positions { at <= positions[positions.size - 1] }
-
-  if positions.size > 0 { ascending_has_no_repeats(positions[..positions.size - 1]) }
-}
-
 pub proof fn sorted_is_ascending(positions: [Size]) {
   require every at: Size { positions.count_of(at) <= 1 }
   require every later in 1..positions.size { positions[later - 1] <= positions[later] }
