@@ -11,6 +11,19 @@ test "a plan that's pasted on the page is shown at once" {
   expect cards(tab) == ["Sort", "Seq Scan"] and not tab.is_visible("Undo")
 }
 
+const readme: Str = embed "../../README.md"
+
+test "README.md's example can be pasted as it's shown, and has the findings that it gives" {
+  [_, report, findings] = readme.split_text("```text\n").list().map(it => it.cut_text("\n```").0)
+    else panic("it has a report and its findings")
+  tab = open_tab("/")
+  tab.paste("Edit", report)
+  expect tab.texts(css(".step-card .verdict"))
+    == ["↑1,000× inherited", "↑1,000× starts here", "estimate OK"]
+  tab.click("Copy findings")
+  expect tab.copied() == findings
+}
+
 test "the latest paste can be undone" {
   tab = open_tab("/")
   for report in [untimed_report, small_report, untimed_report] { tab.paste("Edit", report) }
