@@ -17,6 +17,7 @@ var step_asked_for: Size? = none
 // Opening a plan or selecting a step asks for its card to be shown, even if it's the same one
 // again.
 pub var requests_to_show_card = 0
+
 pub var tolerance: Tolerance = 10.0
 pub var basis = Basis.clock
 

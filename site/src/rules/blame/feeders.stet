@@ -1,6 +1,6 @@
 // Finds the steps whose estimates another's was built on.
 import ../ctes { cte_is_lower, cte_of, level, scanned_cte }
-import ../plan { Plan, ascending_has_no_repeats, is_ascending }
+import ../plan { Plan, is_ascending }
 import ./excuses { Excuse }
 
 part proofs/feeders

@@ -93,8 +93,4 @@ pub proof fn errors_lead_to_blame(
   prove every at, trail in trails {
     if trail.origins.size > 0 { is_origin(assessments, trail.origins[0], at) }
   }
-
-  prove every at, trail in trails {
-    (trail.origins.size > 0) == (assessments[at].sources.size > 0)
-  }
 }

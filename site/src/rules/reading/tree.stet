@@ -62,7 +62,11 @@ pub fn read_tree(lines: [Line], start: Size) -> Tree {
     invariant are_read_in_order(tree.steps, lines)
     invariant if tree.steps.size > 0 { tree.steps[0].first_line == lines[start].number }
     invariant every step in tree.steps { step.first_line <= lines[at - 1].number }
+
+    // No step so far is lost.
     invariant every done in 0..at { is_kept(lines, done, tree.steps) }
+
+    // Each has its parent, and the path has those whose branches haven't ended.
     invariant are_nested(tree.steps, lines), is_path(tree.path, tree.steps, lines, at)
 
     spec (before, path, from) = (tree.steps, tree.path, at)

@@ -26,7 +26,6 @@ pub fn cte_times(plan: Plan, totals: [Micros], rooms: [Micros]) -> List<List<Sub
   // Unlike an InitPlan's, what's left over takes no room from a later CTE, so it's listed last.
   spec waits = times
   for cte, time in left_over {
-    invariant times.size == totals.size
     invariant times.sum(it => time_in(it)) == waits.sum(it => time_in(it)) + left_over[..cte].sum()
     invariant every at in 0..totals.size {
       times.sum(it => time_for(it, at))
@@ -83,7 +82,6 @@ fn take_from_scans(
         == if at < cte { cte_total(plan, totals, at) - left_over[at] } else { 0 }
     }
 
-    invariant every at, left in left_over { left <= cte_total(plan, totals, at) }
     invariant every at in 0..totals.size { has_waited(plan, rooms, times, left_over, at) }
     invariant every at in 0..totals.size { times[at].size > 0 or rooms_left[at] == rooms[at] }
 

@@ -14,7 +14,6 @@ pub fn find_init_readers(plan: Plan) -> List<Set<Size>> {
   by_result = index_by_result(plan)
   var readers = List.filled(plan.steps.size, Set<Size>())
   for namer, step in plan.steps {
-    invariant readers.size == plan.steps.size
     invariant every init_plan, found in readers {
       every reader: Size {
         found.has(reader) == any earlier in 0..namer { reads_for(plan, reader, earlier, init_plan) }

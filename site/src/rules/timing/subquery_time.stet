@@ -93,6 +93,7 @@ pub fn take_from_waiters(
   }
 
   for done, waiter in order {
+    // What has been listed and what's left come to the total.
     invariant times.sum(it => time_in(it)) + left == (old times).sum(it => time_in(it)) + total
     invariant every other: Size {
       times.sum(it => time_for(it, other))
@@ -115,7 +116,6 @@ pub fn take_from_waiters(
         })
     }
 
-    prove not order[..done].has(waiter)
     time = min(rooms[waiter], left)
     times[waiter].push(SubqueryTime { subquery, time, is_left_over: false })
     rooms[waiter] -= time

@@ -87,8 +87,6 @@ pub fn time_steps(plan: Plan, basis: Basis) -> List<Timing> {
   proof joined_times_add_up(for_init_plans, for_ctes, taken_out)
   prove identical(times.map(it => it.total), totals)
   prove identical(times.map(it => it.init_plan_times), for_init_plans)
-  prove identical(times.map(it => it.cte_times), for_ctes)
-  prove identical(times.map(it => it.cost), step_costs)
   times
 }
 
@@ -166,10 +164,6 @@ fn costs(plan: Plan, totals: [Micros], taken: [List<SubqueryTime>]) -> List<Cost
   var found = List<Cost>()
   for at, total in totals {
     invariant found.size == at
-    invariant every done, cost in found {
-      is_cost_of(cost, totals[done], time_under(plan, totals, done) + time_in(taken[done]))
-    }
-
     invariant found.sum(cost => cost.own_time() - cost.excess())
       == totals[..at].sum(it => Int(it))
         - plan.children[..at].sum(children => time_of_children(plan, totals, children, totals.size))

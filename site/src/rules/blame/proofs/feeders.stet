@@ -54,7 +54,6 @@ proof fn meets_new_steps(plan: Plan, excuses: [Excuse?], replaced: [Size], next:
   }
 
   flows_upward(plan, excuses, next, at)
-  ascending_has_no_repeats(inputs)
 }
 
 proof fn all_are_found(plan: Plan, excuses: [Excuse?], at: Size, found: [Size], replaced: [Size]) {
